@@ -9,7 +9,7 @@ pub fn Figure.digits(self) -> Text { @unit.digits(@value) }
 
 pub fn Figure.text(self) -> Text { "{@digits()} {@unit.symbol}" }
 
-pub fn total(figures: [Figure]) -> Int { figures.sum(figure => figure.value) }
+pub spec fn total(figures: [Figure]) -> Int { figures.sum(figure => figure.value) }
 
 pub type Formula =
   | given(Int)
@@ -24,7 +24,7 @@ pub type Formula =
 fn Formula.work_out(self) -> Int {
   match self {
     :given(value) => value
-    :sum(figures) => total(figures)
+    :sum(figures) => figures.sum(figure => figure.value)
     :plus(a, b) => a.value + b.value
     :minus(a, b) => a.value - b.value
     :times(a, b) => a.value * b.value
@@ -38,7 +38,7 @@ fn Formula.work_out(self) -> Int {
 spec fn gives(formula: Formula, answer: Int) -> Bool {
   match formula {
     :given(value) => answer == value
-    :sum(figures) => answer == figures.sum(figure => figure.value)
+    :sum(figures) => answer == total(figures)
     :plus(a, b) => answer - b.value == a.value
     :minus(a, b) => answer + b.value == a.value
     :times(a, b) => answer == a.value * b.value

@@ -1,0 +1,111 @@
+// All the water in the flight, and the three things that a keeper can do with it: fill a lock,
+// empty a lock, and run water down from the summit.
+import ./account { Account, Tally, balance }
+import ./flight { Flight }
+import ./sheet { Figure, Sheet }
+import ./vessels { Basin, Chamber, Standing }
+
+pub data Spill { pound: Size, amount: Figure }
+
+pub type Paddles = fill | empty
+
+// What happened when a lock's paddles were drawn.
+pub data Flow { lock: Size, paddles: Paddles, stood: Standing, amount: Figure, spills: List<Spill> }
+
+pub type Water {
+  pub readonly chambers: List<Chamber>,
+  pub readonly basins: List<Basin>,
+  tally: Tally,
+}
+  claim @chambers.size == @basins.size + 1
+  // Whatever has entered at the top is still in the flight, or has left at the bottom.
+  claim held_in(@chambers, @basins) == balance(@tally)
+
+spec fn held_in(chambers: [Chamber], basins: [Basin]) -> Int {
+  chambers.sum(chamber => chamber.held.value) + basins.sum(basin => basin.held.value)
+}
+
+fn count_up(edit paper: Sheet, chambers: [Chamber], basins: [Basin]) -> Figure {
+  claim result.value == held_in(chambers, basins)
+
+  in_chambers = paper.volume("In the chambers", :sum(chambers.map(chamber => chamber.held)))
+  in_pounds = paper.volume("In the pounds", :sum(basins.map(basin => basin.held)))
+  paper.volume("In the flight", :plus(in_chambers, in_pounds))
+}
+
+pub fn Water.at_dawn(edit paper: Sheet, measured: Flight) -> Water {
+  chambers = measured.locks.map(lock => Chamber.at_dawn(edit paper, lock))
+  basins = measured.pounds.map(pound => Basin.at_dawn(edit paper, pound))
+  opening = count_up(edit paper, chambers, basins)
+  Water { chambers, basins, tally: Tally { opening } }
+}
+
+// What the flight held when its current account was opened.
+pub fn Water.opening(self) -> Figure { @tally.opening }
+
+pub fn Water.draw_paddles(edit self, edit paper: Sheet, lock: Size, paddles: Paddles) -> Flow {
+  claim @opening() == old @opening()
+
+  stood = @chambers[lock].standing()
+  (amount, spills) = match paddles {
+    :fill => (@fill(edit paper, lock), List<Spill>())
+    :empty => @empty(edit paper, lock)
+  }
+
+  Flow { lock, paddles, stood, amount, spills }
+}
+
+fn Water.fill(edit self, edit paper: Sheet, lock: Size) -> Figure {
+  wanted = @chambers[lock].room(edit paper)
+  drawn = if lock == 0 {
+    @tally.locked_in.push(wanted)
+    wanted
+  } else {
+    @basins[lock - 1].draw(edit paper, wanted)
+  }
+
+  @chambers[lock].let_in(edit paper, drawn)
+  drawn
+}
+
+// What one pound spills goes into the next, which may spill in its turn.
+fn Water.empty(edit self, edit paper: Sheet, lock: Size) -> (Figure, List<Spill>) {
+  claim @opening() == old @opening()
+
+  released = @chambers[lock].let_out(edit paper)
+  if lock == @basins.size {
+    @tally.locked_out.push(released)
+    return (released, [])
+  }
+
+  var falling = released, spills = List<Spill>()
+  for pound in lock..@basins.size {
+    invariant held_in(@chambers, @basins) + falling.value == balance(@tally)
+
+    falling = @basins[pound].pour(edit paper, falling) else return (released, spills)
+    spills.push(Spill { pound, amount: falling })
+  }
+
+  @tally.spilled_out.push(falling)
+  (released, spills)
+}
+
+// The water passes straight through the locks and pounds above, and leaves them as they were.
+pub fn Water.run_down(edit self, edit paper: Sheet, pound: Size, amount: Figure) {
+  require 0 <= amount.value <= @basins[pound].brim.value - @basins[pound].held.value
+  claim @opening() == old @opening()
+
+  @tally.run_in.push(amount)
+  _ = @basins[pound].pour(edit paper, amount)
+}
+
+// Closes the current account, and opens the next.
+pub fn Water.close_account(edit self, edit paper: Sheet, period: Str) -> Account {
+  claim result.opening == old @opening() and result.closing == @opening()
+  claim result.closing.value == held_in(@chambers, @basins)
+
+  closing = count_up(edit paper, @chambers, @basins)
+  closed = @tally.close(edit paper, period, closing)
+  @tally = Tally { opening: closing }
+  closed
+}
