@@ -1,5 +1,8 @@
-// A small flight in round numbers, so that every answer can be worked out in the head.
-import ./flight { Fall, Flight, Lock, Pound }
+// Flights for the tests. The small one is in round numbers, so that answers can be worked by hand.
+import random
+import ./boats { Boat, Direction, Draft }
+import ./flight { Fall, Flight, Lock, Meters, Pound, RoughMeters }
+import ./plan { Plan }
 
 // Its chamber is 50 m², so each meter of fall is 50 m³.
 pub fn lock(name: Str, fall: Fall, starts_full: Bool = false) -> Lock {
@@ -27,4 +30,51 @@ pub const lower = Pound {
 pub const small_flight = Flight {
   locks: [lock("Top", 2.0), lock("Deep", 4.0), lock("Foot", 1.0)],
   pounds: [upper, lower],
+}
+
+// Boats on the small flight, with 10 cm allowed under the keel. They're called A, B, C and so on.
+pub fn small_plan(traffic: [(Direction, Draft)]) -> Plan {
+  Plan { flight: small_flight, boats: lettered(traffic), allowance: 0.1 }
+}
+
+fn lettered(traffic: [(Direction, Draft)]) -> List<Boat> {
+  List.filled_by(traffic.size, id => Boat {
+    id,
+    name: "{Char(u8(65 + id))}",
+    direction: traffic[id].0,
+    draft: traffic[id].1,
+  })
+}
+
+// A plan in awkward numbers. Most are like a real canal, where a few centimeters decide things, and
+// one in four has barge locks on tiny pounds, which run dry.
+pub fn random_plan(seed: u32) -> Plan {
+  var dice = random.new(seed)
+  is_extreme = dice.below(4) == 0
+  count = 1 + dice.below(4)
+  locks = List.filled_by(count + 1, at => Lock {
+    name: "Lock {at}",
+    length: 18 + dice.below(if is_extreme { 43 } else { 6 }),
+    width: RoughMeters.units(20 + dice.below(if is_extreme { 61 } else { 6 })),
+    fall: Meters.units(50 + dice.below(400)),
+    starts_full: dice.below(2) == 0,
+  })
+
+  pounds = List.filled_by(count, at => Pound {
+    name: "Pound {at}",
+    length: 20 + dice.below(if is_extreme { 40 } else { 150 }),
+    width: RoughMeters.units(60 + dice.below(60)),
+    weir_height: Meters.units(120 + dice.below(60)),
+    starts_below_weir: Meters.units(dice.below(40)),
+  })
+
+  traffic = List.filled_by(
+    dice.below(7),
+    _ => (Direction.all[dice.below(2)], Draft(Meters.units(60 + dice.below(70)))),
+  )
+  Plan {
+    flight: Flight { locks, pounds },
+    boats: lettered(traffic),
+    allowance: Meters.units(dice.below(15)),
+  }
 }
