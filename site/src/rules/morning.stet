@@ -16,7 +16,13 @@ pub table Feed | label: Str {
 // One boat's part of the morning. It has no remedies if the morning is unaided.
 pub data Turn { boat: Boat, remedies: List<Remedy>, passage: Passage, account: Account }
 
-pub data Morning { dawn: Water, turns: List<Turn>, account: Account, over_weirs: List<Figure> }
+pub data Morning {
+  dawn: Water,
+  turns: List<Turn>,
+  noon: Water,
+  account: Account,
+  over_weirs: List<Figure>,
+}
 
 // `prefix` goes before the heading of each line of working.
 pub fn Morning.new(edit paper: Sheet, planned: Plan, feed: Feed, prefix: Str = "") -> Morning {
@@ -44,7 +50,7 @@ pub fn Morning.new(edit paper: Sheet, planned: Plan, feed: Feed, prefix: Str = "
       :sum(spills(turns, pound)),
     ),
   )
-  Morning { dawn, turns, account: closed, over_weirs }
+  Morning { dawn, turns, noon: flight, account: closed, over_weirs }
 }
 
 fn take_turn(

@@ -1,0 +1,12 @@
+// Helpers that read the page back.
+import test_tabs { BrowserTab, css }
+
+// One row of the table of levels. Row 0 is dawn, so row 1 is the first boat.
+pub fn row(tab: BrowserTab, number: Int) -> Text { cells(tab, number).join(" | ") }
+
+// Column 0 is the boat and column 1 is what it needs, so the pounds start at 2.
+pub fn cell(tab: BrowserTab, number: Int, column: Int) -> Text { cells(tab, number)[column] }
+
+fn cells(tab: BrowserTab, number: Int) -> List<Text> {
+  tab.texts(css(".levels tbody tr:nth-child({number + 1}) > *"))
+}

@@ -1,0 +1,17 @@
+// What the table of levels says of one pound during one passage.
+import ./morning { Turn }
+import ./sheet { Figure }
+
+// `depth` is the least that the boat had. `leaves` is the depth after it has gone, if that differs.
+pub data Reading { depth: Figure, leaves: Figure?, short_by: Figure?, run: Figure? }
+
+pub fn reading(turn: Turn, pound: Size) -> Reading? {
+  sounding = try turn.passage.soundings.get(pound)
+  after = (try turn.passage.steps.last()).basins[pound].depth
+  Reading {
+    depth: sounding.depth,
+    leaves: if after.value == sounding.depth.value { none } else { after },
+    short_by: sounding.short_by,
+    run: if turn.remedies.get(pound) is some(:run(amount)) { amount } else { none },
+  }
+}
