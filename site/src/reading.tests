@@ -10,3 +10,11 @@ pub fn cell(tab: BrowserTab, number: Int, column: Int) -> Text { cells(tab, numb
 fn cells(tab: BrowserTab, number: Int) -> List<Text> {
   tab.texts(css(".levels tbody tr:nth-child({number + 1}) > *"))
 }
+
+// Each sum that's unfolded, as in "2 + 2 = 4".
+pub fn sums(tab: BrowserTab) -> List<Text> {
+  List.filled_by(
+    tab.count(css(".sum")),
+    at => tab.texts(css("#sum-{at} .sign, #sum-{at} .value")).join(" ").trim(),
+  )
+}

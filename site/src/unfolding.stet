@@ -1,0 +1,34 @@
+// Which figure has been unfolded, and how far.
+import ./desk
+import ./rules/sheet { Figure }
+import ./rules/working { trail_from }
+
+// That's enough to get from a depth to a chamber's size.
+const first_unfolding = 4
+
+// Each figure here is one of the terms of the one before it.
+pub var trail: List<Figure> = []
+
+// The id of the button that was unfolded, which gets the focus back afterward.
+pub var opener = ""
+
+pub fn open(figure: Figure, button: Str) {
+  @trail = trail_from(desk.reckoning.paper, figure, first_unfolding)
+  @opener = button
+  Window.focus("working")
+  Window.scroll_into_view(button)
+}
+
+// Unfolds one of the terms of the figure at `position`, in place of whatever followed that.
+pub fn follow(position: Size, term: Figure) {
+  @trail.truncate(position + 1)
+  @trail.push(term)
+  Window.scroll_into_view("sum-{position + 1}")
+}
+
+pub fn close() {
+  Window.focus(@opener)
+  forget()
+}
+
+pub fn forget() { (@trail, @opener) = ([], "") }
