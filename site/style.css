@@ -13,7 +13,37 @@ h1 { font-size: 1.9rem; letter-spacing: -0.01em; }
 h2 { font-family: var(--font-heading); font-size: 1.2rem; letter-spacing: 0; }
 hgroup p { color: var(--muted-foreground); font-size: 0.85rem; }
 
-.page { max-width: 96rem; margin-inline: auto; padding: 1rem var(--gutter) 3rem; }
+.page {
+  display: grid;
+  grid-template-columns: 19.5rem minmax(0, 1fr);
+  gap: 0.9rem 2rem;
+  align-content: start;
+  max-width: 96rem;
+  min-height: 100dvh;
+  margin-inline: auto;
+  padding: 0.6rem var(--gutter) 3rem;
+}
+
+.page :is(h1, h2, h3, p) { margin: 0; }
+main, .sidebar { display: grid; grid-template-columns: minmax(0, 1fr); gap: 0.9rem; align-content: start; }
+.sidebar { gap: 1.75rem; }
+
+.masthead {
+  display: flex;
+  flex-wrap: wrap;
+  grid-column: 1 / -1;
+  gap: 0 1.25rem;
+  align-items: baseline;
+  padding-bottom: 0.5rem;
+  border-bottom: 3px double var(--input);
+}
+
+.masthead p { color: var(--muted-foreground); }
+.masthead .row { --gap: 0.25rem; align-self: center; margin-left: auto; }
+
+@media (width < 62rem) {
+  .page { grid-template-columns: minmax(0, 1fr); }
+}
 
 /* A figure that unfolds. */
 button.amount {

@@ -1,20 +1,69 @@
+import icons { Icon }
+import widgets/shortcuts { Command }
+import widgets/toasts
+import widgets/tooltips
+import ./desk
 import ./unfolding
 import ./views/levels { Levels }
+import ./views/order { Order }
 import ./views/working_panel { WorkingPanel }
 
+type Shortcut = undo | redo | dismiss
+
+const commands: List<Command<Shortcut>> = [
+  Command { id: Shortcut.undo, label: "Undo", keys: "mod+z" },
+  Command { id: Shortcut.redo, label: "Redo", keys: "mod+shift+z" },
+  Command { id: Shortcut.dismiss, label: "Dismiss", keys: "escape" },
+]
+
+fn obey(shortcut: Shortcut) {
+  match shortcut {
+    :undo => desk.step_back()
+    :redo => desk.step_forward()
+    :dismiss => unfolding.close()
+  }
+}
+
 view Page() {
-  <div on.keydown.escape={unfolding.close()}>
+  var listener = shortcuts.Listener()
+
+  <div on.keydown={if @listener.press(event, commands) is some(shortcut) { obey(shortcut) }}>
     <div class="page">
-      <header class="masthead">
-        <hgroup>
-          <h1>"Water Down the Flight"</h1>
-          <p>"Which pound will ground a boat this morning, and how much water would save it?"</p>
-        </hgroup>
-      </header>
+      <Masthead/>
+      <aside class="sidebar"><Order/></aside>
       <main>
         <Levels/>
       </main>
     </div>
     <WorkingPanel/>
+    <toasts.ToastList/>
+    <tooltips.Tooltips/>
   </div>
+}
+
+view Masthead() {
+  <header class="masthead">
+    <h1>"Water Down the Flight"</h1>
+    <p>"Which pound will ground a boat, and how much water would save it?"</p>
+    <div class="row">
+      <button
+        class="ghost icon"
+        aria-label="Undo"
+        data-tip="Undo"
+        disabled={not desk.history.can_undo()}
+        on.click={desk.step_back()}
+      >
+        <Icon name={icons.undo_2}/>
+      </button>
+      <button
+        class="ghost icon"
+        aria-label="Redo"
+        data-tip="Redo"
+        disabled={not desk.history.can_redo()}
+        on.click={desk.step_forward()}
+      >
+        <Icon name={icons.redo_2}/>
+      </button>
+    </div>
+  </header>
 }

@@ -1,5 +1,16 @@
-// Helpers that read the page back.
-import test_tabs { BrowserTab, css }
+// Helpers that open the page and read it back.
+import json
+import test_tabs { BrowserTab, css, open_tab }
+import ./rules/plan { Plan }
+
+pub fn open_with(planned: Plan) -> BrowserTab {
+  tab = open_tab("/")
+  tab.store(:local, "plan", json.encode(planned))
+  tab.reload()
+  tab
+}
+
+pub fn boat_names(tab: BrowserTab) -> List<Text> { tab.texts(css(".levels .passage")) }
 
 // One row of the table of levels. Row 0 is dawn, so row 1 is the first boat.
 pub fn row(tab: BrowserTab, number: Int) -> Text { cells(tab, number).join(" | ") }

@@ -3,7 +3,21 @@ import ./flight { Meters, Name }
 
 pub type Direction = down | up
 
-pub type Draft = Meters where 0.2 <= it <= 1.6, "A draft is from 0.20 to 1.60 m."
+pub fn Direction.opposite(self) -> Direction {
+  if self == :down { :up } else { :down }
+}
+
+pub type Draft = Meters where 0.2 <= it <= 1.6
+
+pub const draft_rule = "Give the draft in meters to the nearest centimeter, from 0.20 to 1.60."
+
+// A comma will do for the point, and the zero before it can be left off.
+pub fn read_draft(typed: Str) -> Draft? {
+  Draft.of(try Meters.read("0{typed.trim().replace(",", ".")}"))
+}
+
+expect [" 0.8 ", ".8", "0,80"].all(typed => read_draft(typed) == 0.8)
+expect ["", "80", "-0.8", "0.805", "deep"].all(typed => read_draft(typed) is none)
 
 // A boat under way sits lower than its draft, so it needs this much more water.
 pub type Allowance = Meters where 0.0 <= it <= 0.3, "The allowance is from 0 to 0.30 m."

@@ -1,6 +1,5 @@
 // The table of levels, with a row for each passage and a column for each pound.
 import fields
-import icons { Icon }
 import extra/data_table { Column, column }
 import ../desk
 import ../rules/account { Account }
@@ -9,6 +8,7 @@ import ../rules/morning { Feed, Turn }
 import ../rules/readings { Reading, reading }
 import ../rules/vessels { Basin }
 import ./amount { Amount }
+import ./order { Arrow }
 
 type Kind = dawn | passage | noon
 
@@ -31,7 +31,7 @@ pub view Levels() {
   live rows = [Row { kind: :dawn }]
     + List.filled_by(desk.shown.turns.size, turn => Row { kind: :passage, turn })
     + [Row { kind: :noon }]
-  live columns = columns_for(desk.plan.flight.pounds)
+  live columns = columns_for(desk.planned.flight.pounds)
   live levels = data_table.table(@rows, row => "{row.kind.name} {row.turn}", @columns)
 
   <section class="levels">
@@ -78,9 +78,7 @@ view NoonCell(field: Str) {
 view TurnCell(turn: Turn, field: Str) {
   if field == "boat" {
     <span class="passage">
-      <Icon
-        name={if turn.boat.direction == :up { icons.arrow_up_left } else { icons.arrow_down_right }}
-      />
+      <Arrow direction={turn.boat.direction}/>
       {turn.boat.name}
     </span>
   }

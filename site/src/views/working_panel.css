@@ -9,8 +9,8 @@
 }
 
 header { display: flex; gap: 1rem; align-items: center; padding: 0.35rem var(--gutter); }
-header h2 { white-space: nowrap; }
-header p { flex: 1; color: var(--muted-foreground); font-size: 0.8rem; line-height: 1.2; }
+header h2 { margin: 0; white-space: nowrap; }
+header p { margin: 0; flex: 1; color: var(--muted-foreground); font-size: 0.8rem; line-height: 1.2; }
 
 ol {
   display: flex;

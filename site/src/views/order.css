@@ -1,0 +1,22 @@
+.order { display: grid; grid-template-columns: minmax(0, 1fr); gap: 0.6rem; outline: none; }
+.order :global(ul) { gap: 0; }
+.order :global(li) { gap: 0; padding: 0.1rem 0; border-width: 0 0 1px; border-radius: 0; background: var(--background); box-shadow: none; }
+
+.boat {
+  display: grid;
+  flex: 1;
+  grid-auto-flow: column;
+  grid-template-columns: minmax(0, 1fr) 4rem 2.9rem;
+  align-items: center;
+  min-width: 0;
+}
+
+.boat input { min-width: 0; min-height: 1.9rem; height: 1.9rem; padding: 0 0.3rem; text-overflow: ellipsis; }
+.boat input:not(:hover, :focus) { border-color: transparent; background: none; box-shadow: none; }
+.boat input:first-child { font-weight: 600; }
+.boat input:invalid { border-color: var(--destructive); }
+.way { gap: 0.15rem; justify-content: start; padding-inline: 0.25rem; }
+
+.new-boat { display: grid; grid-template-columns: minmax(0, 1fr) 5.4rem 4rem; gap: 0.5rem; }
+.new-boat :is(input, select) { width: 100%; min-width: 0; }
+.new-boat > :is(button, small) { grid-column: 1 / -1; justify-self: stretch; }

@@ -1,0 +1,81 @@
+import test_tabs { css, open_tab }
+import ../reading { boat_names, cell, open_with, row, sums }
+import ../rules/boats { Draft }
+import ../rules/fixtures { small_plan }
+
+with test_tabs
+
+test "a typed boat joins the end of the order, and the form is ready for the next" {
+  tab = open_with(small_plan([(:up, 0.6)]))
+  tab.type("Next boat", " Heron ")
+  tab.type("Going", "up")
+  tab.type("Draft", "0.8")
+  tab.press("enter")
+  expect row(tab, 2) == "Heron | 0.90 | 0.60 → 0.80 aground by 0.30 | 1.20 → 1.30 | 100.00 | 150.00"
+  expect tab.is_focused("Next boat") and tab.value("Next boat") == "" and tab.value("Draft") == ""
+}
+
+test "a boat with no name or an impossible draft isn't added" {
+  tab = open_with(small_plan([(:up, 0.6)]))
+  (name, draft) =
+    each((" ", "0.8"), ("Heron", ""), ("Heron", "80"), ("Heron", "deep"), ("Heron", "0.805"))
+  tab.type("Next boat", name)
+  tab.type("Draft", draft)
+  tab.click("Add boat")
+  expect boat_names(tab) == ["A"]
+  expect tab.texts(css(".new-boat [role=alert]"))
+    == [if name == " " { name_rule } else { draft_rule }]
+}
+
+test "a boat's name, direction and draft are changed in place" {
+  tab = open_with(small_plan([(:up, 0.6)]))
+  tab.type("Draft of A", "1.05")
+  tab.click("A is going up")
+  tab.type("Name of A", "Heron")
+  tab.press("enter")
+  expect row(tab, 1) == "Heron | 1.15 | 1.10 aground by 0.05 | 1.25 | 100.00 | 300.00"
+}
+
+test "an impossible draft or a blank name is turned down, with the reason" {
+  tab = open_with(small_plan([(:up, 0.6)]))
+  tab.type("Draft of A", "60")
+  tab.focus("Next boat")
+  expect tab.screen().contains("from 0.20 to 1.60")
+  expect tab.value("Draft of A") == "0.60" and cell(tab, 1, 1) == "0.70"
+
+  tab.type("Name of A", "")
+  tab.focus("Next boat")
+  expect boat_names(tab) == ["A"] and tab.value("Name of A") == "A"
+  expect tab.screen().contains("Give the boat a name.")
+}
+
+test "a removal can be undone and redone, and outlasts a reload" {
+  tab = open_with(small_plan([(:up, 0.6), (:down, 0.6)]))
+  expect tab.is_disabled("Undo")
+  tab.click("Remove A")
+  expect boat_names(tab) == ["B"]
+  tab.press("control+z")
+  expect boat_names(tab) == ["A", "B"]
+  tab.click("Redo")
+  tab.reload()
+  expect boat_names(tab) == ["B"]
+}
+
+test "a full morning takes no more boats" {
+  tab = open_with(small_plan(List.filled(most_boats, (Direction.up, Draft(0.6)))))
+  expect not tab.is_visible("Add boat")
+  tab.click("Remove A")
+  expect tab.is_visible("Add boat")
+}
+
+test "a change here or in another tab folds away working that's out of date" {
+  (tab, other) = (open_tab("/"), open_tab("/"))
+  tab.click(css(".levels .amount", text: "0.78"))
+  tab.click("Remove Wren")
+  expect sums(tab).is_empty()
+
+  tab.click(css(".levels .amount", text: "0.78"))
+  other.click("Remove Marigold")
+  expect boat_names(tab) == ["Kingfisher", "Old Collier", "Tansy", "Perseverance"]
+  expect sums(tab).is_empty() and tab.is_disabled("Undo")
+}
