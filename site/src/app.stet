@@ -4,8 +4,10 @@ import widgets/toasts
 import widgets/tooltips
 import ./desk
 import ./unfolding
+import ./views/ledger { Ledger }
 import ./views/levels { Levels }
 import ./views/order { Order }
+import ./views/verdict { Verdict }
 import ./views/working_panel { WorkingPanel }
 
 type Shortcut = undo | redo | dismiss
@@ -30,8 +32,9 @@ view Page() {
   <div on.keydown={if @listener.press(event, commands) is some(shortcut) { obey(shortcut) }}>
     <div class="page">
       <Masthead/>
-      <aside class="sidebar"><Order/></aside>
+      <aside class="sidebar"><Order/><Ledger/></aside>
       <main>
+        <Verdict/>
         <Levels/>
       </main>
     </div>

@@ -29,10 +29,13 @@ pub type Account {
   pub readonly spilled_out: Figure,
   pub readonly left: Figure,
   pub readonly closing: Figure,
+  pub readonly due: Figure,
+  pub readonly found: Figure,
 }
   claim @opening.value + @entered.value == @closing.value + @left.value
   claim @entered.value == @locked_in.value + @run_in.value
   claim @left.value == @locked_out.value + @spilled_out.value
+  claim @due.value == @opening.value + @entered.value and @found.value == @due.value
 
 // `period` ends each label, as in "for Heron".
 pub fn Tally.close(self, edit paper: Sheet, period: Str, closing: Figure) -> Account {
@@ -45,7 +48,20 @@ pub fn Tally.close(self, edit paper: Sheet, period: Str, closing: Figure) -> Acc
   locked_out = paper.volume("Out by the bottom lock {period}", :sum(@locked_out))
   spilled_out = paper.volume("Out over the last weir {period}", :sum(@spilled_out))
   left = paper.volume("Out at the bottom {period}", :plus(locked_out, spilled_out))
-  Account { opening: @opening, locked_in, run_in, entered, locked_out, spilled_out, left, closing }
+  due = paper.volume("To account for", :sum([@opening, locked_in, run_in]))
+  found = paper.volume("Accounted for", :sum([closing, locked_out, spilled_out]))
+  Account {
+    opening: @opening,
+    locked_in,
+    run_in,
+    entered,
+    locked_out,
+    spilled_out,
+    left,
+    closing,
+    due,
+    found,
+  }
 }
 
 // Carries a shorter period's account into a longer period's tally.

@@ -92,6 +92,11 @@ fn spills(turns: [Turn], pound: Size) -> List<Figure> {
   amounts
 }
 
+// The water that was run down to a pound before this boat set off.
+pub fn Turn.run_to(self, pound: Size) -> Figure? {
+  if @remedies.get(pound) is some(:run(amount)) { amount } else { none }
+}
+
 pub fn Turn.is_aground(self) -> Bool {
   @passage.soundings.any(sounding => sounding.short_by is not none)
 }

@@ -12,6 +12,6 @@ pub fn reading(turn: Turn, pound: Size) -> Reading? {
     depth: sounding.depth,
     leaves: if after.value == sounding.depth.value { none } else { after },
     short_by: sounding.short_by,
-    run: if turn.remedies.get(pound) is some(:run(amount)) { amount } else { none },
+    run: turn.run_to(pound),
   }
 }

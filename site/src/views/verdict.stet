@@ -1,0 +1,87 @@
+// The answer in a few words: who grounds where, and what to run down.
+import icons { Icon }
+import ../desk
+import ../rules/findings { Case, groundings, lost_causes, runs }
+import ./amount { Amount }
+
+pub view Verdict() {
+  live aground = groundings(desk.reckoning.now.unaided)
+
+  <section class="verdict" aria-label="Verdict" aria-live="polite">
+    if desk.planned.boats.is_empty() {
+      <div class="quiet">
+        <h2>"No boats yet"</h2>
+        <p>"Add the morning’s first boat to see what it does to the levels."</p>
+      </div>
+    } else if @aground.is_empty() {
+      <div class="clear">
+        <h2><Icon name={icons.circle_check}/>"Every boat floats"</h2>
+        <p>"In this order, there’s no need to run any water down."</p>
+      </div>
+    } else {
+      <Trouble aground={@aground}/>
+      <Advice/>
+    }
+  </section>
+}
+
+view Trouble(aground: [Case]) {
+  <div class="trouble">
+    <h2>
+      <Icon name={icons.triangle_alert}/>
+      if aground is [only] {
+        "{only.boat.name} will ground"
+      } else {
+        "{aground.size} boats will ground"
+      }
+    </h2>
+    for case in aground key case.boat.id {
+      <p>
+        if aground.size == 1 { "It’s " } else { <b>{case.boat.name}</b> " is " }
+        for at, finding in case.findings key at {
+          {joiner(at, case)} <Amount figure={finding.figure}/> " short in {finding.pound_name}"
+        }
+        "."
+      </p>
+    }
+  </div>
+}
+
+view Advice() {
+  aided = desk.reckoning.now.aided
+
+  <div class="advice">
+    <h2>
+      <Icon name={icons.droplets}/>
+      if aided.account.run_in.value == 0 {
+        "Running water down won’t do it"
+      } else {
+        "Run down " <Amount figure={aided.account.run_in}/>
+      }
+    </h2>
+    for case in runs(aided) key case.boat.id {
+      <p>
+        "Just before " <b>{case.boat.name}</b> ": "
+        for at, finding in case.findings key at {
+          {joiner(at, case)} <Amount figure={finding.figure}/> " to {finding.pound_name}"
+        }
+        "."
+      </p>
+    }
+    for case in lost_causes(aided) key case.boat.id {
+      <p class="danger">
+        <b>{case.boat.name}</b> " will ground even so. It needs " <Amount figure={case.needs}/>
+        ", and starting brim full leaves only "
+        for at, finding in case.findings key at {
+          {joiner(at, case)} <Amount figure={finding.figure}/> " in {finding.pound_name}"
+        }
+        "."
+      </p>
+    }
+  </div>
+}
+
+// What goes before a finding, so that they read as "a, b and c".
+fn joiner(at: Size, case: Case) -> Text {
+  if at == 0 { "" } else if at == case.findings.size - 1 { " and " } else { ", " }
+}
