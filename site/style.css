@@ -41,6 +41,8 @@ main, .sidebar { display: grid; grid-template-columns: minmax(0, 1fr); gap: 0.9r
 .masthead p { color: var(--muted-foreground); }
 .masthead .row { --gap: 0.25rem; align-self: center; margin-left: auto; }
 
+.stage { overflow: hidden; border: 1px solid var(--border); border-radius: var(--radius); background: var(--card); }
+
 @media (width < 62rem) {
   .page { grid-template-columns: minmax(0, 1fr); }
 }

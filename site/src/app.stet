@@ -7,6 +7,7 @@ import ./unfolding
 import ./views/ledger { Ledger }
 import ./views/levels { Levels }
 import ./views/order { Order }
+import ./views/side_view { SideView }
 import ./views/verdict { Verdict }
 import ./views/working_panel { WorkingPanel }
 
@@ -35,6 +36,7 @@ view Page() {
       <aside class="sidebar"><Order/><Ledger/></aside>
       <main>
         <Verdict/>
+        <section class="stage" aria-label="The flight"><SideView/></section>
         <Levels/>
       </main>
     </div>

@@ -1,6 +1,7 @@
 // The keeper's plan, and what follows from it.
 import storage
 import extra/undo
+import ./playback
 import ./rules/forecast { Forecast }
 import ./rules/morning { Feed }
 import ./rules/plan { Plan }
@@ -49,4 +50,7 @@ fn hear_other_tab() {
 }
 
 // A new plan has a new sheet, on which the old figures' line numbers mean something else.
-fn forget_last_plan() { unfolding.forget() }
+fn forget_last_plan() {
+  unfolding.forget()
+  playback.reset()
+}

@@ -54,6 +54,11 @@ pub fn Passage.new(
   Passage { needs, steps, soundings }
 }
 
+// The earliest of the steps at which a pound was found too shallow.
+pub fn Passage.first_grounding(self) -> Size? {
+  @soundings.filter(sounding => sounding.short_by is not none).map(sounding => sounding.step).min()
+}
+
 fn work_through(edit paper: Sheet, edit flight: Water, direction: Direction) -> List<Step> {
   claim flight.opening() == old flight.opening()
 

@@ -2,6 +2,7 @@
 import fields
 import extra/data_table { Column, column }
 import ../desk
+import ../playback
 import ../rules/account { Account }
 import ../rules/flight { Pound }
 import ../rules/morning { Feed, Turn }
@@ -55,7 +56,7 @@ pub view Levels() {
         match row.kind {
           :dawn => <DawnCell field={field}/>
           :passage => if desk.shown.turns.get(row.turn) is some(turn) {
-            <TurnCell turn={turn} field={field}/>
+            <TurnCell turn={turn} at={row.turn} field={field}/>
           }
           :noon => <NoonCell field={field}/>
         }
@@ -75,12 +76,22 @@ view NoonCell(field: Str) {
   <AccountCell closed={desk.shown.account} field={field}/>
 }
 
-view TurnCell(turn: Turn, field: Str) {
+fn show_in_side_view(turn: Int) {
+  playback.show_turn(turn)
+  Window.scroll_into_view("side-view")
+}
+
+view TurnCell(turn: Turn, at: Int, field: Str) {
   if field == "boat" {
-    <span class="passage">
+    <button
+      class="plain passage"
+      aria-current={at == playback.position.turn}
+      data-tip="Show in the side view"
+      on.click={show_in_side_view(at)}
+    >
       <Arrow direction={turn.boat.direction}/>
       {turn.boat.name}
-    </span>
+    </button>
   }
   if field == "needs" { <Amount figure={turn.passage.needs} bare/> }
   if pound_of(field) is some(pound) and reading(turn, pound) is some(found) {

@@ -1,0 +1,36 @@
+// The parts of the side view that move: the surface of the water, and the boat.
+import ../rules/boats { Boat }
+import ../rules/passage { Step }
+import ./profile { Profile }
+
+// `reaches` and `locks` have the height of each surface, in the order of a Profile's.
+pub data Scene { reaches: List<F64>, locks: List<F64>, boat_x: F64, waterline: F64 }
+
+pub fn Scene.new(shape: Profile, step: Step, boat: Boat?) -> Scene {
+  reaches = List.filled_by(shape.reaches.size, at => {
+    reach = shape.reaches[at]
+    if step.basins.get(at - 1) is some(basin) {
+      reach.level(basin.depth.value)
+    } else {
+      reach.crest
+    }
+  })
+
+  locks = List.filled_by(shape.locks.size, at => {
+    chamber = step.chambers[at]
+    between(reaches[at + 1], reaches[at], F64(chamber.held.value) / F64(chamber.lockful.value))
+  })
+
+  (span, surface) = match step.place {
+    :summit => (shape.reaches[0], reaches[0])
+    :lock(at) => (shape.locks[at], locks[at])
+    :pound(at) => (shape.reaches[at + 1], reaches[at + 1])
+    :river => (shape.reaches[locks.size], reaches[locks.size])
+  }
+
+  // A boat that's aground sits on the bed, with its waterline in the air.
+  waterline = min(surface, span.level(boat?.draft.units else 0))
+  Scene { reaches, locks, boat_x: span.middle(), waterline }
+}
+
+fn between(from: F64, to: F64, share: F64) -> F64 { from + (to - from) * share }

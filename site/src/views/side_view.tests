@@ -1,0 +1,50 @@
+import test_tabs { BrowserTab, css }
+import ../drawing/profile { units_per_cm }
+import ../reading { open_with }
+import ../rules/fixtures { small_plan }
+
+with test_tabs
+
+fn number(tab: BrowserTab, selector: Str, attribute: Str) -> F64 {
+  tab.attribute(css(selector), attribute)?.to_float() else panic("that isn't drawn")
+}
+
+// Reach 0 is the summit.
+fn drawn_depth(tab: BrowserTab, reach: Int) -> F64 {
+  number(tab, "[data-reach='{reach}']", "height") / units_per_cm
+}
+
+test "the picture opens on the first grounding, with each pound at its depth" {
+  tab = open_with(small_plan([(:up, 0.6), (:up, 0.8)]))
+  expect tab.texts(css(".pound-label > *"))
+    == ["Upper", "0.60 m", "grounds here", "Lower", "1.30 m"]
+  expect tab.texts(css(".lock-label .amount")) == ["100.00 m³", "200.00 m³", "50.00 m³"]
+  expect (drawn_depth(tab, 1), drawn_depth(tab, 2)) == (60.0, 130.0)
+
+  // The dashes are 30 cm above the water, and Deep has just been filled level with Upper.
+  surface = number(tab, "[data-reach='1']", "y")
+  expect surface - number(tab, ".needed.unmet", "y1") == 30.0 * units_per_cm
+  expect number(tab, "[data-lock='1']", "y") == surface
+}
+
+test "running water down shows the same moment, with the boat afloat" {
+  tab = open_with(small_plan([(:up, 0.6), (:up, 0.8)]))
+  tab.click("With water run down")
+  expect drawn_depth(tab, 1) == 90.0
+  expect not tab.is_visible("grounds here") and tab.count(css(".unmet")) == 0
+}
+
+test "a boat that's chosen in the table is shown as it sets off" {
+  tab = open_with(small_plan([(:up, 0.6), (:up, 0.8)]))
+  tab.click(css(".passage", text: "A"))
+  expect tab.texts(css(".key")) == ["Dashes mark the 0.70 m that A needs."]
+  expect (drawn_depth(tab, 1), drawn_depth(tab, 2)) == (140.0, 130.0)
+
+  // Deep stands empty, so it's level with Lower.
+  expect number(tab, "[data-lock='1']", "y") == number(tab, "[data-reach='2']", "y")
+}
+
+test "with no boats, the flight is shown as it stands at dawn" {
+  tab = open_with(small_plan([]))
+  expect drawn_depth(tab, 1) == 140.0 and tab.count(css(".narrowboat")) == 0
+}
