@@ -7,6 +7,7 @@ import ./unfolding
 import ./views/ledger { Ledger }
 import ./views/levels { Levels }
 import ./views/order { Order }
+import ./views/player { Player }
 import ./views/side_view { SideView }
 import ./views/verdict { Verdict }
 import ./views/working_panel { WorkingPanel }
@@ -36,7 +37,7 @@ view Page() {
       <aside class="sidebar"><Order/><Ledger/></aside>
       <main>
         <Verdict/>
-        <section class="stage" aria-label="The flight"><SideView/></section>
+        <section class="stage" aria-label="The flight"><SideView/><Player/></section>
         <Levels/>
       </main>
     </div>

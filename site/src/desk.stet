@@ -17,6 +17,7 @@ pub live reckoning = Forecast(@planned)
 pub live shown = @reckoning.now.fed(@feed)
 
 pub fn choose_feed(chosen: Feed) {
+  playback.glide_from(playback.picture)
   @feed = chosen
   unfolding.forget()
 }

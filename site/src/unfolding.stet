@@ -1,5 +1,6 @@
 // Which figure has been unfolded, and how far.
 import ./desk
+import ./playback
 import ./rules/sheet { Figure }
 import ./rules/working { trail_from }
 
@@ -15,6 +16,7 @@ pub var opener = ""
 pub fn open(figure: Figure, button: Str) {
   @trail = trail_from(desk.reckoning.paper, figure, first_unfolding)
   @opener = button
+  playback.pause()
   Window.focus("working")
   Window.scroll_into_view(button)
 }

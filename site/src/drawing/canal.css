@@ -1,6 +1,6 @@
-svg {
-  display: block;
-  width: 100%;
+svg { display: block; width: 100%; }
+
+.sky {
   background: linear-gradient(light-dark(#d8ebf2, #111d2b), light-dark(#fdf1d8, #33303c) 60%);
 }
 
@@ -23,6 +23,19 @@ svg {
 .gate { fill: light-dark(#33291f, #0d0b09); }
 .beam, .beam-end { stroke: light-dark(#26211c, #0d0b09); stroke-width: 3.5; }
 .beam-end { stroke: #fff; }
+.gate { transition: opacity 0.2s; }
+.gate.open { opacity: 0.2; }
+
+.current { fill: none; stroke: #fff; stroke-width: 2; stroke-linecap: round; stroke-linejoin: round; }
+.bywash { fill: none; stroke: light-dark(#0f7fb0, #8fdcf5); stroke-width: 3; stroke-dasharray: 6 4; }
+
+@media (prefers-reduced-motion: no-preference) {
+  .bywash { animation: run 0.4s linear 12; }
+}
+
+@keyframes run {
+  to { stroke-dashoffset: -10; }
+}
 
 .paint-0 { --paint: #1f5fa8; }
 .paint-1 { --paint: #d98218; }

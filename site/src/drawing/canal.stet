@@ -1,6 +1,8 @@
 // The drawing of the flight, from the hills at the back to the gates at the front.
 import ../playback
 import ../rules/boats { Boat }
+import ../rules/passage { Place }
+import ../rules/water { Flow }
 import ./profile { Profile, Span, units_per_cm }
 
 // How far a wall stands above the highest water.
@@ -9,7 +11,12 @@ const freeboard = 6.0
 pub view Canal() {
   shape = playback.shape
 
-  <svg viewBox="0 0 {shape.width} {shape.height}" role="img" aria-label="Side view of the flight">
+  <svg
+    class="sky"
+    viewBox="0 0 {shape.width} {shape.height}"
+    role="img"
+    aria-label="Side view of the flight"
+  >
     <Landscape shape={shape}/>
     for at, span in shape.reaches key at { <Wall span={span} class="piling"/> }
     for at, span in shape.locks key at { <Wall span={span} fill="url(#bricks)"/> }
@@ -20,10 +27,43 @@ pub view Canal() {
     }
     <path class="ground" d={shape.ground()}/>
     for at, span in shape.locks key at {
-      <Gate x={span.left} span={span}/>
-      <Gate x={span.right} span={span}/>
+      <Gate x={span.left} span={span} is_open={is_passing(at, at)}/>
+      <Gate x={span.right} span={span} is_open={is_passing(at, at + 1)}/>
     }
+    if playback.step.flow is some(flow) and flow.amount.value > 0 { <Currents flow={flow}/> }
   </svg>
+}
+
+// Whether the boat has just moved between a lock and a reach, in either direction.
+fn is_passing(lock: Size, reach: Size) -> Bool {
+  came_from = playback.came_from else return false
+  outside: Place = if reach == 0 {
+    :summit
+  } else if reach == playback.shape.locks.size {
+    :river
+  } else {
+    :pound(reach - 1)
+  }
+
+  ends = [came_from, playback.step.place]
+  ends.has(:lock(lock)) and ends.has(outside)
+}
+
+// An arrow through the gate whose paddles are drawn, and a stream round each lock whose weir runs.
+view Currents(flow: Flow) {
+  reaches = playback.shape.reaches
+  lock = playback.shape.locks[flow.lock]
+  x = if flow.paddles == :fill { lock.left } else { lock.right }
+  y = reaches[if flow.paddles == :fill { flow.lock } else { flow.lock + 1 }].bed - 8.0
+
+  <path class="current" d="M{x - 13.0} {y}h26m-6 -4l6 4l-6 4"/>
+  for spill in flow.spills key spill.pound {
+    (above, below) = (reaches[spill.pound + 1], reaches[spill.pound + 2])
+    <path
+      class="bywash"
+      d="M{above.right - 12.0} {above.crest}H{below.left}q14 0 16 {below.crest - above.crest}"
+    />
+  }
 }
 
 view Landscape(shape: Profile) {
@@ -86,10 +126,10 @@ view Pool(span: Span, surface: F64?, ...rect) {
   <line class="surface" x1={span.left} x2={span.right} y1={top} y2={top}/>
 }
 
-view Gate(x: F64, span: Span) {
+view Gate(x: F64, span: Span, is_open: Bool) {
   top = span.crest - freeboard - 3.0
 
-  <g class="gate" transform="translate({x} {top})">
+  <g class="gate" class.open={is_open} transform="translate({x} {top})">
     <rect x="-2.5" width="5" height={span.bed - top}/>
     <path class="beam" d="M-3 0L19 -4"/>
     <path class="beam-end" d="M15 -3.3L21 -4.4"/>

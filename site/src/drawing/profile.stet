@@ -54,15 +54,15 @@ fn reach_widths(measured: Flight) -> List<F64> {
   widths.map(width => width + spare / F64(widths.size))
 }
 
-// The outline of the ground, as an SVG path.
+// The outline of the ground, as an SVG path. It overhangs the picture, to hide its other edges.
 pub fn Profile.ground(self) -> Text {
-  var path = "M0 {@height}"
+  var path = "M-2 {@height + 2.0}"
   for at, reach in @reaches {
     path.add(" V{reach.bed} H{reach.right}")
     if @locks.get(at) is some(lock) { path.add(" V{lock.bed} H{lock.right}") }
   }
 
-  "{path} V{@height} Z"
+  "{path} h2 V{@height + 2.0} Z"
 }
 
 // The outline of land behind the canal that stands `rise` above it, and slopes down past each lock.

@@ -33,4 +33,19 @@ pub fn Scene.new(shape: Profile, step: Step, boat: Boat?) -> Scene {
   Scene { reaches, locks, boat_x: span.middle(), waterline }
 }
 
+// The scene part of the way to the next, setting off and arriving gently.
+pub fn Scene.toward(self, next: Scene, progress: F64) -> Scene {
+  share = progress * progress * (3.0 - 2.0 * progress)
+  Scene {
+    reaches: each_between(@reaches, next.reaches, share),
+    locks: each_between(@locks, next.locks, share),
+    boat_x: between(@boat_x, next.boat_x, share),
+    waterline: between(@waterline, next.waterline, share),
+  }
+}
+
+fn each_between(from: [F64], to: [F64], share: F64) -> List<F64> {
+  List.filled_by(to.size, at => between(from[at], to[at], share))
+}
+
 fn between(from: F64, to: F64, share: F64) -> F64 { from + (to - from) * share }

@@ -35,6 +35,10 @@ fn Step.depth_under_boat(self, pound: Size) -> Figure? {
   if @place == :pound(pound) { @basins.get(pound)?.depth } else { none }
 }
 
+pub fn Step.is_aground(self, needs: Figure) -> Bool {
+  @place is :pound(pound) and @basins[pound].depth.value < needs.value
+}
+
 // A boat that grounds is taken to be hauled through, so that the rest of the morning can be seen.
 pub fn Passage.new(
   edit paper: Sheet,

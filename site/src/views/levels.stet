@@ -85,7 +85,7 @@ view TurnCell(turn: Turn, at: Int, field: Str) {
   if field == "boat" {
     <button
       class="plain passage"
-      aria-current={at == playback.position.turn}
+      aria-current={at == playback.turn_index}
       data-tip="Show in the side view"
       on.click={show_in_side_view(at)}
     >

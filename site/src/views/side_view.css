@@ -1,4 +1,9 @@
 .side-view { overflow: auto hidden; }
+
+@media (prefers-reduced-motion: no-preference) {
+  .side-view { scroll-behavior: smooth; }
+}
+
 .picture { position: relative; }
 
 .lock-label, .pound-label, .end-label {

@@ -5,8 +5,16 @@ import ./amount { Amount }
 
 // Below this scale the labels would collide, so the picture scrolls instead of shrinking.
 const least_pixels_per_unit = 0.8
+const half_a_phone = 180.0
 
 pub view SideView() {
+  task keep_boat_in_sight {
+    restart on playback.settled.boat_x
+
+    left = playback.settled.boat_x * least_pixels_per_unit - half_a_phone
+    Window.scroll("side-view", left.to_int_clamped(0, 10_000), 0)
+  }
+
   <div id="side-view" class="side-view">
     <div class="picture" style.min-width="{playback.shape.width * least_pixels_per_unit}px">
       <Canal/>

@@ -1,4 +1,4 @@
-import test_tabs { BrowserTab, css }
+import test_tabs { BrowserTab, css, wait }
 import ../drawing/profile { units_per_cm }
 import ../reading { open_with }
 import ../rules/fixtures { small_plan }
@@ -30,6 +30,9 @@ test "the picture opens on the first grounding, with each pound at its depth" {
 test "running water down shows the same moment, with the boat afloat" {
   tab = open_with(small_plan([(:up, 0.6), (:up, 0.8)]))
   tab.click("With water run down")
+  wait(400ms)
+  expect 60.0 < drawn_depth(tab, 1) < 90.0
+  wait(1s)
   expect drawn_depth(tab, 1) == 90.0
   expect not tab.is_visible("grounds here") and tab.count(css(".unmet")) == 0
 }
