@@ -6,6 +6,8 @@
   --font-heading: "Iowan Old Style", "Palatino Linotype", Palatino, Georgia, "Liberation Serif", serif;
   --radius: 6px;
   --gutter: clamp(0.75rem, 2vw, 1.5rem);
+  --old-order: light-dark(#6b3fa0, #c9adf0);
+  --old-order-soft: light-dark(#f0e8fa, #2f2540);
   --highlight: light-dark(#ffe9a3, #5c4a12);
 }
 

@@ -24,7 +24,7 @@ fn obey(shortcut: Shortcut) {
   match shortcut {
     :undo => desk.step_back()
     :redo => desk.step_forward()
-    :dismiss => unfolding.close()
+    :dismiss => if desk.picked is none { unfolding.close() } else { desk.unpick() }
   }
 }
 

@@ -2,9 +2,10 @@
 import storage
 import extra/undo
 import ./playback
+import ./rules/boats { Boat }
 import ./rules/forecast { Forecast }
 import ./rules/morning { Feed }
-import ./rules/plan { Plan }
+import ./rules/plan { Plan, swapped }
 import ./rules/sample { sample_plan }
 import ./unfolding
 
@@ -13,8 +14,15 @@ pub live planned = @saved.value
 pub var history = undo.History<Plan>.new(max_steps: 200)
 pub var feed = Feed.unaided
 
-pub live reckoning = Forecast(@planned)
+// The plan as it was before the last change, if that only changed the order of the boats.
+var before_reorder: Plan? = none
+
+// The id of a boat that's waiting for another to swap with.
+pub var picked: Int? = none
+
+pub live reckoning = Forecast(@planned, earlier: @before_reorder)
 pub live shown = @reckoning.now.fed(@feed)
+pub live shown_before = @reckoning.compared?.before.fed(@feed)
 
 pub fn choose_feed(chosen: Feed) {
   playback.glide_from(playback.picture)
@@ -27,6 +35,34 @@ pub fn change(next: Plan) {
 
   @history.record(@planned)
   adopt(next)
+}
+
+pub fn reorder(order: [Boat]) {
+  if order == @planned.boats { return }
+
+  before = copy @planned
+  change(Plan { ..before, boats: order })
+  @before_reorder = before
+}
+
+// Picks one boat of a swap. The second pick makes it, and picking the same boat again calls it off.
+pub fn pick(id: Int) {
+  first = @planned.boats.find_where(boat => boat.id == @picked) else {
+    @picked = id
+    return
+  }
+
+  second = @planned.boats.find_where(boat => boat.id == id) else return
+  unpick()
+  reorder(swapped(@planned.boats, first, second))
+}
+
+pub fn unpick() { @picked = none }
+
+// This leads to a new sheet, on which an unfolded figure's line number would mean something else.
+pub fn stop_comparing() {
+  @before_reorder = none
+  unfolding.forget()
 }
 
 pub fn step_back() {
@@ -50,8 +86,8 @@ fn hear_other_tab() {
   forget_last_plan()
 }
 
-// A new plan has a new sheet, on which the old figures' line numbers mean something else.
 fn forget_last_plan() {
-  unfolding.forget()
+  stop_comparing()
+  unpick()
   playback.reset()
 }

@@ -1,7 +1,7 @@
 // Every figure that the page can show for a plan, worked out on one sheet.
 import ./morning { Feed, Morning }
 import ./plan { Plan }
-import ./sheet { Sheet }
+import ./sheet { Figure, Sheet }
 
 // One order of boats, reckoned both with and without water run down.
 pub data Outlook { unaided: Morning, aided: Morning }
@@ -19,10 +19,32 @@ pub fn Outlook.fed(self, feed: Feed) -> read Morning {
   }
 }
 
-pub data Forecast { paper: Sheet, now: Outlook }
+// How the water that's drawn from the summit has changed, counting what's run down.
+pub type Change = less(Figure) | same | more(Figure)
 
-pub fn Forecast.new(planned: Plan) -> Forecast {
+pub data Comparison { before: Outlook, change: Change }
+
+pub data Forecast { paper: Sheet, now: Outlook, compared: Comparison? }
+
+// `earlier` is the same plan with its boats in an older order.
+pub fn Forecast.new(planned: Plan, earlier: Plan? = none) -> Forecast {
   var paper = Sheet()
   now = Outlook(edit paper, planned, "")
-  Forecast { paper, now }
+  compared = earlier.map(old_plan => compare(edit paper, old_plan, now))
+  Forecast { paper, now, compared }
+}
+
+fn compare(edit paper: Sheet, earlier: Plan, now: Outlook) -> Comparison {
+  before = Outlook(edit paper, earlier, "Old order: ")
+  (old_cost, cost) = (before.aided.account.entered, now.aided.account.entered)
+  paper.heading = "The two orders compared"
+  change: Change = if cost.value < old_cost.value {
+    :less(paper.volume("Saved by this order", :minus(old_cost, cost)))
+  } else if cost.value > old_cost.value {
+    :more(paper.volume("Lost by this order", :minus(cost, old_cost)))
+  } else {
+    :same
+  }
+
+  Comparison { before, change }
 }

@@ -33,3 +33,15 @@ pub fn Plan.with_changed_boat(self, changed: Boat) -> Plan {
 pub fn Plan.without_boat(self, id: Int) -> Plan {
   Plan { ..self, boats: @boats.filter(boat => boat.id != id) }
 }
+
+pub fn swapped(order: [Boat], first: Size, second: Size) -> List<Boat> {
+  require first < order.size and second < order.size
+  claim result.size == order.size
+    and result[first] == order[second]
+    and result[second] == order[first]
+  claim every at in 0..order.size { at == first or at == second or result[at] == order[at] }
+
+  var changed: List<Boat> = order
+  changed.swap(first, second)
+  changed
+}

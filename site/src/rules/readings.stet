@@ -15,3 +15,11 @@ pub fn reading(turn: Turn, pound: Size) -> Reading? {
     run: turn.run_to(pound),
   }
 }
+
+// The same boat's reading in an older order, unless it would show the very same numbers.
+pub fn old_reading(turn: Turn, before: Turn, pound: Size) -> Reading? {
+  was = try reading(before, pound)
+  if was.numbers() == reading(turn, pound)?.numbers() { none } else { was }
+}
+
+fn Reading.numbers(self) -> (Int, Int?, Int?) { (@depth.value, @leaves?.value, @run?.value) }

@@ -2,14 +2,10 @@
 import fields
 import extra/data_table { Column, column }
 import ../desk
-import ../playback
-import ../rules/account { Account }
 import ../rules/flight { Pound }
-import ../rules/morning { Feed, Turn }
-import ../rules/readings { Reading, reading }
-import ../rules/vessels { Basin }
-import ./amount { Amount }
-import ./order { Arrow }
+import ../rules/morning { Feed }
+import ./level_cells { DawnCell, NoonCell, TurnCell }
+import ./old_order { OldOrder }
 
 type Kind = dawn | passage | noon
 
@@ -51,6 +47,7 @@ pub view Levels() {
         }
       </div>
     </header>
+    <OldOrder/>
     <data_table.Table table={@levels} label="Levels" cards={false} class="pin-first">
       view cell(row, field) {
         match row.kind {
@@ -63,67 +60,4 @@ pub view Levels() {
       }
     </data_table.Table>
   </section>
-}
-
-view DawnCell(field: Str) {
-  if field == "boat" { <span class="hour">"At dawn"</span> }
-  <DepthCell basins={desk.shown.dawn.basins} field={field}/>
-}
-
-view NoonCell(field: Str) {
-  if field == "boat" { <span class="hour">"By noon"</span> }
-  <DepthCell basins={desk.shown.noon.basins} field={field}/>
-  <AccountCell closed={desk.shown.account} field={field}/>
-}
-
-fn show_in_side_view(turn: Int) {
-  playback.show_turn(turn)
-  Window.scroll_into_view("side-view")
-}
-
-view TurnCell(turn: Turn, at: Int, field: Str) {
-  if field == "boat" {
-    <button
-      class="plain passage"
-      aria-current={at == playback.turn_index}
-      data-tip="Show in the side view"
-      on.click={show_in_side_view(at)}
-    >
-      <Arrow direction={turn.boat.direction}/>
-      {turn.boat.name}
-    </button>
-  }
-  if field == "needs" { <Amount figure={turn.passage.needs} bare/> }
-  if pound_of(field) is some(pound) and reading(turn, pound) is some(found) {
-    <ReadingCell found={found}/>
-  }
-  <AccountCell closed={turn.account} field={field}/>
-}
-
-fn pound_of(field: Str) -> Size? { Size.of(try field.to_int()) }
-
-view DepthCell(basins: [Basin], field: Str) {
-  if pound_of(field) is some(pound) and basins.get(pound) is some(basin) {
-    <Amount figure={basin.depth} bare/>
-  }
-}
-
-view AccountCell(closed: Account, field: Str) {
-  if field == "entered" { <Amount figure={closed.entered} bare/> }
-  if field == "left" { <Amount figure={closed.left} bare/> }
-}
-
-view ReadingCell(found: Reading) {
-  <div class.aground={found.short_by is not none} class.fed={found.run is not none}>
-    <Amount figure={found.depth} bare/>
-    if found.leaves is some(leaves) {
-      <span class="leaves">" → "<Amount figure={leaves} bare/></span>
-    }
-  </div>
-  if found.short_by is some(short_by) {
-    <div class="remark short">"aground by "<Amount figure={short_by} bare/></div>
-  }
-  if found.run is some(run) {
-    <div class="remark run"><Amount figure={run}/>" run in"</div>
-  }
 }

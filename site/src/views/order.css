@@ -17,6 +17,11 @@
 .boat input:invalid { border-color: var(--destructive); }
 .way { gap: 0.15rem; justify-content: start; padding-inline: 0.25rem; }
 
+/* The prompt stays on one line, so that the rows keep still between the two picks of a swap. */
+hgroup b { display: block; overflow: hidden; color: var(--old-order); text-overflow: ellipsis; white-space: nowrap; }
+.swap.invited { background: var(--old-order-soft); color: var(--old-order); }
+.swap[aria-pressed="true"] { background: var(--old-order); color: var(--background); }
+
 .new-boat { display: grid; grid-template-columns: minmax(0, 1fr) 5.4rem 4rem; gap: 0.5rem; }
 .new-boat :is(input, select) { width: 100%; min-width: 0; }
 .new-boat > :is(button, small) { grid-column: 1 / -1; justify-self: stretch; }

@@ -6,7 +6,7 @@ import widgets/toasts
 import ../desk
 import ../rules/boats { Boat, Direction, draft_rule, read_draft }
 import ../rules/flight { Name }
-import ../rules/plan { Plan, most_boats }
+import ../rules/plan { most_boats }
 
 const name_rule = "Give the boat a name."
 
@@ -14,7 +14,13 @@ pub view Order() {
   <section class="order" tabindex="-1">
     <hgroup>
       <h2>"This morning’s boats"</h2>
-      <p>"In the order they’ll go, with drafts in m."</p>
+      <p aria-live="polite">
+        if desk.planned.boats.first_where(boat => boat.id == desk.picked) is some(first) {
+          <b>"Swap {first.name} with which boat?"</b>
+        } else {
+          "In order, with drafts in m. Try swapping two."
+        }
+      </p>
     </hgroup>
     <Sortable
       items={desk.planned.boats}
@@ -37,7 +43,7 @@ pub view Order() {
 fn move_boat(move: sortable.Move<Int>) {
   var order = copy desk.planned.boats
   move.apply(edit order, boat => boat.id)
-  desk.change(Plan { ..desk.planned, boats: order })
+  desk.reorder(order)
 }
 
 fn amend(changed: Boat) { desk.change(desk.planned.with_changed_boat(changed)) }
@@ -75,6 +81,16 @@ view BoatRow(boat: Boat) {
       value="{boat.draft}"
       on.change={set_draft(value)}
     />
+    <button
+      class="ghost icon small swap"
+      class.invited={desk.picked is not none}
+      aria-label="Swap {boat.name}"
+      aria-pressed={desk.picked == boat.id}
+      data-tip="Swap"
+      on.click={desk.pick(boat.id)}
+    >
+      <Icon name={icons.arrow_up_down}/>
+    </button>
     <button
       class="ghost icon small"
       aria-label="Remove {boat.name}"

@@ -1,0 +1,76 @@
+import test_tabs { BrowserTab, css }
+import ../reading { boat_names, cell, open_with, row, sums }
+import ../rules/fixtures { small_plan }
+
+with test_tabs
+
+// B grounds behind A, unless C comes down between them.
+fn three_boats() -> BrowserTab {
+  open_with(small_plan([(:up, 0.6), (:up, 0.7), (:down, 0.6)]))
+}
+
+fn after_swap() -> BrowserTab {
+  tab = three_boats()
+  tab.click("Swap B")
+  tab.click("Swap C")
+  tab
+}
+
+test "each changed step has the old order's figure beside it, and no other step does" {
+  tab = after_swap()
+  expect row(tab, 1) == "A | 0.70 | 1.00 | 1.25 | 100.00 | 0.00"
+  expect row(tab, 2) == "C was no. 3 | 0.70 | 1.20 was 1.00 | 1.30 | 0.00 | 200.00 was 250.00"
+  expect row(tab, 3)
+    == "B was no. 2 | 0.80 | 0.80 was 0.60 → 0.80 aground by 0.20 | 1.25 was 1.20 → 1.30 | 100.00 | 0.00 was 150.00"
+  expect row(tab, 4) == "By noon |  | 0.80 was 1.00 | 1.25 was 1.30 | 200.00 | 200.00 was 400.00"
+
+  tab.click("With water run down")
+  expect cell(tab, 3, 2) == "0.80 was 0.80 → 1.00 100.00 m³ run in"
+  expect cell(tab, 3, 4) == "100.00 was 200.00"
+}
+
+test "the two orders' costs are summed up, whichever is better" {
+  tab = after_swap()
+  expect tab.texts(css(".old-order p")) == [
+    "The old order grounds 1 boat. With 100.00 m³ run down, it draws 300.00 m³ from the summit.",
+    "This order floats every boat, and draws 200.00 m³ from the summit, which is 100.00 m³ less.",
+  ]
+
+  tab.click("Swap B")
+  tab.click("Swap C")
+  expect tab.texts(css(".old-order p"))[1]
+    .ends_with("300.00 m³ from the summit, which is 100.00 m³ more.")
+}
+
+test "an old figure unfolds into the old order's working" {
+  tab = after_swap()
+  tab.click(css(".was .amount", text: "0.60"))
+  expect sums(tab)[0] == "300.00 m³ ÷ 500.0 m² = 0.60 m"
+  expect tab.texts(css("#sum-0 > small")) == ["Old order: B going up"]
+  tab.click("Keep this order")
+  expect sums(tab).is_empty()
+}
+
+test "the comparison ends when the order is kept, put back or otherwise changed" {
+  tab = after_swap()
+  (button, order) = each(("Keep this order", "ACB"), ("Put it back", "ABC"), ("Remove A", "CB"))
+  tab.click(button)
+  expect boat_names(tab).join("") == order and tab.count(css(".was, .old-order")) == 0
+}
+
+test "a swap that's half made can be called off" {
+  tab = three_boats()
+  tab.click("Swap A")
+  expect tab.is_visible("Swap A with which boat?")
+  if each(true, false) { tab.press("escape") } else { tab.click("Swap A") }
+  tab.click("Swap C")
+  expect boat_names(tab) == ["A", "B", "C"] and tab.is_disabled("Undo")
+}
+
+test "moving a boat by its handle is compared too" {
+  tab = three_boats()
+  tab.press_in("Move B", "space")
+  tab.press("down")
+  tab.press("space")
+  expect cell(tab, 2, 0) == "C was no. 3"
+}
