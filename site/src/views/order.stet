@@ -7,6 +7,7 @@ import ../desk
 import ../rules/boats { Boat, Direction, draft_rule, read_draft }
 import ../rules/flight { Name }
 import ../rules/plan { most_boats }
+import ./best_swap { BestSwap }
 
 const name_rule = "Give the boat a name."
 
@@ -32,6 +33,7 @@ pub view Order() {
     >
       view row(boat) { <BoatRow boat={boat}/> }
     </Sortable>
+    <BestSwap/>
     if desk.planned.is_full() {
       <p class="muted">"That’s {most_boats} boats, which is as many as a morning holds."</p>
     } else {

@@ -1,0 +1,34 @@
+import icons { Icon }
+import widgets/toasts
+import ../desk
+import ../rules/swaps { Candidate }
+
+// A long morning has nearly 200 swaps to try, so the page gets a turn after each boat's share.
+action make_best_swap() {
+  skip if running
+
+  planned = copy desk.planned
+  var best = Candidate(planned)
+  for second in 0..planned.boats.size {
+    for first in 0..second { best.consider(planned, first, second) }
+    await sleep(1ms)
+    if desk.planned != planned { return }
+  }
+
+  if best.planned == planned {
+    toasts.show("No single swap does better than this order.")
+  } else {
+    desk.reorder(best.planned.boats)
+  }
+}
+
+pub view BestSwap() {
+  <button
+    disabled={desk.planned.boats.size < 2}
+    aria-busy={make_best_swap.running}
+    on.click={make_best_swap()}
+  >
+    <Icon name={icons.arrow_up_down}/>
+    "Try the best swap"
+  </button>
+}
