@@ -1,4 +1,3 @@
-import icons { Icon }
 import widgets/shortcuts { Command }
 import widgets/toasts
 import widgets/tooltips
@@ -6,6 +5,7 @@ import ./desk
 import ./unfolding
 import ./views/ledger { Ledger }
 import ./views/levels { Levels }
+import ./views/masthead { Masthead }
 import ./views/order { Order }
 import ./views/player { Player }
 import ./views/side_view { SideView }
@@ -45,31 +45,4 @@ view Page() {
     <toasts.ToastList/>
     <tooltips.Tooltips/>
   </div>
-}
-
-view Masthead() {
-  <header class="masthead">
-    <h1>"Water Down the Flight"</h1>
-    <p>"Which pound will ground a boat, and how much water would save it?"</p>
-    <div class="row">
-      <button
-        class="ghost icon"
-        aria-label="Undo"
-        data-tip="Undo"
-        disabled={not desk.history.can_undo()}
-        on.click={desk.step_back()}
-      >
-        <Icon name={icons.undo_2}/>
-      </button>
-      <button
-        class="ghost icon"
-        aria-label="Redo"
-        data-tip="Redo"
-        disabled={not desk.history.can_redo()}
-        on.click={desk.step_forward()}
-      >
-        <Icon name={icons.redo_2}/>
-      </button>
-    </div>
-  </header>
 }

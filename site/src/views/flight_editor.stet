@@ -1,0 +1,133 @@
+// A form for the flight's measurements. It works on a copy, so nothing changes until it's saved.
+import icons { Icon }
+import widgets/dialog
+import ../desk
+import ../rules/flight { Flight, Lock, Pound, most_locks }
+import ../rules/plan { Plan }
+
+pub view FlightEditor(on.close) {
+  var locks = desk.planned.flight.locks
+  var pounds = desk.planned.flight.pounds
+  var allowance = desk.planned.allowance
+
+  fn add_lock() {
+    number = @locks.size
+    @pounds.push(Pound {
+      name: "Pound {number}",
+      length: 100,
+      width: 9.0,
+      weir_height: 1.5,
+      starts_below_weir: 0.0,
+    })
+
+    @locks.push(Lock {
+      name: "Lock {number + 1}",
+      length: 22,
+      width: 2.2,
+      fall: 2.0,
+      starts_full: false,
+    })
+  }
+
+  // A lock takes the pound above it away too, or the one below if it's the top lock.
+  fn remove_lock(at: Int) {
+    _ = @locks.remove(at)
+    _ = @pounds.remove(max(0, at - 1))
+  }
+
+  fn save() {
+    measured = Flight { locks: @locks, pounds: @pounds }
+    desk.change(Plan { ..desk.planned, flight: measured, allowance: @allowance })
+    on.close()
+  }
+
+  // A stray click outside an AlertDialog doesn't close it, and so doesn't lose what was typed.
+  <dialog.AlertDialog class="flight-editor" aria-label="The flight" on.close={on.close()}>
+    <form on.submit={save()}>
+      <hgroup>
+        <h2>"The flight, from the summit down"</h2>
+        <p>
+          "Everything is in meters. A pound is taken to be a box, with upright sides and a flat bed."
+        </p>
+      </hgroup>
+      <div class="parts">
+        for at, lock in @locks key (@locks.size, at) {
+          <div class="part lock">
+            <LockFields lock={edit @locks[at]} number={at + 1}/>
+            <button
+              type="button"
+              class="ghost icon small"
+              aria-label="Remove {lock.name}"
+              data-tip="Remove it, and the pound {if at == 0 { "below" } else { "above" }}"
+              disabled={@locks.size == 2}
+              on.click={remove_lock(at)}
+            >
+              <Icon name={icons.x}/>
+            </button>
+          </div>
+          if at < @pounds.size {
+            <div class="part pound"><PoundFields pound={edit @pounds[at]} number={at + 1}/></div>
+          }
+        }
+      </div>
+      <div class="row extras">
+        <button type="button" disabled={@locks.size == most_locks} on.click={add_lock()}>
+          <Icon name={icons.plus}/> "Add a pound and a lock"
+        </button>
+        <label class="allowance">
+          "Allowance under the keel"
+          <input type="number" required min="0" max="0.3" step="0.01" value={edit @allowance}/>
+        </label>
+      </div>
+      <footer>
+        <button type="button" on.click={on.close()}>"Cancel"</button>
+        <button class="primary">"Save"</button>
+      </footer>
+    </form>
+  </dialog.AlertDialog>
+}
+
+view LockFields(edit lock: Lock, number: Int) {
+  <div class="fields" role="group" aria-label="Lock {number}">
+    <label>"Lock" <input required maxlength="24" value={edit @lock.name}/></label>
+    <label>
+      "Length" <input type="number" required min="10" max="60" value={edit @lock.length}/>
+    </label>
+    <label>
+      "Width" <input type="number" required min="2" max="8" step="0.1" value={edit @lock.width}/>
+    </label>
+    <label>
+      "Fall" <input type="number" required min="0.5" max="6" step="0.01" value={edit @lock.fall}/>
+    </label>
+    <label class="tick">
+      <input type="checkbox" checked={edit @lock.starts_full}/> "Full at dawn"
+    </label>
+  </div>
+}
+
+view PoundFields(edit pound: Pound, number: Int) {
+  <div class="fields" role="group" aria-label="Pound {number}">
+    <label>"Pound" <input required maxlength="24" value={edit @pound.name}/></label>
+    <label>
+      "Length" <input type="number" required min="20" max="2000" value={edit @pound.length}/>
+    </label>
+    <label>
+      "Width" <input type="number" required min="4" max="30" step="0.1" value={edit @pound.width}/>
+    </label>
+    <label>
+      "Depth at weir"
+      <input type="number" required min="1" max="2" step="0.01" value={edit @pound.weir_height}/>
+    </label>
+    <label>
+      "Below it at dawn"
+      <input
+        type="number"
+        required
+        min="0"
+        max="1"
+        step="0.01"
+        value={edit @pound.starts_below_weir}
+      />
+    </label>
+  </div>
+}

@@ -1,0 +1,71 @@
+import test_tabs { BrowserTab, css }
+import ../reading { boat_names, cell, open_with, row }
+import ../rules/fixtures { small_plan }
+
+with test_tabs
+
+const unchanged = "A | 0.70 | 1.10 | 1.25 | 100.00 | 300.00"
+
+fn editing() -> BrowserTab {
+  tab = open_with(small_plan([(:down, 0.6)]))
+  tab.click("Edit the flight")
+  tab
+}
+
+// A part's fields are counted from 1, which is its name.
+fn field(part: Str, number: Int) -> Text {
+  css("[aria-label='{part}'] label:nth-child({number}) input")
+}
+
+test "each of a lock's and a pound's measurements reaches the table" {
+  tab = editing()
+  for at, typed in ["Head", "30", "2.0", "1.5"] { tab.type(field("Lock 1", at + 1), typed) }
+  for at, typed in ["Basin", "100", "9", "1.8", "0.6"] { tab.type(field("Pound 1", at + 1), typed) }
+  tab.click(field("Lock 2", 5))
+  tab.type("Allowance under the keel", "0.25")
+  tab.click("Save")
+
+  // Basin gains 90 m³ over its 900 m², and Deep now stands full, so it takes nothing.
+  expect cell(tab, 0, 2) == "1.20"
+  expect row(tab, 1) == "A | 0.85 | 1.30 | 1.25 | 90.00 | 250.00"
+  expect tab.texts(css(".lock-label b, .pound-label b"))
+    == ["Head", "Deep", "Foot", "Basin", "Lower"]
+}
+
+test "a form that's abandoned changes nothing, and starts afresh next time" {
+  tab = editing()
+  tab.type(field("Lock 1", 2), "30")
+  if each(true, false) { tab.press("escape") } else { tab.click("Cancel") }
+  expect row(tab, 1) == unchanged
+  tab.click("Edit the flight")
+  expect tab.value(field("Lock 1", 2)) == "20"
+}
+
+test "a blank or impossible entry can't be saved" {
+  tab = editing()
+  (number, typed) = each((1, " "), (2, ""), (2, "5"), (3, "2.25"), (4, "0"))
+  tab.type(field("Lock 1", number), typed)
+  tab.click("Save")
+  tab.click("Cancel")
+  expect row(tab, 1) == unchanged and tab.is_disabled("Undo")
+}
+
+test "a flight can shrink to two locks and grow to eight" {
+  tab = editing()
+  tab.click("Remove Deep")
+  expect tab.is_disabled("Remove Top")
+  for _ in 0..6 { tab.click("Add a pound and a lock") }
+  expect tab.is_disabled("Add a pound and a lock")
+  tab.click("Save")
+  expect tab.texts(css(".lock-label b"))[..3] == ["Top", "Foot", "Lock 3"]
+  expect tab.texts(css(".pound-label b"))[..2] == ["Lower", "Pound 2"]
+  expect tab.count(css(".lock-label")) == 8
+}
+
+test "going back to the sample can be undone" {
+  tab = open_with(small_plan([(:down, 0.6)]))
+  tab.click("Back to the sample")
+  expect boat_names(tab).size == 6
+  tab.click("Undo")
+  expect row(tab, 1) == unchanged
+}
