@@ -45,8 +45,15 @@ main, .sidebar { display: grid; grid-template-columns: minmax(0, 1fr); gap: 0.9r
 
 .stage { overflow: hidden; border: 1px solid var(--border); border-radius: var(--radius); background: var(--card); }
 
+.assumptions { font-size: 0.85rem; }
+.assumptions ul { max-width: 46rem; color: var(--muted-foreground); }
+
 @media (width < 62rem) {
   .page { grid-template-columns: minmax(0, 1fr); }
+  .masthead .row { margin: 0.4rem 0 0; }
+
+  /* The answer and the picture come first, and the boats follow the table that they change. */
+  .sidebar { order: 1; grid-template-columns: repeat(auto-fit, minmax(18rem, 1fr)); align-items: start; }
 }
 
 /* A figure that unfolds. */
@@ -67,6 +74,7 @@ button.amount:hover { text-decoration: underline solid; }
 
 button.amount[aria-expanded="true"] {
   background: var(--highlight);
+  color: var(--foreground);
   box-shadow: 0 0 0 2px var(--highlight);
 }
 

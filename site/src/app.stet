@@ -3,6 +3,7 @@ import widgets/toasts
 import widgets/tooltips
 import ./desk
 import ./unfolding
+import ./views/assumptions { Assumptions }
 import ./views/ledger { Ledger }
 import ./views/levels { Levels }
 import ./views/masthead { Masthead }
@@ -39,6 +40,7 @@ view Page() {
         <Verdict/>
         <section class="stage" aria-label="The flight"><SideView/><Player/></section>
         <Levels/>
+        <Assumptions/>
       </main>
     </div>
     <WorkingPanel/>

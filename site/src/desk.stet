@@ -10,7 +10,11 @@ import ./rules/sample { sample_plan }
 import ./unfolding
 
 live saved = storage.slot("plan", sample_plan, on.outside_change: hear_other_tab())
-pub live planned = @saved.value
+
+// The plan with an entry that's still being typed, which is shown but not yet saved.
+var pending: Plan? = none
+
+pub live planned = @pending else @saved.value
 pub var history = undo.History<Plan>.new(max_steps: 200)
 pub var feed = Feed.unaided
 
@@ -30,10 +34,17 @@ pub fn choose_feed(chosen: Feed) {
   unfolding.forget()
 }
 
-pub fn change(next: Plan) {
-  if next == @planned { return }
+pub fn preview(unsaved: Plan?) {
+  if unsaved == @pending { return }
 
-  @history.record(@planned)
+  forget_last_plan()
+  @pending = unsaved
+}
+
+pub fn change(next: Plan) {
+  if next == @saved.value { return preview(none) }
+
+  @history.record(@saved.value)
   adopt(next)
 }
 
@@ -87,6 +98,7 @@ fn hear_other_tab() {
 }
 
 fn forget_last_plan() {
+  @pending = none
   stop_comparing()
   unpick()
   playback.reset()

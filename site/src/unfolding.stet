@@ -29,7 +29,7 @@ pub fn follow(position: Size, term: Figure) {
 }
 
 pub fn close() {
-  Window.focus(@opener)
+  if not @trail.is_empty() { Window.focus(@opener) }
   forget()
 }
 

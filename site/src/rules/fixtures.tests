@@ -1,8 +1,8 @@
 // Flights for the tests. The small one is in round numbers, so that answers can be worked by hand.
 import random
 import ./boats { Boat, Direction, Draft }
-import ./flight { Fall, Flight, Lock, Meters, Pound, RoughMeters }
-import ./plan { Plan }
+import ./flight { Fall, Flight, Lock, Meters, Pound, RoughMeters, most_locks }
+import ./plan { Plan, most_boats }
 
 // Its chamber is 50 m², so each meter of fall is 50 m³.
 pub fn lock(name: Str, fall: Fall, starts_full: Bool = false) -> Lock {
@@ -77,4 +77,20 @@ pub fn random_plan(seed: u32) -> Plan {
     boats: lettered(traffic),
     allowance: Meters.units(dice.below(15)),
   }
+}
+
+// As many locks and boats as there can be, with long names, and falls that drain some pounds dry.
+pub fn largest_plan() -> Plan {
+  locks = List.filled_by(
+    most_locks,
+    at => lock("Upper Windmill Lane No {at}", if at % 2 == 0 { 0.5 } else { 6.0 }),
+  )
+  pounds = List.filled_by(most_locks - 1, at => Pound {
+    ..upper,
+    name: "Old Gasworks Arm Pound {at}",
+    length: 20 + 40 * at,
+  })
+
+  traffic = List.filled_by(most_boats, at => (Direction.all[min(1, at % 4)], Draft(0.9)))
+  Plan { flight: Flight { locks, pounds }, boats: lettered(traffic), allowance: 0.1 }
 }

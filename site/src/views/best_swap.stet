@@ -24,6 +24,7 @@ action make_best_swap() {
 
 pub view BestSwap() {
   <button
+    class="best-swap"
     disabled={desk.planned.boats.size < 2}
     aria-busy={make_best_swap.running}
     on.click={make_best_swap()}

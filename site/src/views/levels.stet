@@ -19,8 +19,8 @@ fn columns_for(pounds: [Pound]) -> List<Column> {
     column("needs", "Needs", has_data: false),
   ]
   for at, pound in pounds { columns.push(column("{at}", pound.name, has_data: false)) }
-  columns.push(column("entered", "In at top", numeric: true, has_data: false))
-  columns.push(column("left", "Out at bottom", numeric: true, has_data: false))
+  columns.push(column("entered", "In at top, m³", numeric: true, has_data: false))
+  columns.push(column("left", "Out, m³", numeric: true, has_data: false))
   columns
 }
 
@@ -36,7 +36,8 @@ pub view Levels() {
       <hgroup>
         <h2>"Levels, passage by passage"</h2>
         <p>
-          "The least depth each boat meets → the depth it leaves, in m. Water in and out is in m³."
+          "Least depth met → depth left behind, in m. "
+          <b>"Choose any figure to see its arithmetic."</b>
         </p>
       </hgroup>
       <div class="segmented" role="group" aria-label="Morning to show">

@@ -8,7 +8,7 @@ with test_tabs
 test "the table gives the sample morning's levels" {
   tab = open_tab("/")
   expect tab.texts(css(".levels thead th")).join(" | ")
-    == "Passage | Needs | Orchard Pound | Smithy Pound | Long Pound | Kiln Pound | In at top | Out at bottom"
+    == "Passage | Needs | Orchard Pound | Smithy Pound | Long Pound | Kiln Pound | In at top, m³ | Out, m³"
   expect row(tab, 0) == "At dawn |  | 1.35 | 1.47 | 1.32 | 1.30 |  | "
   expect row(tab, 1)
     == "Kingfisher | 0.70 | 1.28 → 1.38 | 1.19 | 1.29 | 0.98 → 1.17 | 116.16 | 0.00"

@@ -14,13 +14,13 @@
 .boat input { min-width: 0; min-height: 1.9rem; height: 1.9rem; padding: 0 0.3rem; text-overflow: ellipsis; }
 .boat input:not(:hover, :focus) { border-color: transparent; background: none; box-shadow: none; }
 .boat input:first-child { font-weight: 600; }
-.boat input:invalid { border-color: var(--destructive); }
 .way { gap: 0.15rem; justify-content: start; padding-inline: 0.25rem; }
 
 /* The prompt stays on one line, so that the rows keep still between the two picks of a swap. */
 hgroup b { display: block; overflow: hidden; color: var(--old-order); text-overflow: ellipsis; white-space: nowrap; }
 .swap.invited { background: var(--old-order-soft); color: var(--old-order); }
 .swap[aria-pressed="true"] { background: var(--old-order); color: var(--background); }
+.order :global(.best-swap:enabled) { background: var(--old-order-soft); color: var(--old-order); }
 
 .new-boat { display: grid; grid-template-columns: minmax(0, 1fr) 5.4rem 4rem; gap: 0.5rem; }
 .new-boat :is(input, select) { width: 100%; min-width: 0; }

@@ -51,23 +51,8 @@ fn move_boat(move: sortable.Move<Int>) {
 fn amend(changed: Boat) { desk.change(desk.planned.with_changed_boat(changed)) }
 
 view BoatRow(boat: Boat) {
-  fn rename(typed: Str) {
-    name = Name.of(unicode.trim(typed)) else return toasts.show(name_rule, kind: :error)
-    amend(Boat { ..boat, name })
-  }
-
-  fn set_draft(typed: Str) {
-    draft = read_draft(typed) else return toasts.show(draft_rule, kind: :error)
-    amend(Boat { ..boat, draft })
-  }
-
   <div class="boat">
-    <input
-      aria-label="Name of {boat.name}"
-      maxlength="24"
-      value="{boat.name}"
-      on.change={rename(value)}
-    />
+    <Entry boat={boat} detail={:boat_name} aria-label="Name of {boat.name}" maxlength="24"/>
     <button
       class="ghost small way"
       aria-label="{boat.name} is going {boat.direction.name}"
@@ -77,12 +62,7 @@ view BoatRow(boat: Boat) {
       <Arrow direction={boat.direction}/>
       {boat.direction.name}
     </button>
-    <input
-      aria-label="Draft of {boat.name}"
-      inputmode="decimal"
-      value="{boat.draft}"
-      on.change={set_draft(value)}
-    />
+    <Entry boat={boat} detail={:draft} aria-label="Draft of {boat.name}" inputmode="decimal"/>
     <button
       class="ghost icon small swap"
       class.invited={desk.picked is not none}
@@ -102,6 +82,48 @@ view BoatRow(boat: Boat) {
       <Icon name={icons.x}/>
     </button>
   </div>
+}
+
+table Detail | rule: Str {
+  boat_name  | name_rule
+  draft      | draft_rule
+}
+
+fn with_typed(boat: Boat, detail: Detail, typed: Str) -> Boat? {
+  match detail {
+    :boat_name => Boat { ..boat, name: try Name.of(unicode.trim(typed)) }
+    :draft => Boat { ..boat, draft: try read_draft(typed) }
+  }
+}
+
+// The page follows each key, so nothing shifts under the click that ends the entry. The entry is
+// saved as one change, and one that ends up invalid leaves the boat as it was.
+view Entry(boat: Boat, detail: Detail, ...input) {
+  var typed: Text? = none
+  live current = if detail == :draft { "{boat.draft}" } else { "{boat.name}" }
+
+  fn follow(text: Str) {
+    @typed = text
+    desk.preview(
+      with_typed(boat, detail, text).map(changed => desk.planned.with_changed_boat(changed))
+    )
+  }
+
+  fn finish() {
+    text = @typed.take() else return
+    if with_typed(boat, detail, text) is some(changed) { return amend(changed) }
+
+    desk.preview(none)
+    toasts.show(detail.rule, kind: :error)
+  }
+
+  <input
+    value={@typed else @current}
+    on.input={follow(value)}
+    on.change={finish()}
+    on.blur={finish()}
+    ...
+  />
 }
 
 // The arrow points the way that the boat crosses the side view.

@@ -49,6 +49,24 @@ test "an impossible draft or a blank name is turned down, with the reason" {
   expect tab.screen().contains("Give the boat a name.")
 }
 
+test "the table follows a draft as it's typed, and the whole entry is one change" {
+  tab = open_with(small_plan([(:up, 0.6)]))
+  tab.type("Draft of A", "1")
+  expect cell(tab, 1, 1) == "1.10" and tab.value("Draft of A") == "1"
+  tab.type("Draft of A", "1.05")
+  tab.press("enter")
+  tab.click("Undo")
+  expect cell(tab, 1, 1) == "0.70" and tab.is_disabled("Undo")
+}
+
+test "an entry that starts well and ends badly leaves the draft as it was" {
+  tab = open_with(small_plan([(:up, 0.6)]))
+  tab.type("Draft of A", "1")
+  tab.type("Draft of A", "105")
+  tab.press("enter")
+  expect cell(tab, 1, 1) == "0.70" and tab.value("Draft of A") == "0.60"
+}
+
 test "a removal can be undone and redone, and outlasts a reload" {
   tab = open_with(small_plan([(:up, 0.6), (:down, 0.6)]))
   expect tab.is_disabled("Undo")

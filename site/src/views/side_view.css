@@ -8,14 +8,16 @@
 
 .lock-label, .pound-label, .end-label {
   position: absolute;
-  display: grid;
-  justify-items: center;
+  display: flex;
+  flex-direction: column;
+  align-items: center;
   font-size: 0.75rem;
   line-height: 1.25;
   white-space: nowrap;
 }
 
 b { max-width: 7.5rem; overflow: hidden; font-weight: 600; text-overflow: ellipsis; }
+.pound-label b { max-width: 104%; }
 .lock-label { translate: -50% calc(-100% - 1.3rem); }
 .pound-label, .end-label { translate: -50% 0.2rem; }
 .end-label { color: var(--muted-foreground); font-style: italic; }

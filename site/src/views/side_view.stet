@@ -1,5 +1,6 @@
 // The picture of the flight, with its names and figures laid over it.
 import ../drawing/canal { Canal }
+import ../drawing/profile { Span }
 import ../playback
 import ./amount { Amount }
 
@@ -11,6 +12,7 @@ pub view SideView() {
   task keep_boat_in_sight {
     restart on playback.settled.boat_x
 
+    await next_draw()
     left = playback.settled.boat_x * least_pixels_per_unit - half_a_phone
     Window.scroll("side-view", left.to_int_clamped(0, 10_000), 0)
   }
@@ -20,23 +22,25 @@ pub view SideView() {
       <Canal/>
       if playback.shape.reaches.first() is some(summit)
           and playback.shape.reaches.last() is some(river) {
-        <Label x={summit.middle()} y={summit.bed} class="end-label">"Summit"</Label>
-        <Label x={river.middle()} y={river.bed} class="end-label">"River"</Label>
+        <Label span={summit} y={summit.bed} class="end-label">"Summit"</Label>
+        <Label span={river} y={river.bed} class="end-label">"River"</Label>
       }
       for at, chamber in playback.step.chambers key at {
         span = playback.shape.locks.get(at) else continue
-        <Label x={span.middle()} y={span.crest} class="lock-label">
+        <Label span={span} y={span.crest} class="lock-label">
           <b>{chamber.name}</b>
           <Amount figure={chamber.lockful}/>
         </Label>
       }
       for at, basin in playback.step.basins key at {
         span = playback.shape.reaches.get(at + 1) else continue
-        is_failing = playback.turn?.passage.soundings.get(at)?.short_by is not none
-        <Label x={span.middle()} y={span.bed} class="pound-label">
+        sounding = playback.turn?.passage.soundings.get(at)
+        <Label span={span} y={span.bed} class="pound-label">
           <b>{basin.name}</b>
           <Amount figure={basin.depth}/>
-          if is_failing { <span class="flag">"grounds here"</span> }
+          if sounding is some(least) and least.short_by is not none {
+            <span class="flag">"grounds at " <Amount figure={least.depth} bare/></span>
+          }
         </Label>
       }
       if playback.turn is some(turn) {
@@ -48,9 +52,10 @@ pub view SideView() {
   </div>
 }
 
-view Label(x: F64, y: F64, children: view(), ...div) {
+view Label(span: Span, y: F64, children: view(), ...div) {
   <div
-    style.left="{100.0 * x / playback.shape.width}%"
+    style.left="{100.0 * span.middle() / playback.shape.width}%"
+    style.width="{100.0 * span.width() / playback.shape.width}%"
     style.top="{100.0 * y / playback.shape.height}%"
     ...
   >

@@ -17,7 +17,7 @@ fn drawn_depth(tab: BrowserTab, reach: Int) -> F64 {
 test "the picture opens on the first grounding, with each pound at its depth" {
   tab = open_with(small_plan([(:up, 0.6), (:up, 0.8)]))
   expect tab.texts(css(".pound-label > *"))
-    == ["Upper", "0.60 m", "grounds here", "Lower", "1.30 m"]
+    == ["Upper", "0.60 m", "grounds at 0.60", "Lower", "1.30 m"]
   expect tab.texts(css(".lock-label .amount")) == ["100.00 m³", "200.00 m³", "50.00 m³"]
   expect (drawn_depth(tab, 1), drawn_depth(tab, 2)) == (60.0, 130.0)
 
@@ -34,7 +34,7 @@ test "running water down shows the same moment, with the boat afloat" {
   expect 60.0 < drawn_depth(tab, 1) < 90.0
   wait(1s)
   expect drawn_depth(tab, 1) == 90.0
-  expect not tab.is_visible("grounds here") and tab.count(css(".unmet")) == 0
+  expect tab.count(css(".flag, .unmet")) == 0
 }
 
 test "a boat that's chosen in the table is shown as it sets off" {

@@ -1,5 +1,6 @@
-.verdict { display: grid; grid-template-columns: repeat(auto-fit, minmax(17rem, 1fr)); gap: 0.6rem; }
-.verdict > div { padding: 0.55rem 0.85rem 0.65rem; border-radius: var(--radius); }
+.verdict { display: flex; flex-wrap: wrap; gap: 0.6rem; }
+.verdict > div { flex: 1 1 17rem; padding: 0.55rem 0.85rem 0.65rem; border-radius: var(--radius); }
+.verdict > button { width: 100%; }
 .verdict h2 { margin-bottom: 0.1rem; font-size: 1.3rem; }
 .verdict h2 :global(svg) { width: 1.1rem; height: 1.1rem; margin-right: 0.4rem; vertical-align: -0.1em; }
 .verdict p { font-size: 0.88rem; line-height: 1.45; }

@@ -4,8 +4,13 @@ import ../desk
 import ../rules/findings { Case, groundings, lost_causes, runs }
 import ./amount { Amount }
 
+// Any more boats than this would push the picture off the screen.
+const boats_at_first = 3
+
 pub view Verdict() {
+  var shows_all = false
   live aground = groundings(desk.reckoning.now.unaided)
+  live most = if @shows_all { @aground.size } else { boats_at_first }
 
   <section class="verdict" aria-label="Verdict" aria-live="polite">
     if desk.planned.boats.is_empty() {
@@ -19,13 +24,18 @@ pub view Verdict() {
         <p>"In this order, there’s no need to run any water down."</p>
       </div>
     } else {
-      <Trouble aground={@aground}/>
-      <Advice/>
+      <Trouble aground={@aground} most={@most}/>
+      <Advice most={@most}/>
+      if @aground.size > boats_at_first {
+        <button class="small" on.click={@shows_all = not @shows_all}>
+          if @shows_all { "Show only the first few" } else { "Show all {@aground.size} boats" }
+        </button>
+      }
     }
   </section>
 }
 
-view Trouble(aground: [Case]) {
+view Trouble(aground: [Case], most: Int) {
   <div class="trouble">
     <h2>
       <Icon name={icons.triangle_alert}/>
@@ -35,7 +45,7 @@ view Trouble(aground: [Case]) {
         "{aground.size} boats will ground"
       }
     </h2>
-    for case in aground key case.boat.id {
+    for case in first_few(aground, most) key case.boat.id {
       <p>
         if aground.size == 1 { "It’s " } else { <b>{case.boat.name}</b> " is " }
         for at, finding in case.findings key at {
@@ -47,7 +57,7 @@ view Trouble(aground: [Case]) {
   </div>
 }
 
-view Advice() {
+view Advice(most: Int) {
   aided = desk.reckoning.now.aided
 
   <div class="advice">
@@ -59,7 +69,7 @@ view Advice() {
         "Run down " <Amount figure={aided.account.run_in}/>
       }
     </h2>
-    for case in runs(aided) key case.boat.id {
+    for case in first_few(runs(aided), most) key case.boat.id {
       <p>
         "Just before " <b>{case.boat.name}</b> ": "
         for at, finding in case.findings key at {
@@ -68,7 +78,7 @@ view Advice() {
         "."
       </p>
     }
-    for case in lost_causes(aided) key case.boat.id {
+    for case in first_few(lost_causes(aided), most) key case.boat.id {
       <p class="danger">
         <b>{case.boat.name}</b> " will ground even so. It needs " <Amount figure={case.needs}/>
         ", and starting brim full leaves only "
@@ -80,6 +90,8 @@ view Advice() {
     }
   </div>
 }
+
+fn first_few(cases: [Case], most: Int) -> List<Case> { cases[..min(most, cases.size)] }
 
 // What goes before a finding, so that they read as "a, b and c".
 fn joiner(at: Size, case: Case) -> Text {

@@ -42,3 +42,11 @@ test "a boat that no water can help is told apart from one that it can" {
   tab.click("Remove C")
   expect sentences(tab)[0] == "No boats yet"
 }
+
+test "a long list of groundings is cut short until it's asked for" {
+  tab = open_with(small_plan([(:up, 1.0), (:up, 1.0), (:up, 1.0), (:up, 1.0)]))
+  expect tab.count(css(".trouble p")) == 3 and tab.count(css(".advice p")) == 3
+  tab.click("Show all 4 boats")
+  expect sentences(tab)[4] == "D is 0.90 m short in Upper."
+  expect sentences(tab).last() == "Just before D: 100.00 m³ to Upper."
+}

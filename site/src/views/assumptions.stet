@@ -1,0 +1,24 @@
+import ../desk
+
+pub view Assumptions() {
+  <details class="assumptions">
+    <summary>"What the sums take for granted"</summary>
+    <ul>
+      <li>
+        "A pound is the water between two locks. Each is a box, and whatever would rise above its weir runs round the lock into the next."
+      </li>
+      <li>
+        "A lockful is the chamber’s length × width × fall, and doesn’t change as the pounds rise and drop. The summit and the river never run short, and nothing leaks."
+      </li>
+      <li>
+        "A boat needs its draft and {desk.planned.allowance} m more, since it sits lower when it’s under way. With any less, it counts as aground."
+      </li>
+      <li>
+        "Boats take the whole flight one at a time. Each sets a lock on reaching it, and leaves it as it is. One that grounds is hauled through, so that the rest of the morning can be seen."
+      </li>
+      <li>
+        "Water that’s run down passes straight through to its pound, and leaves the locks and pounds above as they were."
+      </li>
+    </ul>
+  </details>
+}
