@@ -27,7 +27,14 @@ pub data Morning {
 // `prefix` goes before the heading of each line of working.
 pub fn Morning.new(edit paper: Sheet, planned: Plan, feed: Feed, prefix: Str = "") -> Morning {
   claim result.account.opening == result.dawn.opening()
+  claim result.account.closing == result.noon.opening()
   claim result.turns.map(turn => turn.boat) == planned.boats
+
+  // No boat is judged by less than its draft and the allowance, and no pound goes unsounded.
+  claim every turn in result.turns {
+    turn.passage.needs.value == turn.boat.draft.units + planned.allowance.units
+      and turn.passage.soundings.size == planned.flight.pounds.size
+  }
 
   paper.heading = "The flight at dawn"
   dawn = Water.at_dawn(edit paper, planned.flight)

@@ -103,6 +103,10 @@ fn sound(edit paper: Sheet, steps: [Step], pound: Size, name: Str, needs: Figure
   claim (result.short_by is not none) == is_ever_aground(steps, pound, needs.value)
   claim if result.short_by is some(short) { short.value == needs.value - result.depth.value }
 
+  // The boat never had less water than the keeper is told.
+  claim steps.get(result.step)?.depth_under_boat(pound) == result.depth
+  claim not is_ever_aground(steps, pound, result.depth.value)
+
   (step, depth) = shallowest(steps, pound) else panic("a passage crosses every pound")
   if depth.value >= needs.value { return Sounding { depth, step, short_by: none } }
 

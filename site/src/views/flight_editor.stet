@@ -53,6 +53,7 @@ pub view FlightEditor(on.close) {
       <div class="parts">
         for at, lock in @locks key (@locks.size, at) {
           <div class="part lock">
+            // allow(old-index): the fields never wait, and start afresh when a lock is removed.
             <LockFields lock={edit @locks[at]} number={at + 1}/>
             <button
               type="button"
@@ -66,7 +67,10 @@ pub view FlightEditor(on.close) {
             </button>
           </div>
           if at < @pounds.size {
-            <div class="part pound"><PoundFields pound={edit @pounds[at]} number={at + 1}/></div>
+            <div class="part pound">
+              // allow(old-index): the same goes for a pound's fields.
+              <PoundFields pound={edit @pounds[at]} number={at + 1}/>
+            </div>
           }
         }
       </div>

@@ -51,3 +51,22 @@ test "with no boats, the flight is shown as it stands at dawn" {
   tab = open_with(small_plan([]))
   expect drawn_depth(tab, 1) == 140.0 and tab.count(css(".narrowboat")) == 0
 }
+
+test "the boat is drawn in its pound, on the bed while it's aground and afloat once it's not" {
+  tab = open_with(small_plan([(:up, 0.6), (:up, 0.8)]))
+  pound = "[data-reach='1']"
+  middle = number(tab, pound, "x") + number(tab, pound, "width") / 2.0
+  bed = number(tab, pound, "y") + number(tab, pound, "height")
+  expect (boat_at(tab)[0] - middle).abs() < 0.001
+  expect boat_at(tab)[1] == bed - 80.0 * units_per_cm
+
+  tab.click("With water run down")
+  wait(2s)
+  expect boat_at(tab)[1] == bed - 90.0 * units_per_cm
+}
+
+// The x and y of the middle of the boat's waterline.
+fn boat_at(tab: BrowserTab) -> List<F64> {
+  transform = tab.attribute(css(".narrowboat"), "transform") else panic("there's no boat")
+  transform.replace("translate(", "").cut(')').0.words().list().filter_map(word => word.to_float())
+}
