@@ -1,4 +1,5 @@
-import ./fixtures { random_plan, small_plan }
+import ./fixtures { lock, random_plan, small_plan, upper }
+import ./flight { Flight, Pound }
 
 fn reckon(planned: Plan, feed: Feed) -> Morning {
   var paper = Sheet()
@@ -32,6 +33,19 @@ test "a boat is hopeless only if a brim-full pound wouldn't float it" {
   aided = reckon(small_plan([(:up, 1.01)]), :aided)
   expect aided.turns[0].remedies[0] is :hopeless(best) and best.value == 110
   expect aided.boats_aground() == 1 and aided.account.run_in.value == 0
+}
+
+test "water that keeps one pound from running dry is counted on in the next" {
+  tiny = Pound { ..upper, length: 20, starts_below_weir: 1.0 }
+  measured = Flight {
+    locks: [lock("Top", 0.5), lock("Deep", 4.0), lock("Foot", 4.0)],
+    pounds: [tiny, tiny],
+  }
+
+  aided = reckon(Plan { ..small_plan([(:down, 0.4)]), flight: measured }, :aided)
+
+  // Each pound has 100 m³ and needs 300. Top brings the first 25, and Deep brings the second 200.
+  expect aided.turns.map(runs) == [[175_000, 0]] and aided.boats_aground() == 0
 }
 
 test "a morning with no boats moves no water" {

@@ -8,7 +8,7 @@ import ./water { Water }
 pub type Remedy = not_needed | run(amount: Figure) | hopeless(best_depth: Figure)
 
 // Runs down the least water that floats the boat, and returns a remedy for each pound. It works
-// from the top down, because water that's run into one pound may later spill into the next.
+// from the top down, because a pound that no longer runs dry sends a fuller lock to the next.
 pub fn prepare(
   edit paper: Sheet,
   edit flight: Water,

@@ -52,6 +52,8 @@ test "a gate opens only for the boat, and a weir is drawn running only when it s
   tab = open_with(small_plan([(:down, 0.6)]))
   tab.type(slider, "2")
   expect (tab.count(css(".gate.open")), tab.count(css(".bywash"))) == (1, 0)
+  top_end = tab.attribute(css("[data-lock='0']"), "x") else "nowhere"
+  expect tab.attribute(css(".gate.open"), "transform")?.starts_with("translate({top_end} ") == true
   tab.click("Step on")
   expect (tab.count(css(".gate.open")), tab.count(css(".bywash"))) == (0, 2)
 }
