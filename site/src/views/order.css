@@ -1,5 +1,5 @@
 .order { display: grid; grid-template-columns: minmax(0, 1fr); gap: 0.6rem; outline: none; }
-.order :global(ul) { gap: 0; }
+.order :global(ul) { gap: 0; min-height: 0; }
 .order :global(li) { gap: 0; padding: 0.1rem 0; border-width: 0 0 1px; border-radius: 0; background: var(--background); box-shadow: none; }
 
 .boat {

@@ -18,6 +18,8 @@ pub view Order() {
       <p aria-live="polite">
         if desk.planned.boats.first_where(boat => boat.id == desk.picked) is some(first) {
           <b>"Swap {first.name} with which boat?"</b>
+        } else if desk.planned.boats.size < 2 {
+          "Add them in order, with drafts in m."
         } else {
           "In order, with drafts in m. Try swapping two."
         }
