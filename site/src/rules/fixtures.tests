@@ -1,6 +1,6 @@
 // Flights for the tests. The small one is in round numbers, so that answers can be worked by hand.
 import random
-import ./boats { Boat, Direction, Draft }
+import ./boats { Allowance, Boat, Direction, Draft }
 import ./flight { Fall, Flight, Lock, Meters, Pound, RoughMeters, most_locks }
 import ./plan { Plan, most_boats }
 
@@ -48,7 +48,7 @@ fn lettered(traffic: [(Direction, Draft)]) -> List<Boat> {
 
 // A plan in awkward numbers. Most are like a real canal, where a few centimeters decide things, and
 // one in four has barge locks on tiny pounds, which run dry.
-pub fn random_plan(seed: u32) -> Plan {
+pub fn likely_plan(seed: u32) -> Plan {
   var dice = random.new(seed)
   is_extreme = dice.below(4) == 0
   count = 1 + dice.below(4)
@@ -77,6 +77,69 @@ pub fn random_plan(seed: u32) -> Plan {
     boats: lettered(traffic),
     allowance: Meters.units(dice.below(15)),
   }
+}
+
+// Any plan that the page takes, with many of its numbers at their limits.
+pub fn wild_plan(seed: u32) -> Plan {
+  var dice = random.new(seed)
+  locks = List.filled_by(roll(edit dice, 2, most_locks), at => Lock {
+    name: "Lock {at}",
+    length: roll(edit dice, 10, 60),
+    width: RoughMeters.units(roll(edit dice, 20, 80)),
+    fall: Meters.units(roll(edit dice, 50, 600)),
+    starts_full: dice.below(2) == 0,
+  })
+
+  pounds = List.filled_by(locks.size - 1, at => Pound {
+    name: "Pound {at}",
+    length: roll(edit dice, 20, 2000),
+    width: RoughMeters.units(roll(edit dice, 40, 300)),
+    weir_height: Meters.units(roll(edit dice, 100, 200)),
+    starts_below_weir: Meters.units(roll(edit dice, 0, 100)),
+  })
+
+  traffic = List.filled_by(
+    roll(edit dice, 0, most_boats),
+    _ => (Direction.all[dice.below(2)], Draft(Meters.units(roll(edit dice, 20, 160)))),
+  )
+  Plan {
+    flight: Flight { locks, pounds },
+    boats: lettered(traffic),
+    allowance: Meters.units(roll(edit dice, 0, 30)),
+  }
+}
+
+// It leans toward the low end, since a large pound hardly notices a lockful.
+fn roll(edit dice: random.Rng, least: Int, most: Int) -> Int {
+  match dice.below(6) {
+    0 => least
+    1 => most
+    2 => least + dice.below((most - least) / 8 + 1)
+    else => least + dice.below(most - least + 1)
+  }
+}
+
+test "the wild plans reach every limit of what the page takes" {
+  plans = List.filled_by(50, seed => wild_plan(u32(seed)))
+  locks = plans.flat_map(planned => planned.flight.locks)
+  pounds = plans.flat_map(planned => planned.flight.pounds)
+  traffic = plans.flat_map(planned => planned.boats)
+
+  // One unit further is refused, so this fails if a limit is widened and the plans aren't.
+  beyond = each(-1, 1)
+  (centimeter, decimeter) = (Meters.units(beyond), RoughMeters.units(beyond))
+  expect locks.any(built => flight.ChamberLength.of(built.length + beyond) is none)
+  expect locks.any(built => flight.ChamberWidth.of(built.width + decimeter) is none)
+  expect locks.any(built => Fall.of(built.fall + centimeter) is none)
+  expect pounds.any(pound => flight.PoundLength.of(pound.length + beyond) is none)
+  expect pounds.any(pound => flight.PoundWidth.of(pound.width + decimeter) is none)
+  expect pounds.any(pound => flight.WeirHeight.of(pound.weir_height + centimeter) is none)
+  expect pounds.any(pound => flight.BelowWeir.of(pound.starts_below_weir + centimeter) is none)
+  expect traffic.any(boat => Draft.of(boat.draft + centimeter) is none)
+  expect plans.any(planned => Allowance.of(planned.allowance + centimeter) is none)
+
+  expect pounds.any(pound => pound.starts_below_weir == pound.weir_height)
+  expect plans.any(planned => planned.is_full() and planned.flight.locks.size == most_locks)
 }
 
 // As many locks and boats as there can be, with long names, and falls that drain some pounds dry.

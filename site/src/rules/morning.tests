@@ -1,4 +1,4 @@
-import ./fixtures { lock, random_plan, small_plan, upper }
+import ./fixtures { lock, likely_plan, wild_plan, small_plan, upper }
 import ./flight { Flight, Pound }
 
 fn reckon(planned: Plan, feed: Feed) -> Morning {
@@ -125,7 +125,7 @@ fn Model.would_have(self, boat: Boat, amounts: [Int]) -> List<Int> {
 }
 
 test "every depth and total agrees with the plain model" (seed: u32, feed: Feed) {
-  planned = random_plan(seed)
+  planned = each(likely_plan(seed), wild_plan(seed))
   reckoned = reckon(planned, feed)
   var model = Model(planned)
   for turn in reckoned.turns {
@@ -139,7 +139,7 @@ test "every depth and total agrees with the plain model" (seed: u32, feed: Feed)
 }
 
 test "the water run down floats the boat, and a liter less wouldn't" (seed: u32) {
-  planned = random_plan(seed)
+  planned = each(likely_plan(seed), wild_plan(seed))
   var model = Model(planned)
   for turn in reckon(planned, :aided).turns {
     needs = (turn.boat.draft + planned.allowance).units

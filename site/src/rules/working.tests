@@ -1,4 +1,4 @@
-import ./fixtures { random_plan }
+import ./fixtures { likely_plan, wild_plan }
 import ./forecast { Forecast }
 
 const one: i128 = 1_000_000_000
@@ -15,7 +15,7 @@ fn as_written(figure: Figure) -> (i128, Int) {
 
 test "every line, read as it's printed, gives the answer that's printed" (seed: u32) {
   set_time_limit(120s)
-  paper = Forecast(random_plan(seed)).paper
+  paper = Forecast(each(likely_plan(seed), wild_plan(seed))).paper
   for line in paper.lines {
     if line.formula is :given(_) { continue }
 
