@@ -2,6 +2,7 @@
 // empty a lock, and run water down from the summit.
 import ./account { Account, Tally, balance }
 import ./flight { Flight }
+import ./levels { Levels, Tank, stops_at }
 import ./sheet { Figure, Sheet }
 import ./vessels { Basin, Chamber, Standing }
 
@@ -25,6 +26,21 @@ spec fn held_in(chambers: [Chamber], basins: [Basin]) -> Int {
   chambers.sum(chamber => chamber.held.value) + basins.sum(basin => basin.held.value)
 }
 
+pub spec fn levels_in(chambers: [Chamber], basins: [Basin]) -> Levels {
+  require chambers.size == basins.size + 1
+
+  Levels {
+    chambers: chambers.map(chamber => Tank {
+      held: chamber.held.value,
+      most: chamber.lockful.value,
+    }),
+    pounds: basins.map(basin => Tank { held: basin.held.value, most: basin.brim.value }),
+    areas: basins.map(basin => basin.area.value),
+  }
+}
+
+pub spec fn Water.levels(self) -> Levels { levels_in(@chambers, @basins) }
+
 fn count_up(edit paper: Sheet, chambers: [Chamber], basins: [Basin]) -> Figure {
   claim result.value == held_in(chambers, basins)
 
@@ -44,6 +60,10 @@ pub fn Water.at_dawn(edit paper: Sheet, measured: Flight) -> Water {
 pub fn Water.opening(self) -> Figure { @tally.opening }
 
 pub fn Water.draw_paddles(edit self, edit paper: Sheet, lock: Size, paddles: Paddles) -> Flow {
+  require lock < @chambers.size
+  claim @levels() == (old @levels()).worked(lock, paddles)
+  claim result.lock == lock and result.paddles == paddles
+  claim result.amount.value == (@chambers[lock].held.value - (old @chambers)[lock].held.value).abs()
   claim @opening() == old @opening()
 
   stood = @chambers[lock].standing()
@@ -56,6 +76,9 @@ pub fn Water.draw_paddles(edit self, edit paper: Sheet, lock: Size, paddles: Pad
 }
 
 fn Water.fill(edit self, edit paper: Sheet, lock: Size) -> Figure {
+  require lock < @chambers.size
+  claim @levels() == (old @levels()).filled(lock)
+
   wanted = @chambers[lock].room(edit paper)
   drawn = if lock == 0 {
     @tally.locked_in.push(wanted)
@@ -70,6 +93,9 @@ fn Water.fill(edit self, edit paper: Sheet, lock: Size) -> Figure {
 
 // What one pound spills goes into the next, which may spill in its turn.
 fn Water.empty(edit self, edit paper: Sheet, lock: Size) -> (Figure, List<Spill>) {
+  require lock < @chambers.size
+  spec before = old @levels()
+  claim @levels() == before.emptied(lock)
   claim @opening() == old @opening()
 
   released = @chambers[lock].let_out(edit paper)
@@ -81,7 +107,15 @@ fn Water.empty(edit self, edit paper: Sheet, lock: Size) -> (Figure, List<Spill>
   var falling = released, spills = List<Spill>()
   for pound in lock..@basins.size {
     invariant held_in(@chambers, @basins) + falling.value == balance(@tally)
+    invariant falling.value == before.reaching(lock, pound)
+    invariant every at, basin in @basins {
+      basin.area.value == before.areas[at]
+        and basin.brim.value == before.pounds[at].most
+        and basin.held.value
+          == before.pounds[at].plus(if at < pound { before.reaching(lock, at) } else { 0 }).held
+    }
 
+    proof stops_at(before, lock, pound)
     falling = @basins[pound].pour(edit paper, falling) else return (released, spills)
     spills.push(Spill { pound, amount: falling })
   }
@@ -93,6 +127,7 @@ fn Water.empty(edit self, edit paper: Sheet, lock: Size) -> (Figure, List<Spill>
 // The water passes straight through the locks and pounds above, and leaves them as they were.
 pub fn Water.run_down(edit self, edit paper: Sheet, pound: Size, amount: Figure) {
   require 0 <= amount.value <= @basins[pound].brim.value - @basins[pound].held.value
+  claim @levels() == (old @levels()).fed(pound, amount.value)
   claim @opening() == old @opening()
 
   @tally.run_in.push(amount)
