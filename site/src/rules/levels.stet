@@ -1,5 +1,6 @@
 // What the claims mean by the flight's real levels: its water in bare liters, with no sheet or
 // figures. None of this runs. The code that does is proved to move the water in just this way.
+import ./flight { most_locks }
 import ./water { Paddles }
 
 pub spec data Tank { held: Int, most: Int } where 0 <= held <= most
@@ -7,6 +8,7 @@ pub spec data Tank { held: Int, most: Int } where 0 <= held <= most
 // A depth in centimeters is a pound's liters over its area.
 pub spec data Levels { chambers: List<Tank>, pounds: List<Tank>, areas: List<Int> }
   where chambers.size == pounds.size + 1
+    and chambers.size <= most_locks
     and areas.size == pounds.size
     and every area in areas { area > 0 }
 
@@ -15,6 +17,19 @@ pub spec fn Tank.room(self) -> Int { @most - @held }
 // It neither overflows nor holds less than nothing.
 pub spec fn Tank.plus(self, liters: Int) -> Tank {
   Tank { held: max(0, min(@held + liters, @most)), most: @most }
+}
+
+pub spec fn Levels.depth(self, pound: Int) -> Int {
+  require 0 <= pound < @pounds.size
+
+  @pounds[pound].held / @areas[pound]
+}
+
+// The two are levels of the same flight.
+pub spec fn Levels.is_built_like(self, other: Levels) -> Bool {
+  @areas == other.areas
+    and (every lock in 0..@chambers.size { @chambers[lock].most == other.chambers[lock].most })
+    and (every pound in 0..@pounds.size { @pounds[pound].most == other.pounds[pound].most })
 }
 
 // A lock fills from the reach above it, for as long as that has any water.
@@ -64,6 +79,7 @@ pub proof fn stops_at(levels: Levels, lock: Int, pound: Int) {
 
 pub spec fn Levels.worked(self, lock: Int, paddles: Paddles) -> Levels {
   require 0 <= lock < @chambers.size
+  claim result.is_built_like(self)
 
   if paddles == :fill { @filled(lock) } else { @emptied(lock) }
 }

@@ -1,20 +1,44 @@
 // One boat's trip from one end of the flight to the other. It has the flight to itself, each lock
 // is set only when the boat reaches it, and each is left as the boat leaves it.
 import ./boats { Direction }
+import ./course {
+  is_never_lower, last_step, least_depth, levels_at, lock_at, lowest_step, paddles_at, place_at,
+}
+import ./flight { most_locks }
+import ./levels { Levels }
 import ./sheet { Figure, Sheet }
 import ./vessels { Basin, Chamber }
-import ./water { Flow, Paddles, Water }
+import ./water { Flow, Paddles, Water, levels_in }
 
 pub type Place = summit | lock(Size) | pound(Size) | river
 
 // Where the boat is, and how the water stands, once the boat has moved or paddles have been drawn.
 pub data Step { place: Place, flow: Flow?, chambers: List<Chamber>, basins: List<Basin> }
+  where chambers.size == basins.size + 1 and chambers.size <= most_locks
+
+pub spec fn Step.levels(self) -> Levels { levels_in(@chambers, @basins) }
+
+// The steps take the boat through every lock and pound in order, and hold the real levels.
+pub spec fn are_real(steps: [Step], start: Levels, direction: Direction) -> Bool {
+  steps.size == last_step(start) + 1 and every at, step in steps {
+    step.place == place_at(start.chambers.size, direction, at)
+      and step.levels() == levels_at(start, direction, at)
+  }
+}
 
 // The least depth that a boat had in one pound, and the step at which it had it.
 pub data Sounding { depth: Figure, step: Size, short_by: Figure? }
 
+spec fn Sounding.reports(self, depth: Int, needs: Int) -> Bool {
+  @depth.value == depth and match @short_by {
+    some(short) => depth < needs and short.value == needs - depth
+    none => depth >= needs
+  }
+}
+
 // There's a sounding for each pound, from the top down.
 pub type Passage {
+  pub readonly direction: Direction,
   pub readonly needs: Figure,
   pub readonly steps: List<Step>,
   pub readonly soundings: List<Sounding>,
@@ -23,6 +47,17 @@ pub type Passage {
   claim every pound in 0..@soundings.size {
     (@soundings[pound].short_by is not none) == is_ever_aground(@steps, pound, @needs.value)
   }
+  claim @steps.size > 0 and are_real(@steps, @steps[0].levels(), @direction)
+  claim @soundings.size == @steps[0].basins.size
+  // Each sounding is of the moment when the pound was really lowest under the boat.
+  claim every pound, sounding in @soundings {
+    sounding.reports(least_depth(@steps[0].levels(), @direction, pound), @needs.value)
+  }
+
+// The levels as the boat sets off, and once it has gone.
+pub spec fn Passage.start(self) -> Levels { @steps[0].levels() }
+
+pub spec fn Passage.finish(self) -> Levels { levels_at(@start(), @direction, last_step(@start())) }
 
 spec fn is_ever_aground(steps: [Step], pound: Size, needs: Int) -> Bool {
   any step in steps {
@@ -48,14 +83,35 @@ pub fn Passage.new(
 ) -> Passage {
   claim flight.opening() == old flight.opening()
   claim result.needs == needs and result.soundings.size == flight.basins.size
+  claim result.direction == direction
+  claim result.start() == old flight.levels() and result.finish() == flight.levels()
 
   steps = work_through(edit paper, edit flight, direction)
   var soundings = List<Sounding>()
   for pound, basin in flight.basins {
+    invariant every above, sounding in soundings {
+      sounding.reports(least_depth(old flight.levels(), direction, above), needs.value)
+    }
+
+    proof lowest_is_recorded(steps, old flight.levels(), direction, pound)
     soundings.push(sound(edit paper, steps, pound, basin.name, needs))
   }
 
-  Passage { needs, steps, soundings }
+  Passage { direction, needs, steps, soundings }
+}
+
+proof fn lowest_is_recorded(steps: [Step], start: Levels, direction: Direction, pound: Size) {
+  require are_real(steps, start, direction) and pound < start.pounds.size
+
+  spec least = least_depth(start, direction, pound)
+  claim is_ever_aground(steps, pound, least + 1) and not is_ever_aground(steps, pound, least)
+
+  prove steps[lowest_step(start, direction, pound)].depth_under_boat(pound)?.value == least
+  prove every at, step in steps {
+    if step.depth_under_boat(pound) is some(depth) { depth.value >= least }
+  } by {
+    is_never_lower(start, direction, pound, at)
+  }
 }
 
 // The earliest of the steps at which a pound was found too shallow.
@@ -64,10 +120,19 @@ pub fn Passage.first_grounding(self) -> Size? {
 }
 
 fn work_through(edit paper: Sheet, edit flight: Water, direction: Direction) -> List<Step> {
+  spec start = old flight.levels()
   claim flight.opening() == old flight.opening()
+  claim are_real(result, start, direction)
+  claim flight.levels() == levels_at(start, direction, last_step(start))
 
   var steps = List<Step>()
   for (place, work) in route(flight.chambers.size, direction) {
+    invariant flight.levels() == levels_at(start, direction, max(0, steps.size - 1))
+    invariant every at, step in steps {
+      step.place == place_at(start.chambers.size, direction, at)
+        and step.levels() == levels_at(start, direction, at)
+    }
+
     var flow: Flow? = none
     if work is some((lock, paddles)) { flow = flight.draw_paddles(edit paper, lock, paddles) }
     steps.push(Step { place, flow, chambers: flight.chambers, basins: flight.basins })
@@ -78,6 +143,17 @@ fn work_through(edit paper: Sheet, edit flight: Water, direction: Direction) -> 
 
 // Where the boat is at each step, and which lock's paddles are drawn while it's there, if any.
 fn route(lock_count: Size, direction: Direction) -> List<(Place, (Size, Paddles)?)> {
+  require lock_count > 0
+  claim result.size == 4 * lock_count + 1
+  claim every at, stop in result {
+    stop.0 == place_at(lock_count, direction, at) and match stop.1 {
+      some((lock, paddles)) => at % 2 == 1
+        and lock == lock_at(lock_count, direction, at)
+        and paddles == paddles_at(direction, at)
+      none => at % 2 == 0
+    }
+  }
+
   var stops: List<(Place, (Size, Paddles)?)> = [
     (if direction == :down { :summit } else { :river }, none),
   ]

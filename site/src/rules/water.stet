@@ -1,7 +1,7 @@
 // All the water in the flight, and the three things that a keeper can do with it: fill a lock,
 // empty a lock, and run water down from the summit.
 import ./account { Account, Tally, balance }
-import ./flight { Flight }
+import ./flight { Flight, most_locks }
 import ./levels { Levels, Tank, stops_at }
 import ./sheet { Figure, Sheet }
 import ./vessels { Basin, Chamber, Standing }
@@ -18,7 +18,7 @@ pub type Water {
   pub readonly basins: List<Basin>,
   tally: Tally,
 }
-  claim @chambers.size == @basins.size + 1
+  claim @chambers.size == @basins.size + 1 and @chambers.size <= most_locks
   // Whatever has entered at the top is still in the flight, or has left at the bottom.
   claim held_in(@chambers, @basins) == balance(@tally)
 
@@ -27,7 +27,7 @@ spec fn held_in(chambers: [Chamber], basins: [Basin]) -> Int {
 }
 
 pub spec fn levels_in(chambers: [Chamber], basins: [Basin]) -> Levels {
-  require chambers.size == basins.size + 1
+  require chambers.size == basins.size + 1 and chambers.size <= most_locks
 
   Levels {
     chambers: chambers.map(chamber => Tank {
