@@ -32,6 +32,13 @@ pub spec fn Levels.is_built_like(self, other: Levels) -> Bool {
     and (every pound in 0..@pounds.size { @pounds[pound].most == other.pounds[pound].most })
 }
 
+// Every pound and chamber holds at least as much as it does in the other.
+pub spec fn Levels.covers(self, other: Levels) -> Bool {
+  @is_built_like(other)
+    and (every lock in 0..@chambers.size { @chambers[lock].held >= other.chambers[lock].held })
+    and (every pound in 0..@pounds.size { @pounds[pound].held >= other.pounds[pound].held })
+}
+
 // A lock fills from the reach above it, for as long as that has any water.
 pub spec fn Levels.filled(self, lock: Int) -> Levels {
   require 0 <= lock < @chambers.size
@@ -89,4 +96,9 @@ pub spec fn Levels.fed(self, pound: Int, liters: Int) -> Levels {
   require 0 <= pound < @pounds.size
 
   Levels { ..self, pounds: @pounds.with_item_at(pound, @pounds[pound].plus(liters)) }
+}
+
+// This is the most that running water down could do.
+pub spec fn Levels.brim_full(self) -> Levels {
+  Levels { ..self, pounds: @pounds.map(pound => Tank { held: pound.most, most: pound.most }) }
 }

@@ -20,10 +20,20 @@ pub spec fn Step.levels(self) -> Levels { levels_in(@chambers, @basins) }
 
 // The steps take the boat through every lock and pound in order, and hold the real levels.
 pub spec fn are_real(steps: [Step], start: Levels, direction: Direction) -> Bool {
-  steps.size == last_step(start) + 1 and every at, step in steps {
-    step.place == place_at(start.chambers.size, direction, at)
-      and step.levels() == levels_at(start, direction, at)
-  }
+  steps.size == last_step(start) + 1
+    and every at, step in steps { step.is_real(start, direction, at) }
+}
+
+spec fn Step.is_real(self, start: Levels, direction: Direction, at: Int) -> Bool {
+  require 0 <= at <= last_step(start)
+
+  @place == place_at(start.chambers.size, direction, at)
+    and @levels() == levels_at(start, direction, at)
+    and (@flow is none) == (at % 2 == 0)
+    and if @flow is some(flow) {
+      flow.lock == lock_at(start.chambers.size, direction, at)
+        and flow.paddles == paddles_at(direction, at)
+    }
 }
 
 // The least depth that a boat had in one pound, and the step at which it had it.
@@ -128,10 +138,7 @@ fn work_through(edit paper: Sheet, edit flight: Water, direction: Direction) -> 
   var steps = List<Step>()
   for (place, work) in route(flight.chambers.size, direction) {
     invariant flight.levels() == levels_at(start, direction, max(0, steps.size - 1))
-    invariant every at, step in steps {
-      step.place == place_at(start.chambers.size, direction, at)
-        and step.levels() == levels_at(start, direction, at)
-    }
+    invariant every at, step in steps { step.is_real(start, direction, at) }
 
     var flow: Flow? = none
     if work is some((lock, paddles)) { flow = flight.draw_paddles(edit paper, lock, paddles) }
