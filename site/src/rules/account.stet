@@ -41,6 +41,7 @@ pub type Account {
 pub fn Tally.close(self, edit paper: Sheet, period: Str, closing: Figure) -> Account {
   proved require closing.value == balance(self)
   claim result.opening == @opening and result.closing == closing
+  claim result.run_in.value == total(@run_in)
 
   locked_in = paper.volume("In by the top lock {period}", :sum(@locked_in))
   run_in = paper.volume("Run down {period}", :sum(@run_in))

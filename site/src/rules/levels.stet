@@ -1,6 +1,6 @@
 // What the claims mean by the flight's real levels: its water in bare liters, with no sheet or
 // figures. None of this runs. The code that does is proved to move the water in just this way.
-import ./flight { most_locks }
+import ./flight { Flight, Lock, Pound, most_locks }
 import ./water { Paddles }
 
 pub spec data Tank { held: Int, most: Int } where 0 <= held <= most
@@ -11,6 +11,25 @@ pub spec data Levels { chambers: List<Tank>, pounds: List<Tank>, areas: List<Int
     and chambers.size <= most_locks
     and areas.size == pounds.size
     and every area in areas { area > 0 }
+
+// The levels that the keeper's measurements give.
+pub spec fn dawn_levels(measured: Flight) -> Levels {
+  Levels {
+    chambers: measured.locks.map(lock => chamber_at_dawn(lock)),
+    pounds: measured.pounds.map(pound => pound_at_dawn(pound)),
+    areas: measured.pounds.map(pound => pound.length * pound.width.units),
+  }
+}
+
+spec fn chamber_at_dawn(lock: Lock) -> Tank {
+  most = lock.length * lock.width.units * lock.fall.units
+  Tank { held: if lock.starts_full { most } else { 0 }, most }
+}
+
+pub spec fn pound_at_dawn(pound: Pound) -> Tank {
+  (area, weir) = (pound.length * pound.width.units, pound.weir_height.units)
+  Tank { held: area * (weir - pound.starts_below_weir.units), most: area * weir }
+}
 
 pub spec fn Tank.room(self) -> Int { @most - @held }
 

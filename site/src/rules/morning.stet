@@ -1,10 +1,11 @@
 // A whole morning's passages, one after another.
 import ./account { Account, Tally, balance }
 import ./boats { Boat }
+import ./levels { Levels, dawn_levels }
 import ./passage { Passage }
 import ./plan { Plan }
-import ./remedy { Remedy }
-import ./sheet { Figure, Sheet }
+import ./remedy { Remedy, were_followed }
+import ./sheet { Figure, Sheet, total }
 import ./water { Water }
 
 // Whether the keeper runs water down for the boats that need it.
@@ -16,12 +17,46 @@ pub table Feed | label: Str {
 // One boat's part of the morning. It has no remedies if the morning is unaided.
 pub data Turn { boat: Boat, remedies: List<Remedy>, passage: Passage, account: Account }
 
+// The boat finds these levels, is given just the water that's advised, and then sets off.
+pub spec fn Turn.follows_from(self, found: Levels, feed: Feed) -> Bool {
+  ready = @passage.start()
+  @passage.direction == @boat.direction
+    and @remedies.size == (if feed == :aided { ready.pounds.size } else { 0 })
+    and were_followed(@remedies, found, ready)
+    and (every pound, cure in @remedies {
+      cure.is_right(ready, @boat.direction, pound, @passage.needs.value)
+    })
+    and @account.run_in.value == @remedies.sum(cure => cure.liters())
+}
+
+// The levels once this many boats have gone through.
+pub spec fn left_by(dawn: Levels, turns: [Turn], count: Int) -> Levels {
+  require 0 <= count <= turns.size
+
+  if count == 0 { dawn } else { turns[count - 1].passage.finish() }
+}
+
 pub data Morning {
   dawn: Water,
   turns: List<Turn>,
   noon: Water,
   account: Account,
   over_weirs: List<Figure>,
+}
+
+// It's this plan's morning: each of its boats, in order, finds the levels that the last one left.
+pub spec fn Morning.follows(self, planned: Plan, feed: Feed) -> Bool {
+  dawn = @dawn.levels()
+  dawn == dawn_levels(planned.flight)
+    and @turns.size == planned.boats.size
+    and (every at, turn in @turns {
+      turn.boat == planned.boats[at]
+        and turn.passage.needs.value == turn.boat.draft.units + planned.allowance.units
+        and turn.passage.soundings.size == planned.flight.pounds.size
+        and turn.follows_from(left_by(dawn, @turns, at), feed)
+    })
+    and @noon.levels() == left_by(dawn, @turns, @turns.size)
+    and @account.run_in.value == @turns.sum(turn => turn.account.run_in.value)
 }
 
 // `prefix` goes before the heading of each line of working.
@@ -36,12 +71,27 @@ pub fn Morning.new(edit paper: Sheet, planned: Plan, feed: Feed, prefix: Str = "
       and turn.passage.soundings.size == planned.flight.pounds.size
   }
 
+  claim result.follows(planned, feed)
+
+  // A keeper who takes the advice sees a boat ground only where they were told that it would.
+  claim if feed == :aided {
+    every turn in result.turns {
+      every pound, sounding in turn.passage.soundings {
+        (sounding.short_by is not none) == (turn.remedies.get(pound) is some(:hopeless(_)))
+      }
+    }
+  }
+
   paper.heading = "The flight at dawn"
   dawn = Water.at_dawn(edit paper, planned.flight)
   allowance = paper.height("Allowance under the keel", :given(planned.allowance.units))
 
   var flight = copy dawn, turns = List<Turn>(), tally = Tally { opening: dawn.opening() }
   for boat in planned.boats {
+    invariant flight.levels() == left_by(dawn.levels(), turns, turns.size) and flight.run_in() == 0
+    invariant every at, done in turns { done.follows_from(left_by(dawn.levels(), turns, at), feed) }
+    invariant total(tally.run_in) == turns.sum(done => done.account.run_in.value)
+
     paper.heading = "{prefix}{boat.name} going {boat.direction.name}"
     turn = take_turn(edit paper, edit flight, boat, allowance, feed)
     tally.add(turn.account)
@@ -67,6 +117,9 @@ fn take_turn(
   allowance: Figure,
   feed: Feed,
 ) -> Turn {
+  proved require flight.run_in() == 0
+  claim result.follows_from(old flight.levels(), feed)
+  claim flight.levels() == result.passage.finish() and flight.run_in() == 0
   claim result.account.opening == old flight.opening()
     and result.account.closing == flight.opening()
   claim result.boat == boat and result.passage.needs.value == boat.draft.units + allowance.value

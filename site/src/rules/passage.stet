@@ -91,7 +91,7 @@ pub fn Passage.new(
   direction: Direction,
   needs: Figure,
 ) -> Passage {
-  claim flight.opening() == old flight.opening()
+  claim flight.opening() == old flight.opening() and flight.run_in() == old flight.run_in()
   claim result.needs == needs and result.soundings.size == flight.basins.size
   claim result.direction == direction
   claim result.start() == old flight.levels() and result.finish() == flight.levels()
@@ -131,7 +131,7 @@ pub fn Passage.first_grounding(self) -> Size? {
 
 fn work_through(edit paper: Sheet, edit flight: Water, direction: Direction) -> List<Step> {
   spec start = old flight.levels()
-  claim flight.opening() == old flight.opening()
+  claim flight.opening() == old flight.opening() and flight.run_in() == old flight.run_in()
   claim are_real(result, start, direction)
   claim flight.levels() == levels_at(start, direction, last_step(start))
 

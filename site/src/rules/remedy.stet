@@ -71,6 +71,7 @@ pub fn prepare(
   needs: Figure,
 ) -> List<Remedy> {
   claim flight.opening() == old flight.opening()
+  claim flight.run_in() == old flight.run_in() + result.sum(cure => cure.liters())
   claim result.size == flight.basins.size
   claim were_followed(result, old flight.levels(), flight.levels())
   claim every pound, cure in result {

@@ -1,5 +1,6 @@
 // The two things that hold water, a lock's chamber and a pound, as they stand at one moment.
 import ./flight { Lock, Pound }
+import ./levels { Tank, pound_at_dawn }
 import ./sheet { Figure, Sheet }
 
 pub table Standing | words: Str {
@@ -15,6 +16,8 @@ pub type Chamber {
   pub readonly held: Figure,
 }
   claim 0 <= @held.value <= @lockful.value
+
+pub spec fn Chamber.tank(self) -> Tank { Tank { held: @held.value, most: @lockful.value } }
 
 pub fn Chamber.at_dawn(edit paper: Sheet, lock: Lock) -> Chamber {
   claim result.lockful.value == lock.length * lock.width.units * lock.fall.units
@@ -74,7 +77,12 @@ pub type Basin {
   // The depth is never overstated, and is never as much as a centimeter under.
   claim 0 <= @held.value - @depth.value * @area.value < @area.value
 
+pub spec fn Basin.tank(self) -> Tank { Tank { held: @held.value, most: @brim.value } }
+
 pub fn Basin.at_dawn(edit paper: Sheet, pound: Pound) -> Basin {
+  claim result.area.value == pound.length * pound.width.units
+  claim result.tank() == pound_at_dawn(pound)
+
   length = paper.write(:length, "Pound length", :given(pound.length))
   width = paper.write(:width, "Pound width", :given(pound.width.units))
   weir = paper.height("Height of the weir", :given(pound.weir_height.units))

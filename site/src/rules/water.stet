@@ -2,8 +2,8 @@
 // empty a lock, and run water down from the summit.
 import ./account { Account, Tally, balance }
 import ./flight { Flight, most_locks }
-import ./levels { Levels, Tank, stops_at }
-import ./sheet { Figure, Sheet }
+import ./levels { Levels, dawn_levels, stops_at }
+import ./sheet { Figure, Sheet, total }
 import ./vessels { Basin, Chamber, Standing }
 
 pub data Spill { pound: Size, amount: Figure }
@@ -30,11 +30,8 @@ pub spec fn levels_in(chambers: [Chamber], basins: [Basin]) -> Levels {
   require chambers.size == basins.size + 1 and chambers.size <= most_locks
 
   Levels {
-    chambers: chambers.map(chamber => Tank {
-      held: chamber.held.value,
-      most: chamber.lockful.value,
-    }),
-    pounds: basins.map(basin => Tank { held: basin.held.value, most: basin.brim.value }),
+    chambers: chambers.map(chamber => chamber.tank()),
+    pounds: basins.map(basin => basin.tank()),
     areas: basins.map(basin => basin.area.value),
   }
 }
@@ -50,8 +47,24 @@ fn count_up(edit paper: Sheet, chambers: [Chamber], basins: [Basin]) -> Figure {
 }
 
 pub fn Water.at_dawn(edit paper: Sheet, measured: Flight) -> Water {
-  chambers = measured.locks.map(lock => Chamber.at_dawn(edit paper, lock))
-  basins = measured.pounds.map(pound => Basin.at_dawn(edit paper, pound))
+  spec dawn = dawn_levels(measured)
+  claim result.levels() == dawn and result.run_in() == 0
+
+  var chambers = List<Chamber>(), basins = List<Basin>()
+  for lock in measured.locks {
+    invariant every at, chamber in chambers { chamber.tank() == dawn.chambers[at] }
+
+    chambers.push(Chamber.at_dawn(edit paper, lock))
+  }
+
+  for pound in measured.pounds {
+    invariant every at, basin in basins {
+      basin.tank() == dawn.pounds[at] and basin.area.value == dawn.areas[at]
+    }
+
+    basins.push(Basin.at_dawn(edit paper, pound))
+  }
+
   opening = count_up(edit paper, chambers, basins)
   Water { chambers, basins, tally: Tally { opening } }
 }
@@ -59,12 +72,15 @@ pub fn Water.at_dawn(edit paper: Sheet, measured: Flight) -> Water {
 // What the flight held when its current account was opened.
 pub fn Water.opening(self) -> Figure { @tally.opening }
 
+// The liters that have been run down since then.
+pub spec fn Water.run_in(self) -> Int { total(@tally.run_in) }
+
 pub fn Water.draw_paddles(edit self, edit paper: Sheet, lock: Size, paddles: Paddles) -> Flow {
   require lock < @chambers.size
   claim @levels() == (old @levels()).worked(lock, paddles)
   claim result.lock == lock and result.paddles == paddles
   claim result.amount.value == (@chambers[lock].held.value - (old @chambers)[lock].held.value).abs()
-  claim @opening() == old @opening()
+  claim @opening() == old @opening() and @run_in() == old @run_in()
 
   stood = @chambers[lock].standing()
   (amount, spills) = match paddles {
@@ -96,7 +112,7 @@ fn Water.empty(edit self, edit paper: Sheet, lock: Size) -> (Figure, List<Spill>
   require lock < @chambers.size
   spec before = old @levels()
   claim @levels() == before.emptied(lock)
-  claim @opening() == old @opening()
+  claim @opening() == old @opening() and @run_in() == old @run_in()
 
   released = @chambers[lock].let_out(edit paper)
   if lock == @basins.size {
@@ -128,7 +144,7 @@ fn Water.empty(edit self, edit paper: Sheet, lock: Size) -> (Figure, List<Spill>
 pub fn Water.run_down(edit self, edit paper: Sheet, pound: Size, amount: Figure) {
   require 0 <= amount.value <= @basins[pound].brim.value - @basins[pound].held.value
   claim @levels() == (old @levels()).fed(pound, amount.value)
-  claim @opening() == old @opening()
+  claim @opening() == old @opening() and @run_in() == old @run_in() + amount.value
 
   @tally.run_in.push(amount)
   _ = @basins[pound].pour(edit paper, amount)
@@ -138,6 +154,8 @@ pub fn Water.run_down(edit self, edit paper: Sheet, pound: Size, amount: Figure)
 pub fn Water.close_account(edit self, edit paper: Sheet, period: Str) -> Account {
   claim result.opening == old @opening() and result.closing == @opening()
   claim result.closing.value == held_in(@chambers, @basins)
+  claim result.run_in.value == old @run_in() and @run_in() == 0
+  claim @levels() == old @levels()
 
   closing = count_up(edit paper, @chambers, @basins)
   closed = @tally.close(edit paper, period, closing)
