@@ -1,42 +1,102 @@
 // What the keeper most needs to know about a morning, picked out boat by boat.
 import ./boats { Boat }
+import ./forecast { Outlook }
 import ./morning { Morning, Turn }
 import ./sheet { Figure }
+import ./vessels { Basin }
 
 pub data Finding { pound_name: Text, figure: Figure }
 
 // A boat that has at least one finding.
 pub data Case { boat: Boat, needs: Figure, findings: List<Finding> }
 
+type Topic = grounding | run | lost_cause
+
 // How far short of depth each boat is, wherever it grounds.
-pub fn groundings(reckoned: Morning) -> List<Case> {
-  cases(reckoned, (turn, pound) => turn.passage.soundings[pound].short_by)
-}
+pub fn groundings(reckoned: Morning) -> List<Case> { cases(reckoned, :grounding) }
 
 // The water that's run down before each boat.
-pub fn runs(reckoned: Morning) -> List<Case> {
-  cases(reckoned, (turn, pound) => turn.run_to(pound))
-}
+pub fn runs(reckoned: Morning) -> List<Case> { cases(reckoned, :run) }
 
 // The best depth that a pound could give, wherever that still isn't enough.
-pub fn lost_causes(reckoned: Morning) -> List<Case> {
-  cases(reckoned, (turn, pound) => {
-    if turn.remedies.get(pound) is some(:hopeless(best)) { best } else { none }
-  })
+pub fn lost_causes(reckoned: Morning) -> List<Case> { cases(reckoned, :lost_cause) }
+
+// The verdict makes room for as many boats as ground unaided, and that's enough for all its advice.
+pub proof fn advice_fits(outlook: Outlook) {
+  spec room = groundings(outlook.unaided).size
+  claim runs(outlook.aided).size <= room and lost_causes(outlook.aided).size <= room
+
+  fewer_so_far(outlook, :run, outlook.aided.turns.size)
+  fewer_so_far(outlook, :lost_cause, outlook.aided.turns.size)
 }
 
-fn cases(reckoned: Morning, find: fn(Turn, Size) -> Figure?) -> List<Case> {
+proof fn fewer_so_far(outlook: Outlook, topic: Topic, count: Size) {
+  require count <= outlook.aided.turns.size
+
+  spec pounds = outlook.aided.dawn.basins.size
+  claim outlook.aided.turns[..count].count(turn => has_any(turn, pounds, topic))
+    <= outlook.unaided.turns[..count].count(turn => has_any(turn, pounds, :grounding))
+
+  if count > 0 { fewer_so_far(outlook, topic, count - 1) }
+}
+
+fn find(turn: Turn, pound: Size, topic: Topic) -> Figure? {
+  match topic {
+    :grounding => turn.short_in(pound)
+    :run => turn.run_to(pound)
+    :lost_cause => turn.best_in(pound)
+  }
+}
+
+spec fn has_any(turn: Turn, pounds: Size, topic: Topic) -> Bool {
+  any pound in 0..pounds { find(turn, pound, topic) is not none }
+}
+
+// Each figure is beside its own pound's name, and none is left out or made up.
+spec fn are_all_of(findings: [Finding], turn: Turn, basins: [Basin], topic: Topic) -> Bool {
+  (every pound, basin in basins {
+    if find(turn, pound, topic) is some(figure) {
+      findings.has(Finding { pound_name: basin.name, figure })
+    }
+  })
+    and every finding in findings {
+      any pound, basin in basins {
+        finding.pound_name == basin.name and find(turn, pound, topic) == finding.figure
+      }
+    }
+}
+
+fn cases(reckoned: Morning, topic: Topic) -> List<Case> {
+  spec pounds = reckoned.dawn.basins.size
+  claim result.size == reckoned.turns.count(turn => has_any(turn, pounds, topic))
+
+  // Each boat of which anything is found has its case, in order.
+  spec listed = reckoned.turns.filter(turn => has_any(turn, pounds, topic))
+  claim every at, case in result {
+    case.boat == listed[at].boat
+      and case.needs == listed[at].passage.needs
+      and are_all_of(case.findings, listed[at], reckoned.dawn.basins, topic)
+  }
+
   var found = List<Case>()
   for turn in reckoned.turns {
-    var findings = List<Finding>()
-    for pound, basin in reckoned.dawn.basins {
-      figure = find(turn, pound) else continue
-      findings.push(Finding { pound_name: basin.name, figure })
-    }
-
+    findings = findings_of(turn, reckoned.dawn.basins, topic)
     if findings.is_empty() { continue }
     found.push(Case { boat: turn.boat, needs: turn.passage.needs, findings })
   }
 
   found
+}
+
+fn findings_of(turn: Turn, basins: [Basin], topic: Topic) -> List<Finding> {
+  claim result.is_empty() == not has_any(turn, basins.size, topic)
+  claim are_all_of(result, turn, basins, topic)
+
+  var findings = List<Finding>()
+  for pound, basin in basins {
+    figure = find(turn, pound, topic) else continue
+    findings.push(Finding { pound_name: basin.name, figure })
+  }
+
+  findings
 }

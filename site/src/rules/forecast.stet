@@ -1,14 +1,23 @@
 // Every figure that the page can show for a plan, worked out on one sheet.
 import ./morning { Feed, Morning }
+import ./no_harm { brings_no_trouble, water_only_helps }
 import ./plan { Plan }
 import ./sheet { Figure, Sheet }
 
 // One order of boats, reckoned both with and without water run down.
-pub data Outlook { unaided: Morning, aided: Morning }
+pub type Outlook { pub readonly unaided: Morning, pub readonly aided: Morning }
+  claim brings_no_trouble(@aided, @unaided)
+
+pub spec fn Outlook.follows(self, planned: Plan) -> Bool {
+  @unaided.follows(planned, :unaided) and @aided.follows(planned, :aided)
+}
 
 fn Outlook.new(edit paper: Sheet, planned: Plan, prefix: Str) -> Outlook {
+  claim result.follows(planned)
+
   unaided = Morning(edit paper, planned, :unaided, prefix: prefix)
   aided = Morning(edit paper, planned, :aided, prefix: prefix)
+  proof water_only_helps(aided, unaided, planned)
   Outlook { unaided, aided }
 }
 

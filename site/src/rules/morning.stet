@@ -157,6 +157,14 @@ pub fn Turn.run_to(self, pound: Size) -> Figure? {
   if @remedies.get(pound) is some(:run(amount)) { amount } else { none }
 }
 
+// The best depth that a pound could give this boat, if that still isn't enough.
+pub fn Turn.best_in(self, pound: Size) -> Figure? {
+  if @remedies.get(pound) is some(:hopeless(best)) { best } else { none }
+}
+
+// How far short of depth the boat is, if it grounds in this pound.
+pub fn Turn.short_in(self, pound: Size) -> Figure? { (try @passage.soundings.get(pound)).short_by }
+
 pub fn Turn.is_aground(self) -> Bool {
   @passage.soundings.any(sounding => sounding.short_by is not none)
 }
