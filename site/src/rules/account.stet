@@ -10,6 +10,14 @@ pub data Tally {
   spilled_out: List<Figure> = [],
 }
 
+pub spec fn Tally.is_on(self, paper: Sheet) -> Bool {
+  paper.has(@opening)
+    and paper.has_all(@locked_in)
+    and paper.has_all(@run_in)
+    and paper.has_all(@locked_out)
+    and paper.has_all(@spilled_out)
+}
+
 // What the flight ought to hold now.
 pub spec fn balance(tally: Tally) -> Int {
   tally.opening.value
@@ -37,9 +45,16 @@ pub type Account {
   claim @left.value == @locked_out.value + @spilled_out.value
   claim @due.value == @opening.value + @entered.value and @found.value == @due.value
 
+pub spec fn Account.is_on(self, paper: Sheet) -> Bool {
+  paper.has_all([@opening, @locked_in, @run_in, @entered, @due])
+    and paper.has_all([@closing, @locked_out, @spilled_out, @left, @found])
+}
+
 // `period` ends each label, as in "for Heron".
 pub fn Tally.close(self, edit paper: Sheet, period: Str, closing: Figure) -> Account {
   proved require closing.value == balance(self)
+  proved require @is_on(paper) and paper.has(closing)
+  claim paper.extends(old paper) and result.is_on(paper)
   claim result.opening == @opening and result.closing == closing
   claim result.run_in.value == total(@run_in)
 

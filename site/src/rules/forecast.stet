@@ -8,11 +8,14 @@ import ./sheet { Figure, Sheet }
 pub type Outlook { pub readonly unaided: Morning, pub readonly aided: Morning }
   claim brings_no_trouble(@aided, @unaided)
 
+spec fn Outlook.is_on(self, paper: Sheet) -> Bool { @unaided.is_on(paper) and @aided.is_on(paper) }
+
 pub spec fn Outlook.follows(self, planned: Plan) -> Bool {
   @unaided.follows(planned, :unaided) and @aided.follows(planned, :aided)
 }
 
 fn Outlook.new(edit paper: Sheet, planned: Plan, prefix: Str) -> Outlook {
+  claim paper.extends(old paper) and result.is_on(paper)
   claim result.follows(planned)
 
   unaided = Morning(edit paper, planned, :unaided, prefix: prefix)
@@ -33,7 +36,17 @@ pub type Change = less(Figure) | same | more(Figure)
 
 pub data Comparison { before: Outlook, change: Change }
 
-pub data Forecast { paper: Sheet, now: Outlook, compared: Comparison? }
+spec fn Comparison.is_on(self, paper: Sheet) -> Bool {
+  @before.is_on(paper) and if @change is :less(figure) | :more(figure) { paper.has(figure) }
+}
+
+pub type Forecast {
+  pub readonly paper: Sheet,
+  pub readonly now: Outlook,
+  pub readonly compared: Comparison?,
+}
+  // Every figure, of either order, is the answer of its line on the sheet that the page unfolds.
+  claim @now.is_on(@paper) and if @compared is some(both) { both.is_on(@paper) }
 
 // `earlier` is the same plan with its boats in an older order.
 pub fn Forecast.new(planned: Plan, earlier: Plan? = none) -> Forecast {
@@ -44,6 +57,9 @@ pub fn Forecast.new(planned: Plan, earlier: Plan? = none) -> Forecast {
 }
 
 fn compare(edit paper: Sheet, earlier: Plan, now: Outlook) -> Comparison {
+  proved require now.is_on(paper)
+  claim paper.extends(old paper) and result.is_on(paper)
+
   before = Outlook(edit paper, earlier, "Old order: ")
   (old_cost, cost) = (before.aided.account.entered, now.aided.account.entered)
   paper.heading = "The two orders compared"

@@ -6,6 +6,7 @@ import ./passage { Passage }
 import ./plan { Plan }
 import ./remedy { Remedy, were_followed }
 import ./sheet { Figure, Sheet, total }
+import ./vessels { Basin }
 import ./water { Water }
 
 // Whether the keeper runs water down for the boats that need it.
@@ -17,8 +18,23 @@ pub table Feed | label: Str {
 // One boat's part of the morning. It has no remedies if the morning is unaided.
 pub data Turn { boat: Boat, remedies: List<Remedy>, passage: Passage, account: Account }
 
+pub spec fn Turn.is_on(self, paper: Sheet) -> Bool {
+  opaque
+
+  @passage.is_on(paper) and @account.is_on(paper) and every cure in @remedies { cure.is_on(paper) }
+}
+
+proof fn stays_on(turn: Turn, earlier: Sheet, later: Sheet) {
+  require turn.is_on(earlier) and later.extends(earlier)
+
+  about turn.is_on(earlier), turn.is_on(later)
+  claim turn.is_on(later)
+}
+
 // The boat finds these levels, is given just the water that's advised, and then sets off.
 pub spec fn Turn.follows_from(self, found: Levels, feed: Feed) -> Bool {
+  opaque
+
   ready = @passage.start()
   @passage.direction == @boat.direction
     and @remedies.size == (if feed == :aided { ready.pounds.size } else { 0 })
@@ -27,6 +43,14 @@ pub spec fn Turn.follows_from(self, found: Levels, feed: Feed) -> Bool {
       cure.is_right(ready, @boat.direction, pound, @passage.needs.value)
     })
     and @account.run_in.value == @remedies.sum(cure => cure.liters())
+}
+
+spec fn Turn.is_as_advised(self) -> Bool {
+  opaque
+
+  every pound, sounding in @passage.soundings {
+    (sounding.short_by is not none) == (@remedies.get(pound) is some(:hopeless(_)))
+  }
 }
 
 // The levels once this many boats have gone through.
@@ -44,23 +68,43 @@ pub data Morning {
   over_weirs: List<Figure>,
 }
 
-// It's this plan's morning: each of its boats, in order, finds the levels that the last one left.
+pub spec fn Morning.is_on(self, paper: Sheet) -> Bool {
+  @dawn.is_on(paper)
+    and @noon.is_on(paper)
+    and @account.is_on(paper)
+    and paper.has_all(@over_weirs)
+    and every turn in @turns { turn.is_on(paper) }
+}
+
+// Each boat, in order, finds the levels that the last one left.
+spec fn are_turns_of(
+  turns: [Turn],
+  traffic: [Boat],
+  dawn: Levels,
+  allowance: Int,
+  feed: Feed,
+) -> Bool {
+  turns.size == traffic.size and every at, turn in turns {
+    turn.boat == traffic[at]
+      and turn.passage.needs.value == turn.boat.draft.units + allowance
+      and turn.passage.soundings.size == dawn.pounds.size
+      and turn.follows_from(left_by(dawn, turns, at), feed)
+      and if feed == :aided { turn.is_as_advised() }
+  }
+}
+
+// Its levels, soundings and advice are the right ones for this plan.
 pub spec fn Morning.follows(self, planned: Plan, feed: Feed) -> Bool {
   dawn = @dawn.levels()
   dawn == dawn_levels(planned.flight)
-    and @turns.size == planned.boats.size
-    and (every at, turn in @turns {
-      turn.boat == planned.boats[at]
-        and turn.passage.needs.value == turn.boat.draft.units + planned.allowance.units
-        and turn.passage.soundings.size == planned.flight.pounds.size
-        and turn.follows_from(left_by(dawn, @turns, at), feed)
-    })
+    and are_turns_of(@turns, planned.boats, dawn, planned.allowance.units, feed)
     and @noon.levels() == left_by(dawn, @turns, @turns.size)
     and @account.run_in.value == @turns.sum(turn => turn.account.run_in.value)
 }
 
 // `prefix` goes before the heading of each line of working.
 pub fn Morning.new(edit paper: Sheet, planned: Plan, feed: Feed, prefix: Str = "") -> Morning {
+  claim paper.extends(old paper) and result.is_on(paper)
   claim result.account.opening == result.dawn.opening()
   claim result.account.closing == result.noon.opening()
   claim result.turns.map(turn => turn.boat) == planned.boats
@@ -75,22 +119,49 @@ pub fn Morning.new(edit paper: Sheet, planned: Plan, feed: Feed, prefix: Str = "
 
   // A keeper who takes the advice sees a boat ground only where they were told that it would.
   claim if feed == :aided {
-    every turn in result.turns {
-      every pound, sounding in turn.passage.soundings {
-        (sounding.short_by is not none) == (turn.remedies.get(pound) is some(:hopeless(_)))
-      }
-    }
+    every turn in result.turns { turn.is_as_advised() }
   }
 
   paper.heading = "The flight at dawn"
   dawn = Water.at_dawn(edit paper, planned.flight)
   allowance = paper.height("Allowance under the keel", :given(planned.allowance.units))
 
-  var flight = copy dawn, turns = List<Turn>(), tally = Tally { opening: dawn.opening() }
-  for boat in planned.boats {
-    invariant flight.levels() == left_by(dawn.levels(), turns, turns.size) and flight.run_in() == 0
-    invariant every at, done in turns { done.follows_from(left_by(dawn.levels(), turns, at), feed) }
-    invariant total(tally.run_in) == turns.sum(done => done.account.run_in.value)
+  var flight = copy dawn, tally = Tally { opening: dawn.opening() }
+  turns = take_turns(edit paper, edit flight, edit tally, planned.boats, allowance, feed, prefix)
+
+  paper.heading = "{prefix}The whole morning"
+  closed = tally.close(edit paper, "all morning", flight.opening())
+  over_weirs = total_spills(edit paper, turns, dawn.basins)
+  Morning { dawn, turns, noon: flight, account: closed, over_weirs }
+}
+
+fn take_turns(
+  edit paper: Sheet,
+  edit flight: Water,
+  edit tally: Tally,
+  traffic: [Boat],
+  allowance: Figure,
+  feed: Feed,
+  prefix: Str,
+) -> List<Turn> {
+  proved require flight.run_in() == 0
+  proved require flight.is_on(paper) and tally.is_on(paper) and paper.has(allowance)
+  claim paper.extends(old paper) and flight.is_on(paper) and tally.is_on(paper)
+  claim every turn in result { turn.is_on(paper) }
+  spec dawn = old flight.levels()
+  claim are_turns_of(result, traffic, dawn, allowance.value, feed)
+  claim flight.levels() == left_by(dawn, result, result.size)
+  claim tally.opening == old tally.opening
+  claim balance(tally) - flight.opening().value == old (balance(tally) - flight.opening().value)
+  claim total(tally.run_in)
+    == total(old tally.run_in) + result.sum(turn => turn.account.run_in.value)
+
+  var turns = List<Turn>()
+  for at, boat in traffic {
+    invariant flight.levels() == left_by(dawn, turns, turns.size) and flight.run_in() == 0
+    invariant are_turns_of(turns, traffic[..at], dawn, allowance.value, feed)
+    invariant paper.extends(old paper) and flight.is_on(paper) and tally.is_on(paper)
+    invariant every done in turns { done.is_on(paper) }
 
     paper.heading = "{prefix}{boat.name} going {boat.direction.name}"
     turn = take_turn(edit paper, edit flight, boat, allowance, feed)
@@ -98,16 +169,7 @@ pub fn Morning.new(edit paper: Sheet, planned: Plan, feed: Feed, prefix: Str = "
     turns.push(turn)
   }
 
-  paper.heading = "{prefix}The whole morning"
-  closed = tally.close(edit paper, "all morning", flight.opening())
-  over_weirs = List.filled_by(
-    dawn.basins.size,
-    pound => paper.volume(
-      "Over the weir of {dawn.basins[pound].name} all morning",
-      :sum(spills(turns, pound)),
-    ),
-  )
-  Morning { dawn, turns, noon: flight, account: closed, over_weirs }
+  turns
 }
 
 fn take_turn(
@@ -118,7 +180,10 @@ fn take_turn(
   feed: Feed,
 ) -> Turn {
   proved require flight.run_in() == 0
+  proved require flight.is_on(paper) and paper.has(allowance)
+  claim paper.extends(old paper) and flight.is_on(paper) and result.is_on(paper)
   claim result.follows_from(old flight.levels(), feed)
+  claim if feed == :aided { result.is_as_advised() }
   claim flight.levels() == result.passage.finish() and flight.run_in() == 0
   claim result.account.opening == old flight.opening()
     and result.account.closing == flight.opening()
@@ -140,7 +205,24 @@ fn take_turn(
   }
 }
 
+fn total_spills(edit paper: Sheet, turns: [Turn], basins: [Basin]) -> List<Figure> {
+  proved require every turn in turns { turn.is_on(paper) }
+  claim paper.extends(old paper) and paper.has_all(result)
+
+  var totals = List<Figure>()
+  for pound, basin in basins {
+    label = "Over the weir of {basin.name} all morning"
+    totals.push(paper.volume(label, :sum(spills(turns, pound))))
+  }
+
+  totals
+}
+
 fn spills(turns: [Turn], pound: Size) -> List<Figure> {
+  claim every paper: Sheet {
+    if every turn in turns { turn.is_on(paper) } { paper.has_all(result) }
+  }
+
   var amounts = List<Figure>()
   for turn in turns {
     for step in turn.passage.steps {

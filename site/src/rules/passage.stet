@@ -8,7 +8,7 @@ import ./flight { most_locks }
 import ./levels { Levels }
 import ./sheet { Figure, Sheet }
 import ./vessels { Basin, Chamber }
-import ./water { Flow, Paddles, Water, levels_in }
+import ./water { Flow, Paddles, Water, are_on, levels_in }
 
 pub type Place = summit | lock(Size) | pound(Size) | river
 
@@ -18,8 +18,14 @@ pub data Step { place: Place, flow: Flow?, chambers: List<Chamber>, basins: List
 
 pub spec fn Step.levels(self) -> Levels { levels_in(@chambers, @basins) }
 
+pub spec fn Step.is_on(self, paper: Sheet) -> Bool {
+  are_on(paper, @chambers, @basins) and if @flow is some(flow) { flow.is_on(paper) }
+}
+
 // The steps take the boat through every lock and pound in order, and hold the real levels.
 pub spec fn are_real(steps: [Step], start: Levels, direction: Direction) -> Bool {
+  opaque
+
   steps.size == last_step(start) + 1
     and every at, step in steps { step.is_real(start, direction, at) }
 }
@@ -38,6 +44,10 @@ spec fn Step.is_real(self, start: Levels, direction: Direction, at: Int) -> Bool
 
 // The least depth that a boat had in one pound, and the step at which it had it.
 pub data Sounding { depth: Figure, step: Size, short_by: Figure? }
+
+spec fn Sounding.is_on(self, paper: Sheet) -> Bool {
+  paper.has(@depth) and paper.has_if_any(@short_by)
+}
 
 spec fn Sounding.reports(self, depth: Int, needs: Int) -> Bool {
   @depth.value == depth and match @short_by {
@@ -67,7 +77,17 @@ pub type Passage {
 // The levels as the boat sets off, and once it has gone.
 pub spec fn Passage.start(self) -> Levels { @steps[0].levels() }
 
-pub spec fn Passage.finish(self) -> Levels { levels_at(@start(), @direction, last_step(@start())) }
+pub spec fn Passage.finish(self) -> Levels {
+  opaque
+
+  levels_at(@start(), @direction, last_step(@start()))
+}
+
+pub spec fn Passage.is_on(self, paper: Sheet) -> Bool {
+  paper.has(@needs)
+    and (every step in @steps { step.is_on(paper) })
+    and (every sounding in @soundings { sounding.is_on(paper) })
+}
 
 spec fn is_ever_aground(steps: [Step], pound: Size, needs: Int) -> Bool {
   any step in steps {
@@ -91,6 +111,8 @@ pub fn Passage.new(
   direction: Direction,
   needs: Figure,
 ) -> Passage {
+  proved require flight.is_on(paper) and paper.has(needs)
+  claim paper.extends(old paper) and flight.is_on(paper) and result.is_on(paper)
   claim flight.opening() == old flight.opening() and flight.run_in() == old flight.run_in()
   claim result.needs == needs and result.soundings.size == flight.basins.size
   claim result.direction == direction
@@ -130,6 +152,9 @@ pub fn Passage.first_grounding(self) -> Size? {
 }
 
 fn work_through(edit paper: Sheet, edit flight: Water, direction: Direction) -> List<Step> {
+  proved require flight.is_on(paper)
+  claim paper.extends(old paper) and flight.is_on(paper)
+  claim every step in result { step.is_on(paper) }
   spec start = old flight.levels()
   claim flight.opening() == old flight.opening() and flight.run_in() == old flight.run_in()
   claim are_real(result, start, direction)
@@ -183,6 +208,8 @@ fn route(lock_count: Size, direction: Direction) -> List<(Place, (Size, Paddles)
 }
 
 fn sound(edit paper: Sheet, steps: [Step], pound: Size, name: Str, needs: Figure) -> Sounding {
+  proved require paper.has(needs) and every step in steps { step.is_on(paper) }
+  claim paper.extends(old paper) and result.is_on(paper)
   claim (result.short_by is not none) == is_ever_aground(steps, pound, needs.value)
   claim if result.short_by is some(short) { short.value == needs.value - result.depth.value }
 

@@ -16,6 +16,10 @@ pub spec fn Remedy.liters(self) -> Int {
   if self is :run(amount) { amount.value } else { 0 }
 }
 
+pub spec fn Remedy.is_on(self, paper: Sheet) -> Bool {
+  if self is :run(figure) | :hopeless(figure) { paper.has(figure) }
+}
+
 // What a remedy promises the keeper, if the boat sets off with the levels that are `ready`.
 pub spec fn Remedy.is_right(
   self,
@@ -70,6 +74,9 @@ pub fn prepare(
   direction: Direction,
   needs: Figure,
 ) -> List<Remedy> {
+  proved require flight.is_on(paper) and paper.has(needs)
+  claim paper.extends(old paper) and flight.is_on(paper)
+  claim every cure in result { cure.is_on(paper) }
   claim flight.opening() == old flight.opening()
   claim flight.run_in() == old flight.run_in() + result.sum(cure => cure.liters())
   claim result.size == flight.basins.size
@@ -124,6 +131,8 @@ proof fn stay_right(
 
 // Works out the passage on a copy of the water.
 fn rehearse(edit paper: Sheet, flight: Water, direction: Direction, needs: Figure) -> Passage {
+  proved require flight.is_on(paper) and paper.has(needs)
+  claim paper.extends(old paper) and result.is_on(paper)
   claim result.start() == flight.levels()
     and result.direction == direction
     and result.needs == needs
@@ -139,6 +148,8 @@ fn rehearse(edit paper: Sheet, flight: Water, direction: Direction, needs: Figur
 // filled. So just before that, the pound has to hold enough for both the lock and the boat.
 fn remedy_for(edit paper: Sheet, trial: Passage, pound: Size) -> Remedy {
   require pound < trial.soundings.size
+  proved require trial.is_on(paper)
+  claim paper.extends(old paper) and result.is_on(paper)
   spec start = trial.start()
   claim 0 <= result.liters() <= start.pounds[pound].room()
   claim result.is_right(

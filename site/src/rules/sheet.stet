@@ -21,6 +21,15 @@ pub type Formula =
   | divided(Figure, Figure)
   | lesser(Figure, Figure)
 
+pub spec fn Formula.figures(self) -> List<Figure> {
+  match self {
+    :given(_) => []
+    :sum(figures) => figures
+    :box(length, width, height) => [length, width, height]
+    :plus(a, b) | :minus(a, b) | :times(a, b) | :divided(a, b) | :lesser(a, b) => [a, b]
+  }
+}
+
 fn Formula.work_out(self) -> Int {
   match self {
     :given(value) => value
@@ -43,7 +52,7 @@ spec fn gives(formula: Formula, answer: Int) -> Bool {
     :minus(a, b) => answer + b.value == a.value
     :times(a, b) => answer == a.value * b.value
     :box(length, width, height) => answer == length.value * width.value * height.value
-    :divided(a, b) => a.value < 0 or b.value <= 0 or 0 <= a.value - answer * b.value < b.value
+    :divided(a, b) => 0 <= a.value - answer * b.value < b.value
     :lesser(a, b) => answer == if a.value < b.value { a.value } else { b.value }
   }
 }
@@ -58,10 +67,45 @@ pub type Line {
   claim gives(@formula, @answer.value)
 
 pub type Sheet { pub readonly lines: List<Line> = [], pub heading: Text = "" }
+  // Each term of a line is the answer of an earlier line, so unfolding always ends at what was
+  // given.
+  claim every at, line in @lines {
+    line.answer.line == at and every term in line.formula.figures() {
+      term.line < at and @lines[term.line].answer == term
+    }
+  }
+
+// The figure unfolds to a line whose answer is that very figure.
+pub spec fn Sheet.has(self, figure: Figure) -> Bool {
+  opaque
+
+  figure.line < @lines.size and @lines[figure.line].answer == figure
+}
+
+pub spec fn Sheet.has_all(self, figures: [Figure]) -> Bool {
+  every figure in figures { @has(figure) }
+}
+
+pub spec fn Sheet.has_if_any(self, figure: Figure?) -> Bool {
+  if figure is some(found) { @has(found) }
+}
+
+pub spec fn Sheet.extends(self, earlier: Sheet) -> Bool {
+  every figure: Figure {
+    if earlier.has(figure) { @has(figure) }
+  }
+}
+
+// Its terms are on this sheet, and a division of them would round down.
+pub spec fn Sheet.allows(self, formula: Formula) -> Bool {
+  @has_all(formula.figures()) and if formula is :divided(a, b) { a.value >= 0 and b.value > 0 }
+}
 
 pub fn Sheet.new() -> Sheet { Sheet {} }
 
 pub fn Sheet.write(edit self, unit: Unit, label: Str, formula: Formula) -> Figure {
+  proved require @allows(formula)
+  claim @extends(old self) and @has(result)
   claim gives(formula, result.value)
 
   // The figure leads back to its own working, and no earlier working is disturbed.
@@ -75,9 +119,13 @@ pub fn Sheet.write(edit self, unit: Unit, label: Str, formula: Formula) -> Figur
 }
 
 pub fn Sheet.volume(edit self, label: Str, formula: Formula) -> Figure {
+  proved require @allows(formula)
+
   @write(:volume, label, formula)
 }
 
 pub fn Sheet.height(edit self, label: Str, formula: Formula) -> Figure {
+  proved require @allows(formula)
+
   @write(:height, label, formula)
 }

@@ -19,7 +19,10 @@ pub type Chamber {
 
 pub spec fn Chamber.tank(self) -> Tank { Tank { held: @held.value, most: @lockful.value } }
 
+pub spec fn Chamber.is_on(self, paper: Sheet) -> Bool { paper.has(@lockful) and paper.has(@held) }
+
 pub fn Chamber.at_dawn(edit paper: Sheet, lock: Lock) -> Chamber {
+  claim paper.extends(old paper) and result.is_on(paper)
   claim result.lockful.value == lock.length * lock.width.units * lock.fall.units
   claim result.held.value == if lock.starts_full { result.lockful.value } else { 0 }
 
@@ -42,6 +45,8 @@ pub fn Chamber.standing(self) -> Standing {
 
 // How much water would fill the chamber.
 pub fn Chamber.room(self, edit paper: Sheet) -> Figure {
+  proved require @is_on(paper)
+  claim paper.extends(old paper) and paper.has(result)
   claim result.value == @lockful.value - @held.value
 
   paper.volume("To fill {@name}, which stood {@standing().words}", :minus(@lockful, @held))
@@ -49,6 +54,8 @@ pub fn Chamber.room(self, edit paper: Sheet) -> Figure {
 
 pub fn Chamber.let_in(edit self, edit paper: Sheet, amount: Figure) {
   proved require 0 <= amount.value <= @lockful.value - @held.value
+  proved require @is_on(paper) and paper.has(amount)
+  claim paper.extends(old paper) and @is_on(paper)
   claim @held.value == old @held.value + amount.value
 
   if amount.value > 0 {
@@ -58,6 +65,8 @@ pub fn Chamber.let_in(edit self, edit paper: Sheet, amount: Figure) {
 
 // Empties the chamber, and returns what came out.
 pub fn Chamber.let_out(edit self, edit paper: Sheet) -> Figure {
+  proved require @is_on(paper)
+  claim paper.extends(old paper) and @is_on(paper) and paper.has(result)
   claim result.value == old @held.value and @held.value == 0
 
   released = paper.volume("Let out of {@name}, which stood {@standing().words}", :sum([@held]))
@@ -79,7 +88,12 @@ pub type Basin {
 
 pub spec fn Basin.tank(self) -> Tank { Tank { held: @held.value, most: @brim.value } }
 
+pub spec fn Basin.is_on(self, paper: Sheet) -> Bool {
+  paper.has(@area) and paper.has(@brim) and paper.has(@held) and paper.has(@depth)
+}
+
 pub fn Basin.at_dawn(edit paper: Sheet, pound: Pound) -> Basin {
+  claim paper.extends(old paper) and result.is_on(paper)
   claim result.area.value == pound.length * pound.width.units
   claim result.tank() == pound_at_dawn(pound)
 
@@ -97,6 +111,8 @@ pub fn Basin.at_dawn(edit paper: Sheet, pound: Pound) -> Basin {
 // Takes out what's wanted, or all that there is if that's less, and returns what was taken.
 pub fn Basin.draw(edit self, edit paper: Sheet, wanted: Figure) -> Figure {
   proved require wanted.value >= 0
+  proved require @is_on(paper) and paper.has(wanted)
+  claim paper.extends(old paper) and @is_on(paper) and paper.has(result)
   claim result.value == min(wanted.value, old @held.value)
   claim @held.value == old @held.value - result.value
 
@@ -113,6 +129,8 @@ pub fn Basin.draw(edit self, edit paper: Sheet, wanted: Figure) -> Figure {
 // Pours water in, and returns what goes over the weir, if any does.
 pub fn Basin.pour(edit self, edit paper: Sheet, amount: Figure) -> Figure? {
   proved require amount.value >= 0
+  proved require @is_on(paper) and paper.has(amount)
+  claim paper.extends(old paper) and @is_on(paper) and paper.has_if_any(result)
   spec excess = old @held.value + amount.value - old @brim.value
   claim @held.value == min(old @held.value + amount.value, @brim.value)
   claim if result is some(spill) { spill.value == excess and excess > 0 } else { excess <= 0 }
@@ -130,6 +148,8 @@ pub fn Basin.pour(edit self, edit paper: Sheet, amount: Figure) -> Figure? {
 
 fn Basin.settle(edit self, edit paper: Sheet, held: Figure) {
   proved require 0 <= held.value <= @brim.value
+  proved require @is_on(paper) and paper.has(held)
+  claim paper.extends(old paper) and @is_on(paper)
 
   @held = held
   @depth = paper.height("Depth in {@name}", :divided(held, @area))

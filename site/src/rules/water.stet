@@ -13,6 +13,10 @@ pub type Paddles = fill | empty
 // What happened when a lock's paddles were drawn.
 pub data Flow { lock: Size, paddles: Paddles, stood: Standing, amount: Figure, spills: List<Spill> }
 
+pub spec fn Flow.is_on(self, paper: Sheet) -> Bool {
+  paper.has(@amount) and every spill in @spills { paper.has(spill.amount) }
+}
+
 pub type Water {
   pub readonly chambers: List<Chamber>,
   pub readonly basins: List<Basin>,
@@ -38,7 +42,18 @@ pub spec fn levels_in(chambers: [Chamber], basins: [Basin]) -> Levels {
 
 pub spec fn Water.levels(self) -> Levels { levels_in(@chambers, @basins) }
 
+pub spec fn are_on(paper: Sheet, chambers: [Chamber], basins: [Basin]) -> Bool {
+  (every chamber in chambers { chamber.is_on(paper) })
+    and (every basin in basins { basin.is_on(paper) })
+}
+
+pub spec fn Water.is_on(self, paper: Sheet) -> Bool {
+  are_on(paper, @chambers, @basins) and @tally.is_on(paper)
+}
+
 fn count_up(edit paper: Sheet, chambers: [Chamber], basins: [Basin]) -> Figure {
+  proved require are_on(paper, chambers, basins)
+  claim paper.extends(old paper) and paper.has(result)
   claim result.value == held_in(chambers, basins)
 
   in_chambers = paper.volume("In the chambers", :sum(chambers.map(chamber => chamber.held)))
@@ -47,6 +62,7 @@ fn count_up(edit paper: Sheet, chambers: [Chamber], basins: [Basin]) -> Figure {
 }
 
 pub fn Water.at_dawn(edit paper: Sheet, measured: Flight) -> Water {
+  claim paper.extends(old paper) and result.is_on(paper)
   spec dawn = dawn_levels(measured)
   claim result.levels() == dawn and result.run_in() == 0
 
@@ -77,6 +93,8 @@ pub spec fn Water.run_in(self) -> Int { total(@tally.run_in) }
 
 pub fn Water.draw_paddles(edit self, edit paper: Sheet, lock: Size, paddles: Paddles) -> Flow {
   require lock < @chambers.size
+  proved require @is_on(paper)
+  claim paper.extends(old paper) and @is_on(paper) and result.is_on(paper)
   claim @levels() == (old @levels()).worked(lock, paddles)
   claim result.lock == lock and result.paddles == paddles
   claim result.amount.value == (@chambers[lock].held.value - (old @chambers)[lock].held.value).abs()
@@ -93,6 +111,8 @@ pub fn Water.draw_paddles(edit self, edit paper: Sheet, lock: Size, paddles: Pad
 
 fn Water.fill(edit self, edit paper: Sheet, lock: Size) -> Figure {
   require lock < @chambers.size
+  proved require @is_on(paper)
+  claim paper.extends(old paper) and @is_on(paper) and paper.has(result)
   claim @levels() == (old @levels()).filled(lock)
 
   wanted = @chambers[lock].room(edit paper)
@@ -110,6 +130,9 @@ fn Water.fill(edit self, edit paper: Sheet, lock: Size) -> Figure {
 // What one pound spills goes into the next, which may spill in its turn.
 fn Water.empty(edit self, edit paper: Sheet, lock: Size) -> (Figure, List<Spill>) {
   require lock < @chambers.size
+  proved require @is_on(paper)
+  claim paper.extends(old paper) and @is_on(paper) and paper.has(result.0)
+  claim every spill in result.1 { paper.has(spill.amount) }
   spec before = old @levels()
   claim @levels() == before.emptied(lock)
   claim @opening() == old @opening() and @run_in() == old @run_in()
@@ -143,6 +166,8 @@ fn Water.empty(edit self, edit paper: Sheet, lock: Size) -> (Figure, List<Spill>
 // The water passes straight through the locks and pounds above, and leaves them as they were.
 pub fn Water.run_down(edit self, edit paper: Sheet, pound: Size, amount: Figure) {
   require 0 <= amount.value <= @basins[pound].brim.value - @basins[pound].held.value
+  proved require @is_on(paper) and paper.has(amount)
+  claim paper.extends(old paper) and @is_on(paper)
   claim @levels() == (old @levels()).fed(pound, amount.value)
   claim @opening() == old @opening() and @run_in() == old @run_in() + amount.value
 
@@ -152,6 +177,8 @@ pub fn Water.run_down(edit self, edit paper: Sheet, pound: Size, amount: Figure)
 
 // Closes the current account, and opens the next.
 pub fn Water.close_account(edit self, edit paper: Sheet, period: Str) -> Account {
+  proved require @is_on(paper)
+  claim paper.extends(old paper) and @is_on(paper) and result.is_on(paper)
   claim result.opening == old @opening() and result.closing == @opening()
   claim result.closing.value == held_in(@chambers, @basins)
   claim result.run_in.value == old @run_in() and @run_in() == 0

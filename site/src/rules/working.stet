@@ -5,6 +5,8 @@ import ./sheet { Figure, Formula, Sheet }
 pub data Term { sign: Text, figure: Figure }
 
 pub fn terms(formula: Formula) -> List<Term> {
+  claim result.map(term => term.figure) == formula.figures()
+
   match formula {
     :given(_) => []
     :sum(figures) => joined_by("+", figures)
@@ -39,12 +41,22 @@ pub fn has_working(paper: Sheet, figure: Figure) -> Bool {
   paper.lines[figure.line].formula is not :given(_)
 }
 
+pub spec fn is_term_of(paper: Sheet, term: Figure, figure: Figure) -> Bool {
+  paper.lines.get(figure.line) is some(line) and line.formula.figures().has(term)
+}
+
 // Unfolds a figure, then the newest of its terms, and so on. The newest is what has just happened,
 // so from a depth this leads to the lock that changed it, and on to that lock's size and fall.
 pub fn trail_from(paper: Sheet, figure: Figure, longest: Size) -> List<Figure> {
+  claim result.first() == figure and if paper.has(figure) { paper.has_all(result) }
+  claim every at in 1..result.size { is_term_of(paper, result[at], result[at - 1]) }
+
   var trail: List<Figure> = [figure]
   var last = figure
   while trail.size < longest {
+    invariant trail.last() == last
+    invariant every at in 1..trail.size { is_term_of(paper, trail[at], trail[at - 1]) }
+
     parts = terms(paper.lines[last.line].formula).map(term => term.figure)
     last = parts.filter(part => has_working(paper, part)).max_by(part => part.line) else break
     trail.push(last)
