@@ -34,7 +34,21 @@ pub fn Outlook.fed(self, feed: Feed) -> read Morning {
 // How the water that's drawn from the summit has changed, counting what's run down.
 pub type Change = less(Figure) | same | more(Figure)
 
+spec fn Change.is_by(self, liters: Int) -> Bool {
+  match self {
+    :less(saved) => liters < 0 and saved.value == -liters
+    :same => liters == 0
+    :more(spent) => liters > 0 and spent.value == liters
+  }
+}
+
 pub data Comparison { before: Outlook, change: Change }
+
+// The old order's figures are the right ones for its plan, and the change is from those to these.
+spec fn Comparison.is_between(self, earlier: Plan, now: Outlook) -> Bool {
+  @before.follows(earlier)
+    and @change.is_by(now.aided.account.entered.value - @before.aided.account.entered.value)
+}
 
 spec fn Comparison.is_on(self, paper: Sheet) -> Bool {
   @before.is_on(paper) and if @change is :less(figure) | :more(figure) { paper.has(figure) }
@@ -50,6 +64,12 @@ pub type Forecast {
 
 // `earlier` is the same plan with its boats in an older order.
 pub fn Forecast.new(planned: Plan, earlier: Plan? = none) -> Forecast {
+  claim result.now.follows(planned)
+  claim match earlier {
+    some(old_plan) => result.compared is some(both) and both.is_between(old_plan, result.now)
+    none => result.compared is none
+  }
+
   var paper = Sheet()
   now = Outlook(edit paper, planned, "")
   compared = earlier.map(old_plan => compare(edit paper, old_plan, now))
@@ -59,6 +79,7 @@ pub fn Forecast.new(planned: Plan, earlier: Plan? = none) -> Forecast {
 fn compare(edit paper: Sheet, earlier: Plan, now: Outlook) -> Comparison {
   proved require now.is_on(paper)
   claim paper.extends(old paper) and result.is_on(paper)
+  claim result.is_between(earlier, now)
 
   before = Outlook(edit paper, earlier, "Old order: ")
   (old_cost, cost) = (before.aided.account.entered, now.aided.account.entered)

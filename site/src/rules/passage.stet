@@ -83,6 +83,14 @@ pub spec fn Passage.finish(self) -> Levels {
   levels_at(@start(), @direction, last_step(@start()))
 }
 
+pub proof fn ends_at(trip: Passage, pound: Size) {
+  require pound < trip.soundings.size
+
+  spec last = trip.steps[trip.steps.size - 1]
+  claim last.levels() == trip.finish()
+  claim last.basins[pound].depth.value == trip.finish().depth(pound)
+}
+
 pub spec fn Passage.is_on(self, paper: Sheet) -> Bool {
   paper.has(@needs)
     and (every step in @steps { step.is_on(paper) })

@@ -1,13 +1,36 @@
 // What the table of levels says of one pound during one passage.
+import ./course { least_depth }
 import ./morning { Turn }
+import ./passage { ends_at }
 import ./sheet { Figure }
 
 // `depth` is the least that the boat had. `leaves` is the depth after it has gone, if that differs.
 pub data Reading { depth: Figure, leaves: Figure?, short_by: Figure?, run: Figure? }
 
+// The least depth met, the depth left behind, and the liters run in.
+spec fn facts(turn: Turn, pound: Size) -> (Int, Int, Int?) {
+  require pound < turn.passage.soundings.size
+
+  trip = turn.passage
+  (
+    least_depth(trip.start(), trip.direction, pound),
+    trip.finish().depth(pound),
+    turn.run_to(pound)?.value,
+  )
+}
+
 pub fn reading(turn: Turn, pound: Size) -> Reading? {
+  claim (result is none) == (pound >= turn.passage.soundings.size)
+  claim if result is some(found) {
+    (found.depth.value, (found.leaves else found.depth).value, found.run?.value)
+        == facts(turn, pound)
+      and found.leaves?.value != found.depth.value
+      and found.short_by == turn.short_in(pound)
+  }
+
   sounding = try turn.passage.soundings.get(pound)
   after = (try turn.passage.steps.last()).basins[pound].depth
+  proof ends_at(turn.passage, pound)
   Reading {
     depth: sounding.depth,
     leaves: if after.value == sounding.depth.value { none } else { after },
@@ -18,6 +41,10 @@ pub fn reading(turn: Turn, pound: Size) -> Reading? {
 
 // The same boat's reading in an older order, unless it would show the very same numbers.
 pub fn old_reading(turn: Turn, before: Turn, pound: Size) -> Reading? {
+  claim if pound < min(turn.passage.soundings.size, before.passage.soundings.size) {
+    result == if facts(before, pound) == facts(turn, pound) { none } else { reading(before, pound) }
+  }
+
   was = try reading(before, pound)
   if was.numbers() == reading(turn, pound)?.numbers() { none } else { was }
 }
