@@ -1,5 +1,6 @@
 import ./fixtures { lock, likely_plan, wild_plan, small_plan, upper }
 import ./flight { Flight, Pound }
+import ./plain { Model, PlainMorning, numbers_of }
 
 fn reckon(planned: Plan, feed: Feed) -> Morning {
   var paper = Sheet()
@@ -53,77 +54,6 @@ test "a morning with no boats moves no water" {
   expect (closed.entered.value, closed.left.value, closed.closing.value) == (0, 0, 2_000_000)
 }
 
-// A plain model of the flight in bare liters, which shares no code with the rules. `reaches` has
-// the summit, the pounds and then the river, and the two ends count what they've lost or gained.
-data Model { planned: Plan, reaches: List<Int>, chambers: List<Int>, over_weirs: List<Int> }
-
-fn Model.new(planned: Plan) -> Model {
-  var model = Model { planned, reaches: [0], chambers: [], over_weirs: [] }
-  for at, pound in planned.flight.pounds {
-    model.reaches.push(model.area(at) * (pound.weir_height - pound.starts_below_weir).units)
-    model.over_weirs.push(0)
-  }
-
-  model.reaches.push(0)
-  for at, lock in planned.flight.locks {
-    model.chambers.push(if lock.starts_full { model.lockful(at) } else { 0 })
-  }
-
-  model
-}
-
-fn Model.area(self, at: Int) -> Int {
-  @planned.flight.pounds[at].length * @planned.flight.pounds[at].width.units
-}
-
-fn Model.brim(self, at: Int) -> Int { @area(at) * @planned.flight.pounds[at].weir_height.units }
-
-fn Model.lockful(self, at: Int) -> Int {
-  lock = @planned.flight.locks[at]
-  lock.length * lock.width.units * lock.fall.units
-}
-
-fn Model.fill(edit self, lock: Int) {
-  room = @lockful(lock) - @chambers[lock]
-  drawn = if lock == 0 { room } else { min(room, @reaches[lock]) }
-  @reaches[lock] -= drawn
-  @chambers[lock] += drawn
-}
-
-fn Model.empty(edit self, lock: Int) {
-  @reaches[lock + 1] += replace(edit @chambers[lock], 0)
-  for pound in 0..@over_weirs.size {
-    excess = max(0, @reaches[pound + 1] - @brim(pound))
-    @reaches[pound + 1] -= excess
-    @reaches[pound + 2] += excess
-    @over_weirs[pound] += excess
-  }
-}
-
-// Runs water down and takes the boat through. Returns the depth that it had in each pound.
-fn Model.pass(edit self, boat: Boat, amounts: [Int]) -> List<Int> {
-  for pound, amount in amounts {
-    @reaches[0] -= amount
-    @reaches[pound + 1] += amount
-  }
-
-  var depths = List.filled(@over_weirs.size, 0)
-  for count in 0..@chambers.size {
-    lock = if boat.direction == :down { count } else { @chambers.size - 1 - count }
-    if boat.direction == :up { @empty(lock) }
-    @fill(lock)
-    if lock > 0 { depths[lock - 1] = @reaches[lock] / @area(lock - 1) }
-    if boat.direction == :down { @empty(lock) }
-  }
-
-  depths
-}
-
-fn Model.would_have(self, boat: Boat, amounts: [Int]) -> List<Int> {
-  var scratch = copy self
-  scratch.pass(boat, amounts)
-}
-
 test "every depth and total agrees with the plain model" (seed: u32, feed: Feed) {
   planned = each(likely_plan(seed), wild_plan(seed))
   reckoned = reckon(planned, feed)
@@ -161,4 +91,25 @@ test "the water run down floats the boat, and a liter less wouldn't" (seed: u32)
 
     _ = model.pass(turn.boat, runs(turn))
   }
+}
+
+test "the advice, and each passage's account, are those that the plain model finds" (
+  seed: u32,
+  feed: Feed,
+) {
+  planned = each(likely_plan(seed), wild_plan(seed))
+  expect numbers_of(reckon(planned, feed)) == PlainMorning(planned, feed)
+}
+
+test "a pound that's dry at dawn gives a lock nothing, and is run up from its bed" {
+  dry = Pound { ..upper, weir_height: 1.0, starts_below_weir: 1.0 }
+  measured = Flight { locks: [lock("Top", 2.0), lock("Deep", 4.0)], pounds: [dry] }
+  planned = Plan { ..small_plan([(:up, 0.2)]), flight: measured }
+
+  unaided = reckon(planned, :unaided)
+  expect unaided.turns[0].short_in(0)?.value == 30
+  expect unaided.noon.chambers.map(chamber => chamber.held.value) == [100_000, 0]
+
+  // The boat needs 150 m³ under it, and Deep takes 200.
+  expect reckon(planned, :aided).turns.map(runs) == [[350_000]]
 }

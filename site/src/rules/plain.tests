@@ -1,0 +1,177 @@
+// A plain model of the flight in bare liters, which shares no code with the rules or their claims.
+import ./boats { Boat }
+import ./morning { Feed, Morning }
+import ./plan { Plan }
+
+// `reaches` has the summit, the pounds and then the river. The two ends count what they've lost or
+// gained.
+pub data Model { planned: Plan, reaches: List<Int>, chambers: List<Int>, over_weirs: List<Int> }
+
+pub fn Model.new(planned: Plan) -> Model {
+  var model = Model { planned, reaches: [0], chambers: [], over_weirs: [] }
+  for at, pound in planned.flight.pounds {
+    model.reaches.push(model.area(at) * (pound.weir_height - pound.starts_below_weir).units)
+    model.over_weirs.push(0)
+  }
+
+  model.reaches.push(0)
+  for at, lock in planned.flight.locks {
+    model.chambers.push(if lock.starts_full { model.lockful(at) } else { 0 })
+  }
+
+  model
+}
+
+fn Model.area(self, at: Int) -> Int {
+  @planned.flight.pounds[at].length * @planned.flight.pounds[at].width.units
+}
+
+pub fn Model.brim(self, at: Int) -> Int { @area(at) * @planned.flight.pounds[at].weir_height.units }
+
+fn Model.lockful(self, at: Int) -> Int {
+  lock = @planned.flight.locks[at]
+  lock.length * lock.width.units * lock.fall.units
+}
+
+fn Model.fill(edit self, lock: Int) {
+  room = @lockful(lock) - @chambers[lock]
+  drawn = if lock == 0 { room } else { min(room, @reaches[lock]) }
+  @reaches[lock] -= drawn
+  @chambers[lock] += drawn
+}
+
+fn Model.empty(edit self, lock: Int) {
+  @reaches[lock + 1] += replace(edit @chambers[lock], 0)
+  for pound in 0..@over_weirs.size {
+    excess = max(0, @reaches[pound + 1] - @brim(pound))
+    @reaches[pound + 1] -= excess
+    @reaches[pound + 2] += excess
+    @over_weirs[pound] += excess
+  }
+}
+
+// Runs water down and takes the boat through. Returns the depth that it had in each pound.
+pub fn Model.pass(edit self, boat: Boat, amounts: [Int]) -> List<Int> {
+  for pound, amount in amounts {
+    @reaches[0] -= amount
+    @reaches[pound + 1] += amount
+  }
+
+  var depths = List.filled(@over_weirs.size, 0)
+  for count in 0..@chambers.size {
+    lock = if boat.direction == :down { count } else { @chambers.size - 1 - count }
+    if boat.direction == :up { @empty(lock) }
+    @fill(lock)
+    if lock > 0 { depths[lock - 1] = @reaches[lock] / @area(lock - 1) }
+    if boat.direction == :down { @empty(lock) }
+  }
+
+  depths
+}
+
+pub fn Model.would_have(self, boat: Boat, amounts: [Int]) -> List<Int> {
+  var scratch = copy self
+  scratch.pass(boat, amounts)
+}
+
+fn Model.depths(self) -> List<Int> {
+  List.filled_by(@over_weirs.size, pound => @reaches[pound + 1] / @area(pound))
+}
+
+fn Model.river(self) -> Int { @reaches[@reaches.size - 1] }
+
+// `best` is the depth that a brim-full start would give, if that still isn't enough.
+pub data PlainPound { depth: Int, leaves: Int, short_by: Int?, run: Int?, best: Int? }
+
+pub data PlainTurn { boat: Boat, needs: Int, pounds: List<PlainPound>, entered: Int, left: Int }
+
+pub data PlainMorning {
+  dawn: List<Int>,
+  turns: List<PlainTurn>,
+  noon: List<Int>,
+  entered: Int,
+  run_in: Int,
+  left: Int,
+  spilled_out: Int,
+}
+
+pub fn PlainMorning.new(planned: Plan, feed: Feed) -> PlainMorning {
+  var model = Model(planned)
+  dawn = model.depths()
+  turns = planned.boats.map(boat => model.take_turn(boat, feed))
+  PlainMorning {
+    dawn,
+    turns,
+    noon: model.depths(),
+    entered: -model.reaches[0],
+    run_in: turns.sum(turn => turn.pounds.sum(pound => pound.run else 0)),
+    left: model.river(),
+    spilled_out: model.over_weirs[dawn.size - 1],
+  }
+}
+
+pub fn PlainMorning.boats_aground(self) -> Int {
+  @turns.count(turn => turn.pounds.any(pound => pound.depth < turn.needs))
+}
+
+// It has no formula for the advice, and finds it by trying amounts.
+fn Model.take_turn(edit self, boat: Boat, feed: Feed) -> PlainTurn {
+  needs = (boat.draft + @planned.allowance).units
+  var amounts = List.filled(@over_weirs.size, 0)
+  var bests: List<Int?> = List.filled(amounts.size, none)
+  for pound in 0..if feed == :aided { amounts.size } else { 0 } {
+    var too_little = -1, enough = @brim(pound) - @reaches[pound + 1]
+    amounts[pound] = enough
+    best = @would_have(boat, amounts)[pound]
+    if best < needs { (bests[pound], enough) = (best, 0) }
+    while enough - too_little > 1 {
+      amounts[pound] = (too_little + enough) / 2
+      if @would_have(boat, amounts)[pound] < needs {
+        too_little = amounts[pound]
+      } else {
+        enough = amounts[pound]
+      }
+    }
+
+    amounts[pound] = enough
+  }
+
+  (summit, river) = (@reaches[0], @river())
+  depths = @pass(boat, amounts)
+  pounds = List.filled_by(depths.size, at => PlainPound {
+    depth: depths[at],
+    leaves: @depths()[at],
+    short_by: if depths[at] < needs { needs - depths[at] } else { none },
+    run: if amounts[at] > 0 { amounts[at] } else { none },
+    best: bests[at],
+  })
+
+  PlainTurn { boat, needs, pounds, entered: summit - @reaches[0], left: @river() - river }
+}
+
+// What the rules made of a morning, in the model's terms.
+pub fn numbers_of(reckoned: Morning) -> PlainMorning {
+  turns = reckoned.turns.map(turn => PlainTurn {
+    boat: turn.boat,
+    needs: turn.passage.needs.value,
+    pounds: List.filled_by(turn.passage.soundings.size, at => PlainPound {
+      depth: turn.passage.soundings[at].depth.value,
+      leaves: turn.passage.steps[turn.passage.steps.size - 1].basins[at].depth.value,
+      short_by: turn.short_in(at)?.value,
+      run: turn.run_to(at)?.value,
+      best: turn.best_in(at)?.value,
+    }),
+    entered: turn.account.entered.value,
+    left: turn.account.left.value,
+  })
+
+  PlainMorning {
+    dawn: reckoned.dawn.basins.map(basin => basin.depth.value),
+    turns,
+    noon: reckoned.noon.basins.map(basin => basin.depth.value),
+    entered: reckoned.account.entered.value,
+    run_in: reckoned.account.run_in.value,
+    left: reckoned.account.left.value,
+    spilled_out: reckoned.account.spilled_out.value,
+  }
+}
