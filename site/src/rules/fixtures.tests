@@ -119,6 +119,12 @@ fn roll(edit dice: random.Rng, least: Int, most: Int) -> Int {
   }
 }
 
+pub fn shuffled(planned: Plan, seed: u32) -> Plan {
+  var dice = random.new(seed), order = copy planned.boats
+  dice.shuffle(edit order)
+  Plan { ..planned, boats: order }
+}
+
 test "the wild plans reach every limit of what the page takes" {
   plans = List.filled_by(50, seed => wild_plan(u32(seed)))
   locks = plans.flat_map(planned => planned.flight.locks)

@@ -1,24 +1,24 @@
 import icons { Icon }
 import widgets/toasts
 import ../desk
-import ../rules/swaps { Candidate }
+import ../rules/swaps { Search }
 
 // A long morning has nearly 200 swaps to try, so the page gets a turn after each boat's share.
 action make_best_swap() {
   skip if running
 
   planned = copy desk.planned
-  var best = Candidate(planned)
-  for second in 0..planned.boats.size {
-    for first in 0..second { best.consider(planned, first, second) }
+  var search = Search(planned)
+  while not search.is_over() {
+    search.advance()
     await sleep(1ms)
     if desk.planned != planned { return }
   }
 
-  if best.planned == planned {
-    toasts.show("No single swap does better than this order.")
+  if search.best() is some(better) {
+    desk.reorder(better.boats)
   } else {
-    desk.reorder(best.planned.boats)
+    toasts.show("No single swap does better than this order.")
   }
 }
 

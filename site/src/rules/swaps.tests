@@ -1,0 +1,41 @@
+import ./fixtures { likely_plan, wild_plan }
+import ./plain { PlainMorning }
+
+fn plain_cost(planned: Plan) -> (Int, Int, Int) {
+  aided = PlainMorning(planned, :aided)
+  (aided.boats_aground(), aided.run_in, aided.entered)
+}
+
+fn expect_best_swap(planned: Plan) {
+  var search = Search(planned)
+  while not search.is_over() { search.advance() }
+
+  var rivals = List<Plan>()
+  for first in 0..planned.boats.size {
+    for second in first + 1..planned.boats.size {
+      var order = copy planned.boats
+      order.swap(first, second)
+      rivals.push(Plan { ..planned, boats: order })
+    }
+  }
+
+  to_beat = plain_cost(planned)
+  expect search.best().map(plain_cost)
+    == rivals.map(plain_cost).filter(cost => cost < to_beat).min()
+  if search.best() is some(best) { expect rivals.has(best) }
+}
+
+test "the best swap is the one that costs least in the plain model" (seed: u32) {
+  // Each swap takes a whole morning to reckon, so long mornings are left to the next test.
+  wild = wild_plan(seed)
+  expect_best_swap(each(likely_plan(seed), Plan {
+    ..wild,
+    boats: wild.boats[..min(6, wild.boats.size)],
+  }))
+}
+
+test "the best swap is found among as many boats as a morning holds" {
+  set_time_limit(120s)
+  full = List.filled_by(50, seed => wild_plan(u32(seed))).filter(planned => planned.is_full())
+  expect_best_swap(full[each(0..3)])
+}
