@@ -21,6 +21,12 @@ pub var feed = Feed.unaided
 // The plan as it was before the last change, if that only changed the order of the boats.
 var before_reorder: Plan? = none
 
+tested claim if @before_reorder is some(before) {
+  before.boats.sorted_by(boat => boat.id) == @planned.boats.sorted_by(boat => boat.id)
+    and before.flight == @planned.flight
+    and before.allowance == @planned.allowance
+}
+
 // The id of a boat that's waiting for another to swap with.
 pub var picked: Int? = none
 

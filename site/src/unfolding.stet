@@ -10,6 +10,9 @@ const first_unfolding = 4
 // Each figure here is one of the terms of the one before it.
 pub var trail: List<Figure> = []
 
+// None of them is left over from another sheet.
+tested claim @trail.all(figure => desk.reckoning.paper.lines.get(figure.line)?.answer == figure)
+
 // The id of the button that was unfolded, which gets the focus back afterward.
 pub var opener = ""
 

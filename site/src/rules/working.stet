@@ -41,7 +41,7 @@ pub fn has_working(paper: Sheet, figure: Figure) -> Bool {
   paper.lines[figure.line].formula is not :given(_)
 }
 
-pub spec fn is_term_of(paper: Sheet, term: Figure, figure: Figure) -> Bool {
+spec fn is_term_of(paper: Sheet, term: Figure, figure: Figure) -> Bool {
   paper.lines.get(figure.line) is some(line) and line.formula.figures().has(term)
 }
 

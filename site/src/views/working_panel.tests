@@ -1,5 +1,7 @@
-import test_tabs { css, open_tab }
-import ../reading { sums }
+import test_tabs { BrowserTab, css, open_tab, wait }
+import ../reading { open_with, sums }
+import ../rules/fixtures { small_plan }
+import ../rules/pencil { as_written, worked_again }
 
 with test_tabs
 
@@ -47,4 +49,77 @@ test "the working folds away, and the focus goes back to its figure" {
   }
 
   expect sums(tab).is_empty() and tab.is_focused(figure)
+}
+
+// A selector for each figure inside an element.
+fn figures_in(tab: BrowserTab, element: Str) -> List<Text> {
+  if tab.count(css("{element}.amount")) > 0 { return [element] }
+
+  wanted = tab.count(css("{element} .amount"))
+  var found = List<Text>(), child = 1
+  while found.size < wanted {
+    found.append(figures_in(tab, "{element} > :nth-child({child})"))
+    child += 1
+  }
+
+  found
+}
+
+// The sum at that position has the figure for its answer, and its terms give that answer.
+fn expect_working(tab: BrowserTab, position: Int, figure: Str) {
+  card = "#sum-{position}"
+  answer = tab.texts(css("{card} .answer .value"))[0]
+  expect answer == figure or answer.cut(' ').0 == figure
+
+  (signs, values) = (tab.texts(css("{card} .term .sign")), tab.texts(css("{card} .term .value")))
+  expect worked_again(List.filled_by(values.size, at => (signs[at], values[at])))
+    == as_written(answer)
+}
+
+test "every figure on the page unfolds into a sum that gives it, and so does each of its terms" {
+  set_time_limit(5m)
+
+  // In either order, C is beyond help and A needs water.
+  tab = open_with(small_plan([(:up, 0.95), (:down, 0.6), (:up, 1.05)]))
+  tab.click("Swap A")
+  tab.click("Swap C")
+  tab.click(each("As it stands", "With water run down"))
+  tab.type("Moment of the morning", "20")
+
+  figures = figures_in(
+    tab,
+    each(".verdict", ".side-view", ".caption", ".old-order", ".levels tbody", ".ledger"),
+  )
+  expect figures.size >= 2
+  for figure in figures {
+    tab.click(css(figure))
+    expect_working(tab, 0, tab.texts(css(figure))[0])
+    for term in figures_in(tab, "#sum-0") {
+      tab.click(css(term))
+      expect_working(tab, 1, tab.texts(css(term))[0])
+    }
+  }
+}
+
+test "whatever leads to a new sheet folds away the old sheet's working" {
+  tab = open_with(small_plan([(:up, 0.6), (:down, 0.6), (:up, 0.7)]))
+  tab.click("Swap B")
+  tab.click("Swap C")
+  tab.click(css(".verdict h2 .amount"))
+  expect not sums(tab).is_empty()
+  match each(
+    "typing",
+    "swapping",
+    "Undo",
+    "Put it back",
+    "Try the best swap",
+    "Back to the sample",
+  ) {
+    "typing" => tab.type("Draft of A", "1")
+    "swapping" => for boat in ["A", "B"] { tab.click("Swap {boat}") }
+    button => tab.click(button)
+  }
+
+  wait(1s)
+  expect sums(tab).is_empty()
 }
