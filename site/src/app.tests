@@ -1,6 +1,10 @@
 import test_tabs { css, open_blank_tab, open_tab, wait }
-import ./reading { boat_names, open_with }
-import ./rules/fixtures { largest_plan }
+import ./reading { boat_names, open_with, row }
+import ./rules/fixtures { largest_plan, likely_plan, wild_plan }
+import ./rules/morning { Feed }
+import ./rules/plain { PlainMorning }
+import ./rules/plan { Plan, swapped }
+import ./wording { change_phrase, cost_phrase, table_rows, verdict_sentences }
 
 with test_tabs
 
@@ -21,6 +25,36 @@ test "the longest morning on the longest flight is shown in full, and its accoun
   expect boat_names(tab).size == 20 and tab.count(css(".pound-label")) == 7
   totals = tab.texts(css(".ledger .total dd"))
   expect totals[0] == totals[1]
+}
+
+test "after a swap, the table, the verdict and the costs say what the plain model does" {
+  set_time_limit(120s)
+  seed = u32(each(0..20))
+  earlier = each(likely_plan(seed), wild_plan(seed))
+  if earlier.boats.size < 2 { return }
+
+  second = 1 + Int(seed) % (earlier.boats.size - 1)
+  first = Int(seed) / 2 % second
+  planned = Plan { ..earlier, boats: swapped(earlier.boats, first, second) }
+  tab = open_with(earlier)
+  for at in [first, second] { tab.click("Swap {earlier.boats[at].name}") }
+
+  (unaided, aided) = (PlainMorning(planned, :unaided), PlainMorning(planned, :aided))
+  if unaided.boats_aground() > 3 { tab.click("Show all {unaided.boats_aground()} boats") }
+  expect tab.texts(css(".trouble p, .advice p")) == verdict_sentences(unaided, aided)
+  expect tab.is_visible("Every boat floats") == (unaided.boats_aground() == 0)
+
+  old_cost = cost_phrase(PlainMorning(earlier, :unaided), PlainMorning(earlier, :aided))
+  change = change_phrase(aided.entered - PlainMorning(earlier, :aided).entered)
+  expect tab.texts(css(".old-order p"))
+    == ["The old order {old_cost}.", "This order {cost_phrase(unaided, aided)}, which is {change}."]
+
+  for feed in Feed.all {
+    tab.click(feed.label)
+    for at, text in table_rows(PlainMorning(planned, feed), PlainMorning(earlier, feed)) {
+      expect row(tab, at) == text
+    }
+  }
 }
 
 test "a saved plan that can't be read gives way to the sample" {

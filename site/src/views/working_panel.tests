@@ -77,7 +77,7 @@ fn expect_working(tab: BrowserTab, position: Int, figure: Str) {
 }
 
 test "every figure on the page unfolds into a sum that gives it, and so does each of its terms" {
-  set_time_limit(5m)
+  set_time_limit(120s)
 
   // In either order, C is beyond help and A needs water.
   tab = open_with(small_plan([(:up, 0.95), (:down, 0.6), (:up, 1.05)]))

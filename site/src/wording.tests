@@ -1,0 +1,88 @@
+// What the page should say of a morning, worded from the plain model's numbers.
+import ./rules/plain { PlainMorning, PlainPound, PlainTurn }
+import ./rules/units { Unit }
+
+fn meters(centimeters: Int) -> Text { Unit.height.digits(centimeters) }
+
+fn cubic(liters: Int) -> Text { Unit.volume.digits(liters) }
+
+// A cell has the old order's text too, if that differs.
+fn beside(now: Str, was: Str) -> Text {
+  if now == was { now } else { "{now} was {was}" }
+}
+
+fn pound_cell(pound: PlainPound) -> Text {
+  var text = meters(pound.depth)
+  if pound.leaves != pound.depth { text.add(" → {meters(pound.leaves)}") }
+  if pound.short_by is some(short) { text.add(" aground by {meters(short)}") }
+  if pound.run is some(run) { text.add(" {cubic(run)} m³ run in") }
+  text
+}
+
+pub fn table_rows(now: PlainMorning, was: PlainMorning) -> List<Text> {
+  var rows: List<Text> = ["At dawn |  | {now.dawn.map(meters).join(" | ")} |  | "]
+  for at, turn in now.turns {
+    was_at = was.turns.find_where(other => other.boat == turn.boat) else panic("a boat is missing")
+    before = was.turns[was_at]
+    name = if was_at == at { turn.boat.name } else { "{turn.boat.name} was no. {was_at + 1}" }
+    var cells: List<Text> = [name, meters(turn.needs)]
+    for pound, found in turn.pounds {
+      cells.push(beside(pound_cell(found), pound_cell(before.pounds[pound])))
+    }
+
+    cells.push(beside(cubic(turn.entered), cubic(before.entered)))
+    cells.push(beside(cubic(turn.left), cubic(before.left)))
+    rows.push(cells.join(" | "))
+  }
+
+  var noon: List<Text> = ["By noon", ""]
+  for pound, depth in now.noon { noon.push(beside(meters(depth), meters(was.noon[pound]))) }
+  noon.push(beside(cubic(now.entered), cubic(was.entered)))
+  noon.push(beside(cubic(now.left), cubic(was.left)))
+  rows + [noon.join(" | ")]
+}
+
+// The verdict's sentences on each boat, once all are shown.
+pub fn verdict_sentences(unaided: PlainMorning, aided: PlainMorning) -> List<Text> {
+  groundings = unaided.turns.filter_map(turn => {
+    // The heading names a boat that's the only one aground.
+    subject = if unaided.boats_aground() == 1 { "It’s" } else { "{turn.boat.name} is" }
+    "{subject} {try listed(turn, pound => "{meters(try pound.short_by)} m short in")}."
+  })
+
+  runs = aided.turns.filter_map(turn => {
+    "Just before {turn.boat.name}: {try listed(turn, pound => "{cubic(try pound.run)} m³ to")}."
+  })
+
+  lost_causes = aided.turns.filter_map(turn => {
+    bests = try listed(turn, pound => "{meters(try pound.best)} m in")
+    "{turn.boat.name} will ground even so. It needs {meters(turn.needs)} m, and starting brim full leaves only {bests}."
+  })
+
+  groundings + runs + lost_causes
+}
+
+// A generated plan's pounds are named by their positions.
+fn listed(turn: PlainTurn, describe: fn(PlainPound) -> Text?) -> Text? {
+  var parts = List<Text>()
+  for at, pound in turn.pounds {
+    if describe(pound) is some(part) { parts.push("{part} Pound {at}") }
+  }
+
+  last = try parts.pop()
+  if parts.is_empty() { last } else { "{parts.join(", ")} and {last}" }
+}
+
+pub fn cost_phrase(unaided: PlainMorning, aided: PlainMorning) -> Text {
+  drawn = "{cubic(aided.entered)} m³ from the summit"
+  aground = unaided.boats_aground()
+  if aground == 0 { return "floats every boat, and draws {drawn}" }
+
+  "grounds {aground.with_noun("boat", "boats")}. With {cubic(aided.run_in)} m³ run down, it draws {drawn}"
+}
+
+pub fn change_phrase(liters: Int) -> Text {
+  if liters == 0 { return "the same" }
+
+  "{cubic(liters.abs())} m³ {if liters < 0 { "less" } else { "more" }}"
+}
