@@ -112,6 +112,13 @@ pub fn Step.is_aground(self, needs: Figure) -> Bool {
   @place is :pound(pound) and @basins[pound].depth.value < needs.value
 }
 
+// Played step by step, a boat is called aground in just the pounds that are marked.
+pub proof fn steps_agree_with_marks(trip: Passage, pound: Size) {
+  require pound < trip.soundings.size
+  claim (trip.soundings[pound].short_by is not none)
+    == any step in trip.steps { step.place == :pound(pound) and step.is_aground(trip.needs) }
+}
+
 // A boat that grounds is taken to be hauled through, so that the rest of the morning can be seen.
 pub fn Passage.new(
   edit paper: Sheet,

@@ -48,3 +48,9 @@ test "a boat passes every lock and pound in order" {
   expect moves.map(step => step.place)
     == if direction == :down { downhill } else { downhill.reversed() }
 }
+
+test "the first grounding is in the first shallow pound that the boat comes to" {
+  (direction, pound) = each((Direction.down, Size(0)), (Direction.up, Size(1)))
+  passage = last_of([direction], 126)
+  expect passage.first_grounding().map(at => passage.steps[at].place) == :pound(pound)
+}

@@ -15,7 +15,7 @@ pub type Chamber {
   pub readonly lockful: Figure,
   pub readonly held: Figure,
 }
-  claim 0 <= @held.value <= @lockful.value
+  claim @lockful.value > 0 and 0 <= @held.value <= @lockful.value
 
 pub spec fn Chamber.tank(self) -> Tank { Tank { held: @held.value, most: @lockful.value } }
 
@@ -40,6 +40,8 @@ pub fn Chamber.at_dawn(edit paper: Sheet, lock: Lock) -> Chamber {
 }
 
 pub fn Chamber.standing(self) -> Standing {
+  claim (result == :empty) == (@tank().held == 0) and (result == :full) == (@tank().room() == 0)
+
   if @held.value == 0 { :empty } else if @held.value == @lockful.value { :full } else { :part_full }
 }
 

@@ -30,3 +30,12 @@ test "a pound can't give more than it has" {
   expect basin.draw(edit paper, wanted).value == 700_000
   expect basin.depth.value == 0
 }
+
+test "a chamber that a dry pound couldn't fill is said to have stood part full" {
+  var paper = Sheet()
+  var chamber = Chamber.at_dawn(edit paper, lock("Deep", 4.0))
+  nearly = paper.volume("Drawn", :given(199_999))
+  chamber.let_in(edit paper, nearly)
+  room = chamber.room(edit paper)
+  expect paper.lines[room.line].label == "To fill Deep, which stood part full"
+}

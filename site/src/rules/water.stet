@@ -97,6 +97,7 @@ pub fn Water.draw_paddles(edit self, edit paper: Sheet, lock: Size, paddles: Pad
   claim paper.extends(old paper) and @is_on(paper) and result.is_on(paper)
   claim @levels() == (old @levels()).worked(lock, paddles)
   claim result.lock == lock and result.paddles == paddles
+  claim result.stood == (old @chambers)[lock].standing()
   claim result.amount.value == (@chambers[lock].held.value - (old @chambers)[lock].held.value).abs()
   claim @opening() == old @opening() and @run_in() == old @run_in()
 

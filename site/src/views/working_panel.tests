@@ -37,6 +37,15 @@ test "another term unfolds in place of the rest" {
   expect sums(tab) == ["495.26 m³ ÷ 630.0 m² = 0.78 m", "70 m × 9.0 m = 630.0 m²"]
 }
 
+test "a term further back unfolds after the sums that led to it" {
+  tab = open_tab("/")
+  tab.click(css(".levels .amount", text: "0.78"))
+  first_two = sums(tab)[..2]
+  tab.click(css("#sum-1 .amount", text: "669.50 m³"))
+  expect sums(tab).size == 3 and sums(tab)[..2] == first_two
+  expect_working(tab, 2, "669.50 m³")
+}
+
 test "the working folds away, and the focus goes back to its figure" {
   tab = open_tab("/")
   figure = css(".levels .amount", text: "0.78")
