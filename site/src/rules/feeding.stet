@@ -138,6 +138,7 @@ pub proof fn more_never_hurts(more: Levels, less: Levels, direction: Direction) 
   claim levels_at(more, direction, last_step(more))
     .covers(levels_at(less, direction, last_step(less)))
 
+  // It stays ahead at every step, and so at the last.
   stays_ahead(more, less, direction, last_step(less))
 }
 

@@ -1,6 +1,7 @@
 // A whole morning's passages, one after another.
 import ./account { Account, Tally, balance }
 import ./boats { Boat }
+import ./course { least_depth }
 import ./levels { Levels, dawn_levels }
 import ./passage { Passage }
 import ./plan { Plan }
@@ -49,7 +50,8 @@ spec fn Turn.is_as_advised(self) -> Bool {
   opaque
 
   every pound, sounding in @passage.soundings {
-    (sounding.short_by is not none) == (@remedies.get(pound) is some(:hopeless(_)))
+    is_hopeless = @remedies.get(pound) is some(:hopeless(_))
+    (sounding.short_by is not none) == is_hopeless and (@best_in(pound) is not none) == is_hopeless
   }
 }
 
@@ -236,6 +238,8 @@ fn spills(turns: [Turn], pound: Size) -> List<Figure> {
 
 // The water that was run down to a pound before this boat set off.
 pub fn Turn.run_to(self, pound: Size) -> Figure? {
+  claim (result?.value else 0) == (@remedies.get(pound)?.liters() else 0)
+
   if @remedies.get(pound) is some(:run(amount)) { amount } else { none }
 }
 
@@ -245,7 +249,14 @@ pub fn Turn.best_in(self, pound: Size) -> Figure? {
 }
 
 // How far short of depth the boat is, if it grounds in this pound.
-pub fn Turn.short_in(self, pound: Size) -> Figure? { (try @passage.soundings.get(pound)).short_by }
+pub fn Turn.short_in(self, pound: Size) -> Figure? {
+  claim if pound < @passage.soundings.size {
+    depth = least_depth(@passage.start(), @passage.direction, pound)
+    (result?.value else 0) == max(0, @passage.needs.value - depth)
+  }
+
+  (try @passage.soundings.get(pound)).short_by
+}
 
 pub fn Turn.is_aground(self) -> Bool {
   @passage.soundings.any(sounding => sounding.short_by is not none)

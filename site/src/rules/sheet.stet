@@ -75,7 +75,8 @@ pub type Sheet { pub readonly lines: List<Line> = [], pub heading: Text = "" }
     }
   }
 
-// The figure unfolds to a line whose answer is that very figure.
+// The figure unfolds to a line whose answer is that very figure. Each type that holds figures has
+// an `is_on`, which says this of them all, so a new field has to be added there too.
 pub spec fn Sheet.has(self, figure: Figure) -> Bool {
   opaque
 
