@@ -42,34 +42,68 @@ another tab has changed the plan meanwhile.
 
 ## The rules, and how they're checked
 
-The proofs are about calculations that finish. That none of them panics is only tested.
+The proofs cover every plan that the page takes, but only calculations that finish. That none of
+them panics is only tested. They stop at site/src/rules, and say nothing of what's drawn.
+
+"The real levels" below are those of the model above, which rules/levels and rules/course define in
+bare liters. To catch a slip in those definitions, tests compare whole mornings with a separate,
+plain model. Their generated plans reach every limit on a measurement, a draft and the numbers of
+locks and boats, and include pounds that are dry at dawn.
 
 **Water is always accounted for.** It's proved that after every filling, emptying and run, and in
 the account of each passage and of the morning, what the flight held plus what entered at the top
 equals what it holds plus what left by the bottom lock or over the last weir. No pound or chamber
-holds less than nothing, or more than it can. That the water goes to the right pound, and each
-weir's total, are tested against a separate, plain model on generated flights.
+holds less than nothing, or more than it can, and the water ends up in the right ones. The separate
+totals for the top lock, the bottom lock and each weir are only tested.
 
 **The working gives exactly the answer.** All the arithmetic is done on one worksheet, and the
 working that unfolds is that sheet. It's proved that each line's answer follows from its terms, and
-that a new figure points to the line that made it. Printing is only tested: a test reads every line
-of generated mornings back from its text, units included, and does the sum again. The lines' labels
-are tested by example.
+that each term is the answer of an earlier line. Each figure of either order's mornings, and of
+their comparison, leads to a line of that sheet with that very answer. That proof names the fields
+that hold figures, so a new field has to be added to it.
 
-**Too little depth is marked at the pound where it fails.** It's proved that every pound is sounded
-for every boat, and is marked if, and only if, it had less than the draft and the allowance at some
-step while the boat was in it. A depth is never overstated. That the steps take a boat through each
-lock and pound in order is only tested.
+Printing is only tested: one test reads every line of generated mornings back from its text, units
+included, and does the sum again, and another does so from the screen for every figure on one page.
+The lines' labels are tested by example. That an unfolded figure never outlasts its sheet is checked
+after each event of the page tests.
 
-**These are only tested:** that the advised water floats the boat and a liter less wouldn't, the
-comparison with the old order, the search for the best swap, and all that the page draws. Page tests
-read back the table, the verdict, the account, the working, the captions and the picture's geometry.
+**Too little depth is marked at the pound where it fails.** It's proved that a boat is taken through
+every lock and pound in order, and that each step holds the real levels, starting from the keeper's
+measurements or from what the last boat left. The depth given for a pound is the least that it had
+while the boat was in it. The pound is marked if, and only if, that's less than the draft and the
+allowance, and by the difference. A depth is never overstated.
+
+**The advised water floats the boat.** It's proved that each amount fits below its pound's weir and
+floats the boat there, that a liter less wouldn't, and that the total is the sum of those amounts.
+That's pound by pound and boat by boat, and doesn't say that no other scheme has a smaller total. A
+boat that's called beyond help in a pound grounds there whatever is run to any of the pounds, with
+the locks as it finds them, and the best depth that's quoted is the one with them all brim full.
+With the advice taken, a boat grounds nowhere else.
+
+**Running water down makes no new trouble.** It's proved that where a boat would have floated
+unaided, it neither grounds nor needs water once the earlier boats have had theirs. The verdict's
+lists have every grounding, run and lost cause, and no list of advice is longer than the list of
+groundings, which is what "Show all" relies on.
+
+**The old order's figures are its own.** All of the above is proved of them too, and so is the
+difference in what the two orders draw. A pound's old reading is given just when its least depth,
+the depth left behind or the water run in has changed. That the page compares the right two plans,
+pairs each boat with itself, and shows the old totals is only tested.
+
+**No single swap beats the best swap.** It's proved that the search gives one swap that costs less
+than the present order and no more than any other swap, or gives none if none costs less. That a
+cost counts the right things is only tested, against the plain model.
+
+**All that the page draws is only tested.** For 40 generated plans, a page test makes a swap if
+there are two boats, and compares the table, the verdict's lists and both orders' costs with the
+plain model. Others read back the account, the captions and the picture's geometry by example.
 
 ## The code
 
 In site/src, rules/ has the calculation and its claims, with no vars or views. Read sheet, vessels,
-water, passage, remedy and morning in that order. desk, playback and unfolding hold the page's
-state, views/ has its parts, and drawing/ has the side view's SVG.
+water, passage, remedy and morning in that order. Four files there never run: levels and course
+define the claims' words, and feeding and no_harm have lemmas. desk, playback and unfolding hold the
+page's state, views/ has its parts, and drawing/ has the side view's SVG.
 
 It uses Stet's look, data table, sortable list, undo history, dialog, toasts, tooltips, shortcuts
 and icons. These parts might have fitted, and were left:
