@@ -115,6 +115,8 @@ fn Water.fill(edit self, edit paper: Sheet, lock: Size) -> Figure {
   proved require @is_on(paper)
   claim paper.extends(old paper) and @is_on(paper) and paper.has(result)
   claim @levels() == (old @levels()).filled(lock)
+  claim result.value == @chambers[lock].held.value - (old @chambers)[lock].held.value >= 0
+  claim @opening() == old @opening() and @run_in() == old @run_in()
 
   wanted = @chambers[lock].room(edit paper)
   drawn = if lock == 0 {
@@ -136,6 +138,7 @@ fn Water.empty(edit self, edit paper: Sheet, lock: Size) -> (Figure, List<Spill>
   claim every spill in result.1 { paper.has(spill.amount) }
   spec before = old @levels()
   claim @levels() == before.emptied(lock)
+  claim result.0.value == (old @chambers)[lock].held.value and @chambers[lock].held.value == 0
   claim @opening() == old @opening() and @run_in() == old @run_in()
 
   released = @chambers[lock].let_out(edit paper)
