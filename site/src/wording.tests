@@ -78,7 +78,10 @@ pub fn cost_phrase(unaided: PlainMorning, aided: PlainMorning) -> Text {
   aground = unaided.boats_aground()
   if aground == 0 { return "floats every boat, and draws {drawn}" }
 
-  "grounds {aground.with_noun("boat", "boats")}. With {cubic(aided.run_in)} m³ run down, it draws {drawn}"
+  opening = "grounds {aground.with_noun("boat", "boats")}. With {cubic(aided.run_in)} m³ run down"
+  if aided.boats_aground() == 0 { return "{opening}, it draws {drawn}" }
+
+  "{opening}, it still grounds {aided.boats_aground().with_noun("boat", "boats")}, and draws {drawn}"
 }
 
 pub fn change_phrase(liters: Int) -> Text {
