@@ -28,6 +28,7 @@ pub view OldOrder() {
 
 view Cost(outlook: Outlook) {
   aground = outlook.unaided.boats_aground()
+  beyond_help = outlook.aided.boats_aground()
   closed = outlook.aided.account
 
   if aground == 0 {
@@ -35,7 +36,11 @@ view Cost(outlook: Outlook) {
   } else {
     " grounds {aground.with_noun("boat", "boats")}. With "
     <Amount figure={closed.run_in}/>
-    " run down, it draws "
+    " run down, it "
+    if beyond_help > 0 {
+      "still grounds {beyond_help.with_noun("boat", "boats")}, and "
+    }
+    "draws "
   }
   <Amount figure={closed.entered}/> " from the summit"
 }
