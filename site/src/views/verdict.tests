@@ -1,6 +1,6 @@
 import test_tabs { BrowserTab, css, open_tab }
 import ../reading { open_with, sums }
-import ../rules/fixtures { small_plan }
+import ../rules/fixtures { largest_plan, small_plan }
 
 with test_tabs
 
@@ -49,4 +49,13 @@ test "a long list of groundings is cut short until it's asked for" {
   tab.click("Show all 4 boats")
   expect sentences(tab)[4] == "D is 0.90 m short in Upper."
   expect sentences(tab).last() == "Just before D: 100.00 m³ to Upper."
+}
+
+test "the short verdict doesn't give a boat's water and hide that it grounds even so" {
+  set_time_limit(120s)
+
+  // Every boat is beyond help in the first pound, and B, C and D need water in others.
+  tab = open_with(largest_plan())
+  expect tab.texts(css(".advice .danger b")) == ["A", "B", "C"]
+  expect tab.texts(css(".advice p:not(.danger) b")) == ["B", "C"]
 }
