@@ -4,7 +4,7 @@ import ./rules/fixtures { largest_plan, likely_plan, wild_plan }
 import ./rules/morning { Feed }
 import ./rules/plain { PlainMorning }
 import ./rules/plan { Plan, swapped }
-import ./wording { change_phrase, cost_phrase, table_rows, verdict_sentences }
+import ./wording { change_phrase, cost_phrase, short_verdict, table_rows, verdict_sentences }
 
 with test_tabs
 
@@ -40,7 +40,11 @@ test "after a swap, the table, the verdict and the costs say what the plain mode
   for at in [first, second] { tab.click("Swap {earlier.boats[at].name}") }
 
   (unaided, aided) = (PlainMorning(planned, :unaided), PlainMorning(planned, :aided))
-  if unaided.boats_aground() > 3 { tab.click("Show all {unaided.boats_aground()} boats") }
+  if unaided.boats_aground() > 3 {
+    expect tab.texts(css(".trouble p, .advice p")) == short_verdict(unaided, aided)
+    tab.click("Show all {unaided.boats_aground()} boats")
+  }
+
   expect tab.texts(css(".trouble p, .advice p")) == verdict_sentences(unaided, aided)
   expect tab.is_visible("Every boat floats") == (unaided.boats_aground() == 0)
 

@@ -62,6 +62,13 @@ pub fn verdict_sentences(unaided: PlainMorning, aided: PlainMorning) -> List<Tex
   groundings + runs + lost_causes
 }
 
+// Until then, it has all that there is to say of the morning up to the fourth boat that grounds.
+pub fn short_verdict(take unaided: PlainMorning, take aided: PlainMorning) -> List<Text> {
+  while unaided.boats_aground() > 3 { _ = unaided.turns.pop() }
+  aided.turns.truncate(unaided.turns.size)
+  verdict_sentences(unaided, aided)
+}
+
 // A generated plan's pounds are named by their positions.
 fn listed(turn: PlainTurn, describe: fn(PlainPound) -> Text?) -> Text? {
   var parts = List<Text>()
