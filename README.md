@@ -82,8 +82,8 @@ With the advice taken, a boat grounds nowhere else.
 
 **Running water down makes no new trouble.** It's proved that where a boat would have floated
 unaided, it neither grounds nor needs water once the earlier boats have had theirs. The verdict's
-lists have every grounding, run and lost cause, and no list of advice is longer than the list of
-groundings, which is what "Show all" relies on.
+lists have every grounding, run and lost cause. That the short verdict, before "Show all", leaves
+out whole boats and never part of one's advice is only tested.
 
 **The old order's figures are its own.** All of the above is proved of them too, and so is the
 difference in what the two orders draw. A pound's old reading is given just when its least depth,

@@ -1,6 +1,5 @@
 // What the keeper most needs to know about a morning, picked out boat by boat.
 import ./boats { Boat }
-import ./forecast { Outlook }
 import ./morning { Morning, Turn }
 import ./sheet { Figure }
 import ./vessels { Basin }
@@ -20,25 +19,6 @@ pub fn runs(reckoned: Morning) -> List<Case> { cases(reckoned, :run) }
 
 // The best depth that a pound could give, wherever that still isn't enough.
 pub fn lost_causes(reckoned: Morning) -> List<Case> { cases(reckoned, :lost_cause) }
-
-// The verdict makes room for as many boats as ground unaided, and that's enough for all its advice.
-pub proof fn advice_fits(outlook: Outlook) {
-  spec room = groundings(outlook.unaided).size
-  claim runs(outlook.aided).size <= room and lost_causes(outlook.aided).size <= room
-
-  fewer_so_far(outlook, :run, outlook.aided.turns.size)
-  fewer_so_far(outlook, :lost_cause, outlook.aided.turns.size)
-}
-
-proof fn fewer_so_far(outlook: Outlook, topic: Topic, count: Size) {
-  require count <= outlook.aided.turns.size
-
-  spec pounds = outlook.aided.dawn.basins.size
-  claim outlook.aided.turns[..count].count(turn => has_any(turn, pounds, topic))
-    <= outlook.unaided.turns[..count].count(turn => has_any(turn, pounds, :grounding))
-
-  if count > 0 { fewer_so_far(outlook, topic, count - 1) }
-}
 
 fn find(turn: Turn, pound: Size, topic: Topic) -> Figure? {
   match topic {

@@ -1,6 +1,7 @@
 // The answer in a few words: who grounds where, and what to run down.
 import icons { Icon }
 import ../desk
+import ../rules/boats { Boat }
 import ../rules/findings { Case, groundings, lost_causes, runs }
 import ./amount { Amount }
 
@@ -10,7 +11,10 @@ const boats_at_first = 3
 pub view Verdict() {
   var shows_all = false
   live aground = groundings(desk.reckoning.now.unaided)
-  live most = if @shows_all { @aground.size } else { boats_at_first }
+  live shown_count = if @shows_all { @aground.size } else { min(boats_at_first, @aground.size) }
+
+  // A boat is left out of every list or none, so its water is never given without its warning.
+  live hidden = @aground[@shown_count..].map(case => case.boat)
 
   <section class="verdict" aria-label="Verdict" aria-live="polite">
     if desk.planned.boats.is_empty() {
@@ -24,8 +28,8 @@ pub view Verdict() {
         <p>"In this order, there’s no need to run any water down."</p>
       </div>
     } else {
-      <Trouble aground={@aground} most={@most}/>
-      <Advice most={@most}/>
+      <Trouble aground={@aground} hidden={@hidden}/>
+      <Advice hidden={@hidden}/>
       if @aground.size > boats_at_first {
         <button class="small" on.click={@shows_all = not @shows_all}>
           if @shows_all { "Show only the first few" } else { "Show all {@aground.size} boats" }
@@ -35,7 +39,7 @@ pub view Verdict() {
   </section>
 }
 
-view Trouble(aground: [Case], most: Int) {
+view Trouble(aground: [Case], hidden: [Boat]) {
   <div class="trouble">
     <h2>
       <Icon name={icons.triangle_alert}/>
@@ -45,7 +49,7 @@ view Trouble(aground: [Case], most: Int) {
         "{aground.size} boats will ground"
       }
     </h2>
-    for case in first_few(aground, most) key case.boat.id {
+    for case in without(aground, hidden) key case.boat.id {
       <p>
         if aground.size == 1 { "It’s " } else { <b>{case.boat.name}</b> " is " }
         for at, finding in case.findings key at {
@@ -57,7 +61,7 @@ view Trouble(aground: [Case], most: Int) {
   </div>
 }
 
-view Advice(most: Int) {
+view Advice(hidden: [Boat]) {
   aided = desk.reckoning.now.aided
 
   <div class="advice">
@@ -69,7 +73,7 @@ view Advice(most: Int) {
         "Run down " <Amount figure={aided.account.run_in}/>
       }
     </h2>
-    for case in first_few(runs(aided), most) key case.boat.id {
+    for case in without(runs(aided), hidden) key case.boat.id {
       <p>
         "Just before " <b>{case.boat.name}</b> ": "
         for at, finding in case.findings key at {
@@ -78,7 +82,7 @@ view Advice(most: Int) {
         "."
       </p>
     }
-    for case in first_few(lost_causes(aided), most) key case.boat.id {
+    for case in without(lost_causes(aided), hidden) key case.boat.id {
       <p class="danger">
         <b>{case.boat.name}</b> " will ground even so. It needs " <Amount figure={case.needs}/>
         ", and starting brim full leaves only "
@@ -91,7 +95,9 @@ view Advice(most: Int) {
   </div>
 }
 
-fn first_few(cases: [Case], most: Int) -> List<Case> { cases[..min(most, cases.size)] }
+fn without(cases: [Case], hidden: [Boat]) -> List<Case> {
+  cases.filter(case => not hidden.has(case.boat))
+}
 
 // What goes before a finding, so that they read as "a, b and c".
 fn joiner(at: Size, case: Case) -> Text {
