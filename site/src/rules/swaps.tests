@@ -1,4 +1,4 @@
-import ./fixtures { likely_plan, wild_plan }
+import ./fixtures { likely_plan, small_plan, wild_plan }
 import ./plain { PlainMorning }
 
 fn plain_cost(planned: Plan) -> (Int, Int, Int) {
@@ -38,4 +38,11 @@ test "the best swap is found among as many boats as a morning holds" {
   set_time_limit(120s)
   full = List.filled_by(50, seed => wild_plan(u32(seed))).filter(planned => planned.is_full())
   expect_best_swap(full[each(0..3)])
+}
+
+test "the best swap doesn't save water by giving up on another pound" {
+  // Nothing floats B in Lower. In Upper, water does so only if B follows A.
+  var search = Search(small_plan([(:up, 0.6), (:down, 1.3)]))
+  while not search.is_over() { search.advance() }
+  expect search.best() is none
 }
