@@ -6,10 +6,13 @@ fn plain_cost(planned: Plan) -> (Int, Int, Int) {
   (aided.boats_aground(), aided.run_in, aided.entered)
 }
 
-fn expect_best_swap(planned: Plan) {
+fn best_swap(planned: Plan) -> Plan? {
   var search = Search(planned)
   while not search.is_over() { search.advance() }
+  search.best()
+}
 
+fn expect_best_swap(planned: Plan) {
   var rivals = List<Plan>()
   for first in 0..planned.boats.size {
     for second in first + 1..planned.boats.size {
@@ -20,9 +23,9 @@ fn expect_best_swap(planned: Plan) {
   }
 
   to_beat = plain_cost(planned)
-  expect search.best().map(plain_cost)
-    == rivals.map(plain_cost).filter(cost => cost < to_beat).min()
-  if search.best() is some(best) { expect rivals.has(best) }
+  found = best_swap(planned)
+  expect found.map(plain_cost) == rivals.map(plain_cost).filter(cost => cost < to_beat).min()
+  if found is some(best) { expect rivals.has(best) }
 }
 
 test "the best swap is the one that costs least in the plain model" (seed: u32) {
@@ -42,7 +45,19 @@ test "the best swap is found among as many boats as a morning holds" {
 
 test "the best swap doesn't save water by giving up on another pound" {
   // Nothing floats B in Lower. In Upper, water does so only if B follows A.
-  var search = Search(small_plan([(:up, 0.6), (:down, 1.3)]))
-  while not search.is_over() { search.advance() }
-  expect search.best() is none
+  expect best_swap(small_plan([(:up, 0.6), (:down, 1.3)])) is none
+}
+
+fn times_aground(aided: PlainMorning) -> Int {
+  aided.turns.sum(turn => turn.pounds.count(pound => pound.depth < turn.needs))
+}
+
+test "the best swap adds no grounding, unless it gets one more boat right through" {
+  planned = likely_plan(u32(each(0..400)))
+  better = best_swap(planned) else return
+  (before, after) = (PlainMorning(planned, :aided), PlainMorning(better, :aided))
+  expect after.boats_aground() <= before.boats_aground()
+  if after.boats_aground() == before.boats_aground() {
+    expect times_aground(after) <= times_aground(before)
+  }
 }
