@@ -37,8 +37,9 @@ another tab has changed the plan meanwhile.
 - "Beforehand" means just before the boat that needs the water sets off. Water that's run at dawn
   could be lost over a weir or used by earlier boats. If a brim-full pound still wouldn't float a
   boat, the page says so, and runs none to that pound for it.
-- The best swap leaves the fewest boats beyond help, then needs the least water run down, and then
-  draws the least from the summit. It's the best single swap, which may not give the best order.
+- The best swap leaves the fewest boats beyond help, then grounds those in the fewest pounds, then
+  needs the least water run down, and then draws the least from the summit. It's the best single
+  swap, which may not give the best order.
 
 ## The rules, and how they're checked
 

@@ -1,10 +1,12 @@
 // Looking for the one swap that does the most good.
+import ./findings { groundings }
 import ./morning { Morning }
 import ./plan { Plan, swapped }
 import ./sheet { Sheet }
 
-// Costs compare field by field, so a boat that no water can float outweighs any amount of water.
-data Cost { beyond_help: Int, run_down: Int, from_summit: Int }
+// Costs compare field by field, so a grounding that no water prevents outweighs any amount of
+// water.
+data Cost { beyond_help: Int, groundings: Int, run_down: Int, from_summit: Int }
 Cost is Ordered
 
 fn cost_of(planned: Plan) -> Cost {
@@ -12,6 +14,7 @@ fn cost_of(planned: Plan) -> Cost {
   aided = Morning(edit paper, planned, :aided)
   Cost {
     beyond_help: aided.boats_aground(),
+    groundings: groundings(aided).sum(case => case.findings.size),
     run_down: aided.account.run_in.value,
     from_summit: aided.account.entered.value,
   }

@@ -1,9 +1,13 @@
 import ./fixtures { likely_plan, small_plan, wild_plan }
 import ./plain { PlainMorning }
 
-fn plain_cost(planned: Plan) -> (Int, Int, Int) {
+fn times_aground(aided: PlainMorning) -> Int {
+  aided.turns.sum(turn => turn.pounds.count(pound => pound.depth < turn.needs))
+}
+
+fn plain_cost(planned: Plan) -> (Int, Int, Int, Int) {
   aided = PlainMorning(planned, :aided)
-  (aided.boats_aground(), aided.run_in, aided.entered)
+  (aided.boats_aground(), times_aground(aided), aided.run_in, aided.entered)
 }
 
 fn best_swap(planned: Plan) -> Plan? {
@@ -46,10 +50,6 @@ test "the best swap is found among as many boats as a morning holds" {
 test "the best swap doesn't save water by giving up on another pound" {
   // Nothing floats B in Lower. In Upper, water does so only if B follows A.
   expect best_swap(small_plan([(:up, 0.6), (:down, 1.3)])) is none
-}
-
-fn times_aground(aided: PlainMorning) -> Int {
-  aided.turns.sum(turn => turn.pounds.count(pound => pound.depth < turn.needs))
 }
 
 test "the best swap adds no grounding, unless it gets one more boat right through" {
