@@ -1,4 +1,4 @@
-import test_tabs { css, open_tab }
+import test_tabs { css, open_tab, wait }
 import ../reading { boat_names, cell, open_with, row, sums }
 import ../rules/boats { Draft }
 import ../rules/fixtures { small_plan }
@@ -96,4 +96,23 @@ test "a change here or in another tab folds away working that's out of date" {
   other.click("Remove Marigold")
   expect boat_names(tab) == ["Kingfisher", "Old Collier", "Tansy", "Perseverance"]
   expect sums(tab).is_empty() and tab.is_disabled("Undo")
+}
+
+test "a draft that the table has taken up outlasts a reload, though its field was never left" {
+  tab = open_with(small_plan([(:up, 0.6)]))
+  tab.type("Draft of A", "1.05")
+  tab.reload()
+  expect tab.value("Draft of A") == "1.05"
+}
+
+test "putting back a finger's drag keeps a draft whose field still had the focus" {
+  tab = open_with(small_plan([(:up, 0.6), (:up, 0.6), (:down, 0.6)]))
+  tab.type("Draft of A", "1.05")
+  tab.finger_down("Move B", 8.0, 8.0)
+  wait(1s)
+  tab.finger_move("Move A", 8.0, 100.0)
+  tab.finger_up()
+  wait(1s)
+  tab.tap("Put it back")
+  expect boat_names(tab) == ["A", "B", "C"] and tab.value("Draft of A") == "1.05"
 }
