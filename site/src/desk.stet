@@ -11,12 +11,13 @@ import ./unfolding
 
 live saved = storage.slot("plan", sample_plan, on.outside_change: hear_other_tab())
 
-// The plan with an entry that's still being typed, which is shown but not yet saved.
-var pending: Plan? = none
-
-pub live planned = @pending else @saved.value
+pub live planned = @saved.value
 pub var history = undo.History<Plan>.new(max_steps: 200)
 pub var feed = Feed.unaided
+
+// The plan as it was before the entry that's being typed, which will be one step to undo.
+var before_typing: Plan? = none
+pub live is_typing = @before_typing is not none
 
 // The plan as it was before the last change, if that only changed the order of the boats.
 var before_reorder: Plan? = none
@@ -40,17 +41,24 @@ pub fn choose_feed(chosen: Feed) {
   unfolding.forget()
 }
 
-pub fn preview(unsaved: Plan?) {
-  if unsaved == @pending { return }
+// Saves an entry as it stands. While that's invalid, the boat is as it was before the entry began.
+pub fn follow_typing(changed: Boat?) {
+  before = copy (@before_typing else @planned)
+  next = changed.map(boat => before.with_changed_boat(boat)) else before
+  @before_typing = before
+  if next != @planned { adopt(next) }
+}
 
-  forget_last_plan()
-  @pending = unsaved
+pub fn finish_typing() {
+  before = @before_typing.take() else return
+  if before != @planned { @history.record(before) }
 }
 
 pub fn change(next: Plan) {
-  if next == @saved.value { return preview(none) }
+  finish_typing()
+  if next == @planned { return }
 
-  @history.record(@saved.value)
+  @history.record(@planned)
   adopt(next)
 }
 
@@ -83,11 +91,13 @@ pub fn stop_comparing() {
 }
 
 pub fn step_back() {
+  finish_typing()
   var earlier = copy @planned
   if @history.undo(edit earlier) { adopt(earlier) }
 }
 
 pub fn step_forward() {
+  finish_typing()
   var later = copy @planned
   if @history.redo(edit later) { adopt(later) }
 }
@@ -100,11 +110,11 @@ fn adopt(next: Plan) {
 // An undo here would wipe out the other tab's work.
 fn hear_other_tab() {
   @history.clear()
+  @before_typing = none
   forget_last_plan()
 }
 
 fn forget_last_plan() {
-  @pending = none
   stop_comparing()
   unpick()
   playback.reset()

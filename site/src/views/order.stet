@@ -99,28 +99,24 @@ fn with_typed(boat: Boat, detail: Detail, typed: Str) -> Boat? {
 }
 
 // The page follows each key, so nothing shifts under the click that ends the entry. The entry is
-// saved as one change, and one that ends up invalid leaves the boat as it was.
+// undone as one change, and one that ends up invalid leaves the boat as it was.
 view Entry(boat: Boat, detail: Detail, ...input) {
   var typed: Text? = none
   live current = if detail == :draft { "{boat.draft}" } else { "{boat.name}" }
 
   fn follow(text: Str) {
     @typed = text
-    desk.preview(
-      with_typed(boat, detail, text).map(changed => desk.planned.with_changed_boat(changed))
-    )
+    desk.follow_typing(with_typed(boat, detail, text))
   }
 
   fn finish() {
     text = @typed.take() else return
-    if with_typed(boat, detail, text) is some(changed) { return amend(changed) }
-
-    desk.preview(none)
-    toasts.show(detail.rule, kind: :error)
+    desk.finish_typing()
+    if with_typed(boat, detail, text) is none { toasts.show(detail.rule, kind: :error) }
   }
 
   <input
-    value={@typed else @current}
+    value={if desk.is_typing { @typed else @current } else { @current }}
     on.input={follow(value)}
     on.change={finish()}
     on.blur={finish()}
