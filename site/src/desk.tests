@@ -1,6 +1,7 @@
 // Nothing that the keeper has entered is lost.
+import json
 import test_tabs { css, open_tab }
-import ./reading { open_with, row }
+import ./reading { boat_names, open_with, row }
 import ./rules/fixtures { small_plan }
 
 with test_tabs
@@ -35,4 +36,14 @@ test "a field that's being typed in gives way to another tab's entry, as the tab
   expect tab.value("Draft of A") == "0.80"
   tab.focus("Next boat")
   expect row(tab, 1).starts_with("A | 0.90") and row(other, 1) == row(tab, 1)
+}
+
+test "a tab that slept through another's save doesn't wipe out its boat" {
+  tab = open_with(small_plan([(:up, 0.6)]))
+  tab.hide()
+  tab.store(:local, "plan", json.encode(small_plan([(:up, 0.6), (:down, 0.7)])), is_heard: false)
+  tab.show()
+  tab.click("A is going up")
+  tab.reload()
+  expect boat_names(tab) == ["A", "B"] and tab.is_visible("A is going down")
 }

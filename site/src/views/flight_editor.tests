@@ -1,4 +1,4 @@
-import test_tabs { BrowserTab, css }
+import test_tabs { BrowserTab, css, open_tab }
 import ../reading { boat_names, cell, open_with, row }
 import ../rules/fixtures { small_plan }
 
@@ -68,4 +68,15 @@ test "going back to the sample can be undone" {
   expect boat_names(tab).size == 6
   tab.click("Undo")
   expect row(tab, 1) == unchanged
+}
+
+test "a form that was left open doesn't put back a fall that another tab has corrected" {
+  (tab, other) = (editing(), open_tab("/"))
+  other.click("Edit the flight")
+  other.type(field("Lock 2", 4), "5")
+  other.click("Save")
+
+  tab.type("Allowance under the keel", "0.2")
+  tab.press("enter")
+  expect other.texts(css(".lock-label .amount"))[1] == "250.00 m³"
 }
