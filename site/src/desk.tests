@@ -1,6 +1,6 @@
 // Nothing that the keeper has entered is lost.
 import json
-import test_tabs { css, open_tab }
+import test_tabs { css, open_tab, wait }
 import ./reading { boat_names, open_with, row }
 import ./rules/fixtures { small_plan }
 
@@ -46,4 +46,51 @@ test "a tab that slept through another's save doesn't wipe out its boat" {
   tab.click("A is going up")
   tab.reload()
   expect boat_names(tab) == ["A", "B"] and tab.is_visible("A is going down")
+}
+
+test "no control saves over a plan that its tab hasn't shown" {
+  tab = open_with(small_plan([(:up, 0.6), (:up, 0.7), (:down, 0.6), (:up, 0.6), (:up, 0.6)]))
+  for button in ["Remove E", "Remove D", "Undo"] { tab.click(button) }
+  tab.type("Next boat", "Heron")
+  tab.type("Draft", "0.8")
+
+  theirs = json.encode(Plan { ..small_plan([(:down, 0.9)]), allowance: 0.2 })
+  tab.store(:local, "plan", theirs, is_heard: false)
+  match each(
+    "typing",
+    "swapping",
+    "measuring",
+    "Add boat",
+    "A is going up",
+    "Remove B",
+    "Try the best swap",
+    "Back to the sample",
+    "Undo",
+    "Redo",
+  ) {
+    "typing" => tab.type("Draft of B", "1")
+    "swapping" => for boat in ["A", "B"] { tab.click("Swap {boat}") }
+    "measuring" => {
+      tab.click("Edit the flight")
+      tab.type("Allowance under the keel", "0.3")
+      tab.click("Save")
+      expect tab.value("Allowance under the keel").to_float() == 0.3
+    }
+    button => tab.click(button)
+  }
+
+  wait(1s)
+  expect tab.stored(:local, "plan") == theirs and boat_names(tab) == ["A"]
+  expect tab.screen().contains("Another tab has changed the plan")
+  expect tab.value(css("#new-name")) == "Heron"
+}
+
+test "with nowhere to save, the page still keeps each change for as long as it's open" {
+  tab = open_with(small_plan([(:up, 0.6), (:up, 0.7), (:down, 0.6)]))
+  tab.set_storage_full(true)
+  tab.click("Remove A")
+  tab.hide()
+  tab.show()
+  tab.click("Remove C")
+  expect boat_names(tab) == ["B"]
 }
