@@ -1,6 +1,7 @@
 // The keeper's plan, and what follows from it.
 import storage
 import extra/undo
+import widgets/toasts
 import ./playback
 import ./rules/boats { Boat }
 import ./rules/forecast { Forecast }
@@ -54,9 +55,10 @@ pub fn finish_typing() {
   if before != @planned { @history.record(before) }
 }
 
-pub fn change(next: Plan) {
+// Returns false if another tab's change came first, and so this one wasn't made.
+pub fn change(next: Plan) -> ignorable Bool {
   finish_typing()
-  if next == @planned { return }
+  if next == @planned { return true }
 
   @history.record(@planned)
   adopt(next)
@@ -66,8 +68,7 @@ pub fn reorder(order: [Boat]) {
   if order == @planned.boats { return }
 
   before = copy @planned
-  change(Plan { ..before, boats: order })
-  @before_reorder = before
+  if change(Plan { ..before, boats: order }) { @before_reorder = before }
 }
 
 // Picks one boat of a swap. The second pick makes it, and picking the same boat again calls it off.
@@ -102,9 +103,26 @@ pub fn step_forward() {
   if @history.redo(edit later) { adopt(later) }
 }
 
-fn adopt(next: Plan) {
+// `next` was made from the plan on show, so it mustn't replace any other.
+fn adopt(next: Plan) -> ignorable Bool {
+  seen = copy @planned
+  @saved.read_again()
+  if @planned != seen {
+    toasts.show("Another tab has changed the plan. Look it over, and try again.", kind: :error)
+    return false
+  }
+
   @saved.set(next)
   forget_last_plan()
+  true
+}
+
+// A tab that the browser has frozen doesn't hear what the others save.
+task catch_up_on_waking {
+  loop {
+    await Window.wait_for(["visibilitychange"])
+    @saved.read_again()
+  }
 }
 
 // An undo here would wipe out the other tab's work.

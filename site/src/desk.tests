@@ -75,6 +75,7 @@ test "no control saves over a plan that its tab hasn't shown" {
       tab.type("Allowance under the keel", "0.3")
       tab.click("Save")
       expect tab.value("Allowance under the keel").to_float() == 0.3
+      tab.click("Cancel")
     }
     button => tab.click(button)
   }
@@ -82,6 +83,7 @@ test "no control saves over a plan that its tab hasn't shown" {
   wait(1s)
   expect tab.stored(:local, "plan") == theirs and boat_names(tab) == ["A"]
   expect tab.screen().contains("Another tab has changed the plan")
+  expect tab.is_disabled("Undo") and tab.is_disabled("Redo")
   expect tab.value(css("#new-name")) == "Heron"
 }
 

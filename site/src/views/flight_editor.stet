@@ -10,6 +10,10 @@ pub view FlightEditor(on.close) {
   var pounds = desk.planned.flight.pounds
   var allowance = desk.planned.allowance
 
+  var opened = desk.planned
+  live is_overtaken =
+    desk.planned.flight != @opened.flight or desk.planned.allowance != @opened.allowance
+
   fn add_lock() {
     number = @locks.size
     @pounds.push(Pound {
@@ -37,8 +41,7 @@ pub view FlightEditor(on.close) {
 
   fn save() {
     measured = Flight { locks: @locks, pounds: @pounds }
-    desk.change(Plan { ..desk.planned, flight: measured, allowance: @allowance })
-    on.close()
+    if desk.change(Plan { ..desk.planned, flight: measured, allowance: @allowance }) { on.close() }
   }
 
   // A stray click outside an AlertDialog doesn't close it, and so doesn't lose what was typed.
@@ -83,9 +86,16 @@ pub view FlightEditor(on.close) {
           <input type="number" required min="0" max="0.3" step="0.01" value={edit @allowance}/>
         </label>
       </div>
+      if @is_overtaken {
+        <p class="danger" role="alert">
+          "Another tab has changed the flight since this form was opened. Cancel keeps that one."
+        </p>
+      }
       <footer>
         <button type="button" on.click={on.close()}>"Cancel"</button>
-        <button class="primary">"Save"</button>
+        // Enter presses the first of these, so it can't replace the other tab's flight by accident.
+        <button class="primary" disabled={@is_overtaken}>"Save"</button>
+        if @is_overtaken { <button>"Replace it with this"</button> }
       </footer>
     </form>
   </dialog.AlertDialog>

@@ -79,4 +79,15 @@ test "a form that was left open doesn't put back a fall that another tab has cor
   tab.type("Allowance under the keel", "0.2")
   tab.press("enter")
   expect other.texts(css(".lock-label .amount"))[1] == "250.00 m³"
+
+  tab.click("Replace it with this")
+  expect other.texts(css(".lock-label .amount"))[1] == "200.00 m³" and cell(other, 1, 1) == "0.80"
+}
+
+test "a form that was left open is saved beside another tab's change to the boats" {
+  (tab, other) = (editing(), open_tab("/"))
+  other.type("Draft of A", "0.9")
+  tab.type("Allowance under the keel", "0.2")
+  tab.click("Save")
+  expect cell(other, 1, 1) == "1.10"
 }

@@ -5,7 +5,8 @@ import ../rules/sample { sample_plan }
 import ./flight_editor { FlightEditor }
 
 fn restore_sample() {
-  desk.change(sample_plan)
+  if not desk.change(sample_plan) { return }
+
   toasts.show("The sample flight and boats are back. Undo returns to yours.")
 }
 

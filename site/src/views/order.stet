@@ -143,7 +143,8 @@ view NewBoat() {
   fn add() {
     given_name = Name.of(unicode.trim(@name)) else return refuse(name_rule, "new-name")
     given_draft = read_draft(@draft) else return refuse(draft_rule, "new-draft")
-    desk.change(desk.planned.with_new_boat(given_name, @direction, given_draft))
+    if not desk.change(desk.planned.with_new_boat(given_name, @direction, given_draft)) { return }
+
     (@name, @draft, @problem) = ("", "", "")
     Window.focus("new-name")
   }
