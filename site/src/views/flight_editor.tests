@@ -91,3 +91,17 @@ test "a form that was left open is saved beside another tab's change to the boat
   tab.click("Save")
   expect cell(other, 1, 1) == "1.10"
 }
+
+test "a reload doesn't throw away measurements without asking" {
+  tab = editing()
+  tab.type(field("Lock 2", 4), "5")
+  tab.reload()
+  expect tab.browser_messages() == ["Leave site?"]
+}
+
+test "adding a lock doesn't put an old width in place of one that can't be saved" {
+  tab = editing()
+  tab.type(field("Lock 3", 3), "4.35")
+  tab.click("Add a pound and a lock")
+  expect tab.value(field("Lock 3", 3)) == "4.35"
+}
