@@ -96,3 +96,13 @@ test "with nowhere to save, the page still keeps each change for as long as it's
   tab.click("Remove C")
   expect boat_names(tab) == ["B"]
 }
+
+test "a reload asks first if, and only if, what's typed of a boat isn't saved" {
+  tab = open_with(small_plan([(:up, 0.6)]))
+  (control, typed) =
+    each(("Next boat", "Heron"), ("Draft", "0.8"), ("Name of A", "Heron"), ("Draft of A", "0.8"))
+  before = tab.stored(:local, "plan")
+  tab.type(control, typed)
+  tab.reload()
+  expect tab.browser_messages().has("Leave site?") == (tab.stored(:local, "plan") == before)
+}

@@ -105,3 +105,32 @@ test "adding a lock doesn't put an old width in place of one that can't be saved
   tab.click("Add a pound and a lock")
   expect tab.value(field("Lock 3", 3)) == "4.35"
 }
+
+test "an entry stays with its lock or pound as others come and go, and stops a save if it's invalid" {
+  tab = editing()
+  (kind, position, number, typed) =
+    each(("Lock", 3, 1, " "), ("Lock", 3, 4, "7"), ("Pound", 2, 2, "2500"), ("Pound", 2, 5, ""))
+  tab.type(field("{kind} {position}", number), typed)
+  (button, shift) = each(("Add a pound and a lock", 0), ("Remove Top", -1), ("Remove Deep", -1))
+  tab.click(button)
+  tab.click("Save")
+  expect tab.is_visible("Save")
+  expect tab.value(field("{kind} {position + shift}", number)) == typed
+}
+
+test "a reload asks first for as long as the form has any change that's unsaved" {
+  tab = editing()
+  change = each("lock", "pound", "allowance", "Remove Top", "nothing")
+  match change {
+    "lock" => tab.click(field("Lock 1", 5))
+    "pound" => tab.type(field("Pound 2", 1), "Basin")
+    "allowance" => tab.type("Allowance under the keel", "0.2")
+    "nothing" => {}
+    button => tab.click(button)
+  }
+
+  ending = each("", "Save", "Cancel")
+  if ending != "" { tab.click(ending) }
+  tab.reload()
+  expect tab.browser_messages().has("Leave site?") == (change != "nothing" and ending == "")
+}
