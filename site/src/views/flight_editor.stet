@@ -1,9 +1,19 @@
 // A form for the flight's measurements. It works on a copy, so nothing changes until it's saved.
 import icons { Icon }
+import router
 import widgets/dialog
 import ../desk
 import ../rules/flight { Flight, Lock, Pound, most_locks }
 import ../rules/plan { Plan }
+
+// Changing the rows would put the old value back in an invalid field, so that has to be mended
+// first. A submit can't get past such a field, and has the browser go to it and say what's wrong.
+fn check_entries() -> Bool {
+  if Window.find(".flight-editor input:invalid", "").is_empty() { return true }
+
+  Window.click_match(".flight-editor [type=submit]:enabled", 0)
+  false
+}
 
 pub view FlightEditor(on.close) {
   var locks = desk.planned.flight.locks
@@ -14,7 +24,17 @@ pub view FlightEditor(on.close) {
   live is_overtaken =
     desk.planned.flight != @opened.flight or desk.planned.allowance != @opened.allowance
 
+  task guard_unsaved_work {
+    run while @locks != @opened.flight.locks
+      or @pounds != @opened.flight.pounds
+      or @allowance != @opened.allowance
+
+    await router.ask_before_leaving("Leave without saving the flight?")
+  }
+
   fn add_lock() {
+    if not check_entries() { return }
+
     number = @locks.size
     @pounds.push(Pound {
       name: "Pound {number}",
@@ -35,6 +55,8 @@ pub view FlightEditor(on.close) {
 
   // A lock takes the pound above it away too, or the one below if it's the top lock.
   fn remove_lock(at: Int) {
+    if not check_entries() { return }
+
     _ = @locks.remove(at)
     _ = @pounds.remove(max(0, at - 1))
   }
@@ -94,8 +116,8 @@ pub view FlightEditor(on.close) {
       <footer>
         <button type="button" on.click={on.close()}>"Cancel"</button>
         // Enter presses the first of these, so it can't replace the other tab's flight by accident.
-        <button class="primary" disabled={@is_overtaken}>"Save"</button>
-        if @is_overtaken { <button>"Replace it with this"</button> }
+        <button type="submit" class="primary" disabled={@is_overtaken}>"Save"</button>
+        if @is_overtaken { <button type="submit">"Replace it with this"</button> }
       </footer>
     </form>
   </dialog.AlertDialog>

@@ -103,19 +103,18 @@ test "adding a lock doesn't put an old width in place of one that can't be saved
   tab = editing()
   tab.type(field("Lock 3", 3), "4.35")
   tab.click("Add a pound and a lock")
-  expect tab.value(field("Lock 3", 3)) == "4.35"
+  expect tab.value(field("Lock 3", 3)) == "4.35" and tab.is_focused(field("Lock 3", 3))
 }
 
-test "an entry stays with its lock or pound as others come and go, and stops a save if it's invalid" {
+test "an invalid entry stays until it's mended, whichever button is pressed" {
   tab = editing()
   (kind, position, number, typed) =
     each(("Lock", 3, 1, " "), ("Lock", 3, 4, "7"), ("Pound", 2, 2, "2500"), ("Pound", 2, 5, ""))
   tab.type(field("{kind} {position}", number), typed)
-  (button, shift) = each(("Add a pound and a lock", 0), ("Remove Top", -1), ("Remove Deep", -1))
-  tab.click(button)
+  tab.click(each("Add a pound and a lock", "Remove Top", "Remove Deep", field("Lock 1", 5)))
   tab.click("Save")
   expect tab.is_visible("Save")
-  expect tab.value(field("{kind} {position + shift}", number)) == typed
+  expect tab.value(field("{kind} {position}", number)) == typed
 }
 
 test "a reload asks first for as long as the form has any change that's unsaved" {

@@ -1,5 +1,6 @@
 // The morning's order of boats.
 import icons { Icon }
+import router
 import unicode
 import extra/sortable { Sortable }
 import widgets/toasts
@@ -134,6 +135,12 @@ view NewBoat() {
   var direction = Direction.down
   var draft = ""
   var problem = ""
+
+  task guard_unsaved_work {
+    run while not (@name.is_blank() and @draft.is_blank())
+
+    await router.ask_before_leaving("Leave without adding this boat?")
+  }
 
   fn refuse(reason: Str, field: Str) {
     @problem = reason
