@@ -133,3 +133,12 @@ test "a reload asks first for as long as the form has any change that's unsaved"
   tab.reload()
   expect tab.browser_messages().has("Leave site?") == (change != "nothing" and ending == "")
 }
+
+test "a pound that's added after a removal isn't named like the last one" {
+  tab = editing()
+  for button in ["Add a pound and a lock", "Remove Deep", "Add a pound and a lock", "Save"] {
+    tab.click(button)
+  }
+
+  expect tab.texts(css(".pound-label b")) == ["Lower", "Pound 3", "Pound 4"]
+}
