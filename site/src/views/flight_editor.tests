@@ -142,3 +142,16 @@ test "a pound that's added after a removal isn't named like the last one" {
 
   expect tab.texts(css(".pound-label b")) == ["Lower", "Pound 3", "Pound 4"]
 }
+
+test "whatever the others are called, the editor never makes up a name that's taken" {
+  tab = editing()
+  (first, second) = each((3, 4), (4, 3), (2, 4), (5, 3))
+  for at, number in [first, second] {
+    tab.type(field("Pound {at + 1}", 1), "Pound {number}")
+    tab.type(field("Lock {at + 1}", 1), "Lock {number + 1}")
+  }
+
+  for _ in 0..2 { tab.click("Add a pound and a lock") }
+  tab.click("Save")
+  expect Set.of(tab.texts(css(".lock-label b, .pound-label b"))).size == 9
+}
