@@ -3,7 +3,7 @@ import icons { Icon }
 import router
 import widgets/dialog
 import ../desk
-import ../rules/flight { Flight, Lock, Pound, most_locks }
+import ../rules/flight { Flight, Lock, Name, Pound, most_locks }
 import ../rules/plan { Plan }
 
 // Changing the rows would put the old value back in an invalid field, so that has to be mended
@@ -35,9 +35,8 @@ pub view FlightEditor(on.close) {
   fn add_lock() {
     if not check_entries() { return }
 
-    number = @locks.size
     @pounds.push(Pound {
-      name: "Pound {number}",
+      name: next_name("Pound", @pounds.map(pound => pound.name)),
       length: 100,
       width: 9.0,
       weir_height: 1.5,
@@ -45,7 +44,7 @@ pub view FlightEditor(on.close) {
     })
 
     @locks.push(Lock {
-      name: "Lock {number + 1}",
+      name: next_name("Lock", @locks.map(lock => lock.name)),
       length: 22,
       width: 2.2,
       fall: 2.0,
@@ -121,6 +120,12 @@ pub view FlightEditor(on.close) {
       </footer>
     </form>
   </dialog.AlertDialog>
+}
+
+fn next_name(kind: Str, taken: [Name]) -> Name {
+  var number = taken.size + 1
+  while taken.has("{kind} {number}") { number += 1 }
+  "{kind} {number}"
 }
 
 view LockFields(edit lock: Lock, number: Int) {
