@@ -61,11 +61,16 @@ test "after a swap, the table, the verdict and the costs say what the plain mode
   }
 }
 
-test "a saved plan that can't be read gives way to the sample" {
+test "a saved plan that can't be read gives way to the sample, and the page says so" {
   tab = open_tab("/")
   tab.store(:local, "plan", `{"flight":{"locks":[],"pounds":[]},"boats":[],"allowance":0.10}`)
   tab.reload()
   expect boat_names(tab).size == 6
+
+  notice = "Your saved plan couldn’t be read, so this is the sample flight and its boats."
+  expect tab.is_visible(notice)
+  tab.click("Remove Wren")
+  expect not tab.is_visible(notice) and tab.stored(:local, "plan.unread") is not none
 }
 
 test "clicking and typing at random breaks nothing" {
