@@ -37,6 +37,11 @@ view Page() {
       <Masthead/>
       <aside class="sidebar"><Order/><Ledger/></aside>
       <main>
+        if desk.is_unreadable {
+          <p class="danger" role="alert">
+            "Your saved plan couldn’t be read, so this is the sample flight and its boats."
+          </p>
+        }
         <Verdict/>
         <section class="stage" aria-label="The flight"><SideView/><Player/></section>
         <Levels/>

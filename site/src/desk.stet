@@ -13,6 +13,7 @@ import ./unfolding
 live saved = storage.slot("plan", sample_plan, on.outside_change: hear_other_tab())
 
 pub live planned = @saved.value
+pub live is_unreadable = @saved.is_unreadable
 pub var history = undo.History<Plan>.new(max_steps: 200)
 pub var feed = Feed.unaided
 
