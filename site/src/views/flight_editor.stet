@@ -124,7 +124,7 @@ pub view FlightEditor(on.close) {
 
 fn next_name(kind: Str, taken: [Name]) -> Name {
   var number = taken.size + 1
-  while taken.has("{kind} {number}") { number += 1 }
+  while taken.has(Name("{kind} {number}")) { number += 1 }
   "{kind} {number}"
 }
 
