@@ -38,6 +38,13 @@ pub spec fn Tank.plus(self, liters: Int) -> Tank {
   Tank { held: max(0, min(@held + liters, @most)), most: @most }
 }
 
+// All the water in the flight.
+pub spec fn Levels.liters(self) -> Int {
+  opaque
+
+  @chambers.sum(tank => tank.held) + @pounds.sum(tank => tank.held)
+}
+
 pub spec fn Levels.depth(self, pound: Int) -> Int {
   require 0 <= pound < @pounds.size
 

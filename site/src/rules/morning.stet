@@ -32,7 +32,8 @@ proof fn stays_on(turn: Turn, earlier: Sheet, later: Sheet) {
   claim turn.is_on(later)
 }
 
-// The boat finds these levels, is given just the water that's advised, and then sets off.
+// The boat finds these levels, is given just the water that's advised, and then sets off. Its
+// account runs from the water that it found to the water that it left.
 pub spec fn Turn.follows_from(self, found: Levels, feed: Feed) -> Bool {
   opaque
 
@@ -44,6 +45,8 @@ pub spec fn Turn.follows_from(self, found: Levels, feed: Feed) -> Bool {
       cure.is_right(ready, @boat.direction, pound, @passage.needs.value)
     })
     and @account.run_in.value == @remedies.sum(cure => cure.liters())
+    and @account.opening.value == found.liters()
+    and @account.closing.value == @passage.finish().liters()
 }
 
 spec fn Turn.is_as_advised(self) -> Bool {
@@ -95,13 +98,15 @@ spec fn are_turns_of(
   }
 }
 
-// Its levels, soundings and advice are the right ones for this plan.
+// Its levels, soundings, advice and accounts are the right ones for this plan.
 pub spec fn Morning.follows(self, planned: Plan, feed: Feed) -> Bool {
   dawn = @dawn.levels()
   dawn == dawn_levels(planned.flight)
     and are_turns_of(@turns, planned.boats, dawn, planned.allowance.units, feed)
     and @noon.levels() == left_by(dawn, @turns, @turns.size)
     and @account.run_in.value == @turns.sum(turn => turn.account.run_in.value)
+    and @account.opening.value == dawn.liters()
+    and @account.closing.value == @noon.levels().liters()
 }
 
 // `prefix` goes before the heading of each line of working.
@@ -146,13 +151,13 @@ fn take_turns(
   feed: Feed,
   prefix: Str,
 ) -> List<Turn> {
-  proved require flight.run_in() == 0
+  proved require flight.is_just_counted()
   proved require flight.is_on(paper) and tally.is_on(paper) and paper.has(allowance)
   claim paper.extends(old paper) and flight.is_on(paper) and tally.is_on(paper)
   claim every turn in result { turn.is_on(paper) }
   spec dawn = old flight.levels()
   claim are_turns_of(result, traffic, dawn, allowance.value, feed)
-  claim flight.levels() == left_by(dawn, result, result.size)
+  claim flight.levels() == left_by(dawn, result, result.size) and flight.is_just_counted()
   claim tally.opening == old tally.opening
   claim balance(tally) - flight.opening().value == old (balance(tally) - flight.opening().value)
   claim total(tally.run_in)
@@ -160,7 +165,7 @@ fn take_turns(
 
   var turns = List<Turn>()
   for at, boat in traffic {
-    invariant flight.levels() == left_by(dawn, turns, turns.size) and flight.run_in() == 0
+    invariant flight.levels() == left_by(dawn, turns, turns.size) and flight.is_just_counted()
     invariant are_turns_of(turns, traffic[..at], dawn, allowance.value, feed)
     invariant paper.extends(old paper) and flight.is_on(paper) and tally.is_on(paper)
     invariant every done in turns { done.is_on(paper) }
@@ -181,12 +186,12 @@ fn take_turn(
   allowance: Figure,
   feed: Feed,
 ) -> Turn {
-  proved require flight.run_in() == 0
+  proved require flight.is_just_counted()
   proved require flight.is_on(paper) and paper.has(allowance)
   claim paper.extends(old paper) and flight.is_on(paper) and result.is_on(paper)
   claim result.follows_from(old flight.levels(), feed)
   claim if feed == :aided { result.is_as_advised() }
-  claim flight.levels() == result.passage.finish() and flight.run_in() == 0
+  claim flight.levels() == result.passage.finish() and flight.is_just_counted()
   claim result.account.opening == old flight.opening()
     and result.account.closing == flight.opening()
   claim result.boat == boat and result.passage.needs.value == boat.draft.units + allowance.value

@@ -64,7 +64,7 @@ fn count_up(edit paper: Sheet, chambers: [Chamber], basins: [Basin]) -> Figure {
 pub fn Water.at_dawn(edit paper: Sheet, measured: Flight) -> Water {
   claim paper.extends(old paper) and result.is_on(paper)
   spec dawn = dawn_levels(measured)
-  claim result.levels() == dawn and result.run_in() == 0
+  claim result.levels() == dawn and result.is_just_counted()
 
   var chambers = List<Chamber>(), basins = List<Basin>()
   for lock in measured.locks {
@@ -90,6 +90,11 @@ pub fn Water.opening(self) -> Figure { @tally.opening }
 
 // The liters that have been run down since then.
 pub spec fn Water.run_in(self) -> Int { total(@tally.run_in) }
+
+// The current account opens with just what the flight holds now.
+pub spec fn Water.is_just_counted(self) -> Bool {
+  @opening().value == @levels().liters() and @run_in() == 0
+}
 
 pub fn Water.draw_paddles(edit self, edit paper: Sheet, lock: Size, paddles: Paddles) -> Flow {
   require lock < @chambers.size
@@ -185,7 +190,7 @@ pub fn Water.close_account(edit self, edit paper: Sheet, period: Str) -> Account
   claim paper.extends(old paper) and @is_on(paper) and result.is_on(paper)
   claim result.opening == old @opening() and result.closing == @opening()
   claim result.closing.value == held_in(@chambers, @basins)
-  claim result.run_in.value == old @run_in() and @run_in() == 0
+  claim result.run_in.value == old @run_in() and @is_just_counted()
   claim @levels() == old @levels()
 
   closing = count_up(edit paper, @chambers, @basins)
