@@ -11,7 +11,9 @@ pub type Outlook { pub readonly unaided: Morning, pub readonly aided: Morning }
 spec fn Outlook.is_on(self, paper: Sheet) -> Bool { @unaided.is_on(paper) and @aided.is_on(paper) }
 
 pub spec fn Outlook.follows(self, planned: Plan) -> Bool {
-  @unaided.follows(planned, :unaided) and @aided.follows(planned, :aided)
+  @unaided.follows(planned, :unaided)
+    and @aided.follows(planned, :aided)
+    and every feed: Feed { @fed(feed).follows(planned, feed) }
 }
 
 fn Outlook.new(edit paper: Sheet, planned: Plan, prefix: Str) -> Outlook {
