@@ -11,6 +11,29 @@ only been tried in Chromium.
     stet prove --thorough
     stet test --thorough --scripts   # some tests need Chromium
 
+## Questions for the owner
+
+The spec leaves these open. The first two change what a keeper is told, so settle them before anyone
+relies on the page.
+
+1. **Should a lock's fall follow the levels?** It's taken as built, which can err either way. With
+   falls that follow, the sample's Old Collier has 0.97 m in Kiln Pound, and not 0.73. And take
+   empty 22 × 4.4 m locks that fall 2, 1 and 3 m, with full 40 × 9 m pounds, the upper 1.30 m deep.
+   A boat going up is told 1.03 m there, and would have 0.98. Following the levels would end the
+   plain length × width × fall working.
+2. **May the keeper fill a lock ahead of a boat going down?** The advice never does. Give the
+   sample's Perseverance a draft of 1.20 m and it "will ground even so", though filling Deep Lock
+   and River Lock first and then topping up their pounds would float it.
+3. **Does a boat that's beyond help go at all?** It's taken to, so water is still advised for its
+   other pounds, and later boats' figures count on its passage. The best swap may also rescue one
+   boat by stranding another, if that costs less.
+4. **Should names be unique?** A boat can go up and come back, but "Just before Heron" doesn't say
+   which trip. Only the table does. Two pounds can be given one name too.
+5. **Should discarding ask first?** Escape cancels the flight's editor, as Cancel does. **Back to
+   the sample** replaces the whole plan, and Undo can't bring it back after a reload.
+6. **Must a change outlast a crash?** A browser that's killed can lose its last minute of saves.
+   Stet has a safer store, to which saved plans would have to be moved.
+
 ## Using it
 
 - **Type the boats** in order, each with its direction and draft. The page opens on an invented
@@ -22,8 +45,14 @@ only been tried in Chromium.
 - **Swap two boats** by their ⇅ buttons, drag one, or **Try the best swap**. Each figure in the
   table that changed then has the old order's beside it, and that unfolds too.
 
-The plan is kept in the browser. Undo takes back any change since the page was opened, unless
-another tab has changed the plan meanwhile.
+The plan is kept in the browser, and a boat's name and draft are saved as they're typed. The browser
+asks before you leave a changed flight or a next boat unsaved. If the saved plan can't be read, the
+page says so and shows the sample. Undo takes back up to 200 changes since the page was opened,
+unless another tab has changed the plan meanwhile.
+
+A tab that finds it has missed another's change shows that, and turns down its own. If the flight
+changes while its editor is open, the editor says so, and only replaces it when told to. The editor
+won't add or remove a lock while a field is invalid.
 
 ## The model
 
@@ -53,9 +82,10 @@ locks and boats, and include pounds that are dry at dawn.
 
 **Water is always accounted for.** It's proved that after every filling, emptying and run, and in
 the account of each passage and of the morning, what the flight held plus what entered at the top
-equals what it holds plus what left by the bottom lock or over the last weir. No pound or chamber
-holds less than nothing, or more than it can, and the water ends up in the right ones. The separate
-totals for the top lock, the bottom lock and each weir are only tested.
+equals what it holds plus what left by the bottom lock or over the last weir. Each account opens
+and closes with the real levels' water. No pound or chamber holds less than nothing, or more than it
+can, and the water ends up in the right ones. That fixes what entered less what left. Each of those
+by itself, and the totals for the top lock, the bottom lock and each weir, are only tested.
 
 **The working gives exactly the answer.** All the arithmetic is done on one worksheet, and the
 working that unfolds is that sheet. It's proved that each line's answer follows from its terms, and
@@ -65,8 +95,9 @@ that hold figures, so a new field has to be added to it.
 
 Printing is only tested: one test reads every line of generated mornings back from its text, units
 included, and does the sum again, and another does so from the screen for every figure on one page.
-The lines' labels are tested by example. That an unfolded figure never outlasts its sheet is checked
-after each event of the page tests.
+The lines' labels are tested by example. That the working stops only at something typed, or at an
+empty chamber, is tested on generated mornings. That an unfolded figure never outlasts its sheet is
+checked after each event of the page tests.
 
 **Too little depth is marked at the pound where it fails.** It's proved that a boat is taken through
 every lock and pound in order, and that each step holds the real levels, starting from the keeper's
@@ -87,13 +118,17 @@ lists have every grounding, run and lost cause. That the short verdict, before "
 out whole boats and never part of one's advice is only tested.
 
 **The old order's figures are its own.** All of the above is proved of them too, and so is the
-difference in what the two orders draw. A pound's old reading is given just when its least depth,
-the depth left behind or the water run in has changed. That the page compares the right two plans,
-pairs each boat with itself, and shows the old totals is only tested.
+subtraction of one order's total from the other's. A pound's old reading is given just when its
+least depth, the depth left behind or the water run in has changed. That the page compares the right
+two plans, pairs each boat with itself, and shows the old totals is only tested.
 
 **No single swap beats the best swap.** It's proved that the search gives one swap that costs less
 than the present order and no more than any other swap, or gives none if none costs less. That a
-cost counts the right things is only tested, against the plain model.
+cost counts the right things is only tested, against the plain model. So is that, with the advice
+taken, the swap adds no grounding unless it gets one more boat right through.
+
+**Keeping the plan is only tested.** Page tests reload in the middle of entries, and try each kind
+of change against a save by another tab. Two saves within a few milliseconds can still lose one.
 
 **All that the page draws is only tested.** For 40 generated plans, a page test makes a swap if
 there are two boats, and compares the table, the verdict's lists and both orders' costs with the
