@@ -54,7 +54,8 @@ spec fn Turn.is_as_advised(self) -> Bool {
 
   every pound, sounding in @passage.soundings {
     is_hopeless = @remedies.get(pound) is some(:hopeless(_))
-    (sounding.short_by is not none) == is_hopeless and (@best_in(pound) is not none) == is_hopeless
+    (sounding.short_by is not none) == is_hopeless
+      and (@best_in(pound) is not none) == is_hopeless
       and if @best_in(pound) is some(best) {
         best.value == least_depth(@passage.start().brim_full(), @boat.direction, pound)
       }
