@@ -1,5 +1,5 @@
 import test_tabs { BrowserTab, css, open_tab }
-import ../reading { open_with, sums }
+import ../reading { boat_names, open_with, sums }
 import ../rules/fixtures { largest_plan, small_plan }
 
 with test_tabs
@@ -58,4 +58,63 @@ test "the short verdict doesn't give a boat's water and hide that it grounds eve
   tab = open_with(largest_plan())
   expect tab.texts(css(".advice .danger b")) == ["A", "B", "C"]
   expect tab.texts(css(".advice p:not(.danger) b")) == ["B", "C"]
+}
+
+fn with_names(third: Str, sixth: Str) -> BrowserTab {
+  tab = open_tab("/")
+  tab.type("Name of Old Collier", third)
+  tab.press("enter")
+  tab.type("Name of Perseverance", sixth)
+  tab.press("enter")
+  tab
+}
+
+fn in_boat(place: Int, control: Str) -> Text { css(".order li:nth-child({place}) {control}") }
+
+test "boats that share a name are given their places in the present order" {
+  tab = with_names("Heron", "Heron")
+  expect sentences(tab) == [
+    "Heron (no. 3) will ground",
+    "It’s 0.37 m short in Smithy Pound and 0.42 m short in Kiln Pound.",
+    "Run down 427.03 m³",
+    "Just before Heron (no. 3): 229.24 m³ to Smithy Pound and 197.79 m³ to Kiln Pound.",
+  ]
+  expect boat_names(tab)
+    == ["Kingfisher", "Marigold", "Heron (no. 3)", "Wren", "Tansy", "Heron (no. 6)"]
+
+  tab.click(in_boat(3, ".swap"))
+  tab.click("Swap Wren")
+  expect sentences(tab)[3]
+    == "Just before Heron (no. 4): 35.64 m³ to Smithy Pound and 40.53 m³ to Kiln Pound."
+  expect tab.value(in_boat(4, "[maxlength]")) == "Heron"
+  expect tab.stored(:local, "plan")?.contains("no.") == false
+
+  tab.type(in_boat(6, "[maxlength]"), "Tern")
+  expect sentences(tab)[3].starts_with("Just before Heron:")
+}
+
+test "names that differ only in their capitals are shared" {
+  tab = with_names("Heron", "HERON")
+  tab.type("Draft of HERON", "1.20")
+  expect tab.texts(css(".trouble p, .advice .danger")) == [
+    "Heron (no. 3) is 0.37 m short in Smithy Pound and 0.42 m short in Kiln Pound.",
+    "HERON (no. 6) is 0.12 m short in Smithy Pound and 0.07 m short in Kiln Pound.",
+    "HERON (no. 6) will ground even so. It needs 1.30 m, and starting brim full leaves only 1.27 m in Smithy Pound and 1.23 m in Kiln Pound.",
+  ]
+}
+
+test "pounds that share a name are given their places from the top" {
+  tab = open_tab("/")
+  (second, fourth) =
+    (css("[aria-label='Pound 2'] [maxlength]"), css("[aria-label='Pound 4'] [maxlength]"))
+  tab.click("Edit the flight")
+  tab.type(fourth, "Smithy Pound")
+  tab.click("Save")
+  expect sentences(tab)[3]
+    == "Just before Old Collier: 229.24 m³ to Smithy Pound (no. 2) and 197.79 m³ to Smithy Pound (no. 4)."
+  expect tab.texts(css(".levels thead th"))[2..6]
+    == ["Orchard Pound", "Smithy Pound (no. 2)", "Long Pound", "Smithy Pound (no. 4)"]
+
+  tab.click("Edit the flight")
+  expect tab.value(second) == "Smithy Pound" and tab.value(fourth) == "Smithy Pound"
 }
