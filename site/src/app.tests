@@ -1,10 +1,12 @@
 import test_tabs { css, open_blank_tab, open_tab, wait }
 import ./reading { boat_names, open_with, row }
-import ./rules/fixtures { largest_plan, likely_plan, wild_plan }
+import ./rules/fixtures { largest_plan, likely_plan, wild_plan, with_namesakes }
 import ./rules/morning { Feed }
 import ./rules/plain { PlainMorning }
 import ./rules/plan { Plan, swapped }
-import ./wording { change_phrase, cost_phrase, short_verdict, table_rows, verdict_sentences }
+import ./wording {
+  change_phrase, cost_phrase, pound_headings, short_verdict, table_rows, verdict_sentences,
+}
 
 with test_tabs
 
@@ -30,22 +32,27 @@ test "the longest morning on the longest flight is shown in full, and its accoun
 test "after a swap, the table, the verdict and the costs say what the plain model does" {
   set_time_limit(120s)
   seed = u32(each(0..20))
-  earlier = each(likely_plan(seed), wild_plan(seed))
+  earlier = with_namesakes(each(likely_plan(seed), wild_plan(seed)), seed)
   if earlier.boats.size < 2 { return }
 
   second = 1 + Int(seed) % (earlier.boats.size - 1)
   first = Int(seed) / 2 % second
   planned = Plan { ..earlier, boats: swapped(earlier.boats, first, second) }
   tab = open_with(earlier)
-  for at in [first, second] { tab.click("Swap {earlier.boats[at].name}") }
+  for at in [first, second] { tab.click(css(".order li:nth-child({at + 1}) .swap")) }
+
+  // Whatever the verdict calls a trip or a pound, only one row or column answers to it.
+  headings = tab.texts(css(".levels thead th"))[2..2 + planned.flight.pounds.size]
+  expect Set.of(boat_names(tab)).size == planned.boats.size
+  expect Set.of(headings).size == headings.size and headings == pound_headings(planned)
 
   (unaided, aided) = (PlainMorning(planned, :unaided), PlainMorning(planned, :aided))
   if unaided.boats_aground() > 3 {
-    expect tab.texts(css(".trouble p, .advice p")) == short_verdict(unaided, aided)
+    expect tab.texts(css(".trouble p, .advice p")) == short_verdict(planned, unaided, aided)
     tab.click("Show all {unaided.boats_aground()} boats")
   }
 
-  expect tab.texts(css(".trouble p, .advice p")) == verdict_sentences(unaided, aided)
+  expect tab.texts(css(".trouble p, .advice p")) == verdict_sentences(planned, unaided, aided)
   expect tab.is_visible("Every boat floats") == (unaided.boats_aground() == 0)
 
   old_cost = cost_phrase(PlainMorning(earlier, :unaided), PlainMorning(earlier, :aided))
@@ -55,7 +62,7 @@ test "after a swap, the table, the verdict and the costs say what the plain mode
 
   for feed in Feed.all {
     tab.click(feed.label)
-    for at, text in table_rows(PlainMorning(planned, feed), PlainMorning(earlier, feed)) {
+    for at, text in table_rows(planned, PlainMorning(planned, feed), PlainMorning(earlier, feed)) {
       expect row(tab, at) == text
     }
   }

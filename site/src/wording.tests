@@ -1,10 +1,30 @@
 // What the page should say of a morning, worded from the plain model's numbers.
+import unicode
+import ./rules/flight { Name }
 import ./rules/plain { PlainMorning, PlainPound, PlainTurn }
+import ./rules/plan { Plan }
 import ./rules/units { Unit }
 
 fn meters(centimeters: Int) -> Text { Unit.height.digits(centimeters) }
 
 fn cubic(liters: Int) -> Text { Unit.volume.digits(liters) }
+
+// A name has its place after it if another matches it, apart from capitals and spaces at the ends.
+fn called(names: [Name], at: Int) -> Text {
+  name = names[at].trim()
+  namesakes = names.count(other => unicode.upper(other.trim()) == unicode.upper(name))
+  if namesakes == 1 { name } else { "{name} (no. {at + 1})" }
+}
+
+fn trip(planned: Plan, turn: PlainTurn) -> Text {
+  at = planned.boats.find(turn.boat) else panic("a boat is missing")
+  called(planned.boats.map(boat => boat.name), at)
+}
+
+pub fn pound_headings(planned: Plan) -> List<Text> {
+  names = planned.flight.pounds.map(pound => pound.name)
+  List.filled_by(names.size, at => called(names, at))
+}
 
 // A cell has the old order's text too, if that differs.
 fn beside(now: Str, was: Str) -> Text {
@@ -19,13 +39,13 @@ fn pound_cell(pound: PlainPound) -> Text {
   text
 }
 
-pub fn table_rows(now: PlainMorning, was: PlainMorning) -> List<Text> {
+pub fn table_rows(planned: Plan, now: PlainMorning, was: PlainMorning) -> List<Text> {
   var rows: List<Text> = ["At dawn |  | {now.dawn.map(meters).join(" | ")} |  | "]
   for at, turn in now.turns {
     was_at = was.turns.find_where(other => other.boat == turn.boat) else panic("a boat is missing")
     before = was.turns[was_at]
-    name = if was_at == at { turn.boat.name } else { "{turn.boat.name} was no. {was_at + 1}" }
-    var cells: List<Text> = [name, meters(turn.needs)]
+    moved = if was_at == at { "" } else { " was no. {was_at + 1}" }
+    var cells: List<Text> = ["{trip(planned, turn)}{moved}", meters(turn.needs)]
     for pound, found in turn.pounds {
       cells.push(beside(pound_cell(found), pound_cell(before.pounds[pound])))
     }
@@ -43,37 +63,37 @@ pub fn table_rows(now: PlainMorning, was: PlainMorning) -> List<Text> {
 }
 
 // The verdict's sentences on each boat, once all are shown.
-pub fn verdict_sentences(unaided: PlainMorning, aided: PlainMorning) -> List<Text> {
+pub fn verdict_sentences(planned: Plan, unaided: PlainMorning, aided: PlainMorning) -> List<Text> {
   groundings = unaided.turns.filter_map(turn => {
     // The heading names a boat that's the only one aground.
-    subject = if unaided.boats_aground() == 1 { "It’s" } else { "{turn.boat.name} is" }
-    "{subject} {try listed(turn, pound => "{meters(try pound.short_by)} m short in")}."
+    subject = if unaided.boats_aground() == 1 { "It’s" } else { "{trip(planned, turn)} is" }
+    "{subject} {try listed(planned, turn, pound => "{meters(try pound.short_by)} m short in")}."
   })
 
   runs = aided.turns.filter_map(turn => {
-    "Just before {turn.boat.name}: {try listed(turn, pound => "{cubic(try pound.run)} m³ to")}."
+    amounts = try listed(planned, turn, pound => "{cubic(try pound.run)} m³ to")
+    "Just before {trip(planned, turn)}: {amounts}."
   })
 
   lost_causes = aided.turns.filter_map(turn => {
-    bests = try listed(turn, pound => "{meters(try pound.best)} m in")
-    "{turn.boat.name} will ground even so. It needs {meters(turn.needs)} m, and starting brim full leaves only {bests}."
+    bests = try listed(planned, turn, pound => "{meters(try pound.best)} m in")
+    "{trip(planned, turn)} will ground even so. It needs {meters(turn.needs)} m, and starting brim full leaves only {bests}."
   })
 
   groundings + runs + lost_causes
 }
 
 // Until then, it has all that there is to say of the morning up to the fourth boat that grounds.
-pub fn short_verdict(take unaided: PlainMorning, take aided: PlainMorning) -> List<Text> {
+pub fn short_verdict(planned: Plan, take unaided: PlainMorning, take aided: PlainMorning) -> List<Text> {
   while unaided.boats_aground() > 3 { _ = unaided.turns.pop() }
   aided.turns.truncate(unaided.turns.size)
-  verdict_sentences(unaided, aided)
+  verdict_sentences(planned, unaided, aided)
 }
 
-// A generated plan's pounds are named by their positions.
-fn listed(turn: PlainTurn, describe: fn(PlainPound) -> Text?) -> Text? {
+fn listed(planned: Plan, turn: PlainTurn, describe: fn(PlainPound) -> Text?) -> Text? {
   var parts = List<Text>()
   for at, pound in turn.pounds {
-    if describe(pound) is some(part) { parts.push("{part} Pound {at}") }
+    if describe(pound) is some(part) { parts.push("{part} {pound_headings(planned)[at]}") }
   }
 
   last = try parts.pop()

@@ -1,7 +1,7 @@
 // Flights for the tests. The small one is in round numbers, so that answers can be worked by hand.
 import random
 import ./boats { Allowance, Boat, Direction, Draft }
-import ./flight { Fall, Flight, Lock, Meters, Pound, RoughMeters, most_locks }
+import ./flight { Fall, Flight, Lock, Meters, Name, Pound, RoughMeters, most_locks }
 import ./plan { Plan, most_boats }
 
 // Its chamber is 50 m², so each meter of fall is 50 m³.
@@ -123,6 +123,23 @@ pub fn shuffled(planned: Plan, seed: u32) -> Plan {
   var dice = random.new(seed), order = copy planned.boats
   dice.shuffle(edit order)
   Plan { ..planned, boats: order }
+}
+
+// Renames about half of the boats and pounds, from so few names that they often repeat.
+pub fn with_namesakes(planned: Plan, seed: u32) -> Plan {
+  names: List<Name> = ["Mill", "Mill", "MILL", " mill ", "Mill End", "Écluse", "écluse"]
+  var dice = random.new(seed)
+  traffic = planned.boats.map(boat => Boat {
+    ..boat,
+    name: names.get(dice.below(2 * names.size)) else boat.name,
+  })
+
+  pounds = planned.flight.pounds.map(pound => Pound {
+    ..pound,
+    name: names.get(dice.below(2 * names.size)) else pound.name,
+  })
+
+  Plan { ..planned, boats: traffic, flight: Flight { ..planned.flight, pounds } }
 }
 
 test "the wild plans reach every limit of what the page takes" {
