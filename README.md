@@ -27,11 +27,9 @@ relies on the page.
 3. **Does a boat that's beyond help go at all?** It's taken to, so water is still advised for its
    other pounds, and later boats' figures count on its passage. The best swap may also rescue one
    boat by stranding another, if that costs less.
-4. **Should names be unique?** A boat can go up and come back, but "Just before Heron" doesn't say
-   which trip. Only the table does. Two pounds can be given one name too.
-5. **Should discarding ask first?** Escape cancels the flight's editor, as Cancel does. **Back to
+4. **Should discarding ask first?** Escape cancels the flight's editor, as Cancel does. **Back to
    the sample** replaces the whole plan, and Undo can't bring it back after a reload.
-6. **Must a change outlast a crash?** A browser that's killed can lose its last minute of saves.
+5. **Must a change outlast a crash?** A browser that's killed can lose its last minute of saves.
    Stet has a safer store, to which saved plans would have to be moved.
 
 ## Using it
@@ -44,6 +42,12 @@ relies on the page.
   back, as far as a chamber's size, its fall, and whether the lock stood full or empty.
 - **Swap two boats** by their ⇅ buttons, drag one, or **Try the best swap**. Each figure in the
   table that changed then has the old order's beside it, and that unfolds too.
+
+Names may repeat. Where boats share one, the verdict and the table give each its place in the present
+order, as in "Heron (no. 3)", and pounds that share one get their places from the top. Names are
+shared if they match apart from capitals and spaces at the ends. The only other name that gets a
+number is one that could pass for a numbered one: "Heron (no. 3)", typed while another boat, Heron,
+is third. The name that's typed and saved never gets one.
 
 The plan is kept in the browser, and a boat's name and draft are saved as they're typed. The browser
 asks before you leave a changed flight or a next boat unsaved. If the saved plan can't be read, the
@@ -117,6 +121,11 @@ unaided, it neither grounds nor needs water once the earlier boats have had thei
 lists have every grounding, run and lost cause. That the short verdict, before "Show all", leaves
 out whole boats and never part of one's advice is only tested.
 
+**Each piece of advice points to one trip and one pound.** It's proved that, whatever is typed, no
+two boats have the same label, and nor do two pounds. A label is the name, or the name and its own
+place, and the verdict's lists have the label of the very boat and pound that each figure is for.
+Which names get a number, and that the table uses the same labels, are only tested.
+
 **The old order's figures are its own.** All of the above is proved of them too, and so is the
 subtraction of one order's total from the other's. A pound's old reading is given just when its
 least depth, the depth left behind or the water run in has changed. That the page compares the right
@@ -130,9 +139,10 @@ taken, the swap adds no grounding unless it gets one more boat right through.
 **Keeping the plan is only tested.** Page tests reload in the middle of entries, and try each kind
 of change against a save by another tab. Two saves within a few milliseconds can still lose one.
 
-**All that the page draws is only tested.** For 40 generated plans, a page test makes a swap if
-there are two boats, and compares the table, the verdict's lists and both orders' costs with the
-plain model. Others read back the account, the captions and the picture's geometry by example.
+**All that the page draws is only tested.** For 40 generated plans, whose names often repeat, a page
+test makes a swap if there are two boats, and compares the table, the verdict's lists and both
+orders' costs with the plain model. Others read back the account, the captions and the picture's
+geometry by example.
 
 ## The code
 

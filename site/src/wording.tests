@@ -84,7 +84,11 @@ pub fn verdict_sentences(planned: Plan, unaided: PlainMorning, aided: PlainMorni
 }
 
 // Until then, it has all that there is to say of the morning up to the fourth boat that grounds.
-pub fn short_verdict(planned: Plan, take unaided: PlainMorning, take aided: PlainMorning) -> List<Text> {
+pub fn short_verdict(
+  planned: Plan,
+  take unaided: PlainMorning,
+  take aided: PlainMorning,
+) -> List<Text> {
   while unaided.boats_aground() > 3 { _ = unaided.turns.pop() }
   aided.turns.truncate(unaided.turns.size)
   verdict_sentences(planned, unaided, aided)

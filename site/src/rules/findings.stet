@@ -1,15 +1,25 @@
 // What the keeper most needs to know about a morning, picked out boat by boat.
 import ./boats { Boat }
+import ./labels { labels }
 import ./morning { Morning, Turn }
 import ./sheet { Figure }
-import ./vessels { Basin }
 
-pub data Finding { pound_name: Text, figure: Figure }
+pub data Finding { pound_label: Text, figure: Figure }
 
 // A boat that has at least one finding.
-pub data Case { boat: Boat, needs: Figure, findings: List<Finding> }
+pub data Case { boat: Boat, label: Text, needs: Figure, findings: List<Finding> }
 
 type Topic = grounding | run | lost_cause
+
+// What each boat is called, in the morning's order.
+pub fn boat_labels(reckoned: Morning) -> List<Text> {
+  labels(reckoned.turns.map(turn => Text(turn.boat.name)))
+}
+
+// What each pound is called, from the top.
+pub fn pound_labels(reckoned: Morning) -> List<Text> {
+  labels(reckoned.dawn.basins.map(basin => basin.name))
+}
 
 // How far short of depth each boat is, wherever it grounds.
 pub fn groundings(reckoned: Morning) -> List<Case> { cases(reckoned, :grounding) }
@@ -32,16 +42,16 @@ spec fn has_any(turn: Turn, pounds: Size, topic: Topic) -> Bool {
   any pound in 0..pounds { find(turn, pound, topic) is not none }
 }
 
-// Each figure is beside its own pound's name, and none is left out or made up.
-spec fn are_all_of(findings: [Finding], turn: Turn, basins: [Basin], topic: Topic) -> Bool {
-  (every pound, basin in basins {
+// Each figure is beside its own pound's label, and none is left out or made up.
+spec fn are_all_of(findings: [Finding], turn: Turn, pounds: [Text], topic: Topic) -> Bool {
+  (every pound, label in pounds {
     if find(turn, pound, topic) is some(figure) {
-      findings.has(Finding { pound_name: basin.name, figure })
+      findings.has(Finding { pound_label: label, figure })
     }
   })
     and every finding in findings {
-      any pound, basin in basins {
-        finding.pound_name == basin.name and find(turn, pound, topic) == finding.figure
+      any pound, label in pounds {
+        finding.pound_label == label and find(turn, pound, topic) == finding.figure
       }
     }
 }
@@ -55,27 +65,35 @@ fn cases(reckoned: Morning, topic: Topic) -> List<Case> {
   claim every at, case in result {
     case.boat == listed[at].boat
       and case.needs == listed[at].passage.needs
-      and are_all_of(case.findings, listed[at], reckoned.dawn.basins, topic)
+      and are_all_of(case.findings, listed[at], pound_labels(reckoned), topic)
   }
 
+  // It goes by the label of that boat's own trip.
+  claim every case in result {
+    any at, turn in reckoned.turns {
+      case.boat == turn.boat and case.label == boat_labels(reckoned)[at]
+    }
+  }
+
+  (trips, places) = (boat_labels(reckoned), pound_labels(reckoned))
   var found = List<Case>()
-  for turn in reckoned.turns {
-    findings = findings_of(turn, reckoned.dawn.basins, topic)
+  for at, turn in reckoned.turns {
+    findings = findings_of(turn, places, topic)
     if findings.is_empty() { continue }
-    found.push(Case { boat: turn.boat, needs: turn.passage.needs, findings })
+    found.push(Case { boat: turn.boat, label: trips[at], needs: turn.passage.needs, findings })
   }
 
   found
 }
 
-fn findings_of(turn: Turn, basins: [Basin], topic: Topic) -> List<Finding> {
-  claim result.is_empty() == not has_any(turn, basins.size, topic)
-  claim are_all_of(result, turn, basins, topic)
+fn findings_of(turn: Turn, pounds: [Text], topic: Topic) -> List<Finding> {
+  claim result.is_empty() == not has_any(turn, pounds.size, topic)
+  claim are_all_of(result, turn, pounds, topic)
 
   var findings = List<Finding>()
-  for pound, basin in basins {
+  for pound, label in pounds {
     figure = find(turn, pound, topic) else continue
-    findings.push(Finding { pound_name: basin.name, figure })
+    findings.push(Finding { pound_label: label, figure })
   }
 
   findings

@@ -41,8 +41,8 @@ fn at_noon(reckoned: Morning, field: Str) -> Figure? {
   depth_of(reckoned.noon.basins, field) else total_of(reckoned.account, field)
 }
 
-pub view TurnCell(turn: Turn, at: Int, field: Str) {
-  if field == "boat" { <BoatName boat={turn.boat} at={at}/> }
+pub view TurnCell(turn: Turn, at: Int, label: Str, field: Str) {
+  if field == "boat" { <BoatName boat={turn.boat} at={at} label={label}/> }
   if field == "needs" { <Amount figure={turn.passage.needs} bare/> }
   if pound_of(field) is some(pound) and reading(turn, pound) is some(found) {
     <Depths found={found}/>
@@ -51,7 +51,7 @@ pub view TurnCell(turn: Turn, at: Int, field: Str) {
   <Was turn={turn} at={at} field={field}/>
 }
 
-view BoatName(boat: Boat, at: Int) {
+view BoatName(boat: Boat, at: Int, label: Str) {
   fn show() {
     playback.show_turn(at)
     Window.scroll_into_view("side-view")
@@ -64,7 +64,7 @@ view BoatName(boat: Boat, at: Int) {
     on.click={show()}
   >
     <Arrow direction={boat.direction}/>
-    {boat.name}
+    {label}
   </button>
 }
 

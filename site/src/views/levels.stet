@@ -2,7 +2,7 @@
 import fields
 import extra/data_table { Column, column }
 import ../desk
-import ../rules/flight { Pound }
+import ../rules/findings { boat_labels, pound_labels }
 import ../rules/morning { Feed }
 import ./level_cells { DawnCell, NoonCell, TurnCell }
 import ./old_order { OldOrder }
@@ -13,12 +13,12 @@ data Row { kind: Kind, turn: Int = 0 }
 Row is fields.Fields
 
 // A pound's column has its position for a field.
-fn columns_for(pounds: [Pound]) -> List<Column> {
+fn columns_for(pounds: [Text]) -> List<Column> {
   var columns: List<Column> = [
     column("boat", "Passage", has_data: false),
     column("needs", "Needs", has_data: false),
   ]
-  for at, pound in pounds { columns.push(column("{at}", pound.name, has_data: false)) }
+  for at, label in pounds { columns.push(column("{at}", label, has_data: false)) }
   columns.push(column("entered", "In at top, m³", numeric: true, has_data: false))
   columns.push(column("left", "Out, m³", numeric: true, has_data: false))
   columns
@@ -28,7 +28,8 @@ pub view Levels() {
   live rows = [Row { kind: :dawn }]
     + List.filled_by(desk.shown.turns.size, turn => Row { kind: :passage, turn })
     + [Row { kind: :noon }]
-  live columns = columns_for(desk.planned.flight.pounds)
+  live trips = boat_labels(desk.shown)
+  live columns = columns_for(pound_labels(desk.shown))
   live levels = data_table.table(@rows, row => "{row.kind.name} {row.turn}", @columns)
 
   <section class="levels">
@@ -54,7 +55,7 @@ pub view Levels() {
         match row.kind {
           :dawn => <DawnCell field={field}/>
           :passage => if desk.shown.turns.get(row.turn) is some(turn) {
-            <TurnCell turn={turn} at={row.turn} field={field}/>
+            <TurnCell turn={turn} at={row.turn} label={@trips[row.turn]} field={field}/>
           }
           :noon => <NoonCell field={field}/>
         }

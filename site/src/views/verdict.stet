@@ -44,16 +44,16 @@ view Trouble(aground: [Case], hidden: [Boat]) {
     <h2>
       <Icon name={icons.triangle_alert}/>
       if aground is [only] {
-        "{only.boat.name} will ground"
+        "{only.label} will ground"
       } else {
         "{aground.size} boats will ground"
       }
     </h2>
     for case in without(aground, hidden) key case.boat.id {
       <p>
-        if aground.size == 1 { "It’s " } else { <b>{case.boat.name}</b> " is " }
+        if aground.size == 1 { "It’s " } else { <b>{case.label}</b> " is " }
         for at, finding in case.findings key at {
-          {joiner(at, case)} <Amount figure={finding.figure}/> " short in {finding.pound_name}"
+          {joiner(at, case)} <Amount figure={finding.figure}/> " short in {finding.pound_label}"
         }
         "."
       </p>
@@ -75,19 +75,19 @@ view Advice(hidden: [Boat]) {
     </h2>
     for case in without(runs(aided), hidden) key case.boat.id {
       <p>
-        "Just before " <b>{case.boat.name}</b> ": "
+        "Just before " <b>{case.label}</b> ": "
         for at, finding in case.findings key at {
-          {joiner(at, case)} <Amount figure={finding.figure}/> " to {finding.pound_name}"
+          {joiner(at, case)} <Amount figure={finding.figure}/> " to {finding.pound_label}"
         }
         "."
       </p>
     }
     for case in without(lost_causes(aided), hidden) key case.boat.id {
       <p class="danger">
-        <b>{case.boat.name}</b> " will ground even so. It needs " <Amount figure={case.needs}/>
+        <b>{case.label}</b> " will ground even so. It needs " <Amount figure={case.needs}/>
         ", and starting brim full leaves only "
         for at, finding in case.findings key at {
-          {joiner(at, case)} <Amount figure={finding.figure}/> " in {finding.pound_name}"
+          {joiner(at, case)} <Amount figure={finding.figure}/> " in {finding.pound_label}"
         }
         "."
       </p>
