@@ -118,3 +118,13 @@ test "pounds that share a name are given their places from the top" {
   tab.click("Edit the flight")
   expect tab.value(second) == "Smithy Pound" and tab.value(fourth) == "Smithy Pound"
 }
+
+test "names that differ only by a space inside get no number, and so mustn't be drawn alike" {
+  tab = open_with(small_plan([(:up, 1.0), (:up, 1.0)]))
+  tab.type("Name of A", "Old Collier")
+  tab.type("Name of B", "Old  Collier")
+  for named in [".trouble b", ".advice b", ".passage"] {
+    drawn = tab.bounding_boxes(css(named))
+    expect drawn[0].width < drawn[1].width
+  }
+}
