@@ -14,7 +14,7 @@ header {
   font-variant-numeric: tabular-nums;
 }
 
-.levels :global(thead th) { vertical-align: bottom; white-space: normal; }
+.levels :global(thead th) { vertical-align: bottom; white-space: pre-wrap; }
 .levels :global(tr:has(.hour)) { --row-background: var(--muted); }
 .levels :global(td:has(.aground)) { background: var(--destructive-soft); }
 .levels :global(td:has(.fed)) { background: var(--selected); }

@@ -5,6 +5,9 @@
 .verdict h2 :global(svg) { width: 1.1rem; height: 1.1rem; margin-right: 0.4rem; vertical-align: -0.1em; }
 .verdict p { font-size: 0.88rem; line-height: 1.45; }
 
+/* A doubled space may be all that tells two names apart. */
+.verdict :is(h2, p) { white-space: pre-wrap; }
+
 .quiet { background: var(--secondary); }
 .clear { background: var(--success-soft); }
 .clear h2 { color: var(--success); }
