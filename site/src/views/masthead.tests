@@ -1,0 +1,35 @@
+import test_tabs { BrowserTab, css, open_tab }
+
+with test_tabs
+
+fn top_fall() -> Text { css("[aria-label='Lock 1'] label:nth-child(4) input") }
+
+fn saved_fall(tab: BrowserTab) -> F64? {
+  tab.click("Edit the flight")
+  fall = tab.value(top_fall()).to_float()
+  tab.click("Cancel")
+  fall
+}
+
+test "going back to the sample asks first, and only agreeing replaces the plan" {
+  tab = open_tab("/")
+  tab.click("Edit the flight")
+  tab.type(top_fall(), "3.00")
+  tab.click("Save")
+
+  tab.click("Back to the sample")
+  expect tab.has_text(css("dialog"), "Your flight and boats will be replaced")
+  expect tab.is_focused("Keep my plan")
+  tab.click("Keep my plan")
+  tab.click("Back to the sample")
+  tab.press("escape")
+  expect not tab.is_visible("Keep my plan") and tab.is_focused("Back to the sample")
+  tab.reload()
+  expect saved_fall(tab) == 3.0
+
+  tab.click("Back to the sample")
+  tab.click("Replace them")
+  expect saved_fall(tab) == 2.4
+  tab.click("Undo")
+  expect saved_fall(tab) == 3.0
+}
