@@ -1,3 +1,4 @@
+import widgets/dialog
 import widgets/shortcuts { Command }
 import widgets/toasts
 import widgets/tooltips
@@ -13,9 +14,13 @@ import ./views/side_view { SideView }
 import ./views/verdict { Verdict }
 import ./views/working_panel { WorkingPanel }
 
+// The keeper's plan gives way to the sample only once they've agreed.
+claim before masthead.restore_sample() { dialog.confirm returned true }
+
 type Shortcut = undo | redo | dismiss
 
-const commands: List<Command<Shortcut>> = [
+// As a constant, its keys would have to be proved valid for the claim above, which stet can't do.
+live commands: List<Command<Shortcut>> = [
   Command { id: Shortcut.undo, label: "Undo", keys: "mod+z" },
   Command { id: Shortcut.redo, label: "Redo", keys: "mod+shift+z" },
   Command { id: Shortcut.dismiss, label: "Dismiss", keys: "escape" },
@@ -32,7 +37,7 @@ fn obey(shortcut: Shortcut) {
 view Page() {
   var listener = shortcuts.Listener()
 
-  <div on.keydown={if @listener.press(event, commands) is some(shortcut) { obey(shortcut) }}>
+  <div on.keydown={if @listener.press(event, @commands) is some(shortcut) { obey(shortcut) }}>
     <div class="page">
       <Masthead/>
       <aside class="sidebar"><Order/><Ledger/></aside>

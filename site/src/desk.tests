@@ -1,7 +1,7 @@
 // Nothing that the keeper has entered is lost.
 import json
 import test_tabs { css, open_tab, wait }
-import ./reading { boat_names, open_with, row }
+import ./reading { boat_names, each_in, open_with, row }
 import ./rules/fixtures { small_plan }
 
 with test_tabs
@@ -105,4 +105,21 @@ test "a reload asks first if, and only if, what's typed of a boat isn't saved" {
   tab.type(control, typed)
   tab.reload()
   expect tab.browser_messages().has("Leave site?") == (tab.stored(:local, "plan") == before)
+}
+
+test "no stray press of a button, with Enter or Escape after it, loses the keeper's flight" {
+  set_time_limit(120s)
+  own = small_plan([(:up, 0.6), (:down, 0.7)])
+  tab = open_with(own)
+  buttons = each_in(tab, ".page", "button:enabled:not(.amount)")
+  expect buttons.size > 10
+  key = each("enter", "escape")
+  for button in buttons {
+    tab.store(:local, "plan", json.encode(own))
+    tab.reload()
+    tab.click(css(button))
+    tab.press(key)
+    kept = json.decode<Plan>(tab.stored(:local, "plan") else "")
+    expect (kept.flight, kept.allowance) == (own.flight, own.allowance)
+  }
 }

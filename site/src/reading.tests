@@ -29,3 +29,17 @@ pub fn sums(tab: BrowserTab) -> List<Text> {
     at => tab.texts(css("#sum-{at} .sign, #sum-{at} .value")).join(" ").trim(),
   )
 }
+
+// A selector for each thing of some kind inside an element.
+pub fn each_in(tab: BrowserTab, element: Str, kind: Str) -> List<Text> {
+  if tab.count(css("{element}:is({kind})")) > 0 { return [element] }
+
+  wanted = tab.count(css("{element} {kind}"))
+  var found = List<Text>(), child = 1
+  while found.size < wanted {
+    found.append(each_in(tab, "{element} > :nth-child({child})", kind))
+    child += 1
+  }
+
+  found
+}

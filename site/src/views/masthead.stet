@@ -4,7 +4,7 @@ import ../desk
 import ../rules/sample { sample_plan }
 import ./flight_editor { FlightEditor }
 
-fn restore_sample() {
+pub fn restore_sample() {
   if not desk.change(sample_plan) { return }
 
   toasts.show("The sample flight and boats are back. Undo returns to yours.")

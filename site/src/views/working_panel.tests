@@ -1,5 +1,5 @@
 import test_tabs { BrowserTab, css, open_tab, wait }
-import ../reading { open_with, sums }
+import ../reading { each_in, open_with, sums }
 import ../rules/fixtures { small_plan }
 import ../rules/pencil { as_written, worked_again }
 
@@ -60,19 +60,7 @@ test "the working folds away, and the focus goes back to its figure" {
   expect sums(tab).is_empty() and tab.is_focused(figure)
 }
 
-// A selector for each figure inside an element.
-fn figures_in(tab: BrowserTab, element: Str) -> List<Text> {
-  if tab.count(css("{element}.amount")) > 0 { return [element] }
-
-  wanted = tab.count(css("{element} .amount"))
-  var found = List<Text>(), child = 1
-  while found.size < wanted {
-    found.append(figures_in(tab, "{element} > :nth-child({child})"))
-    child += 1
-  }
-
-  found
-}
+fn figures_in(tab: BrowserTab, element: Str) -> List<Text> { each_in(tab, element, ".amount") }
 
 // The sum at that position has the figure for its answer, and its terms give that answer.
 fn expect_working(tab: BrowserTab, position: Int, figure: Str) {
