@@ -27,8 +27,7 @@ relies on the page.
 3. **Does a boat that's beyond help go at all?** It's taken to, so water is still advised for its
    other pounds, and later boats' figures count on its passage. The best swap may also rescue one
    boat by stranding another, if that costs less.
-4. **Should discarding ask first?** Escape cancels the flight's editor, as Cancel does. **Back to
-   the sample** replaces the whole plan, and Undo can't bring it back after a reload.
+4. **Should discarding ask first?** Escape cancels the flight's editor, as Cancel does.
 5. **Must a change outlast a crash?** A browser that's killed can lose its last minute of saves.
    Stet has a safer store, to which saved plans would have to be moved.
 
@@ -54,6 +53,9 @@ asks before you leave a changed flight or a next boat unsaved. If the saved plan
 page says so and shows the sample. Undo takes back up to 200 changes since the page was opened,
 unless another tab has changed the plan meanwhile.
 
+**Back to the sample** asks before it replaces your flight and boats. The focus starts on keeping
+them, and Escape declines. Undo takes the replacement back.
+
 A tab that finds it has missed another's change shows that, and turns down its own. If the flight
 changes while its editor is open, the editor says so, and only replaces it when told to. The editor
 won't add or remove a lock while a field is invalid.
@@ -77,7 +79,7 @@ won't add or remove a lock while a field is invalid.
 ## The rules, and how they're checked
 
 The proofs cover every plan that the page takes, but only calculations that finish. That none of
-them panics is only tested. They stop at site/src/rules, and say nothing of what's drawn.
+them panics is only tested. All but one stop at site/src/rules, and none says what's drawn.
 
 "The real levels" below are those of the model above, which rules/levels and rules/course define in
 bare liters. To catch a slip in those definitions, tests compare whole mornings with a separate,
@@ -136,7 +138,11 @@ than the present order and no more than any other swap, or gives none if none co
 cost counts the right things is only tested, against the plain model. So is that, with the advice
 taken, the swap adds no grounding unless it gets one more boat right through.
 
-**Keeping the plan is only tested.** Page tests reload in the middle of entries, and try each kind
+**Back to the sample waits for a yes.** It's proved that the page's code for restoring the sample
+only runs once a question has been agreed to. What the question says, and that no other button
+replaces the flight at one press, are only tested.
+
+**Keeping the plan is otherwise only tested.** Page tests reload in the middle of entries, and try each kind
 of change against a save by another tab. Two saves within a few milliseconds can still lose one.
 
 **All that the page draws is only tested.** For 40 generated plans, whose names often repeat, a page

@@ -54,6 +54,7 @@ view Page() {
       </main>
     </div>
     <WorkingPanel/>
+    <dialog.ConfirmDialog/>
     <toasts.ToastList/>
     <tooltips.Tooltips/>
   </div>

@@ -64,12 +64,13 @@ test "no control saves over a plan that its tab hasn't shown" {
     "A is going up",
     "Remove B",
     "Try the best swap",
-    "Back to the sample",
+    "restoring",
     "Undo",
     "Redo",
   ) {
     "typing" => tab.type("Draft of B", "1")
     "swapping" => for boat in ["A", "B"] { tab.click("Swap {boat}") }
+    "restoring" => for button in ["Back to the sample", "Replace them"] { tab.click(button) }
     "measuring" => {
       tab.click("Edit the flight")
       tab.type("Allowance under the keel", "0.3")

@@ -65,6 +65,7 @@ test "a flight can shrink to two locks and grow to eight" {
 test "going back to the sample can be undone" {
   tab = open_with(small_plan([(:down, 0.6)]))
   tab.click("Back to the sample")
+  tab.click("Replace them")
   expect boat_names(tab).size == 6
   tab.click("Undo")
   expect row(tab, 1) == unchanged

@@ -1,8 +1,22 @@
 import icons { Icon }
+import widgets/dialog
 import widgets/toasts
 import ../desk
 import ../rules/sample { sample_plan }
 import ./flight_editor { FlightEditor }
+
+action offer_sample() {
+  skip if running
+
+  is_agreed = await dialog.confirm(
+    "Go back to the sample?",
+    detail: "Your flight and boats will be replaced by the sample’s.",
+    accept: "Replace them",
+    decline: "Keep my plan",
+    is_destructive: true,
+  )
+  if is_agreed { restore_sample() }
+}
 
 pub fn restore_sample() {
   if not desk.change(sample_plan) { return }
@@ -18,7 +32,7 @@ pub view Masthead() {
     <p>"Which pound will ground a boat, and how much water would save it?"</p>
     <div class="row">
       <button on.click={@is_editing = true}><Icon name={icons.ruler}/>"Edit the flight"</button>
-      <button class="ghost" disabled={desk.planned == sample_plan} on.click={restore_sample()}>
+      <button class="ghost" disabled={desk.planned == sample_plan} on.click={offer_sample()}>
         "Back to the sample"
       </button>
       <button

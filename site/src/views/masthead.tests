@@ -1,4 +1,6 @@
 import test_tabs { BrowserTab, css, open_tab }
+import ../reading { open_with }
+import ../rules/fixtures { small_plan }
 
 with test_tabs
 
@@ -32,4 +34,14 @@ test "going back to the sample asks first, and only agreeing replaces the plan" 
   expect saved_fall(tab) == 2.4
   tab.click("Undo")
   expect saved_fall(tab) == 3.0
+}
+
+test "declining leaves the comparison, the working and a half-made swap as they were" {
+  tab = open_with(small_plan([(:up, 0.6), (:up, 0.7), (:down, 0.6)]))
+  for button in ["Swap B", "Swap C", "Swap A"] { tab.click(button) }
+  tab.click(css(".was .amount", text: "0.60"))
+  before = tab.screen()
+  tab.click("Back to the sample")
+  if each(true, false) { tab.press("escape") } else { tab.click("Keep my plan") }
+  expect tab.screen() == before
 }

@@ -104,16 +104,10 @@ test "whatever leads to a new sheet folds away the old sheet's working" {
   tab.click("Swap C")
   tab.click(css(".verdict h2 .amount"))
   expect not sums(tab).is_empty()
-  match each(
-    "typing",
-    "swapping",
-    "Undo",
-    "Put it back",
-    "Try the best swap",
-    "Back to the sample",
-  ) {
+  match each("typing", "swapping", "Undo", "Put it back", "Try the best swap", "restoring") {
     "typing" => tab.type("Draft of A", "1")
     "swapping" => for boat in ["A", "B"] { tab.click("Swap {boat}") }
+    "restoring" => for button in ["Back to the sample", "Replace them"] { tab.click(button) }
     button => tab.click(button)
   }
 
