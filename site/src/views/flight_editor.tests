@@ -156,3 +156,23 @@ test "whatever the others are called, the editor never makes up a name that's ta
   tab.click("Save")
   expect Set.of(tab.texts(css(".lock-label b, .pound-label b"))).size == 9
 }
+
+test "Escape asks before it discards a changed fall, and no number of them agrees" {
+  tab = open_tab("/")
+  tab.click("Edit the flight")
+  tab.press("escape")
+  expect not tab.is_visible("Save")
+
+  (fall, typed) = (field("Lock 1", 4), each("3.00", "9"))
+  tab.click("Edit the flight")
+  tab.type(fall, typed)
+  for _ in 0..4 { tab.press("escape") }
+  expect tab.is_visible("Save") and tab.value(fall) == typed
+
+  tab.press("escape")
+  expect tab.is_focused("Keep editing")
+  tab.click("Discard")
+  expect not tab.is_visible("Save")
+  tab.click("Edit the flight")
+  expect tab.value(fall).to_float() == 2.4
+}
