@@ -1,5 +1,5 @@
 import test_tabs { BrowserTab, css, open_tab }
-import ../reading { boat_names, cell, open_with, row }
+import ../reading { boat_names, cell, each_in, open_with, row }
 import ../rules/fixtures { small_plan }
 
 with test_tabs
@@ -175,4 +175,56 @@ test "Escape asks before it discards a changed fall, and no number of them agree
   expect not tab.is_visible("Save")
   tab.click("Edit the flight")
   expect tab.value(fall).to_float() == 2.4
+}
+
+// Every field's text, and whether each lock is full at dawn.
+fn entries(tab: BrowserTab) -> List<Text> {
+  each_in(tab, ".flight-editor", "input").map(input => {
+    if tab.attribute(css(input), "type") == "checkbox" {
+      "{tab.is_checked(css(input))}"
+    } else {
+      tab.value(css(input))
+    }
+  })
+}
+
+// Each kind of change that the form takes, valid or not. With no text, the control is clicked.
+const changes: List<(Text, Text?)> = [
+  ("[aria-label='Lock 1'] label:nth-child(1) input", "Head"),
+  ("[aria-label='Lock 1'] label:nth-child(1) input", " "),
+  ("[aria-label='Lock 2'] label:nth-child(2) input", ""),
+  ("[aria-label='Lock 3'] label:nth-child(3) input", "4.35"),
+  ("[aria-label='Lock 3'] label:nth-child(5) input", none),
+  ("[aria-label='Pound 1'] label:nth-child(4) input", "1.8"),
+  ("[aria-label='Pound 2'] label:nth-child(2) input", "2500"),
+  (".allowance input", "0.2"),
+  (".allowance input", "0.9"),
+  ("[aria-label='Remove Deep']", none),
+  (".extras button", none),
+]
+
+test "whatever has changed in the form, neither Escape nor a reload loses it unasked" {
+  set_time_limit(120s)
+  tab = editing()
+  (control, typed) = changes[each(0..changes.size)]
+  if typed is some(text) { tab.type(css(control), text) } else { tab.click(css(control)) }
+  left = entries(tab)
+
+  for decline in ["escape", "enter", "click"] {
+    tab.press("escape")
+    expect tab.is_visible("Discard")
+    if decline == "click" { tab.click("Keep editing") } else { tab.press(decline) }
+    expect not tab.is_visible("Discard")
+  }
+
+  expect entries(tab) == left
+  tab.reload()
+  expect tab.browser_messages() == ["Leave site?"]
+}
+
+test "a change that's been put back is no change, even if it was invalid" {
+  tab = editing()
+  for typed in [each("3", "9"), "2"] { tab.type(field("Lock 1", 4), typed) }
+  if each(true, false) { tab.press("escape") } else { tab.reload() }
+  expect not tab.is_visible("Save") and tab.browser_messages().is_empty()
 }
