@@ -27,8 +27,7 @@ relies on the page.
 3. **Does a boat that's beyond help go at all?** It's taken to, so water is still advised for its
    other pounds, and later boats' figures count on its passage. The best swap may also rescue one
    boat by stranding another, if that costs less.
-4. **Should discarding ask first?** Escape cancels the flight's editor, as Cancel does.
-5. **Must a change outlast a crash?** A browser that's killed can lose its last minute of saves.
+4. **Must a change outlast a crash?** A browser that's killed can lose its last minute of saves.
    Stet has a safer store, to which saved plans would have to be moved.
 
 ## Using it
@@ -54,7 +53,10 @@ page says so and shows the sample. Undo takes back up to 200 changes since the p
 unless another tab has changed the plan meanwhile.
 
 **Back to the sample** asks before it replaces your flight and boats. The focus starts on keeping
-them, and Escape declines. Undo takes the replacement back.
+them, and Escape declines. Undo takes the replacement back. In the flight's editor, Escape asks
+whether to discard any change, even an invalid one, and Escape at that question declines, which
+leaves every field as it was. With nothing changed it closes the editor at once. Cancel discards
+without asking.
 
 A tab that finds it has missed another's change shows that, and turns down its own. If the flight
 changes while its editor is open, the editor says so, and only replaces it when told to. The editor
@@ -143,7 +145,8 @@ only runs once a question has been agreed to. What the question says, and that n
 replaces the flight at one press, are only tested.
 
 **Keeping the plan is otherwise only tested.** Page tests reload in the middle of entries, and try each kind
-of change against a save by another tab. Two saves within a few milliseconds can still lose one.
+of change against a save by another tab. Others try each kind of change in the editor against Escape
+and a reload. Two saves within a few milliseconds can still lose one.
 
 **All that the page draws is only tested.** For 40 generated plans, whose names often repeat, a page
 test makes a swap if there are two boats, and compares the table, the verdict's lists and both

@@ -20,6 +20,7 @@ form { gap: 0.75rem; }
 .fields .tick { gap: 0.4rem; align-items: center; height: 1.8rem; }
 .tick input { margin: 0; }
 input:user-invalid { border-color: var(--destructive); }
+.parts :global(.field-error), .extras :global(.field-error) { order: 1; grid-column: 1 / -1; width: 100%; }
 
 .extras { justify-content: space-between; }
 .allowance { display: flex; flex: none; gap: 0.5rem; align-items: center; }

@@ -1,50 +1,73 @@
 // A form for the flight's measurements. It works on a copy, so nothing changes until it's saved.
+import editing
 import icons { Icon }
 import router
 import widgets/dialog
 import ../desk
+import ../rules/boats { Allowance }
 import ../rules/flight { Flight, Lock, Name, Pound, most_locks }
 import ../rules/plan { Plan }
 
-// Changing the rows would put the old value back in an invalid field, so that has to be mended
-// first. A submit can't get past such a field, and has the browser go to it and say what's wrong.
-fn check_entries() -> Bool {
-  if Window.find(".flight-editor input:invalid", "").is_empty() { return true }
+data Survey { locks: List<Lock>, pounds: List<Pound>, allowance: Allowance }
 
-  Window.click_match(".flight-editor [type=submit]:enabled", 0)
-  false
+fn survey_of(planned: Plan) -> Survey {
+  Survey {
+    locks: planned.flight.locks,
+    pounds: planned.flight.pounds,
+    allowance: planned.allowance,
+  }
 }
 
 pub view FlightEditor(on.close) {
-  var locks = desk.planned.flight.locks
-  var pounds = desk.planned.flight.pounds
-  var allowance = desk.planned.allowance
+  var opened = survey_of(desk.planned)
+  live is_overtaken = survey_of(desk.planned) != @opened
 
-  var opened = desk.planned
-  live is_overtaken =
-    desk.planned.flight != @opened.flight or desk.planned.allowance != @opened.allowance
+  // This holds invalid text too, which a field tied to a plain var loses at a click outside it.
+  var entries = editing.Draft<Survey>.blank().preset((edit new) => new.set(@opened))
+  live is_changed = @entries.value() != @opened
 
   task guard_unsaved_work {
-    run while @locks != @opened.flight.locks
-      or @pounds != @opened.flight.pounds
-      or @allowance != @opened.allowance
+    run while @is_changed
 
     await router.ask_before_leaving("Leave without saving the flight?")
+  }
+
+  action dismiss() {
+    skip if running
+
+    if not @is_changed { return on.close() }
+
+    is_agreed = await dialog.confirm(
+      "Discard your changes to the flight?",
+      accept: "Discard",
+      decline: "Keep editing",
+      is_destructive: true,
+    )
+    if is_agreed { on.close() }
+  }
+
+  // The rows only change while every field is valid. A submit can't get past one that isn't, and
+  // goes to it to say what's wrong.
+  fn check_entries() -> Bool {
+    if @entries.value() is not none { return true }
+
+    Window.click_match(".flight-editor [type=submit]:enabled", 0)
+    false
   }
 
   fn add_lock() {
     if not check_entries() { return }
 
-    @pounds.push(Pound {
-      name: next_name("Pound", @pounds.map(pound => pound.name)),
+    @entries.pounds.add().set(Pound {
+      name: next_name("Pound", @entries.pounds.filter_map(pound => pound.name.value())),
       length: 100,
       width: 9.0,
       weir_height: 1.5,
       starts_below_weir: 0.0,
     })
 
-    @locks.push(Lock {
-      name: next_name("Lock", @locks.map(lock => lock.name)),
+    @entries.locks.add().set(Lock {
+      name: next_name("Lock", @entries.locks.filter_map(lock => lock.name.value())),
       length: 22,
       width: 2.2,
       fall: 2.0,
@@ -56,18 +79,20 @@ pub view FlightEditor(on.close) {
   fn remove_lock(at: Int) {
     if not check_entries() { return }
 
-    _ = @locks.remove(at)
-    _ = @pounds.remove(max(0, at - 1))
+    _ = @entries.locks.remove(at)
+    _ = @entries.pounds.remove(max(0, at - 1))
   }
 
-  fn save() {
-    measured = Flight { locks: @locks, pounds: @pounds }
-    if desk.change(Plan { ..desk.planned, flight: measured, allowance: @allowance }) { on.close() }
+  fn save(entered: Survey) {
+    measured = Flight { locks: entered.locks, pounds: entered.pounds }
+    if desk.change(Plan { ..desk.planned, flight: measured, allowance: entered.allowance }) {
+      on.close()
+    }
   }
 
   // A stray click outside an AlertDialog doesn't close it, and so doesn't lose what was typed.
-  <dialog.AlertDialog class="flight-editor" aria-label="The flight" on.close={on.close()}>
-    <form on.submit={save()}>
+  <dialog.AlertDialog class="flight-editor" aria-label="The flight" on.close={dismiss()}>
+    <form edits={edit @entries} key="flight" on.submit={save(form)}>
       <hgroup>
         <h2>"The flight, from the summit down"</h2>
         <p>
@@ -75,36 +100,43 @@ pub view FlightEditor(on.close) {
         </p>
       </hgroup>
       <div class="parts">
-        for at, lock in @locks key (@locks.size, at) {
+        for at, lock in @entries.locks key (@entries.locks.size, at) {
           <div class="part lock">
             // allow(old-index): the fields never wait, and start afresh when a lock is removed.
-            <LockFields lock={edit @locks[at]} number={at + 1}/>
+            <LockFields lock={edit @entries.locks[at]} number={at + 1}/>
             <button
               type="button"
               class="ghost icon small"
-              aria-label="Remove {lock.name}"
+              aria-label="Remove {lock.name.text()}"
               data-tip="Remove it, and the pound {if at == 0 { "below" } else { "above" }}"
-              disabled={@locks.size == 2}
+              disabled={@entries.locks.size == 2}
               on.click={remove_lock(at)}
             >
               <Icon name={icons.x}/>
             </button>
           </div>
-          if at < @pounds.size {
+          if at < @entries.pounds.size {
             <div class="part pound">
               // allow(old-index): the same goes for a pound's fields.
-              <PoundFields pound={edit @pounds[at]} number={at + 1}/>
+              <PoundFields pound={edit @entries.pounds[at]} number={at + 1}/>
             </div>
           }
         }
       </div>
       <div class="row extras">
-        <button type="button" disabled={@locks.size == most_locks} on.click={add_lock()}>
+        <button type="button" disabled={@entries.locks.size == most_locks} on.click={add_lock()}>
           <Icon name={icons.plus}/> "Add a pound and a lock"
         </button>
         <label class="allowance">
           "Allowance under the keel"
-          <input type="number" required min="0" max="0.3" step="0.01" value={edit @allowance}/>
+          <input
+            type="number"
+            required
+            min="0"
+            max="0.3"
+            step="0.01"
+            value={edit @entries.allowance}
+          />
         </label>
       </div>
       if @is_overtaken {
@@ -128,7 +160,7 @@ fn next_name(kind: Str, taken: [Name]) -> Name {
   "{kind} {number}"
 }
 
-view LockFields(edit lock: Lock, number: Int) {
+view LockFields(edit lock: editing.Draft<Lock>, number: Int) {
   <div class="fields" role="group" aria-label="Lock {number}">
     <label>"Lock" <input required maxlength="24" value={edit @lock.name}/></label>
     <label>
@@ -146,7 +178,7 @@ view LockFields(edit lock: Lock, number: Int) {
   </div>
 }
 
-view PoundFields(edit pound: Pound, number: Int) {
+view PoundFields(edit pound: editing.Draft<Pound>, number: Int) {
   <div class="fields" role="group" aria-label="Pound {number}">
     <label>"Pound" <input required maxlength="24" value={edit @pound.name}/></label>
     <label>

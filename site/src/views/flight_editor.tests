@@ -35,7 +35,9 @@ test "each of a lock's and a pound's measurements reaches the table" {
 test "a form that's abandoned changes nothing, and starts afresh next time" {
   tab = editing()
   tab.type(field("Lock 1", 2), "30")
-  if each(true, false) { tab.press("escape") } else { tab.click("Cancel") }
+  ending = each("Discard", "Cancel")
+  if ending == "Discard" { tab.press("escape") }
+  tab.click(ending)
   expect row(tab, 1) == unchanged
   tab.click("Edit the flight")
   expect tab.value(field("Lock 1", 2)) == "20"
@@ -46,6 +48,7 @@ test "a blank or impossible entry can't be saved" {
   (number, typed) = each((1, " "), (2, ""), (2, "5"), (3, "2.25"), (4, "0"))
   tab.type(field("Lock 1", number), typed)
   tab.click("Save")
+  expect tab.is_focused(field("Lock 1", number)) and tab.count(css(".field-error")) == 1
   tab.click("Cancel")
   expect row(tab, 1) == unchanged and tab.is_disabled("Undo")
 }
@@ -227,4 +230,21 @@ test "a change that's been put back is no change, even if it was invalid" {
   for typed in [each("3", "9"), "2"] { tab.type(field("Lock 1", 4), typed) }
   if each(true, false) { tab.press("escape") } else { tab.reload() }
   expect not tab.is_visible("Save") and tab.browser_messages().is_empty()
+}
+
+// Left to itself, Chromium closes a dialog at a second Escape, whatever the page says.
+test "in a real browser, a held Escape discards nothing, and the question fits a phone" {
+  tab = editing()
+  tab.resize(390, 800)
+  tab.type(field("Lock 1", 4), "9")
+  tab.key_down("escape")
+  for _ in 0..7 { tab.key_repeat("escape") }
+  tab.key_up("escape")
+  for _ in 0..6 { tab.press("escape") }
+  if not tab.is_visible("Discard") { tab.press("escape") }
+
+  question = tab.bounding_box(css("dialog.confirm"))
+  expect question.x >= 0.0 and question.x + question.width <= 390.0
+  tab.click("Keep editing")
+  expect tab.value(field("Lock 1", 4)) == "9" and tab.is_focused(field("Lock 1", 4))
 }
