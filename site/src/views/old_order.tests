@@ -1,4 +1,4 @@
-import test_tabs { BrowserTab, css }
+import test_tabs { BrowserTab, css, open_tab, wait }
 import ../reading { boat_names, cell, open_with, row, sums }
 import ../rules/fixtures { small_plan }
 
@@ -83,4 +83,19 @@ test "a swap that saves water by leaving a boat beyond help says so" {
     "The old order grounds 1 boat. With 200.00 m³ run down, it draws 400.00 m³ from the summit.",
     "This order grounds 1 boat. With 0.00 m³ run down, it still grounds 1 boat, and draws 200.00 m³ from the summit, which is 200.00 m³ less.",
   ]
+}
+
+test "the old order's grounding and water are told in the past tense, and still unfold" {
+  tab = open_tab("/")
+  tab.click("Try the best swap")
+  wait(1s)
+  at = 1 + (boat_names(tab).find("Old Collier") else panic("it's missing"))
+  expect cell(tab, at, 3) == "1.18 was 0.78 → 0.97 was aground by 0.37"
+  tab.click(css(".was .amount", text: "0.37"))
+  expect sums(tab)[0] == "1.15 m − 0.78 m = 0.37 m"
+
+  tab.click("With water run down")
+  expect cell(tab, at, 5) == "1.15 44.38 m³ run in was 1.15 → 1.34 had 197.79 m³ run in"
+  tab.click(css(".was .amount", text: "197.79 m³"))
+  expect sums(tab)[0].ends_with("= 197.79 m³")
 }
