@@ -62,6 +62,12 @@ test "after a swap, the table, the verdict and the costs say what the plain mode
 
   for feed in Feed.all {
     tab.click(feed.label)
+
+    // No line relies on its color to say that it's the old order's.
+    for line in tab.texts(css(".was, .was div")) {
+      expect line.starts_with("was ") or line.starts_with("had ")
+    }
+
     for at, text in table_rows(planned, PlainMorning(planned, feed), PlainMorning(earlier, feed)) {
       expect row(tab, at) == text
     }

@@ -31,11 +31,12 @@ fn beside(now: Str, was: Str) -> Text {
   if now == was { now } else { "{now} was {was}" }
 }
 
-fn pound_cell(pound: PlainPound) -> Text {
+fn pound_cell(pound: PlainPound, is_old: Bool = false) -> Text {
+  (was, had) = if is_old { (" was", " had") } else { ("", "") }
   var text = meters(pound.depth)
   if pound.leaves != pound.depth { text.add(" → {meters(pound.leaves)}") }
-  if pound.short_by is some(short) { text.add(" aground by {meters(short)}") }
-  if pound.run is some(run) { text.add(" {cubic(run)} m³ run in") }
+  if pound.short_by is some(short) { text.add("{was} aground by {meters(short)}") }
+  if pound.run is some(run) { text.add("{had} {cubic(run)} m³ run in") }
   text
 }
 
@@ -47,7 +48,9 @@ pub fn table_rows(planned: Plan, now: PlainMorning, was: PlainMorning) -> List<T
     moved = if was_at == at { "" } else { " was no. {was_at + 1}" }
     var cells: List<Text> = ["{trip(planned, turn)}{moved}", meters(turn.needs)]
     for pound, found in turn.pounds {
-      cells.push(beside(pound_cell(found), pound_cell(before.pounds[pound])))
+      (text, earlier) = (pound_cell(found), before.pounds[pound])
+      is_same = text == pound_cell(earlier)
+      cells.push(if is_same { text } else { "{text} was {pound_cell(earlier, is_old: true)}" })
     }
 
     cells.push(beside(cubic(turn.entered), cubic(before.entered)))
