@@ -39,7 +39,8 @@ relies on the page.
 - **Choose any underlined figure** to unfold its arithmetic, and any figure in that to go further
   back, as far as a chamber's size, its fall, and whether the lock stood full or empty.
 - **Swap two boats** by their ⇅ buttons, drag one, or **Try the best swap**. Each figure in the
-  table that changed then has the old order's beside it, and that unfolds too.
+  table that changed then has the old order's beside it, and that unfolds too. Each of the old
+  order's lines begins with "was" or "had".
 
 Names may repeat. Where boats share one, the verdict and the table give each its place in the present
 order, as in "Heron (no. 3)", and pounds that share one get their places from the top. Names are

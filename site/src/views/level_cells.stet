@@ -106,7 +106,7 @@ view OldDepths(found: Reading) {
   <div class="remark was">
     "was " <Amount figure={found.depth} bare/>
     if found.leaves is some(leaves) { " → " <Amount figure={leaves} bare/> }
-    if found.short_by is some(short) { <div>"aground by " <Amount figure={short} bare/></div> }
-    if found.run is some(run) { <div><Amount figure={run}/> " run in"</div> }
+    if found.short_by is some(short) { <div>"was aground by " <Amount figure={short} bare/></div> }
+    if found.run is some(run) { <div>"had " <Amount figure={run}/> " run in"</div> }
   </div>
 }

@@ -21,11 +21,11 @@ test "each changed step has the old order's figure beside it, and no other step 
   expect row(tab, 1) == "A | 0.70 | 1.00 | 1.25 | 100.00 | 0.00"
   expect row(tab, 2) == "C was no. 3 | 0.70 | 1.20 was 1.00 | 1.30 | 0.00 | 200.00 was 250.00"
   expect row(tab, 3)
-    == "B was no. 2 | 0.80 | 0.80 was 0.60 → 0.80 aground by 0.20 | 1.25 was 1.20 → 1.30 | 100.00 | 0.00 was 150.00"
+    == "B was no. 2 | 0.80 | 0.80 was 0.60 → 0.80 was aground by 0.20 | 1.25 was 1.20 → 1.30 | 100.00 | 0.00 was 150.00"
   expect row(tab, 4) == "By noon |  | 0.80 was 1.00 | 1.25 was 1.30 | 200.00 | 200.00 was 400.00"
 
   tab.click("With water run down")
-  expect cell(tab, 3, 2) == "0.80 was 0.80 → 1.00 100.00 m³ run in"
+  expect cell(tab, 3, 2) == "0.80 was 0.80 → 1.00 had 100.00 m³ run in"
   expect cell(tab, 3, 4) == "100.00 was 200.00"
 }
 
