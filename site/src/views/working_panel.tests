@@ -60,6 +60,14 @@ test "the working folds away, and the focus goes back to its figure" {
   expect sums(tab).is_empty() and tab.is_focused(figure)
 }
 
+test "the focus goes to Play if the unfolded figure has left the page" {
+  tab = open_tab("/")
+  tab.click(css(".flag .amount", text: "0.78"))
+  tab.click(css(".passage", text: "Wren"))
+  tab.click("Close the working")
+  expect tab.is_focused("Play") and not tab.is_visible("Pause")
+}
+
 fn figures_in(tab: BrowserTab, element: Str) -> List<Text> { each_in(tab, element, ".amount") }
 
 // The sum at that position has the figure for its answer, and its terms give that answer.
