@@ -68,6 +68,46 @@ test "the focus goes to Play if the unfolded figure has left the page" {
   expect tab.is_focused("Play") and not tab.is_visible("Pause")
 }
 
+// Where a figure is, and what's then pressed to take it off the page, if anything.
+const departures: List<(Text, Text?)> = [
+  (".ledger .total:nth-child(4) .amount", none),
+  (".flag .amount", ".levels tbody tr:nth-child(2) .passage"),
+  (".caption .amount", "[aria-label='Step on']"),
+  (".trouble p:last-child .amount", ".verdict > button"),
+]
+
+test "however the working goes while it has the focus, its figure gets that, or else Play" {
+  set_time_limit(120s)
+  tab = open_with(small_plan([
+    (:up, 0.6), (:up, 1.0), (:up, 1.0), (:up, 1.0), (:up, 1.0), (:up, 0.6),
+  ]))
+  for button in ["Remove F", "Show all 4 boats"] { tab.click(button) }
+
+  (place, control) = departures[each(0..departures.size)]
+  figure = css(each_in(tab, ".page", ":is({place})")[0])
+  tab.click(figure)
+  if control is some(pressed) { tab.click(css(pressed)) }
+  tab.focus("Close the working")
+  tab.press(each("enter", "space", "escape", "control+z"))
+  expect sums(tab).is_empty() and not tab.is_visible("Pause")
+  expect tab.is_focused(if control is none { figure } else { "Play" })
+}
+
+test "the focus goes to Play if the undo that folds the working away takes its figure too" {
+  tab = open_with(small_plan([(:up, 0.6), (:up, 0.7), (:down, 0.6)]))
+  for boat in ["B", "C"] { tab.click("Swap {boat}") }
+  tab.click(css(".was .amount", text: "0.60"))
+  tab.press("control+z")
+  expect tab.is_focused("Play")
+}
+
+test "working that's folded away by a change elsewhere leaves the focus there" {
+  tab = open_tab("/")
+  tab.click(css(".levels .amount", text: "0.78"))
+  tab.type("Draft of Wren", "0.6")
+  expect sums(tab).is_empty() and tab.is_focused("Draft of Wren")
+}
+
 fn figures_in(tab: BrowserTab, element: Str) -> List<Text> { each_in(tab, element, ".amount") }
 
 // The sum at that position has the figure for its answer, and its terms give that answer.
