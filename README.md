@@ -37,7 +37,9 @@ relies on the page.
 - **Read the table** for the least depth that each boat meets in each pound, either as things stand
   or with the advised water run down. **Play** follows the same morning lock by lock.
 - **Choose any underlined figure** to unfold its arithmetic, and any figure in that to go further
-  back, as far as a chamber's size, its fall, and whether the lock stood full or empty.
+  back, as far as a chamber's size, its fall, and whether the lock stood full or empty. Closing
+  the working gives the focus back to that figure, even if it has since changed, or to **Play** if
+  it has left the page.
 - **Swap two boats** by their ⇅ buttons, drag one, or **Try the best swap**. Each figure in the
   table that changed then has the old order's beside it, and that unfolds too. Each of the old
   order's lines begins with "was" or "had".

@@ -32,8 +32,20 @@ pub fn follow(position: Size, term: Figure) {
 }
 
 pub fn close() {
-  if not @trail.is_empty() { Window.focus(@opener) }
+  if not @trail.is_empty() { return_focus(@opener) }
   forget()
 }
 
-pub fn forget() { (@trail, @opener) = ([], "") }
+// This leaves the focus where it is, unless that's in the working.
+pub fn forget() {
+  if not Window.find("#working:focus-within", "id").is_empty() { return_focus(@opener) }
+  (@trail, @opener) = ([], "")
+}
+
+action return_focus(button: Text) {
+  restart if running
+
+  // Whatever closed the working may take its figure off the page too.
+  await next_draw()
+  Window.focus(if Window.find("#{button}", "id").is_empty() { "play" } else { button })
+}

@@ -11,7 +11,7 @@ pub view Player() {
 
   <div class="player">
     <div class="controls">
-      <button class="primary small play" on.click={playback.play_or_pause()}>
+      <button id="play" class="primary small play" on.click={playback.play_or_pause()}>
         if playback.is_playing {
           <Icon name={icons.pause}/>"Pause"
         } else {

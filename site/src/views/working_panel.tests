@@ -81,7 +81,7 @@ test "however the working goes while it has the focus, its figure gets that, or 
   tab = open_with(small_plan([
     (:up, 0.6), (:up, 1.0), (:up, 1.0), (:up, 1.0), (:up, 1.0), (:up, 0.6),
   ]))
-  for button in ["Remove F", "Show all 4 boats"] { tab.click(button) }
+  for button in ["Remove F", "Show all 4 boats", "Step back"] { tab.click(button) }
 
   (place, control) = departures[each(0..departures.size)]
   figure = css(each_in(tab, ".page", ":is({place})")[0])
