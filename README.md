@@ -11,25 +11,6 @@ only been tried in Chromium.
     stet prove --thorough
     stet test --thorough --scripts   # some tests need Chromium
 
-## Questions for the owner
-
-The spec leaves these open. The first two change what a keeper is told, so settle them before anyone
-relies on the page.
-
-1. **Should a lock's fall follow the levels?** It's taken as built, which can err either way. With
-   falls that follow, the sample's Old Collier has 0.97 m in Kiln Pound, and not 0.73. And take
-   empty 22 × 4.4 m locks that fall 2, 1 and 3 m, with full 40 × 9 m pounds, the upper 1.30 m deep.
-   A boat going up is told 1.03 m there, and would have 0.98. Following the levels would end the
-   plain length × width × fall working.
-2. **May the keeper fill a lock ahead of a boat going down?** The advice never does. Give the
-   sample's Perseverance a draft of 1.20 m and it "will ground even so", though filling Deep Lock
-   and River Lock first and then topping up their pounds would float it.
-3. **Does a boat that's beyond help go at all?** It's taken to, so water is still advised for its
-   other pounds, and later boats' figures count on its passage. The best swap may also rescue one
-   boat by stranding another, if that costs less.
-4. **Must a change outlast a crash?** A browser that's killed can lose its last minute of saves.
-   Stet has a safer store, to which saved plans would have to be moved.
-
 ## Using it
 
 - **Type the boats** in order, each with its direction and draft. The page opens on an invented
@@ -44,16 +25,17 @@ relies on the page.
   table that changed then has the old order's beside it, and that unfolds too. Each of the old
   order's lines begins with "was" or "had".
 
-Names may repeat. Where boats share one, the verdict and the table give each its place in the present
-order, as in "Heron (no. 3)", and pounds that share one get their places from the top. Names are
-shared if they match apart from capitals and spaces at the ends. The only other name that gets a
+Names may repeat. Where boats share one, the verdict and the table give each its place in the
+present order, as in "Heron (no. 3)", and pounds that share one get their places from the top. Names
+are shared if they match apart from capitals and spaces at the ends. The only other name that gets a
 number is one that could pass for a numbered one: "Heron (no. 3)", typed while another boat, Heron,
 is third. The name that's typed and saved never gets one.
 
 The plan is kept in the browser, and a boat's name and draft are saved as they're typed. The browser
 asks before you leave a changed flight or a next boat unsaved. If the saved plan can't be read, the
 page says so and shows the sample. Undo takes back up to 200 changes since the page was opened,
-unless another tab has changed the plan meanwhile.
+unless another tab has changed the plan meanwhile. A browser that's killed can lose its last minute
+of saves.
 
 **Back to the sample** asks before it replaces your flight and boats. The focus starts on keeping
 them, and Escape declines. Undo takes the replacement back. In the flight's editor, Escape asks
@@ -67,9 +49,13 @@ won't add or remove a lock while a field is invalid.
 
 ## The model
 
-- A pound is a box, and its weir spills into the next one down. A lockful is length × width × fall,
-  with the fall as built, whatever the pounds' levels. So figures for a badly drained pound are
-  rough. The summit and the river never change, and nothing leaks.
+- A pound is a box, and its weir spills into the next one down. The summit and the river never
+  change, and nothing leaks.
+- A lockful is length × width × fall, with the fall as built, whatever the pounds' levels. So the
+  depths in a badly drained pound are rough, and can err either way. With falls that followed the
+  levels, the sample's Old Collier would have 0.97 m in Kiln Pound, and not 0.73. And take empty
+  22 × 4.4 m locks that fall 2, 1 and 3 m, with full 40 × 9 m pounds, the upper 1.30 m deep. A boat
+  going up is told 1.03 m there, and would have 0.98.
 - Water is counted in whole liters. Only a depth is ever rounded, and that's down to the centimeter.
 - A boat needs its draft plus an allowance, which starts at 10 cm. With less it counts as aground,
   and is hauled through so that the rest of the morning can be seen.
@@ -77,9 +63,14 @@ won't add or remove a lock while a field is invalid.
 - "Beforehand" means just before the boat that needs the water sets off. Water that's run at dawn
   could be lost over a weir or used by earlier boats. If a brim-full pound still wouldn't float a
   boat, the page says so, and runs none to that pound for it.
+- The advice runs water only before a boat sets off, and fills no lock ahead of it. Give the
+  sample's Perseverance a draft of 1.20 m and it "will ground even so", though filling Deep Lock and
+  River Lock first and then topping up their pounds would float it.
+- A boat that's beyond help still goes, and is still given water for its other pounds. Later boats'
+  figures count on its passage.
 - The best swap leaves the fewest boats beyond help, then grounds those in the fewest pounds, then
-  needs the least water run down, and then draws the least from the summit. It's the best single
-  swap, which may not give the best order.
+  needs the least water run down, and then draws the least from the summit. So it may rescue one
+  boat by stranding another. It's the best single swap, which may not give the best order.
 
 ## The rules, and how they're checked
 
@@ -147,9 +138,9 @@ taken, the swap adds no grounding unless it gets one more boat right through.
 only runs once a question has been agreed to. What the question says, and that no other button
 replaces the flight at one press, are only tested.
 
-**Keeping the plan is otherwise only tested.** Page tests reload in the middle of entries, and try each kind
-of change against a save by another tab. Others try each kind of change in the editor against Escape
-and a reload. Two saves within a few milliseconds can still lose one.
+**Keeping the plan is otherwise only tested.** Page tests reload in the middle of entries, and try
+each kind of change against a save by another tab. Others try each kind of change in the editor
+against Escape and a reload. Two saves within a few milliseconds can still lose one.
 
 **All that the page draws is only tested.** For 40 generated plans, whose names often repeat, a page
 test makes a swap if there are two boats, and compares the table, the verdict's lists and both

@@ -8,7 +8,7 @@ pub view Assumptions() {
         "A pound is the water between two locks. Each is a box, and whatever would rise above its weir runs round the lock into the next."
       </li>
       <li>
-        "A lockful is the chamber’s length × width × fall, and doesn’t change as the pounds rise and drop. The summit and the river never run short, and nothing leaks."
+        "A lockful is the chamber’s length × width × fall, and doesn’t change as the pounds rise and drop. So the depths in a badly drained pound are rough. The summit and the river never run short, and nothing leaks."
       </li>
       <li>
         "A boat needs its draft and {desk.planned.allowance} m more, since it sits lower when it’s under way. With any less, it counts as aground."
@@ -19,6 +19,7 @@ pub view Assumptions() {
       <li>
         "Water that’s run down passes straight through to its pound, and leaves the locks and pounds above as they were."
       </li>
+      <li>"The advice runs water only before a boat sets off, and fills no lock ahead of it."</li>
     </ul>
   </details>
 }
