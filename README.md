@@ -122,7 +122,8 @@ out whole boats and never part of one's advice is only tested.
 **Each piece of advice points to one trip and one pound.** It's proved that, whatever is typed, no
 two boats have the same label, and nor do two pounds. A label is the name, or the name and its own
 place, and the verdict's lists have the label of the very boat and pound that each figure is for.
-Which names get a number, and that the table uses the same labels, are only tested.
+Which names get a number, that a pound's name is the one that was typed for it, and that the table
+uses the same labels are only tested.
 
 **The old order's figures are its own.** All of the above is proved of them too, and so is the
 subtraction of one order's total from the other's. A pound's old reading is given just when its

@@ -1,6 +1,6 @@
 // What the keeper most needs to know about a morning, picked out boat by boat.
 import ./boats { Boat }
-import ./labels { labels }
+import ./labels { are_distinct, is_label_of, labels }
 import ./morning { Morning, Turn }
 import ./sheet { Figure }
 
@@ -13,11 +13,17 @@ type Topic = grounding | run | lost_cause
 
 // What each boat is called, in the morning's order.
 pub fn boat_labels(reckoned: Morning) -> List<Text> {
+  claim result.size == reckoned.turns.size and are_distinct(result)
+  claim every at, turn in reckoned.turns { is_label_of(result[at], turn.boat.name, at) }
+
   labels(reckoned.turns.map(turn => Text(turn.boat.name)))
 }
 
 // What each pound is called, from the top.
 pub fn pound_labels(reckoned: Morning) -> List<Text> {
+  claim result.size == reckoned.dawn.basins.size and are_distinct(result)
+  claim every at, basin in reckoned.dawn.basins { is_label_of(result[at], basin.name, at) }
+
   labels(reckoned.dawn.basins.map(basin => basin.name))
 }
 

@@ -17,17 +17,22 @@ fn could_be_mistaken(names: [Text], at: Size) -> Bool {
   false
 }
 
+// It's the name, alone or with its own place, counted from 1.
+pub spec fn is_label_of(label: Str, typed: Str, at: Size) -> Bool {
+  label == unicode.trim(typed) or label == "{unicode.trim(typed)} (no. {at + 1})"
+}
+
+// No label can mean two things.
+pub spec fn are_distinct(given: [Text]) -> Bool {
+  every later in 0..given.size {
+    every earlier in 0..later { given[earlier] != given[later] }
+  }
+}
+
 // Each name, with its place in the list if it needs one.
 pub fn labels(typed: [Text]) -> List<Text> {
-  claim result.size == typed.size
-  claim every at, label in result {
-    label == unicode.trim(typed[at]) or label == numbered(unicode.trim(typed[at]), at)
-  }
-
-  // Whatever is typed, no label can mean two of them.
-  claim every later in 0..result.size {
-    every earlier in 0..later { result[earlier] != result[later] }
-  }
+  claim result.size == typed.size and are_distinct(result)
+  claim every at, name in typed { is_label_of(result[at], name, at) }
 
   names: List<Text> = typed.map(name => Text(unicode.trim(name)))
   List.filled_by(names.size, at => if could_be_mistaken(names, at) {
