@@ -2,7 +2,7 @@
 
 A lock keeper's calculator. On a flight of unequal locks, a deep lock can take more from the short
 pound above it than its neighbor puts back. Type the morning's boats, and the page says which pound
-will ground one and how much water to run down first.
+will ground one and how much water to run down, either first or while the boat waits in a lock.
 
 It's a web page with no server, written in Stet. Stet's pages are experimental, and this one has
 only been tried in Chromium.
@@ -15,8 +15,11 @@ only been tried in Chromium.
 
 - **Type the boats** in order, each with its direction and draft. The page opens on an invented
   flight, and **Edit the flight** takes your own. It allows 2 to 8 locks, and up to 20 boats.
+- **Read the verdict,** whose advice goes boat by boat: the water to run just before it, and then
+  each top-up in the order that it meets them. Warnings come last.
 - **Read the table** for the least depth that each boat meets in each pound, either as things stand
-  or with the advised water run down. **Play** follows the same morning lock by lock.
+  or with the advised water run down. **Play** follows the same morning lock by lock, and a top-up
+  is a step of its own. Changing between the two mornings keeps the boat where it is.
 - **Choose any underlined figure** to unfold its arithmetic, and any figure in that to go further
   back, as far as a chamber's size, its fall, and whether the lock stood full or empty. Closing
   the working gives the focus back to that figure, even if it has since changed, or to **Play** if
@@ -26,10 +29,11 @@ only been tried in Chromium.
   order's lines begins with "was" or "had".
 
 Names may repeat. Where boats share one, the verdict and the table give each its place in the
-present order, as in "Heron (no. 3)", and pounds that share one get their places from the top. Names
-are shared if they match apart from capitals and spaces at the ends. The only other name that gets a
-number is one that could pass for a numbered one: "Heron (no. 3)", typed while another boat, Heron,
-is third. The name that's typed and saved never gets one.
+present order, as in "Heron (no. 3)", and pounds or locks that share one get their places from the
+top. Names are shared if they match apart from capitals and spaces at the ends. The only other name
+that gets a number is one that could pass for a numbered one: "Heron (no. 3)", typed while another
+boat, Heron, is third. The name that's typed and saved never gets one, and nor do those in the side
+view, the captions, the account and the working.
 
 The plan is kept in the browser, and a boat's name and draft are saved as they're typed. The browser
 asks before you leave a changed flight or a next boat unsaved. If the saved plan can't be read, the
@@ -45,7 +49,8 @@ without asking.
 
 A tab that finds it has missed another's change shows that, and turns down its own. If the flight
 changes while its editor is open, the editor says so, and only replaces it when told to. The editor
-won't add or remove a lock while a field is invalid.
+won't add or remove a lock while a field is invalid. What's wrong with a field is said once, under
+its row.
 
 ## The model
 
@@ -61,16 +66,22 @@ won't add or remove a lock while a field is invalid.
   and is hauled through so that the rest of the morning can be seen.
 - Boats take the whole flight one at a time, and leave each lock as it is.
 - "Beforehand" means just before the boat that needs the water sets off. Water that's run at dawn
-  could be lost over a weir or used by earlier boats. If a brim-full pound still wouldn't float a
-  boat, the page says so, and runs none to that pound for it.
-- The advice runs water only before a boat sets off, and fills no lock ahead of it. Give the
-  sample's Perseverance a draft of 1.20 m and it "will ground even so", though filling Deep Lock and
-  River Lock first and then topping up their pounds would float it.
-- A boat that's beyond help still goes, and is still given water for its other pounds. Later boats'
-  figures count on its passage.
-- The best swap leaves the fewest boats beyond help, then grounds those in the fewest pounds, then
-  needs the least water run down, and then draws the least from the summit. So it may rescue one
-  boat by stranding another. It's the best single swap, which may not give the best order.
+  could be lost over a weir or used by earlier boats.
+- Where no water that's run beforehand would float a boat, the pound gets a **top-up** instead, if
+  its depth at the weir is at least what the boat needs. No pound gets both for one boat. Going up,
+  the boat rises in the lock below the pound, and waits there. Going down, it drops in the lock
+  above, and waits there while the lock below is filled, so it finds that one full.
+- A top-up comes straight from the summit, after the lock below has taken its fill, and is the
+  least water that floats the boat. If that lock drank the pound dry and still isn't full, the
+  top-up finishes filling it, and the amount includes that. Pounds further on and later boats count
+  on the water, and so do the totals for water run down and water in at the top.
+- A pound's least depth counts only while the boat is in it, and not while it waits in a lock.
+- A boat is beyond help only in a pound that's too shallow for it at the weir. The page says so,
+  with the weir's depth, and gives that pound no water for it. The boat still goes, and is still
+  given water for its other pounds. Later boats' figures count on its passage.
+- The best swap has the fewest top-ups, then the least water run down, and then draws the least from
+  the summit. No order changes where a boat is beyond help. It's the best single swap, which may not
+  give the best order.
 
 ## The rules, and how they're checked
 
