@@ -1,4 +1,4 @@
-import test_tabs { BrowserTab, css, open_tab }
+import test_tabs { BrowserTab, css, open_tab, wait }
 import ../reading { boat_names, cell, each_in, open_with, row }
 import ../rules/fixtures { small_plan }
 
@@ -247,4 +247,22 @@ test "in a real browser, a held Escape discards nothing, and the question fits a
   expect question.x >= 0.0 and question.x + question.width <= 390.0
   tab.click("Keep editing")
   expect tab.value(field("Lock 1", 4)) == "9" and tab.is_focused(field("Lock 1", 4))
+}
+
+test "what's wrong with a fall is said once, under its row" {
+  tab = open_tab("/")
+
+  // Asking for the layout moves the test to Chromium.
+  if each(false, true) { expect not tab.overflows_horizontally(css("html")) }
+
+  (fall, rule) = (field("Lock 1", 4), "A fall is from 0.5 to 6 m.")
+  tab.click("Edit the flight")
+  tab.type(fall, "9")
+  for _ in 0..2 {
+    tab.click("Save")
+    wait(1s)
+    expect tab.screen().split_text(rule).list().size == 2
+    expect tab.texts(css("[aria-label='Lock 1'] .field-error")) == [rule] and tab.is_focused(fall)
+    expect tab.count(css(".form-error, #notices *, .toast")) == 0
+  }
 }
