@@ -124,6 +124,19 @@ pub spec fn Levels.fed(self, pound: Int, liters: Int) -> Levels {
   Levels { ..self, pounds: @pounds.with_item_at(pound, @pounds[pound].plus(liters)) }
 }
 
+// A top-up finishes filling the lock below its pound, and the rest stays in the pound.
+pub spec fn Levels.topped_up(self, pound: Int, liters: Int) -> Levels {
+  require 0 <= pound < @pounds.size
+  claim result.is_built_like(self)
+
+  below = @chambers[pound + 1]
+  Levels {
+    chambers: @chambers.with_item_at(pound + 1, below.plus(liters)),
+    pounds: @pounds.with_item_at(pound, @pounds[pound].plus(max(0, liters - below.room()))),
+    areas: @areas,
+  }
+}
+
 // This is the most that running water down could do.
 pub spec fn Levels.brim_full(self) -> Levels {
   Levels { ..self, pounds: @pounds.map(pound => Tank { held: pound.most, most: pound.most }) }

@@ -1,5 +1,5 @@
-// All the water in the flight, and the three things that a keeper can do with it: fill a lock,
-// empty a lock, and run water down from the summit.
+// All the water in the flight, and the four things that a keeper can do with it: fill a lock,
+// empty a lock, run water down from the summit, and top a pound up from there.
 import ./account { Account, Tally, balance }
 import ./flight { Flight, most_locks }
 import ./levels { Levels, dawn_levels, stops_at }
@@ -182,6 +182,28 @@ pub fn Water.run_down(edit self, edit paper: Sheet, pound: Size, amount: Figure)
 
   @tally.run_in.push(amount)
   _ = @basins[pound].pour(edit paper, amount)
+}
+
+// If the lock below has drunk the pound dry and still isn't full, it takes its share first.
+pub fn Water.top_up(edit self, edit paper: Sheet, pound: Size, amount: Figure) {
+  require pound < @basins.size
+  require 0
+    <= amount.value - (@chambers[pound + 1].lockful.value - @chambers[pound + 1].held.value)
+    <= @basins[pound].brim.value - @basins[pound].held.value
+  proved require @is_on(paper) and paper.has(amount)
+  claim paper.extends(old paper) and @is_on(paper)
+  claim @levels() == (old @levels()).topped_up(pound, amount.value)
+  claim @opening() == old @opening() and @run_in() == old @run_in() + amount.value
+
+  @tally.run_in.push(amount)
+  var rest = amount
+  if @chambers[pound + 1].standing() != :full {
+    lacking = @chambers[pound + 1].room(edit paper)
+    @chambers[pound + 1].let_in(edit paper, lacking)
+    rest = paper.volume("Top-up that stays in {@basins[pound].name}", :minus(amount, lacking))
+  }
+
+  _ = @basins[pound].pour(edit paper, rest)
 }
 
 // Closes the current account, and opens the next.

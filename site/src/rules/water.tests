@@ -1,4 +1,5 @@
-import ./fixtures { small_flight }
+import ./fixtures { lower, small_flight, upper }
+import ./flight { Pound }
 
 fn depths(water: Water) -> List<Int> { water.basins.map(basin => basin.depth.value) }
 
@@ -37,4 +38,20 @@ test "water that's run down reaches its pound, and is counted in at the top" {
 
   closed = water.close_account(edit paper, "so far")
   expect (closed.run_in.value, closed.locked_out.value) == (30_000, 50_000)
+}
+
+test "a top-up stays in its pound, once the lock below is full" {
+  // Deep takes 200 m³, so with only 50 cm in a pound of 200 m² it's left 100 m³ short.
+  tiny = Pound { ..upper, length: 20, starts_below_weir: 1.0 }
+  (pound, depth) = each((upper, 130), (tiny, 25))
+  var paper = Sheet()
+  var water = Water.at_dawn(edit paper, Flight { ..small_flight, pounds: [pound, lower] })
+  _ = water.draw_paddles(edit paper, 1, :fill)
+  amount = paper.volume("Top-up", :given(150_000))
+  water.top_up(edit paper, 0, amount)
+  expect depths(water) == [depth, 130]
+  expect water.chambers.map(chamber => chamber.held.value) == [0, 200_000, 0]
+
+  closed = water.close_account(edit paper, "so far")
+  expect (closed.run_in.value, closed.entered.value, closed.left.value) == (150_000, 150_000, 0)
 }
