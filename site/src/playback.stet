@@ -42,7 +42,7 @@ fn first_grounding(reckoned: Morning) -> Int {
 
 fn at_dawn(reckoned: Morning) -> Step {
   dawn = reckoned.dawn
-  Step { place: :summit, flow: none, chambers: dawn.chambers, basins: dawn.basins }
+  Step { stage: 0, place: :summit, chambers: dawn.chambers, basins: dawn.basins }
 }
 
 // Shows a boat where it grounds, or else as it sets off.

@@ -42,7 +42,7 @@ pub spec fn Turn.follows_from(self, found: Levels, feed: Feed) -> Bool {
     and @remedies.size == (if feed == :aided { ready.pounds.size } else { 0 })
     and were_followed(@remedies, found, ready)
     and (every pound, cure in @remedies {
-      cure.is_right(ready, @boat.direction, pound, @passage.needs.value)
+      cure.is_right(ready, @passage.course(), pound, @passage.needs.value)
     })
     and @account.run_in.value == @remedies.sum(cure => cure.liters())
     and @account.opening.value == found.liters()
@@ -57,7 +57,7 @@ spec fn Turn.is_as_advised(self) -> Bool {
     (sounding.short_by is not none) == is_hopeless
       and (@best_in(pound) is not none) == is_hopeless
       and if @best_in(pound) is some(best) {
-        best.value == least_depth(@passage.start().brim_full(), @boat.direction, pound)
+        best.value == least_depth(@passage.start().brim_full(), @passage.course(), pound)
       }
   }
 }
@@ -207,7 +207,8 @@ fn take_turn(
     :aided => remedy.prepare(edit paper, edit flight, boat.direction, needs)
   }
 
-  trip = Passage(edit paper, edit flight, boat.direction, needs)
+  trip =
+    Passage(edit paper, edit flight, boat.direction, needs, List.filled(flight.basins.size, none))
   Turn {
     boat,
     remedies,
@@ -260,7 +261,7 @@ pub fn Turn.best_in(self, pound: Size) -> Figure? {
 // How far short of depth the boat is, if it grounds in this pound.
 pub fn Turn.short_in(self, pound: Size) -> Figure? {
   claim if pound < @passage.soundings.size {
-    depth = least_depth(@passage.start(), @passage.direction, pound)
+    depth = least_depth(@passage.start(), @passage.course(), pound)
     (result?.value else 0) == max(0, @passage.needs.value - depth)
   }
 

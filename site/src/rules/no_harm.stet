@@ -60,14 +60,14 @@ proof fn fares_no_worse(aided: Turn, unaided: Turn, more: Levels, less: Levels) 
   require more.covers(less)
   claim is_no_worse(aided, unaided) and aided.passage.finish().covers(unaided.passage.finish())
 
-  (ready, direction) = (aided.passage.start(), aided.boat.direction)
+  (ready, course, plain) = (aided.passage.start(), aided.passage.course(), unaided.passage.course())
   prove unaided.passage.start() == less
-  more_never_hurts(ready, less, direction)
+  more_never_hurts(ready, course, less, plain)
 
   // A liter less than was run would ground the boat, and that's still no less than it had unaided.
   prove every pound, cure in aided.remedies {
     if cure is :run(_) { unaided.short_in(pound) is not none }
   } by {
-    more_never_hurts(ready.fed(pound, -1), less, direction)
+    more_never_hurts(ready.fed(pound, -1), course, less, plain)
   }
 }

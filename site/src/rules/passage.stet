@@ -1,8 +1,9 @@
-// One boat's trip from one end of the flight to the other. It has the flight to itself, each lock
-// is set only when the boat reaches it, and each is left as the boat leaves it.
+// One boat's trip from one end of the flight to the other. It has the flight to itself, and each
+// lock is left as the boat leaves it. Unless the boat is held for a top-up, a lock is set only when
+// the boat reaches it.
 import ./boats { Direction }
 import ./course {
-  is_never_lower, last_step, least_depth, levels_at, lock_at, lowest_step, paddles_at, place_at,
+  Course, is_never_lower, last_stage, least_depth, levels_at, lowest_stage, place_at, work_at,
 }
 import ./flight { most_locks }
 import ./levels { Levels }
@@ -12,34 +13,72 @@ import ./water { Flow, Paddles, Water, are_on, levels_in }
 
 pub type Place = summit | lock(Size) | pound(Size) | river
 
-// Where the boat is, and how the water stands, once the boat has moved or paddles have been drawn.
-pub data Step { place: Place, flow: Flow?, chambers: List<Chamber>, basins: List<Basin> }
-  where chambers.size == basins.size + 1 and chambers.size <= most_locks
+// What's done at one stage of a passage. A boat that isn't held skips the stages of the wait.
+pub type Work = sail | paddles(lock: Size, paddles: Paddles) | top_up(pound: Size) | skip
+
+pub data TopUp { pound: Size, amount: Figure }
+
+// Where the boat is, and how the water stands, once the boat has moved, paddles have been drawn or
+// a pound has been topped up. A `stage` is the same point of any passage, however often it's held.
+pub data Step {
+  stage: Size,
+  place: Place,
+  flow: Flow? = none,
+  top_up: TopUp? = none,
+  chambers: List<Chamber>,
+  basins: List<Basin>,
+} where chambers.size == basins.size + 1 and chambers.size <= most_locks
 
 pub spec fn Step.levels(self) -> Levels { levels_in(@chambers, @basins) }
 
 pub spec fn Step.is_on(self, paper: Sheet) -> Bool {
-  are_on(paper, @chambers, @basins) and if @flow is some(flow) { flow.is_on(paper) }
+  are_on(paper, @chambers, @basins)
+    and (if @flow is some(flow) { flow.is_on(paper) })
+    and (if @top_up is some(given) { paper.has(given.amount) })
 }
 
 // The steps take the boat through every lock and pound in order, and hold the real levels.
-pub spec fn are_real(steps: [Step], start: Levels, direction: Direction) -> Bool {
+pub spec fn are_real(steps: [Step], start: Levels, course: Course) -> Bool {
   opaque
 
-  steps.size == last_step(start) + 1
-    and every at, step in steps { step.is_real(start, direction, at) }
+  steps.size > 0
+    and steps[0].stage == 0
+    and steps[steps.size - 1].stage == last_stage(start)
+    and (every at in 1..steps.size { steps[at - 1].stage < steps[at].stage })
+    and (every step in steps { step.is_real(start, course) })
+    and (every stage in 0..=last_stage(start) { has_stage(steps, start, course, stage) })
 }
 
-spec fn Step.is_real(self, start: Levels, direction: Direction, at: Int) -> Bool {
-  require 0 <= at <= last_step(start)
+spec fn has_stage(steps: [Step], start: Levels, course: Course, stage: Int) -> Bool {
+  require 0 <= stage <= last_stage(start)
 
-  @place == place_at(start.chambers.size, direction, at)
-    and @levels() == levels_at(start, direction, at)
-    and (@flow is none) == (at % 2 == 0)
-    and if @flow is some(flow) {
-      flow.lock == lock_at(start.chambers.size, direction, at)
-        and flow.paddles == paddles_at(direction, at)
+  work_at(start.chambers.size, course, stage) == :skip or any step in steps { step.stage == stage }
+}
+
+spec fn Step.is_real(self, start: Levels, course: Course) -> Bool {
+  @stage <= last_stage(start)
+    and @place == place_at(start.chambers.size, course.direction, @stage)
+    and @levels() == levels_at(start, course, @stage)
+    and match work_at(start.chambers.size, course, @stage) {
+      :sail => @flow is none and @top_up is none
+      :paddles(lock, paddles) =>
+        @top_up is none and @flow is some(flow) and flow.lock == lock and flow.paddles == paddles
+      :top_up(pound) => @flow is none
+        and @top_up is some(given)
+        and given.pound == pound
+        and given.amount.value == course.top_up(pound)
+      :skip => false
     }
+}
+
+pub spec fn course_of(direction: Direction, top_ups: [Figure?]) -> Course {
+  Course { direction, top_ups: top_ups.map(amount => amount?.value else 0) }
+}
+
+pub spec fn can_be_given(top_ups: [Figure?], paper: Sheet) -> Bool {
+  every top_up in top_ups {
+    if top_up is some(amount) { amount.value > 0 and paper.has(amount) }
+  }
 }
 
 // The least depth that a boat had in one pound, and the step at which it had it.
@@ -56,10 +95,11 @@ spec fn Sounding.reports(self, depth: Int, needs: Int) -> Bool {
   }
 }
 
-// There's a sounding for each pound, from the top down.
+// There's a sounding for each pound, and a place in `top_ups`, from the top down.
 pub type Passage {
   pub readonly direction: Direction,
   pub readonly needs: Figure,
+  pub readonly top_ups: List<Figure?>,
   pub readonly steps: List<Step>,
   pub readonly soundings: List<Sounding>,
 }
@@ -67,12 +107,17 @@ pub type Passage {
   claim every pound in 0..@soundings.size {
     (@soundings[pound].short_by is not none) == is_ever_aground(@steps, pound, @needs.value)
   }
-  claim @steps.size > 0 and are_real(@steps, @steps[0].levels(), @direction)
-  claim @soundings.size == @steps[0].basins.size
+  claim @steps.size > 0 and are_real(@steps, @steps[0].levels(), course_of(@direction, @top_ups))
+  claim @soundings.size == @steps[0].basins.size and @top_ups.size == @soundings.size
   // Each sounding is of the moment when the pound was really lowest under the boat.
   claim every pound, sounding in @soundings {
-    sounding.reports(least_depth(@steps[0].levels(), @direction, pound), @needs.value)
+    sounding.reports(
+      least_depth(@steps[0].levels(), course_of(@direction, @top_ups), pound),
+      @needs.value,
+    )
   }
+
+pub spec fn Passage.course(self) -> Course { course_of(@direction, @top_ups) }
 
 // The levels as the boat sets off, and once it has gone.
 pub spec fn Passage.start(self) -> Levels { @steps[0].levels() }
@@ -80,7 +125,7 @@ pub spec fn Passage.start(self) -> Levels { @steps[0].levels() }
 pub spec fn Passage.finish(self) -> Levels {
   opaque
 
-  levels_at(@start(), @direction, last_step(@start()))
+  levels_at(@start(), @course(), last_stage(@start()))
 }
 
 pub proof fn ends_at(trip: Passage, pound: Size) {
@@ -93,6 +138,7 @@ pub proof fn ends_at(trip: Passage, pound: Size) {
 
 pub spec fn Passage.is_on(self, paper: Sheet) -> Bool {
   paper.has(@needs)
+    and can_be_given(@top_ups, paper)
     and (every step in @steps { step.is_on(paper) })
     and (every sounding in @soundings { sounding.is_on(paper) })
 }
@@ -125,39 +171,43 @@ pub fn Passage.new(
   edit flight: Water,
   direction: Direction,
   needs: Figure,
+  top_ups: [Figure?],
 ) -> Passage {
   proved require flight.is_on(paper) and paper.has(needs)
+  proved require top_ups.size == flight.basins.size and can_be_given(top_ups, paper)
+  spec course = course_of(direction, top_ups)
   claim paper.extends(old paper) and flight.is_on(paper) and result.is_on(paper)
-  claim flight.opening() == old flight.opening() and flight.run_in() == old flight.run_in()
+  claim flight.opening() == old flight.opening()
+  claim flight.run_in() == old flight.run_in() + course.top_ups.sum()
   claim result.needs == needs and result.soundings.size == flight.basins.size
-  claim result.direction == direction
+  claim result.direction == direction and result.top_ups == top_ups
   claim result.start() == old flight.levels() and result.finish() == flight.levels()
 
-  steps = work_through(edit paper, edit flight, direction)
+  steps = work_through(edit paper, edit flight, direction, top_ups)
   var soundings = List<Sounding>()
   for pound, basin in flight.basins {
     invariant every above, sounding in soundings {
-      sounding.reports(least_depth(old flight.levels(), direction, above), needs.value)
+      sounding.reports(least_depth(old flight.levels(), course, above), needs.value)
     }
 
-    proof lowest_is_recorded(steps, old flight.levels(), direction, pound)
+    proof lowest_is_recorded(steps, old flight.levels(), course, pound)
     soundings.push(sound(edit paper, steps, pound, basin.name, needs))
   }
 
-  Passage { direction, needs, steps, soundings }
+  Passage { direction, needs, top_ups, steps, soundings }
 }
 
-proof fn lowest_is_recorded(steps: [Step], start: Levels, direction: Direction, pound: Size) {
-  require are_real(steps, start, direction) and pound < start.pounds.size
+proof fn lowest_is_recorded(steps: [Step], start: Levels, course: Course, pound: Size) {
+  require are_real(steps, start, course) and pound < start.pounds.size
 
-  spec least = least_depth(start, direction, pound)
+  spec least = least_depth(start, course, pound)
   claim is_ever_aground(steps, pound, least + 1) and not is_ever_aground(steps, pound, least)
 
-  prove steps[lowest_step(start, direction, pound)].depth_under_boat(pound)?.value == least
-  prove every at, step in steps {
+  prove has_stage(steps, start, course, lowest_stage(start, course.direction, pound))
+  prove every step in steps {
     if step.depth_under_boat(pound) is some(depth) { depth.value >= least }
   } by {
-    is_never_lower(start, direction, pound, at)
+    is_never_lower(start, course, pound, step.stage)
   }
 }
 
@@ -166,44 +216,68 @@ pub fn Passage.first_grounding(self) -> Size? {
   @soundings.filter(sounding => sounding.short_by is not none).map(sounding => sounding.step).min()
 }
 
-fn work_through(edit paper: Sheet, edit flight: Water, direction: Direction) -> List<Step> {
+fn work_through(
+  edit paper: Sheet,
+  edit flight: Water,
+  direction: Direction,
+  top_ups: [Figure?],
+) -> List<Step> {
   proved require flight.is_on(paper)
+  proved require top_ups.size == flight.basins.size and can_be_given(top_ups, paper)
   claim paper.extends(old paper) and flight.is_on(paper)
   claim every step in result { step.is_on(paper) }
   spec start = old flight.levels()
-  claim flight.opening() == old flight.opening() and flight.run_in() == old flight.run_in()
-  claim are_real(result, start, direction)
-  claim flight.levels() == levels_at(start, direction, last_step(start))
+  spec course = course_of(direction, top_ups)
+  claim flight.opening() == old flight.opening()
+  claim flight.run_in() == old flight.run_in() + course.top_ups.sum()
+  claim are_real(result, start, course)
+  claim flight.levels() == levels_at(start, course, last_stage(start))
 
   var steps = List<Step>()
-  for (place, work) in route(flight.chambers.size, direction) {
-    invariant flight.levels() == levels_at(start, direction, max(0, steps.size - 1))
-    invariant every at, step in steps { step.is_real(start, direction, at) }
+  for stage, (place, work) in route(direction, top_ups) {
+    invariant flight.levels() == levels_at(start, course, max(0, stage - 1))
+    invariant every step in steps { step.is_real(start, course) }
 
-    var flow: Flow? = none
-    if work is some((lock, paddles)) { flow = flight.draw_paddles(edit paper, lock, paddles) }
-    steps.push(Step { place, flow, chambers: flight.chambers, basins: flight.basins })
+    var flow: Flow? = none, top_up: TopUp? = none
+    match work {
+      :skip => continue
+      :sail => {}
+      :paddles(lock, paddles) => flow = flight.draw_paddles(edit paper, lock, paddles)
+      :top_up(pound) => {
+        amount = top_ups[pound] else panic("a boat is only held for a top-up")
+        flight.top_up(edit paper, pound, amount)
+        top_up = TopUp { pound, amount }
+      }
+    }
+
+    steps.push(Step {
+      stage,
+      place,
+      flow,
+      top_up,
+      chambers: flight.chambers,
+      basins: flight.basins,
+    })
   }
 
   steps
 }
 
-// Where the boat is at each step, and which lock's paddles are drawn while it's there, if any.
-fn route(lock_count: Size, direction: Direction) -> List<(Place, (Size, Paddles)?)> {
-  require lock_count > 0
-  claim result.size == 4 * lock_count + 1
-  claim every at, stop in result {
-    stop.0 == place_at(lock_count, direction, at) and match stop.1 {
-      some((lock, paddles)) => at % 2 == 1
-        and lock == lock_at(lock_count, direction, at)
-        and paddles == paddles_at(direction, at)
-      none => at % 2 == 0
-    }
+// Where the boat is at each stage, and what's done while it's there.
+fn route(direction: Direction, top_ups: [Figure?]) -> List<(Place, Work)> {
+  proved require top_ups.size < most_locks
+  proved require every top_up in top_ups {
+    if top_up is some(amount) { amount.value > 0 }
   }
 
-  var stops: List<(Place, (Size, Paddles)?)> = [
-    (if direction == :down { :summit } else { :river }, none),
-  ]
+  claim result.size == 6 * (top_ups.size + 1) + 1
+  claim every stage, stop in result {
+    stop.0 == place_at(top_ups.size + 1, direction, stage)
+      and stop.1 == work_at(top_ups.size + 1, course_of(direction, top_ups), stage)
+  }
+
+  lock_count = top_ups.size + 1
+  var stops: List<(Place, Work)> = [(if direction == :down { :summit } else { :river }, :sail)]
   for count in 0..lock_count {
     lock: Size = if direction == :down { count } else { lock_count - 1 - count }
     above: Place = if lock == 0 { :summit } else { :pound(lock - 1) }
@@ -213,10 +287,18 @@ fn route(lock_count: Size, direction: Direction) -> List<(Place, (Size, Paddles)
       :up => (below, above, Paddles.empty, Paddles.fill)
     }
 
-    stops.push((from, (lock, setting)))
-    stops.push((:lock(lock), none))
-    stops.push((:lock(lock), (lock, working)))
-    stops.push((to, none))
+    var filling_ahead = Work.skip, topping_up = Work.skip
+    if to is :pound(pound) and top_ups[pound] is not none {
+      if direction == :down { filling_ahead = :paddles(lock + 1, :fill) }
+      topping_up = :top_up(pound)
+    }
+
+    stops.push((from, :paddles(lock, setting)))
+    stops.push((:lock(lock), :sail))
+    stops.push((:lock(lock), :paddles(lock, working)))
+    stops.push((:lock(lock), filling_ahead))
+    stops.push((:lock(lock), topping_up))
+    stops.push((to, :sail))
   }
 
   stops

@@ -1,11 +1,16 @@
 import ./fixtures { small_flight }
 
 // Takes boats through the small flight in turn, and returns the last one's passage.
-fn last_of(directions: [Direction], centimeters: Int) -> Passage {
+fn last_of(directions: [Direction], centimeters: Int, upper_top_up: Int? = none) -> Passage {
   var paper = Sheet()
   var flight = Water.at_dawn(edit paper, small_flight)
   needs = paper.height("Needs", :given(centimeters))
-  passages = directions.map(direction => Passage(edit paper, edit flight, direction, needs))
+  top_ups: List<Figure?> = [
+    upper_top_up.map(liters => paper.volume("Top-up", :given(liters))),
+    none,
+  ]
+  passages =
+    directions.map(direction => Passage(edit paper, edit flight, direction, needs, top_ups))
   passages[passages.size - 1]
 }
 
@@ -53,4 +58,38 @@ test "the first grounding is in the first shallow pound that the boat comes to" 
   (direction, pound) = each((Direction.down, Size(0)), (Direction.up, Size(1)))
   passage = last_of([direction], 126)
   expect passage.first_grounding().map(at => passage.steps[at].place) == :pound(pound)
+}
+
+// Where the boat is, the liters that move, and Upper's depth.
+fn story(steps: [Step]) -> List<(Place, Int?, Int)> {
+  steps.map(
+    step => (
+      step.place,
+      step.flow?.amount.value else step.top_up?.amount.value,
+      step.basins[0].depth.value,
+    )
+  )
+}
+
+test "a boat going up rises in the lock below, and waits there for its top-up" {
+  passage = last_of([:up], 140, upper_top_up: 200_000)
+  expect story(passage.steps[6..10]) == [
+    (:lock(1), none, 140),
+    (:lock(1), 200_000, 100),
+    (:lock(1), 200_000, 140),
+    (:pound(0), none, 140),
+  ]
+  expect depths(passage) == [140, 125] and shortfalls(passage) == [none, 15]
+}
+
+test "a boat going down waits while the lock below is filled, and then finds it full" {
+  passage = last_of([:down], 140, upper_top_up: 150_000)
+  expect story(passage.steps[3..8]) == [
+    (:lock(0), 100_000, 150),
+    (:lock(0), 200_000, 110),
+    (:lock(0), 150_000, 140),
+    (:pound(0), none, 140),
+    (:pound(0), 0, 140),
+  ]
+  expect depths(passage) == [140, 125] and shortfalls(passage) == [none, 15]
 }

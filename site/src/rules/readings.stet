@@ -13,7 +13,7 @@ spec fn facts(turn: Turn, pound: Size) -> (Int, Int, Int?) {
 
   trip = turn.passage
   (
-    least_depth(trip.start(), trip.direction, pound),
+    least_depth(trip.start(), trip.course(), pound),
     trip.finish().depth(pound),
     turn.run_to(pound)?.value,
   )
