@@ -9,35 +9,55 @@ const sailing_time = 800ms
 const paddle_time = 1600ms
 const reading_time = 500ms
 
-var chosen: Int? = none
+// A top-up adds steps to a passage, but a boat's place in the order and the stage that it has
+// reached mean the same in either morning.
+data Point { turn: Size, stage: Size }
+Point is Ordered
+
+var chosen: Point? = none
 pub var is_playing = false
 
 // The picture that's being left behind, and how far it has been left, from 0 to 1.
 var leaving: Scene? = none
 var progress = 0.0
 
-// Every passage has the same number of steps, and a moment counts them from dawn.
-live steps_each = desk.shown.turns.first()?.passage.steps.size else 1
-pub live last_moment = max(0, desk.shown.turns.size * @steps_each - 1)
+// A moment counts the steps from dawn.
+live points = points_of(desk.shown)
+pub live last_moment = max(0, @points.size - 1)
 
 // Until the keeper chooses a moment, the picture is of the first thing that would go wrong.
-pub live moment = @chosen else first_grounding(desk.reckoning.now.unaided)
-pub live turn_index = @moment / @steps_each
+live point = @chosen else first_grounding(desk.reckoning.now.unaided)
+pub live moment = @points.find_last_where(passed => passed <= @point) else 0
+pub live turn_index = @point.turn
 pub live turn = desk.shown.turns.get(@turn_index)
-pub live step = @turn?.passage.steps.get(@moment % @steps_each) else at_dawn(desk.shown)
-pub live came_from = @turn?.passage.steps.get(@moment % @steps_each - 1)?.place
+live step_index = @moment - setting_off(@turn_index)
+pub live step = @turn?.passage.steps.get(@step_index) else at_dawn(desk.shown)
+pub live came_from = @turn?.passage.steps.get(@step_index - 1)?.place
 
 pub live shape = Profile(desk.planned.flight)
 pub live settled = Scene(@shape, @step, @turn?.boat)
 pub live picture = @leaving?.toward(@settled, @progress) else @settled
 
-fn first_grounding(reckoned: Morning) -> Int {
+fn points_of(reckoned: Morning) -> List<Point> {
+  var found = List<Point>()
   for at, each_turn in reckoned.turns {
-    trip = each_turn.passage
-    if trip.first_grounding() is some(when) { return at * trip.steps.size + when }
+    found.append(each_turn.passage.steps.map(taken => Point { turn: at, stage: taken.stage }))
   }
 
-  0
+  found
+}
+
+// The moment at which a boat sets off.
+fn setting_off(at: Int) -> Int { @points.count(passed => passed.turn < at) }
+
+fn first_grounding(reckoned: Morning) -> Point {
+  for at, each_turn in reckoned.turns {
+    trip = each_turn.passage
+    when = trip.first_grounding() else continue
+    return Point { turn: at, stage: trip.steps[when].stage }
+  }
+
+  Point { turn: 0, stage: 0 }
 }
 
 fn at_dawn(reckoned: Morning) -> Step {
@@ -47,7 +67,7 @@ fn at_dawn(reckoned: Morning) -> Step {
 
 // Shows a boat where it grounds, or else as it sets off.
 pub fn show_turn(at: Int) {
-  seek(at * @steps_each + (desk.shown.turns[at].passage.first_grounding() else 0))
+  seek(setting_off(at) + (desk.shown.turns[at].passage.first_grounding() else 0))
 }
 
 pub fn pause() { @is_playing = false }
@@ -59,9 +79,9 @@ pub fn seek(wanted: Int) {
 
 fn move_to(next: Int) {
   // After any longer jump, a glide would take the boat through shut gates.
-  is_adjacent = (next - @moment).abs() == 1 and next / @steps_each == @turn_index
+  is_adjacent = (next - @moment).abs() == 1 and @points[next].turn == @turn_index
   before = copy @picture
-  @chosen = next
+  @chosen = @points[next]
   @leaving = none
   if is_adjacent { glide_from(before) }
 }
@@ -88,7 +108,7 @@ pub action glide_from(before: Scene) {
 // The first play starts with the boat that's on show, and one at the end starts over.
 pub fn play_or_pause() {
   @is_playing = not @is_playing
-  if @chosen is none { move_to(@turn_index * @steps_each) }
+  if @chosen is none { move_to(setting_off(@turn_index)) }
   if @is_playing and @moment == @last_moment { move_to(0) }
 }
 
