@@ -80,7 +80,7 @@ pub fn verdict_sentences(planned: Plan, unaided: PlainMorning, aided: PlainMorni
 
   lost_causes = aided.turns.filter_map(turn => {
     bests = try listed(planned, turn, pound => "{meters(try pound.best)} m in")
-    "{trip(planned, turn)} will ground even so. It needs {meters(turn.needs)} m, and starting brim full leaves only {bests}."
+    "{trip(planned, turn)} will ground even so. It needs {meters(turn.needs)} m, and even brim full there’s only {bests}."
   })
 
   groundings + runs + lost_causes

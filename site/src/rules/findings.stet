@@ -33,7 +33,7 @@ pub fn groundings(reckoned: Morning) -> List<Case> { cases(reckoned, :grounding)
 // The water that's run down before each boat.
 pub fn runs(reckoned: Morning) -> List<Case> { cases(reckoned, :run) }
 
-// The best depth that a pound could give, wherever that still isn't enough.
+// A pound's depth at its weir, wherever that isn't enough.
 pub fn lost_causes(reckoned: Morning) -> List<Case> { cases(reckoned, :lost_cause) }
 
 fn find(turn: Turn, pound: Size, topic: Topic) -> Figure? {

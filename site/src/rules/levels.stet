@@ -51,6 +51,13 @@ pub spec fn Levels.depth(self, pound: Int) -> Int {
   @pounds[pound].held / @areas[pound]
 }
 
+// The most depth that a pound can have.
+pub spec fn Levels.weir_depth(self, pound: Int) -> Int {
+  require 0 <= pound < @pounds.size
+
+  @pounds[pound].most / @areas[pound]
+}
+
 // The two are levels of the same flight.
 pub spec fn Levels.is_built_like(self, other: Levels) -> Bool {
   @areas == other.areas
@@ -137,7 +144,7 @@ pub spec fn Levels.topped_up(self, pound: Int, liters: Int) -> Levels {
   }
 }
 
-// This is the most that running water down could do.
+// This is the most that running water down beforehand could do.
 pub spec fn Levels.brim_full(self) -> Levels {
   Levels { ..self, pounds: @pounds.map(pound => Tank { held: pound.most, most: pound.most }) }
 }

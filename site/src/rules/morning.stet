@@ -5,7 +5,7 @@ import ./course { least_depth }
 import ./levels { Levels, dawn_levels }
 import ./passage { Passage }
 import ./plan { Plan }
-import ./remedy { Remedy, were_followed }
+import ./remedy { Remedy, top_ups_in, were_followed }
 import ./sheet { Figure, Sheet, total }
 import ./vessels { Basin }
 import ./water { Water }
@@ -32,8 +32,8 @@ proof fn stays_on(turn: Turn, earlier: Sheet, later: Sheet) {
   claim turn.is_on(later)
 }
 
-// The boat finds these levels, is given just the water that's advised, and then sets off. Its
-// account runs from the water that it found to the water that it left.
+// The boat finds these levels, and is given just the water that's advised, before it sets off and
+// on its way. Its account runs from the water that it found to the water that it left.
 pub spec fn Turn.follows_from(self, found: Levels, feed: Feed) -> Bool {
   opaque
 
@@ -41,10 +41,12 @@ pub spec fn Turn.follows_from(self, found: Levels, feed: Feed) -> Bool {
   @passage.direction == @boat.direction
     and @remedies.size == (if feed == :aided { ready.pounds.size } else { 0 })
     and were_followed(@remedies, found, ready)
+    and @passage.top_ups == top_ups_in(@remedies, ready.pounds.size)
     and (every pound, cure in @remedies {
       cure.is_right(ready, @passage.course(), pound, @passage.needs.value)
     })
-    and @account.run_in.value == @remedies.sum(cure => cure.liters())
+    and @account.run_in.value
+      == @remedies.sum(cure => cure.liters()) + @passage.course().top_ups.sum()
     and @account.opening.value == found.liters()
     and @account.closing.value == @passage.finish().liters()
 }
@@ -56,9 +58,7 @@ spec fn Turn.is_as_advised(self) -> Bool {
     is_hopeless = @remedies.get(pound) is some(:hopeless(_))
     (sounding.short_by is not none) == is_hopeless
       and (@best_in(pound) is not none) == is_hopeless
-      and if @best_in(pound) is some(best) {
-        best.value == least_depth(@passage.start().brim_full(), @passage.course(), pound)
-      }
+      and if @best_in(pound) is some(best) { best.value == @passage.start().weir_depth(pound) }
   }
 }
 
@@ -207,8 +207,8 @@ fn take_turn(
     :aided => remedy.prepare(edit paper, edit flight, boat.direction, needs)
   }
 
-  trip =
-    Passage(edit paper, edit flight, boat.direction, needs, List.filled(flight.basins.size, none))
+  top_ups = top_ups_in(remedies, flight.basins.size)
+  trip = Passage(edit paper, edit flight, boat.direction, needs, top_ups)
   Turn {
     boat,
     remedies,
@@ -253,7 +253,14 @@ pub fn Turn.run_to(self, pound: Size) -> Figure? {
   if @remedies.get(pound) is some(:run(amount)) { amount } else { none }
 }
 
-// The best depth that a pound could give this boat, if that still isn't enough.
+// The water that a pound was topped up with while this boat waited.
+pub fn Turn.top_up_in(self, pound: Size) -> Figure? {
+  claim (result?.value else 0) == (@passage.course().top_ups.get(pound) else 0)
+
+  try @passage.top_ups.get(pound)
+}
+
+// A pound's depth at its weir, if that isn't enough for this boat.
 pub fn Turn.best_in(self, pound: Size) -> Figure? {
   if @remedies.get(pound) is some(:hopeless(best)) { best } else { none }
 }

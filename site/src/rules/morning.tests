@@ -1,6 +1,7 @@
+import ./boats { Draft }
 import ./fixtures { lock, likely_plan, wild_plan, small_plan, upper }
 import ./flight { Flight, Pound }
-import ./plain { Model, PlainMorning, numbers_of }
+import ./plain { Given, Model, PlainMorning, numbers_of }
 
 fn reckon(planned: Plan, feed: Feed) -> Morning {
   var paper = Sheet()
@@ -10,6 +11,12 @@ fn reckon(planned: Plan, feed: Feed) -> Morning {
 fn runs(turn: Turn) -> List<Int> {
   turn.remedies.map(cure => if cure is :run(amount) { amount.value } else { 0 })
 }
+
+fn top_ups(turn: Turn) -> List<Int> {
+  turn.remedies.map(cure => if cure is :top_up(amount) { amount.value } else { 0 })
+}
+
+fn given_to(turn: Turn) -> Given { Given { runs: runs(turn), top_ups: top_ups(turn) } }
 
 test "the account of two boats going up" {
   closed = reckon(small_plan([(:up, 0.6), (:up, 0.6)]), :unaided).account
@@ -28,12 +35,34 @@ test "water is run down for just the boat and the pound that need it" {
   expect aided.boats_aground() == 0
 }
 
-test "a boat is hopeless only if a brim-full pound wouldn't float it" {
-  expect reckon(small_plan([(:up, 1.0)]), :aided).turns.map(runs) == [[50_000, 0]]
+test "a pound is topped up only if starting brim full wouldn't float the boat" {
+  (draft, run, top_up) = each((Draft(1.0), 50_000, 0), (Draft(1.01), 0, 55_000))
+  aided = reckon(small_plan([(:up, draft)]), :aided)
+  expect aided.turns.map(given_to) == [Given { runs: [run, 0], top_ups: [top_up, 0] }]
+  expect aided.boats_aground() == 0 and aided.account.run_in.value == run + top_up
+}
 
-  aided = reckon(small_plan([(:up, 1.01)]), :aided)
-  expect aided.turns[0].remedies[0] is :hopeless(best) and best.value == 110
-  expect aided.boats_aground() == 1 and aided.account.run_in.value == 0
+test "a boat is hopeless only in a pound that's too shallow at its weir, which gets no water" {
+  expect reckon(small_plan([(:up, 1.2)]), :aided).turns.map(top_ups) == [[150_000, 50_000]]
+
+  aided = reckon(small_plan([(:up, 1.21)]), :aided)
+  expect aided.turns[0].remedies[1] is :hopeless(best) and best.value == 130
+  expect aided.turns.map(given_to) == [Given { runs: [0, 0], top_ups: [155_000, 0] }]
+  expect aided.boats_aground() == 1 and aided.account.run_in.value == 155_000
+}
+
+test "a top-up that finishes filling a lock is counted on in the next pound" {
+  tiny = Pound { ..upper, length: 20, starts_below_weir: 1.0 }
+  measured = Flight {
+    locks: [lock("Top", 0.5), lock("Deep", 6.0), lock("Foot", 4.0)],
+    pounds: [tiny, tiny],
+  }
+
+  aided = reckon(Plan { ..small_plan([(:down, 0.4)]), flight: measured }, :aided)
+
+  // Deep drinks the first pound's 125 m³ and lacks 175, and then brings the second all of 300.
+  expect aided.turns.map(given_to) == [Given { runs: [0, 0], top_ups: [275_000, 0] }]
+  expect aided.boats_aground() == 0
 }
 
 test "water that keeps one pound from running dry is counted on in the next" {
@@ -59,7 +88,7 @@ test "every depth and total agrees with the plain model" (seed: u32, feed: Feed)
   reckoned = reckon(planned, feed)
   var model = Model(planned)
   for turn in reckoned.turns {
-    depths = model.pass(turn.boat, runs(turn))
+    depths = model.pass(turn.boat, given_to(turn))
     expect turn.passage.soundings.map(sounding => sounding.depth.value) == depths
   }
 
@@ -74,22 +103,41 @@ test "the water run down floats the boat, and a liter less wouldn't" (seed: u32)
   for turn in reckon(planned, :aided).turns {
     needs = (turn.boat.draft + planned.allowance).units
     for pound, cure in turn.remedies {
-      var amounts = runs(turn)
-      expect (model.would_have(turn.boat, amounts)[pound] < needs) == (cure is :hopeless(_))
+      given = given_to(turn)
+      weir = planned.flight.pounds[pound].weir_height.units
+      expect (model.would_have(turn.boat, given)[pound] < needs) == (cure is :hopeless(_))
       match cure {
         :not_needed => {}
-        :run(_) => {
-          amounts[pound] -= 1
-          expect model.would_have(turn.boat, amounts)[pound] < needs
+        :run(amount) =>
+          expect model.would_have(turn.boat, given.with_run(pound, amount.value - 1))[pound] < needs
+        :top_up(amount) => {
+          less = given.with_top_up(pound, amount.value - 1)
+          expect model.would_have(turn.boat, less)[pound] < needs
+
+          room = model.brim(pound) - model.reaches[pound + 1]
+          instead = given.with_top_up(pound, 0).with_run(pound, room)
+          expect model.would_have(turn.boat, instead)[pound] < needs
         }
-        :hopeless(best) => {
-          amounts[pound] = model.brim(pound) - model.reaches[pound + 1]
-          expect model.would_have(turn.boat, amounts)[pound] == best.value and best.value < needs
-        }
+        :hopeless(best) => expect best.value == weir and weir < needs
       }
     }
 
-    _ = model.pass(turn.boat, runs(turn))
+    _ = model.pass(turn.boat, given_to(turn))
+  }
+}
+
+test "all of a top-up stays in its pound and the lock below, while the boat waits" (seed: u32) {
+  for turn in reckon(each(likely_plan(seed), wild_plan(seed)), :aided).turns {
+    steps = turn.passage.steps
+    for at, step in steps {
+      given = step.top_up else continue
+      (pound, before) = (given.pound, steps[at - 1])
+      in_pound = step.basins[pound].held.value - before.basins[pound].held.value
+      in_lock = step.chambers[pound + 1].held.value - before.chambers[pound + 1].held.value
+      expect in_pound + in_lock == given.amount.value
+      expect step.place == :lock(if turn.boat.direction == :down { pound } else { pound + 1 })
+      expect before.place == step.place and steps[at + 1].place == :pound(pound)
+    }
   }
 }
 

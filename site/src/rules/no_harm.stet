@@ -10,11 +10,14 @@ pub spec fn brings_no_trouble(aided: Morning, unaided: Morning) -> Bool {
     and every at, turn in aided.turns { is_no_worse(turn, unaided.turns[at]) }
 }
 
-// Where a boat would have floated unaided, it needs no water, and doesn't ground.
+// Where a boat would have floated unaided, it needs no water or top-up, and doesn't ground.
 spec fn is_no_worse(aided: Turn, unaided: Turn) -> Bool {
   every pound: Size {
     if unaided.short_in(pound) is none {
-      aided.short_in(pound) is none and aided.run_to(pound) is none and aided.best_in(pound) is none
+      aided.short_in(pound) is none
+        and aided.run_to(pound) is none
+        and aided.top_up_in(pound) is none
+        and aided.best_in(pound) is none
     }
   }
 }
@@ -69,5 +72,12 @@ proof fn fares_no_worse(aided: Turn, unaided: Turn, more: Levels, less: Levels) 
     if cure is :run(_) { unaided.short_in(pound) is not none }
   } by {
     more_never_hurts(ready.fed(pound, -1), course, less, plain)
+  }
+
+  // The same goes for a liter less than a top-up.
+  prove every pound, cure in aided.remedies {
+    if cure is :top_up(_) { unaided.short_in(pound) is not none }
+  } by {
+    more_never_hurts(ready, course.with_top_up(pound, cure.top_up_liters() - 1), less, plain)
   }
 }

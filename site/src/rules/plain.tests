@@ -42,6 +42,10 @@ fn Model.fill(edit self, lock: Int) {
 
 fn Model.empty(edit self, lock: Int) {
   @reaches[lock + 1] += replace(edit @chambers[lock], 0)
+  @spill()
+}
+
+fn Model.spill(edit self) {
   for pound in 0..@over_weirs.size {
     excess = max(0, @reaches[pound + 1] - @brim(pound))
     @reaches[pound + 1] -= excess
@@ -50,9 +54,20 @@ fn Model.empty(edit self, lock: Int) {
   }
 }
 
-// Runs water down and takes the boat through. Returns the depth that it had in each pound.
-pub fn Model.pass(edit self, boat: Boat, amounts: [Int]) -> List<Int> {
-  for pound, amount in amounts {
+// The paddles of the lock below are still up, so it goes on drinking until it's full.
+fn Model.top_up(edit self, pound: Int, amount: Int) {
+  @reaches[0] -= amount
+  @reaches[pound + 1] += amount
+  @fill(pound + 1)
+  @spill()
+}
+
+// The liters for each pound, before a boat sets off and while it waits.
+pub data Given { runs: List<Int>, top_ups: List<Int> }
+
+// Gives that water and takes the boat through. Returns the depth that it had in each pound.
+pub fn Model.pass(edit self, boat: Boat, given: Given) -> List<Int> {
+  for pound, amount in given.runs {
     @reaches[0] -= amount
     @reaches[pound + 1] += amount
   }
@@ -62,16 +77,26 @@ pub fn Model.pass(edit self, boat: Boat, amounts: [Int]) -> List<Int> {
     lock = if boat.direction == :down { count } else { @chambers.size - 1 - count }
     if boat.direction == :up { @empty(lock) }
     @fill(lock)
+    if boat.direction == :up and given.top_ups.get(lock - 1) is some(amount) {
+      @top_up(lock - 1, amount)
+    }
+
     if lock > 0 { depths[lock - 1] = @reaches[lock] / @area(lock - 1) }
-    if boat.direction == :down { @empty(lock) }
+    if boat.direction == :down {
+      @empty(lock)
+      if given.top_ups.get(lock) is some(amount) and amount > 0 {
+        @fill(lock + 1)
+        @top_up(lock, amount)
+      }
+    }
   }
 
   depths
 }
 
-pub fn Model.would_have(self, boat: Boat, amounts: [Int]) -> List<Int> {
+pub fn Model.would_have(self, boat: Boat, given: Given) -> List<Int> {
   var scratch = copy self
-  scratch.pass(boat, amounts)
+  scratch.pass(boat, given)
 }
 
 fn Model.depths(self) -> List<Int> {
@@ -80,8 +105,8 @@ fn Model.depths(self) -> List<Int> {
 
 fn Model.river(self) -> Int { @reaches[@reaches.size - 1] }
 
-// `best` is the depth that a brim-full start would give, if that still isn't enough.
-pub data PlainPound { depth: Int, leaves: Int, short_by: Int?, run: Int?, best: Int? }
+// `best` is the depth at the weir, if that isn't enough.
+pub data PlainPound { depth: Int, leaves: Int, short_by: Int?, run: Int?, top_up: Int?, best: Int? }
 
 pub data PlainTurn { boat: Boat, needs: Int, pounds: List<PlainPound>, entered: Int, left: Int }
 
@@ -104,7 +129,7 @@ pub fn PlainMorning.new(planned: Plan, feed: Feed) -> PlainMorning {
     turns,
     noon: model.depths(),
     entered: -model.reaches[0],
-    run_in: turns.sum(turn => turn.pounds.sum(pound => pound.run else 0)),
+    run_in: turns.sum(turn => turn.pounds.sum(pound => (pound.run else 0) + (pound.top_up else 0))),
     left: model.river(),
     spilled_out: model.over_weirs[dawn.size - 1],
   }
@@ -114,35 +139,57 @@ pub fn PlainMorning.boats_aground(self) -> Int {
   @turns.count(turn => turn.pounds.any(pound => pound.depth < turn.needs))
 }
 
+// The least amount that will do, of those up to `enough`.
+fn least(take enough: Int, will_do: fn(Int) -> Bool) -> Int {
+  var too_little = -1
+  while enough - too_little > 1 {
+    tried = (too_little + enough) / 2
+    if will_do(tried) { enough = tried } else { too_little = tried }
+  }
+
+  enough
+}
+
+pub fn Given.with_run(take self, pound: Int, amount: Int) -> Given {
+  @runs[pound] = amount
+  self
+}
+
+pub fn Given.with_top_up(take self, pound: Int, amount: Int) -> Given {
+  @top_ups[pound] = amount
+  self
+}
+
 // It has no formula for the advice, and finds it by trying amounts.
 fn Model.take_turn(edit self, boat: Boat, feed: Feed) -> PlainTurn {
   needs = (boat.draft + @planned.allowance).units
-  var amounts = List.filled(@over_weirs.size, 0)
-  var bests: List<Int?> = List.filled(amounts.size, none)
-  for pound in 0..if feed == :aided { amounts.size } else { 0 } {
-    var too_little = -1, enough = @brim(pound) - @reaches[pound + 1]
-    amounts[pound] = enough
-    best = @would_have(boat, amounts)[pound]
-    if best < needs { (bests[pound], enough) = (best, 0) }
-    while enough - too_little > 1 {
-      amounts[pound] = (too_little + enough) / 2
-      if @would_have(boat, amounts)[pound] < needs {
-        too_little = amounts[pound]
-      } else {
-        enough = amounts[pound]
-      }
+  nothing = List.filled(@over_weirs.size, 0)
+  var given = Given { runs: nothing, top_ups: nothing }
+  var bests: List<Int?> = List.filled(nothing.size, none)
+  for pound in 0..if feed == :aided { nothing.size } else { 0 } {
+    room = @brim(pound) - @reaches[pound + 1]
+    weir = @planned.flight.pounds[pound].weir_height.units
+    if @would_have(boat, given.with_run(pound, room))[pound] >= needs {
+      given.runs[pound] =
+        least(room, amount => @would_have(boat, given.with_run(pound, amount))[pound] >= needs)
+    } else if weir >= needs {
+      given.top_ups[pound] = least(
+        @brim(pound) + @lockful(pound + 1),
+        amount => @would_have(boat, given.with_top_up(pound, amount))[pound] >= needs,
+      )
+    } else {
+      bests[pound] = weir
     }
-
-    amounts[pound] = enough
   }
 
   (summit, river) = (@reaches[0], @river())
-  depths = @pass(boat, amounts)
+  depths = @pass(boat, given)
   pounds = List.filled_by(depths.size, at => PlainPound {
     depth: depths[at],
     leaves: @depths()[at],
     short_by: if depths[at] < needs { needs - depths[at] } else { none },
-    run: if amounts[at] > 0 { amounts[at] } else { none },
+    run: if given.runs[at] > 0 { given.runs[at] } else { none },
+    top_up: if given.top_ups[at] > 0 { given.top_ups[at] } else { none },
     best: bests[at],
   })
 
@@ -159,6 +206,7 @@ pub fn numbers_of(reckoned: Morning) -> PlainMorning {
       leaves: turn.passage.steps[turn.passage.steps.size - 1].basins[at].depth.value,
       short_by: turn.short_in(at)?.value,
       run: turn.run_to(at)?.value,
+      top_up: turn.top_up_in(at)?.value,
       best: turn.best_in(at)?.value,
     }),
     entered: turn.account.entered.value,

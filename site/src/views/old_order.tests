@@ -75,13 +75,13 @@ test "moving a boat by its handle is compared too" {
   expect cell(tab, 2, 0) == "C was no. 3"
 }
 
-test "a swap that saves water by leaving a boat beyond help says so" {
-  tab = open_with(small_plan([(:down, 0.6), (:up, 0.6), (:down, 1.2)]))
+test "a boat that's beyond help is counted in either order" {
+  tab = open_with(small_plan([(:down, 0.6), (:up, 0.6), (:down, 1.3)]))
   tab.click("Swap A")
   tab.click("Swap C")
   expect tab.texts(css(".old-order p")) == [
-    "The old order grounds 1 boat. With 200.00 m³ run down, it draws 400.00 m³ from the summit.",
-    "This order grounds 1 boat. With 0.00 m³ run down, it still grounds 1 boat, and draws 200.00 m³ from the summit, which is 200.00 m³ less.",
+    "The old order grounds 1 boat. With 250.00 m³ run down, it still grounds 1 boat, and draws 450.00 m³ from the summit.",
+    "This order grounds 1 boat. With 150.00 m³ run down, it still grounds 1 boat, and draws 350.00 m³ from the summit, which is 100.00 m³ less.",
   ]
 }
 

@@ -85,7 +85,7 @@ view Advice(hidden: [Boat]) {
     for case in without(lost_causes(aided), hidden) key case.boat.id {
       <p class="danger">
         <b>{case.label}</b> " will ground even so. It needs " <Amount figure={case.needs}/>
-        ", and starting brim full leaves only "
+        ", and even brim full there’s only "
         for at, finding in case.findings key at {
           {joiner(at, case)} <Amount figure={finding.figure}/> " in {finding.pound_label}"
         }

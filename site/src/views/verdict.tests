@@ -1,6 +1,8 @@
 import test_tabs { BrowserTab, css, open_tab }
 import ../reading { boat_names, open_with, sums }
-import ../rules/fixtures { largest_plan, small_plan }
+import ../rules/fixtures { lower, small_flight, small_plan, upper }
+import ../rules/flight { Flight, Pound }
+import ../rules/plan { Plan }
 
 with test_tabs
 
@@ -25,14 +27,14 @@ test "the water to run down unfolds too" {
 }
 
 test "a boat that no water can help is told apart from one that it can" {
-  tab = open_with(small_plan([(:up, 1.05), (:up, 0.8), (:down, 0.5)]))
+  tab = open_with(small_plan([(:up, 1.45), (:up, 0.8), (:down, 0.5)]))
   expect sentences(tab) == [
     "2 boats will ground",
-    "A is 0.15 m short in Upper.",
+    "A is 0.55 m short in Upper and 0.30 m short in Lower.",
     "B is 0.30 m short in Upper.",
     "Run down 150.00 m³",
     "Just before B: 150.00 m³ to Upper.",
-    "A will ground even so. It needs 1.15 m, and starting brim full leaves only 1.10 m in Upper.",
+    "A will ground even so. It needs 1.55 m, and even brim full there’s only 1.50 m in Upper and 1.30 m in Lower.",
   ]
 
   tab.click("Remove B")
@@ -52,12 +54,11 @@ test "a long list of groundings is cut short until it's asked for" {
 }
 
 test "the short verdict doesn't give a boat's water and hide that it grounds even so" {
-  set_time_limit(120s)
-
-  // Every boat is beyond help in the first pound, and B, C and D need water in others.
-  tab = open_with(largest_plan())
+  // Every boat is beyond help in Lower, and needs water in Upper.
+  measured = Flight { ..small_flight, pounds: [upper, Pound { ..lower, weir_height: 1.0 }] }
+  tab = open_with(Plan { ..small_plan(List.filled(4, (:up, 0.95))), flight: measured })
   expect tab.texts(css(".advice .danger b")) == ["A", "B", "C"]
-  expect tab.texts(css(".advice p:not(.danger) b")) == ["B", "C"]
+  expect tab.texts(css(".advice p:not(.danger) b")) == ["A", "B", "C"]
 }
 
 fn with_names(third: Str, sixth: Str) -> BrowserTab {
@@ -95,11 +96,11 @@ test "boats that share a name are given their places in the present order" {
 
 test "names that differ only in their capitals are shared" {
   tab = with_names("Heron", "HERON")
-  tab.type("Draft of HERON", "1.20")
+  tab.type("Draft of HERON", "1.30")
   expect tab.texts(css(".trouble p, .advice .danger")) == [
     "Heron (no. 3) is 0.37 m short in Smithy Pound and 0.42 m short in Kiln Pound.",
-    "HERON (no. 6) is 0.12 m short in Smithy Pound and 0.07 m short in Kiln Pound.",
-    "HERON (no. 6) will ground even so. It needs 1.30 m, and starting brim full leaves only 1.27 m in Smithy Pound and 1.23 m in Kiln Pound.",
+    "HERON (no. 6) is 0.07 m short in Orchard Pound, 0.22 m short in Smithy Pound, 0.08 m short in Long Pound and 0.17 m short in Kiln Pound.",
+    "HERON (no. 6) will ground even so. It needs 1.40 m, and even brim full there’s only 1.35 m in Long Pound.",
   ]
 }
 

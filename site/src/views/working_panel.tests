@@ -124,12 +124,12 @@ fn expect_working(tab: BrowserTab, position: Int, figure: Str) {
 test "every figure on the page unfolds into a sum that gives it, and so does each of its terms" {
   set_time_limit(120s)
 
-  // In either order, C is beyond help and A needs water.
-  tab = open_with(small_plan([(:up, 0.95), (:down, 0.6), (:up, 1.05)]))
+  // In either order, C is beyond help in one pound and topped up in the other, and A needs water.
+  tab = open_with(small_plan([(:up, 0.95), (:down, 0.6), (:up, 1.25)]))
   tab.click("Swap A")
   tab.click("Swap C")
-  tab.click(each("As it stands", "With water run down"))
   tab.type("Moment of the morning", "20")
+  tab.click(each("As it stands", "With water run down"))
 
   figures = figures_in(
     tab,
