@@ -10,6 +10,14 @@ pub fn open_with(planned: Plan) -> BrowserTab {
   tab
 }
 
+// The sample with one boat's draft changed, showing the morning with water run down.
+pub fn with_draft(boat: Str, draft: Str) -> BrowserTab {
+  tab = open_tab("/")
+  tab.type("Draft of {boat}", draft)
+  tab.click("With water run down")
+  tab
+}
+
 pub fn boat_names(tab: BrowserTab) -> List<Text> { tab.texts(css(".levels .passage")) }
 
 // One row of the table of levels. Row 0 is dawn, so row 1 is the first boat.

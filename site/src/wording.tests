@@ -73,17 +73,35 @@ pub fn verdict_sentences(planned: Plan, unaided: PlainMorning, aided: PlainMorni
     "{subject} {try listed(planned, turn, pound => "{meters(try pound.short_by)} m short in")}."
   })
 
-  runs = aided.turns.filter_map(turn => {
-    amounts = try listed(planned, turn, pound => "{cubic(try pound.run)} m³ to")
-    "Just before {trip(planned, turn)}: {amounts}."
-  })
-
+  advice = aided.turns.flat_map(turn => advice_for(planned, turn))
   lost_causes = aided.turns.filter_map(turn => {
     bests = try listed(planned, turn, pound => "{meters(try pound.best)} m in")
     "{trip(planned, turn)} will ground even so. It needs {meters(turn.needs)} m, and even brim full there’s only {bests}."
   })
 
-  groundings + runs + lost_causes
+  groundings + advice + lost_causes
+}
+
+fn advice_for(planned: Plan, turn: PlainTurn) -> List<Text> {
+  var lines = List<Text>()
+  if listed(planned, turn, pound => "{cubic(try pound.run)} m³ to") is some(amounts) {
+    lines.push("Just before {trip(planned, turn)}: {amounts}.")
+  }
+
+  locks = planned.flight.locks.map(lock => lock.name)
+  for count in 0..turn.pounds.size {
+    at = if turn.boat.direction == :down { count } else { turn.pounds.size - 1 - count }
+    liters = turn.pounds[at].top_up else continue
+    waiting = match turn.boat.direction {
+      :down => "{called(locks, at)}: empty it, fill {called(locks, at + 1)}"
+      :up => "{called(locks, at + 1)}: fill it"
+    }
+
+    topping_up = "top up {pound_headings(planned)[at]} with {cubic(liters)} m³"
+    lines.push("Hold {trip(planned, turn)} in {waiting}, then {topping_up}.")
+  }
+
+  lines
 }
 
 // Until then, it has all that there is to say of the morning up to the fourth boat that grounds.

@@ -9,6 +9,12 @@ pub data Finding { pound_label: Text, figure: Figure }
 // A boat that has at least one finding.
 pub data Case { boat: Boat, label: Text, needs: Figure, findings: List<Finding> }
 
+// A boat waits in a lock while a pound is topped up. Going down, another lock is filled ahead of it.
+pub data Hold { lock_label: Text, ahead_label: Text?, pound_label: Text, amount: Figure }
+
+// The water to run before a boat sets off, and where to hold it on its way.
+pub data Instructions { boat: Boat, label: Text, runs: List<Finding>, holds: List<Hold> }
+
 type Topic = grounding | run | lost_cause
 
 // What each boat is called, in the morning's order.
@@ -27,11 +33,40 @@ pub fn pound_labels(reckoned: Morning) -> List<Text> {
   labels(reckoned.dawn.basins.map(basin => basin.name))
 }
 
+// What each lock is called, from the top.
+fn lock_labels(reckoned: Morning) -> List<Text> {
+  claim result.size == reckoned.dawn.chambers.size and are_distinct(result)
+  claim every at, chamber in reckoned.dawn.chambers { is_label_of(result[at], chamber.name, at) }
+
+  labels(reckoned.dawn.chambers.map(chamber => chamber.name))
+}
+
 // How far short of depth each boat is, wherever it grounds.
 pub fn groundings(reckoned: Morning) -> List<Case> { cases(reckoned, :grounding) }
 
-// The water that's run down before each boat.
-pub fn runs(reckoned: Morning) -> List<Case> { cases(reckoned, :run) }
+// What's to be done for each boat, in order, even if that's nothing.
+pub fn instructions(reckoned: Morning) -> List<Instructions> {
+  claim result.size == reckoned.turns.size
+  claim every at, turn in reckoned.turns {
+    result[at].boat == turn.boat
+      and result[at].label == boat_labels(reckoned)[at]
+      and are_all_of(result[at].runs, turn, pound_labels(reckoned), :run)
+      and are_holds_of(result[at].holds, turn, lock_labels(reckoned), pound_labels(reckoned))
+  }
+
+  (trips, locks, pounds) = (boat_labels(reckoned), lock_labels(reckoned), pound_labels(reckoned))
+  var found = List<Instructions>()
+  for at, turn in reckoned.turns {
+    found.push(Instructions {
+      boat: turn.boat,
+      label: trips[at],
+      runs: findings_of(turn, pounds, :run),
+      holds: holds_of(turn, locks, pounds),
+    })
+  }
+
+  found
+}
 
 // A pound's depth at its weir, wherever that isn't enough.
 pub fn lost_causes(reckoned: Morning) -> List<Case> { cases(reckoned, :lost_cause) }
@@ -103,4 +138,38 @@ fn findings_of(turn: Turn, pounds: [Text], topic: Topic) -> List<Finding> {
   }
 
   findings
+}
+
+// There's one for each top-up, in the order that the boat meets them.
+spec fn are_holds_of(holds: [Hold], turn: Turn, locks: [Text], pounds: [Text]) -> Bool {
+  topped_up = range_list(0, pounds.size).filter(pound => turn.top_up_in(pound) is not none)
+  locks.size == pounds.size + 1 and holds.size == topped_up.size and every at, pound in topped_up {
+    is_down = turn.boat.direction == :down
+    hold = holds[if is_down { at } else { holds.size - 1 - at }]
+    hold.pound_label == pounds[pound]
+      and hold.amount == turn.top_up_in(pound)
+      and if is_down {
+        hold.lock_label == locks[pound] and hold.ahead_label == locks[pound + 1]
+      } else {
+        hold.lock_label == locks[pound + 1] and hold.ahead_label is none
+      }
+  }
+}
+
+fn holds_of(turn: Turn, locks: [Text], pounds: [Text]) -> List<Hold> {
+  require locks.size == pounds.size + 1
+  claim are_holds_of(result, turn, locks, pounds)
+
+  var holds = List<Hold>()
+  for pound, pound_label in pounds {
+    amount = turn.top_up_in(pound) else continue
+    (above, below) = (locks[pound], locks[pound + 1])
+    holds.push(match turn.boat.direction {
+      :down => Hold { lock_label: above, ahead_label: below, pound_label, amount }
+      :up => Hold { lock_label: below, ahead_label: none, pound_label, amount }
+    })
+  }
+
+  if turn.boat.direction == :up { holds.reverse() }
+  holds
 }

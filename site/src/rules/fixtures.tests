@@ -125,7 +125,7 @@ pub fn shuffled(planned: Plan, seed: u32) -> Plan {
   Plan { ..planned, boats: order }
 }
 
-// Renames about half of the boats and pounds, from so few names that they often repeat.
+// Renames about half of the boats, pounds and locks, from so few names that they often repeat.
 pub fn with_namesakes(planned: Plan, seed: u32) -> Plan {
   names: List<Name> = ["Mill", "Mill", "MILL", " mill ", "Mill End", "Écluse", "écluse"]
   var dice = random.new(seed)
@@ -139,7 +139,26 @@ pub fn with_namesakes(planned: Plan, seed: u32) -> Plan {
     name: names.get(dice.below(2 * names.size)) else pound.name,
   })
 
-  Plan { ..planned, boats: traffic, flight: Flight { ..planned.flight, pounds } }
+  locks = planned.flight.locks.map(built => Lock {
+    ..built,
+    name: names.get(dice.below(2 * names.size)) else built.name,
+  })
+
+  Plan { ..planned, boats: traffic, flight: Flight { locks, pounds } }
+}
+
+// Lower Lock takes 600 m³, and Short Pound holds only 480.
+pub fn dry_pound_plan(direction: Direction) -> Plan {
+  locks: List<Lock> = [
+    Lock { name: "Upper Lock", length: 20, width: 2.0, fall: 1.0, starts_full: false },
+    Lock { name: "Lower Lock", length: 30, width: 5.0, fall: 4.0, starts_full: false },
+  ]
+  short = Pound { name: "Short Pound", length: 40, width: 10.0, weir_height: 1.2, starts_below_weir: 0.0 }
+  Plan {
+    flight: Flight { locks, pounds: [short] },
+    boats: [Boat { id: 0, name: "Ada", direction, draft: 0.9 }],
+    allowance: 0.1,
+  }
 }
 
 test "the wild plans reach every limit of what the page takes" {

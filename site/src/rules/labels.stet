@@ -1,4 +1,4 @@
-// What the verdict and the table call each boat and each pound, whose names may repeat.
+// What the verdict and the table call each boat, pound and lock, whose names may repeat.
 import unicode
 
 fn numbered(name: Str, at: Size) -> Text { "{name} (no. {at + 1})" }

@@ -2,7 +2,7 @@
 import icons { Icon }
 import ../desk
 import ../rules/boats { Boat }
-import ../rules/findings { Case, groundings, lost_causes, runs }
+import ../rules/findings { Case, Finding, Instructions, groundings, instructions, lost_causes }
 import ./amount { Amount }
 
 // Any more boats than this would push the picture off the screen.
@@ -53,7 +53,8 @@ view Trouble(aground: [Case], hidden: [Boat]) {
       <p>
         if aground.size == 1 { "It’s " } else { <b>{case.label}</b> " is " }
         for at, finding in case.findings key at {
-          {joiner(at, case)} <Amount figure={finding.figure}/> " short in {finding.pound_label}"
+          {joiner(at, case.findings)} <Amount figure={finding.figure}/>
+          " short in {finding.pound_label}"
         }
         "."
       </p>
@@ -73,21 +74,15 @@ view Advice(hidden: [Boat]) {
         "Run down " <Amount figure={aided.account.run_in}/>
       }
     </h2>
-    for case in without(runs(aided), hidden) key case.boat.id {
-      <p>
-        "Just before " <b>{case.label}</b> ": "
-        for at, finding in case.findings key at {
-          {joiner(at, case)} <Amount figure={finding.figure}/> " to {finding.pound_label}"
-        }
-        "."
-      </p>
+    for given in instructions(aided) key given.boat.id {
+      if not hidden.has(given.boat) { <ForOneBoat given={given}/> }
     }
     for case in without(lost_causes(aided), hidden) key case.boat.id {
       <p class="danger">
         <b>{case.label}</b> " will ground even so. It needs " <Amount figure={case.needs}/>
         ", and even brim full there’s only "
         for at, finding in case.findings key at {
-          {joiner(at, case)} <Amount figure={finding.figure}/> " in {finding.pound_label}"
+          {joiner(at, case.findings)} <Amount figure={finding.figure}/> " in {finding.pound_label}"
         }
         "."
       </p>
@@ -95,11 +90,30 @@ view Advice(hidden: [Boat]) {
   </div>
 }
 
+view ForOneBoat(given: Instructions) {
+  if not given.runs.is_empty() {
+    <p>
+      "Just before " <b>{given.label}</b> ": "
+      for at, finding in given.runs key at {
+        {joiner(at, given.runs)} <Amount figure={finding.figure}/> " to {finding.pound_label}"
+      }
+      "."
+    </p>
+  }
+  for hold in given.holds key hold.pound_label {
+    <p>
+      "Hold " <b>{given.label}</b> " in {hold.lock_label}: "
+      if hold.ahead_label is some(ahead) { "empty it, fill {ahead}" } else { "fill it" }
+      ", then top up {hold.pound_label} with " <Amount figure={hold.amount}/> "."
+    </p>
+  }
+}
+
 fn without(cases: [Case], hidden: [Boat]) -> List<Case> {
   cases.filter(case => not hidden.has(case.boat))
 }
 
 // What goes before a finding, so that they read as "a, b and c".
-fn joiner(at: Size, case: Case) -> Text {
-  if at == 0 { "" } else if at == case.findings.size - 1 { " and " } else { ", " }
+fn joiner(at: Size, findings: [Finding]) -> Text {
+  if at == 0 { "" } else if at == findings.size - 1 { " and " } else { ", " }
 }

@@ -1,6 +1,7 @@
 import test_tabs { BrowserTab, css, open_tab }
-import ../reading { boat_names, open_with, sums }
-import ../rules/fixtures { lower, small_flight, small_plan, upper }
+import ../reading { boat_names, open_with, sums, with_draft }
+import ../rules/boats { Direction }
+import ../rules/fixtures { dry_pound_plan, lower, small_flight, small_plan, upper }
 import ../rules/flight { Flight, Pound }
 import ../rules/plan { Plan }
 
@@ -128,4 +129,82 @@ test "names that differ only by a space inside get no number, and so mustn't be 
     drawn = tab.bounding_boxes(css(named))
     expect drawn[0].width < drawn[1].width
   }
+}
+
+fn advice(tab: BrowserTab) -> List<Text> { tab.texts(css(".advice h2, .advice p")) }
+
+test "a centimeter more than a brim-full start can float turns a run into a top-up" {
+  tab = with_draft("Old Collier", "1.13")
+  expect advice(tab)[1..]
+    == ["Just before Old Collier: 279.64 m³ to Smithy Pound and 236.19 m³ to Kiln Pound."]
+
+  tab.type("Draft of Old Collier", "1.14")
+  expect advice(tab) == [
+    "Run down 526.93 m³",
+    "Just before Old Collier: 285.94 m³ to Smithy Pound.",
+    "Hold Old Collier in River Lock: fill it, then top up Kiln Pound with 240.99 m³.",
+  ]
+}
+
+test "a boat going down is held above each pound, and locks that share a name are numbered" {
+  tab = with_draft("Perseverance", "1.20")
+  expect advice(tab) == [
+    "Run down 535.26 m³",
+    "Just before Old Collier: 229.24 m³ to Smithy Pound and 197.79 m³ to Kiln Pound.",
+    "Hold Perseverance in Little Lock: empty it, fill Deep Lock, then top up Smithy Pound with 74.82 m³.",
+    "Hold Perseverance in Mill Lock: empty it, fill River Lock, then top up Kiln Pound with 33.41 m³.",
+  ]
+
+  tab.click("Edit the flight")
+  tab.type(css("[aria-label='Lock 4'] [maxlength]"), "Deep Lock")
+  tab.click("Save")
+  expect advice(tab)[2..] == [
+    "Hold Perseverance in Little Lock: empty it, fill Deep Lock (no. 3), then top up Smithy Pound with 74.82 m³.",
+    "Hold Perseverance in Deep Lock (no. 4): empty it, fill River Lock, then top up Kiln Pound with 33.41 m³.",
+  ]
+}
+
+test "a boat that needs just a weir's depth is topped up, and a deeper one is warned of" {
+  tab = with_draft("Old Collier", "1.25")
+  expect advice(tab) == [
+    "Run down 870.89 m³",
+    "Hold Old Collier in River Lock: fill it, then top up Kiln Pound with 293.79 m³.",
+    "Hold Old Collier in Mill Lock: fill it, then top up Long Pound with 207.42 m³.",
+    "Hold Old Collier in Deep Lock: fill it, then top up Smithy Pound with 355.24 m³.",
+    "Hold Old Collier in Little Lock: fill it, then top up Orchard Pound with 14.44 m³.",
+  ]
+
+  tab.type("Draft of Old Collier", "1.26")
+  expect advice(tab) == [
+    "Run down 687.17 m³",
+    "Hold Old Collier in River Lock: fill it, then top up Kiln Pound with 298.59 m³.",
+    "Hold Old Collier in Deep Lock: fill it, then top up Smithy Pound with 361.54 m³.",
+    "Hold Old Collier in Little Lock: fill it, then top up Orchard Pound with 27.04 m³.",
+    "Old Collier will ground even so. It needs 1.36 m, and even brim full there’s only 1.35 m in Long Pound.",
+  ]
+}
+
+test "a top-up includes what the lock below still lacks" {
+  (direction, waiting) = each(
+    (Direction.up, "Lower Lock: fill it"),
+    (Direction.down, "Upper Lock: empty it, fill Lower Lock"),
+  )
+  expect advice(open_with(dry_pound_plan(direction)))
+    == ["Run down 520.00 m³", "Hold Ada in {waiting}, then top up Short Pound with 520.00 m³."]
+}
+
+test "the advice goes boat by boat, and the short verdict leaves out a whole boat's top-ups" {
+  tab = open_with(small_plan([(:up, 1.25), (:up, 1.0), (:up, 1.0), (:up, 1.25)]))
+  first_three: List<Text> = [
+    "Hold A in Deep: fill it, then top up Upper with 175.00 m³.",
+    "Just before B: 75.00 m³ to Upper.",
+    "Just before C: 100.00 m³ to Upper.",
+  ]
+  warning = "will ground even so. It needs 1.35 m, and even brim full there’s only 1.30 m in Lower."
+  expect advice(tab)[1..] == first_three + ["A {warning}"]
+
+  tab.click("Show all 4 boats")
+  expect advice(tab)[1..]
+    == first_three
+      + ["Hold D in Deep: fill it, then top up Upper with 225.00 m³.", "A {warning}", "D {warning}"]
 }
