@@ -37,6 +37,7 @@ fn pound_cell(pound: PlainPound, is_old: Bool = false) -> Text {
   if pound.leaves != pound.depth { text.add(" → {meters(pound.leaves)}") }
   if pound.short_by is some(short) { text.add("{was} aground by {meters(short)}") }
   if pound.run is some(run) { text.add("{had} {cubic(run)} m³ run in") }
+  if pound.top_up is some(top_up) { text.add("{had} {cubic(top_up)} m³ topped up") }
   text
 }
 

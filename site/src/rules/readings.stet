@@ -5,10 +5,10 @@ import ./passage { ends_at }
 import ./sheet { Figure }
 
 // `depth` is the least that the boat had. `leaves` is the depth after it has gone, if that differs.
-pub data Reading { depth: Figure, leaves: Figure?, short_by: Figure?, run: Figure? }
+pub data Reading { depth: Figure, leaves: Figure?, short_by: Figure?, run: Figure?, top_up: Figure? }
 
-// The least depth met, the depth left behind, and the liters run in.
-spec fn facts(turn: Turn, pound: Size) -> (Int, Int, Int?) {
+// The least depth met, the depth left behind, and the liters run in and topped up.
+spec fn facts(turn: Turn, pound: Size) -> (Int, Int, Int?, Int?) {
   require pound < turn.passage.soundings.size
 
   trip = turn.passage
@@ -16,13 +16,14 @@ spec fn facts(turn: Turn, pound: Size) -> (Int, Int, Int?) {
     least_depth(trip.start(), trip.course(), pound),
     trip.finish().depth(pound),
     turn.run_to(pound)?.value,
+    turn.top_up_in(pound)?.value,
   )
 }
 
 pub fn reading(turn: Turn, pound: Size) -> Reading? {
   claim (result is none) == (pound >= turn.passage.soundings.size)
   claim if result is some(found) {
-    (found.depth.value, (found.leaves else found.depth).value, found.run?.value)
+    (found.depth.value, (found.leaves else found.depth).value, found.run?.value, found.top_up?.value)
         == facts(turn, pound)
       and found.leaves?.value != found.depth.value
       and found.short_by == turn.short_in(pound)
@@ -36,6 +37,7 @@ pub fn reading(turn: Turn, pound: Size) -> Reading? {
     leaves: if after.value == sounding.depth.value { none } else { after },
     short_by: sounding.short_by,
     run: turn.run_to(pound),
+    top_up: turn.top_up_in(pound),
   }
 }
 
@@ -49,4 +51,6 @@ pub fn old_reading(turn: Turn, before: Turn, pound: Size) -> Reading? {
   if was.numbers() == reading(turn, pound)?.numbers() { none } else { was }
 }
 
-fn Reading.numbers(self) -> (Int, Int?, Int?) { (@depth.value, @leaves?.value, @run?.value) }
+fn Reading.numbers(self) -> (Int, Int?, Int?, Int?) {
+  (@depth.value, @leaves?.value, @run?.value, @top_up?.value)
+}

@@ -69,7 +69,7 @@ view BoatName(boat: Boat, at: Int, label: Str) {
 }
 
 view Depths(found: Reading) {
-  <div class.aground={found.short_by is not none} class.fed={found.run is not none}>
+  <div class.aground={found.short_by is not none} class.fed={found.run is not none or found.top_up is not none}>
     <Amount figure={found.depth} bare/>
     if found.leaves is some(leaves) {
       <span class="leaves">" → " <Amount figure={leaves} bare/></span>
@@ -80,6 +80,9 @@ view Depths(found: Reading) {
   }
   if found.run is some(run) {
     <div class="remark run"><Amount figure={run}/> " run in"</div>
+  }
+  if found.top_up is some(top_up) {
+    <div class="remark run"><Amount figure={top_up}/> " topped up"</div>
   }
 }
 
@@ -108,5 +111,6 @@ view OldDepths(found: Reading) {
     if found.leaves is some(leaves) { " → " <Amount figure={leaves} bare/> }
     if found.short_by is some(short) { <div>"was aground by " <Amount figure={short} bare/></div> }
     if found.run is some(run) { <div>"had " <Amount figure={run}/> " run in"</div> }
+    if found.top_up is some(top_up) { <div>"had " <Amount figure={top_up}/> " topped up"</div> }
   </div>
 }

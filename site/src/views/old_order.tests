@@ -99,3 +99,11 @@ test "the old order's grounding and water are told in the past tense, and still 
   tab.click(css(".was .amount", text: "197.79 m³"))
   expect sums(tab)[0].ends_with("= 197.79 m³")
 }
+
+test "a cell in which only the top-up has changed gives the old order's" {
+  tab = open_with(small_plan([(:down, 1.1), (:down, 0.6)]))
+  for button in ["Swap A", "Swap B", "With water run down"] { tab.click(button) }
+
+  // A needs 600 m³ in Upper. Deep leaves it 550 if it goes first, and 450 behind B.
+  expect cell(tab, 2, 2) == "1.20 150.00 m³ topped up was 1.20 had 50.00 m³ topped up"
+}
