@@ -280,3 +280,7 @@ pub fn Turn.is_aground(self) -> Bool {
 }
 
 pub fn Morning.boats_aground(self) -> Size { @turns.count(turn => turn.is_aground()) }
+
+pub fn Morning.top_up_count(self) -> Int {
+  @turns.sum(turn => turn.passage.top_ups.count(amount => amount is not none))
+}

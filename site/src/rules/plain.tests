@@ -139,6 +139,10 @@ pub fn PlainMorning.boats_aground(self) -> Int {
   @turns.count(turn => turn.pounds.any(pound => pound.depth < turn.needs))
 }
 
+pub fn PlainMorning.top_ups(self) -> Int {
+  @turns.sum(turn => turn.pounds.count(pound => pound.top_up is not none))
+}
+
 // The least amount that will do, of those up to `enough`.
 fn least(take enough: Int, will_do: fn(Int) -> Bool) -> Int {
   var too_little = -1

@@ -29,6 +29,7 @@ pub view OldOrder() {
 view Cost(outlook: Outlook) {
   aground = outlook.unaided.boats_aground()
   beyond_help = outlook.aided.boats_aground()
+  top_ups = outlook.aided.top_up_count()
   closed = outlook.aided.account
 
   if aground == 0 {
@@ -36,7 +37,9 @@ view Cost(outlook: Outlook) {
   } else {
     " grounds {aground.with_noun("boat", "boats")}. With "
     <Amount figure={closed.run_in}/>
-    " run down, it "
+    " run down, "
+    if top_ups > 0 { "including {top_ups.with_noun("top-up", "top-ups")}, " }
+    "it "
     if beyond_help > 0 {
       "still grounds {beyond_help.with_noun("boat", "boats")}, and "
     }

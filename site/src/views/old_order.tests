@@ -81,7 +81,7 @@ test "a boat that's beyond help is counted in either order" {
   tab.click("Swap C")
   expect tab.texts(css(".old-order p")) == [
     "The old order grounds 1 boat. With 250.00 m³ run down, it still grounds 1 boat, and draws 450.00 m³ from the summit.",
-    "This order grounds 1 boat. With 150.00 m³ run down, it still grounds 1 boat, and draws 350.00 m³ from the summit, which is 100.00 m³ less.",
+    "This order grounds 1 boat. With 150.00 m³ run down, including 1 top-up, it still grounds 1 boat, and draws 350.00 m³ from the summit, which is 100.00 m³ less.",
   ]
 }
 
