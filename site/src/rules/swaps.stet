@@ -1,20 +1,18 @@
 // Looking for the one swap that does the most good.
-import ./findings { groundings }
 import ./morning { Morning }
 import ./plan { Plan, swapped }
 import ./sheet { Sheet }
 
-// Costs compare field by field, so a grounding that no water prevents outweighs any amount of
-// water.
-data Cost { beyond_help: Int, groundings: Int, run_down: Int, from_summit: Int }
+// Costs compare field by field, so a top-up outweighs any amount of water. Groundings don't count,
+// since a boat is beyond help in the same pounds whatever the order.
+data Cost { top_ups: Int, run_down: Int, from_summit: Int }
 Cost is Ordered
 
 fn cost_of(planned: Plan) -> Cost {
   var paper = Sheet()
   aided = Morning(edit paper, planned, :aided)
   Cost {
-    beyond_help: aided.boats_aground(),
-    groundings: groundings(aided).sum(case => case.findings.size),
+    top_ups: aided.top_up_count(),
     run_down: aided.account.run_in.value,
     from_summit: aided.account.entered.value,
   }

@@ -1,13 +1,10 @@
 import ./fixtures { likely_plan, small_plan, wild_plan }
 import ./plain { PlainMorning }
+import ./sample { sample_plan }
 
-fn times_aground(aided: PlainMorning) -> Int {
-  aided.turns.sum(turn => turn.pounds.count(pound => pound.depth < turn.needs))
-}
-
-fn plain_cost(planned: Plan) -> (Int, Int, Int, Int) {
+fn plain_cost(planned: Plan) -> (Int, Int, Int) {
   aided = PlainMorning(planned, :aided)
-  (aided.boats_aground(), times_aground(aided), aided.run_in, aided.entered)
+  (aided.top_ups(), aided.run_in, aided.entered)
 }
 
 fn best_swap(planned: Plan) -> Plan? {
@@ -47,17 +44,29 @@ test "the best swap is found among as many boats as a morning holds" {
   expect_best_swap(full[each(0..3)])
 }
 
-test "the best swap doesn't save water by giving up on another pound" {
-  // Nothing floats B in Lower. In Upper, water does so only if B follows A.
+test "the best swap doesn't save water by adding a top-up" {
+  var planned = copy sample_plan
+  planned.boats[4].draft = 1.15
+  planned.boats[5].draft = 1.2
+  (top_ups, run_down, _) = plain_cost(with_swap(planned, 1, 5))
+  expect (top_ups, run_down) == (1, 53_790)
+  expect best_swap(planned).map(plain_cost) == (0, 58_360, 406_840)
+}
+
+test "a boat that's beyond help in one pound is still spared a top-up in another" {
+  // Nothing floats B in Lower. In Upper, water run beforehand does so only if B follows A.
   expect best_swap(small_plan([(:up, 0.6), (:down, 1.3)])) is none
 }
 
-test "the best swap adds no grounding, unless it gets one more boat right through" {
+// Where each boat grounds with the advice taken.
+fn groundings(planned: Plan) -> List<(Int, List<Bool>)> {
+  PlainMorning(planned, :aided).turns
+    .map(turn => (turn.boat.id, turn.pounds.map(pound => pound.depth < turn.needs)))
+    .sorted()
+}
+
+test "the best swap adds no grounding" {
   planned = likely_plan(u32(each(0..400)))
   better = best_swap(planned) else return
-  (before, after) = (PlainMorning(planned, :aided), PlainMorning(better, :aided))
-  expect after.boats_aground() <= before.boats_aground()
-  if after.boats_aground() == before.boats_aground() {
-    expect times_aground(after) <= times_aground(before)
-  }
+  expect groundings(better) == groundings(planned)
 }

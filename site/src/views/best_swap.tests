@@ -1,5 +1,5 @@
 import test_tabs { css, wait }
-import ../reading { boat_names, open_with }
+import ../reading { boat_names, cell, open_with, with_draft }
 import ../rules/fixtures { small_plan }
 
 with test_tabs
@@ -16,11 +16,26 @@ test "the best swap is made and compared, and then there's none better" {
   expect tab.is_visible("No single swap does better than this order.")
 }
 
-test "a boat that can only pass behind one going up is put there, though that takes more water" {
+test "a boat that needs no top-up behind one going up is put there" {
   tab = open_with(small_plan([(:down, 1.2), (:up, 0.6)]))
   tab.click("Try the best swap")
   wait(1s)
-  expect boat_names(tab) == ["B", "A"] and tab.texts(css(".advice h2")) == ["Run down 50.00 m³"]
+  expect boat_names(tab) == ["B", "A"]
+  expect tab.texts(css(".advice h2")) == ["Run down 50.00 m³"]
+}
+
+test "of two swaps, the one with no top-up is made, and the old order's top-ups are shown" {
+  tab = with_draft("Tansy", "1.15")
+  tab.type("Draft of Perseverance", "1.20")
+  tab.click("Try the best swap")
+  wait(1s)
+  expect boat_names(tab)
+    == ["Kingfisher", "Tansy", "Old Collier", "Wren", "Marigold", "Perseverance"]
+  expect tab.texts(css(".old-order p")) == [
+    "The old order grounds 3 boats. With 544.67 m³ run down, including 3 top-ups, it draws 1,125.47 m³ from the summit.",
+    "This order grounds 2 boats. With 58.36 m³ run down, it draws 406.84 m³ from the summit, which is 718.63 m³ less.",
+  ]
+  expect cell(tab, 6, 3) == "1.30 13.98 m³ run in was 1.30 had 74.82 m³ topped up"
 }
 
 test "a search that's overtaken by a change leaves that change alone" {
