@@ -87,7 +87,7 @@ fn move_to(next: Int) {
 }
 
 fn time_for(shown: Step) -> Duration {
-  if (shown.flow?.amount.value else 0) > 0 { paddle_time } else { sailing_time }
+  if (shown.flow?.amount.value else 0) > 0 or shown.top_up is not none { paddle_time } else { sailing_time }
 }
 
 pub action glide_from(before: Scene) {
@@ -118,7 +118,8 @@ task play {
   await sleep(reading_time)
   while @moment < @last_moment {
     move_to(@moment + 1)
-    await sleep(time_for(@step) + if @step.flow is none { 0ms } else { reading_time })
+    is_sailing = @step.flow is none and @step.top_up is none
+    await sleep(time_for(@step) + if is_sailing { 0ms } else { reading_time })
   }
 
   @is_playing = false

@@ -27,6 +27,7 @@ svg { display: block; width: 100%; }
 .gate.open { opacity: 0.2; }
 
 .current { fill: none; stroke: #fff; stroke-width: 2; stroke-linecap: round; stroke-linejoin: round; }
+.inflow { stroke: light-dark(#0b5f85, #8fdcf5); stroke-width: 3; }
 .bywash { fill: none; stroke: light-dark(#0f7fb0, #8fdcf5); stroke-width: 3; stroke-dasharray: 6 4; }
 
 @media (prefers-reduced-motion: no-preference) {

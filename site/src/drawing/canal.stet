@@ -31,6 +31,7 @@ pub view Canal() {
       <Gate x={span.right} span={span} is_open={is_passing(at, at + 1)}/>
     }
     if playback.step.flow is some(flow) and flow.amount.value > 0 { <Currents flow={flow}/> }
+    if playback.step.top_up is some(given) { <Inflow span={shape.reaches[given.pound + 1]}/> }
   </svg>
 }
 
@@ -64,6 +65,11 @@ view Currents(flow: Flow) {
       d="M{above.right - 12.0} {above.crest}H{below.left}q14 0 16 {below.crest - above.crest}"
     />
   }
+}
+
+// An arrow down into a pound that's being topped up.
+view Inflow(span: Span) {
+  <path class="current inflow" d="M{span.middle()} {span.crest - 16.0}v26m-4 -6l4 6l4 -6"/>
 }
 
 view Landscape(shape: Profile) {

@@ -2,7 +2,7 @@
 import icons { Icon }
 import ../playback
 import ../rules/morning { Turn }
-import ../rules/passage { Step }
+import ../rules/passage { Step, TopUp }
 import ../rules/water { Flow }
 import ./amount { Amount }
 
@@ -36,6 +36,8 @@ pub view Player() {
     <p class="caption" aria-live={if playback.is_playing { "off" } else { "polite" }}>
       if playback.step.flow is some(flow) {
         <Paddling name={turn.boat.name} step={playback.step} flow={flow}/>
+      } else if playback.step.top_up is some(given) {
+        <ToppingUp name={turn.boat.name} step={playback.step} given={given}/>
       } else {
         {sailing(turn, playback.step, playback.came_from is none)}
       }
@@ -57,7 +59,7 @@ view StepButton(label: Str, to: Int, children: view()) {
 
 fn sailing(turn: Turn, step: Step, is_first: Bool) -> Text {
   name = turn.boat.name
-  if is_first and turn.account.run_in.value > 0 {
+  if is_first and turn.remedies.any(cure => cure is :run(_)) {
     return "Water has been run down, and {name} sets off."
   }
 
@@ -82,7 +84,10 @@ view Paddling(name: Str, step: Step, flow: Flow) {
     "into {step.basins.get(flow.lock)?.name else "the river"}"
   }
 
-  if step.place is :lock(_) {
+  if step.place is :lock(at) and at != flow.lock {
+    "{name} waits in {step.chambers[at].name} while {lock} takes "
+    <Amount figure={flow.amount}/> " {reach}."
+  } else if step.place is :lock(_) {
     if is_filling { "{name} rises as {lock} takes " } else { "{name} drops as {lock} lets " }
     <Amount figure={flow.amount}/> " {reach}."
   } else if flow.stood == (if is_filling { :full } else { :empty }) {
@@ -99,4 +104,11 @@ view Paddling(name: Str, step: Step, flow: Flow) {
     {step.basins[spill.pound].name}
     if at == flow.spills.size - 1 { "." }
   }
+}
+
+view ToppingUp(name: Str, step: Step, given: TopUp) {
+  :lock(at) = step.place else panic("a boat waits for a top-up in a lock")
+
+  "{name} waits in {step.chambers[at].name} while {step.basins[given.pound].name} is topped up with "
+  <Amount figure={given.amount}/> "."
 }

@@ -1,6 +1,6 @@
 import test_tabs { BrowserTab, css, wait }
-import ../reading { open_with, sums }
-import ../rules/fixtures { small_plan }
+import ../reading { open_with, sums, with_draft }
+import ../rules/fixtures { dry_pound_plan, small_plan }
 
 with test_tabs
 
@@ -8,17 +8,22 @@ const slider = "Moment of the morning"
 
 fn caption(tab: BrowserTab) -> Text { tab.texts(css(".caption"))[0] }
 
+// This caption, and each one after it.
+fn story(tab: BrowserTab) -> List<Text> {
+  var captions: List<Text> = [caption(tab)]
+  while tab.is_enabled("Step on") {
+    tab.click("Step on")
+    captions.push(caption(tab))
+  }
+
+  captions
+}
+
 test "stepping follows each lockful down the flight" {
   tab = open_with(small_plan([(:down, 1.05)]))
   tab.type(slider, "0")
   expect tab.is_disabled("Step back")
-  var story: List<Text> = [caption(tab)]
-  while tab.is_enabled("Step on") {
-    tab.click("Step on")
-    story.push(caption(tab))
-  }
-
-  expect story == [
+  expect story(tab) == [
     "A sets off down the flight.",
     "Top stood empty, so setting it for A takes 100.00 m³ from the summit.",
     "A enters Top.",
@@ -85,4 +90,94 @@ test "removing the boat that's under way stops the morning" {
   tab.click("Remove B")
   wait(5s)
   expect caption(tab) == "A sets off up the flight." and tab.is_visible("Play")
+}
+
+// Perseverance has just dropped in Little Lock, on its way to a top-up in Smithy Pound.
+fn at_the_drop() -> BrowserTab {
+  tab = with_draft("Perseverance", "1.20")
+  tab.click(css(".passage", text: "Perseverance"))
+  for _ in 0..7 { tab.click("Step on") }
+  expect caption(tab).starts_with("Perseverance drops as Little Lock lets")
+  tab
+}
+
+fn smithy_depth(tab: BrowserTab) -> Text { tab.texts(css(".pound-label > .amount"))[1] }
+
+test "a boat going down waits through the filling and the top-up, and is never aground" {
+  tab = at_the_drop()
+  tab.click("Step on")
+  expect caption(tab)
+    == "Perseverance waits in Little Lock while Deep Lock takes 174.24 m³ from Smithy Pound."
+  expect smithy_depth(tab) == "1.18 m" and tab.count(css(".gate.open, .inflow, .flag")) == 0
+
+  tab.click("Step on")
+  expect caption(tab)
+    == "Perseverance waits in Little Lock while Smithy Pound is topped up with 74.82 m³."
+  expect smithy_depth(tab) == "1.30 m" and tab.count(css(".gate.open, .flag")) == 0
+  expect tab.count(css(".inflow")) == 1
+
+  rest = story(tab)
+  expect rest[1..3] == [
+    "Perseverance moves out into Smithy Pound.",
+    "Deep Lock stood full, ready for Perseverance, so no water moves.",
+  ]
+  expect rest.last() == "Perseverance is away down the river."
+  expect not rest.any(said => said.contains("aground"))
+}
+
+test "a top-up unfolds as far back as the lock's size and fall, and how it stood" {
+  tab = at_the_drop()
+  for _ in 0..2 { tab.click("Step on") }
+  tab.click(css(".caption .amount"))
+  expect tab.texts(css(".sum h3")) == [
+    "To top up Smithy Pound",
+    "To float the boat and fill Deep Lock",
+    "To fill Deep Lock, which stood empty",
+    "A lockful at Deep Lock",
+  ]
+  expect sums(tab) == [
+    "993.24 m³ − 918.42 m³ = 74.82 m³",
+    "819.00 m³ + 174.24 m³ = 993.24 m³",
+    "174.24 m³ − 0.00 m³ = 174.24 m³",
+    "22 m × 2.2 m × 3.60 m = 174.24 m³",
+  ]
+}
+
+test "a boat going up waits once it has risen, and no water is said to be run before it" {
+  tab = open_with(dry_pound_plan(:up))
+  tab.click("With water run down")
+  tab.type(slider, "0")
+  expect story(tab)[..6] == [
+    "Ada sets off up the flight.",
+    "Lower Lock stood empty, ready for Ada, so no water moves.",
+    "Ada enters Lower Lock.",
+    "Ada rises as Lower Lock takes 480.00 m³ from Short Pound.",
+    "Ada waits in Lower Lock while Short Pound is topped up with 520.00 m³.",
+    "Ada moves out into Short Pound.",
+  ]
+}
+
+test "changing mornings keeps the boat where it is, however many top-ups came before" {
+  tab = open_with(small_plan([(:down, 1.2), (:down, 1.2)]))
+  tab.type(slider, "19")
+  tab.click("With water run down")
+  expect caption(tab) == "B enters Deep." and tab.value(slider) == "25"
+
+  // As it stands there's no wait, so the boat is shown as it was just before.
+  tab.type(slider, "22")
+  topping_up = "B waits in Top while Upper is topped up with 100.00 m³."
+  expect caption(tab) == topping_up
+  tab.click("As it stands")
+  expect caption(tab) == "B drops as Top lets 100.00 m³ into Upper."
+  tab.click("With water run down")
+  expect caption(tab) == topping_up
+}
+
+test "a morning with top-ups plays to its end" {
+  tab = open_with(small_plan([(:down, 1.2), (:up, 1.2)]))
+  tab.click("With water run down")
+  tab.set_frame_rate(2)
+  tab.click("Play")
+  wait(1m)
+  expect caption(tab) == "B is away along the summit." and tab.is_disabled("Step on")
 }

@@ -1,7 +1,7 @@
 import test_tabs { BrowserTab, css, wait }
 import ../drawing/profile { units_per_cm }
 import ../reading { open_with }
-import ../rules/fixtures { small_plan }
+import ../rules/fixtures { dry_pound_plan, small_plan }
 
 with test_tabs
 
@@ -63,6 +63,23 @@ test "the boat is drawn in its pound, on the bed while it's aground and afloat o
   tab.click("With water run down")
   wait(2s)
   expect boat_at(tab)[1] == bed - 90.0 * units_per_cm
+}
+
+test "a boat that's held stays afloat in its lock while the pound below is drunk dry" {
+  tab = open_with(dry_pound_plan(:down))
+  tab.click("With water run down")
+  tab.type("Moment of the morning", "3")
+  wait(2s)
+  dropped = boat_at(tab)
+  tab.click("Step on")
+  wait(2s)
+  expect drawn_depth(tab, 1) == 0.0 and boat_at(tab) == dropped
+  expect number(tab, "[data-lock='0']", "y") == dropped[1]
+
+  tab.click("Step on")
+  wait(2s)
+  expect drawn_depth(tab, 1) == 100.0
+  expect boat_at(tab) == [dropped[0], number(tab, "[data-reach='1']", "y")]
 }
 
 // The x and y of the middle of the boat's waterline.
