@@ -19,7 +19,9 @@ pub view Assumptions() {
       <li>
         "Water that’s run down passes straight through to its pound, and leaves the locks and pounds above as they were."
       </li>
-      <li>"The advice runs water only before a boat sets off, and fills no lock ahead of it."</li>
+      <li>
+        "Water is run before a boat sets off wherever that will float it. Otherwise a pound that’s deep enough at its weir gets a top-up, while the boat waits in the lock before it. Going down, the lock below is filled ahead of the boat first. A top-up comes straight from the summit, and is the least water that floats the boat, including any that the lock below still lacks."
+      </li>
     </ul>
   </details>
 }
