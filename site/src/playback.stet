@@ -87,7 +87,11 @@ fn move_to(next: Int) {
 }
 
 fn time_for(shown: Step) -> Duration {
-  if (shown.flow?.amount.value else 0) > 0 or shown.top_up is not none { paddle_time } else { sailing_time }
+  if (shown.flow?.amount.value else 0) > 0 or shown.top_up is not none {
+    paddle_time
+  } else {
+    sailing_time
+  }
 }
 
 pub action glide_from(before: Scene) {

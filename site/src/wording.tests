@@ -131,8 +131,12 @@ pub fn cost_phrase(unaided: PlainMorning, aided: PlainMorning) -> Text {
   aground = unaided.boats_aground()
   if aground == 0 { return "floats every boat, and draws {drawn}" }
 
-  var opening = "grounds {aground.with_noun("boat", "boats")}. With {cubic(aided.run_in)} m³ run down"
-  if aided.top_ups() > 0 { opening.add(", including {aided.top_ups().with_noun("top-up", "top-ups")}") }
+  var opening =
+    "grounds {aground.with_noun("boat", "boats")}. With {cubic(aided.run_in)} m³ run down"
+  if aided.top_ups() > 0 {
+    opening.add(", including {aided.top_ups().with_noun("top-up", "top-ups")}")
+  }
+
   if aided.boats_aground() == 0 { return "{opening}, it draws {drawn}" }
 
   "{opening}, it still grounds {aided.boats_aground().with_noun("boat", "boats")}, and draws {drawn}"

@@ -21,10 +21,12 @@ pub fn Scene.new(shape: Profile, step: Step, boat: Boat?) -> Scene {
     between(reaches[at + 1], reaches[at], F64(chamber.held.value) / F64(chamber.lockful.value))
   })
 
-  // A boat that waits while the lock below is filled is behind shut gates, and doesn't sink with the pound.
+  // A boat that waits while the lock below is filled is behind shut gates, and doesn't sink with
+  // the pound.
   if step.place is :lock(at) and step.flow is some(flow) and flow.lock != at {
     basin = step.basins[at]
-    locks[at] = shape.reaches[at + 1].level((basin.held.value + flow.amount.value) / basin.area.value)
+    locks[at] =
+      shape.reaches[at + 1].level((basin.held.value + flow.amount.value) / basin.area.value)
   }
 
   (span, surface) = match step.place {

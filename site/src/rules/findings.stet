@@ -9,7 +9,8 @@ pub data Finding { pound_label: Text, figure: Figure }
 // A boat that has at least one finding.
 pub data Case { boat: Boat, label: Text, needs: Figure, findings: List<Finding> }
 
-// A boat waits in a lock while a pound is topped up. Going down, another lock is filled ahead of it.
+// A boat waits in a lock while a pound is topped up. Going down, another lock is filled ahead of
+// it.
 pub data Hold { lock_label: Text, ahead_label: Text?, pound_label: Text, amount: Figure }
 
 // The water to run before a boat sets off, and where to hold it on its way.

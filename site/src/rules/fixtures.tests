@@ -153,7 +153,14 @@ pub fn dry_pound_plan(direction: Direction) -> Plan {
     Lock { name: "Upper Lock", length: 20, width: 2.0, fall: 1.0, starts_full: false },
     Lock { name: "Lower Lock", length: 30, width: 5.0, fall: 4.0, starts_full: false },
   ]
-  short = Pound { name: "Short Pound", length: 40, width: 10.0, weir_height: 1.2, starts_below_weir: 0.0 }
+  short = Pound {
+    name: "Short Pound",
+    length: 40,
+    width: 10.0,
+    weir_height: 1.2,
+    starts_below_weir: 0.0,
+  }
+
   Plan {
     flight: Flight { locks, pounds: [short] },
     boats: [Boat { id: 0, name: "Ada", direction, draft: 0.9 }],

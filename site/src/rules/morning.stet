@@ -5,7 +5,7 @@ import ./course { least_depth }
 import ./levels { Levels, dawn_levels }
 import ./passage { Passage }
 import ./plan { Plan }
-import ./remedy { Remedy, top_ups_in, were_followed }
+import ./remedy { Remedy, course_with, top_ups_in, were_followed }
 import ./sheet { Figure, Sheet, total }
 import ./vessels { Basin }
 import ./water { Water }
@@ -41,7 +41,7 @@ pub spec fn Turn.follows_from(self, found: Levels, feed: Feed) -> Bool {
   @passage.direction == @boat.direction
     and @remedies.size == (if feed == :aided { ready.pounds.size } else { 0 })
     and were_followed(@remedies, found, ready)
-    and @passage.top_ups == top_ups_in(@remedies, ready.pounds.size)
+    and @passage.course() == course_with(@remedies, @boat.direction, ready.pounds.size)
     and (every pound, cure in @remedies {
       cure.is_right(ready, @passage.course(), pound, @passage.needs.value)
     })

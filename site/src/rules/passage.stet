@@ -75,10 +75,14 @@ pub spec fn course_of(direction: Direction, top_ups: [Figure?]) -> Course {
   Course { direction, top_ups: top_ups.map(amount => amount?.value else 0) }
 }
 
-pub spec fn can_be_given(top_ups: [Figure?], paper: Sheet) -> Bool {
+spec fn are_positive(top_ups: [Figure?]) -> Bool {
   every top_up in top_ups {
-    if top_up is some(amount) { amount.value > 0 and paper.has(amount) }
+    if top_up is some(amount) { amount.value > 0 }
   }
+}
+
+pub spec fn can_be_given(top_ups: [Figure?], paper: Sheet) -> Bool {
+  are_positive(top_ups) and every top_up in top_ups { paper.has_if_any(top_up) }
 }
 
 // The least depth that a boat had in one pound, and the step at which it had it.
@@ -109,6 +113,7 @@ pub type Passage {
   }
   claim @steps.size > 0 and are_real(@steps, @steps[0].levels(), course_of(@direction, @top_ups))
   claim @soundings.size == @steps[0].basins.size and @top_ups.size == @soundings.size
+  claim are_positive(@top_ups)
   // Each sounding is of the moment when the pound was really lowest under the boat.
   claim every pound, sounding in @soundings {
     sounding.reports(
@@ -203,12 +208,27 @@ proof fn lowest_is_recorded(steps: [Step], start: Levels, course: Course, pound:
   spec least = least_depth(start, course, pound)
   claim is_ever_aground(steps, pound, least + 1) and not is_ever_aground(steps, pound, least)
 
-  prove has_stage(steps, start, course, lowest_stage(start, course.direction, pound))
+  lowest = lowest_stage(start, course.direction, pound)
+  is_never_lower(start, course, pound, lowest)
+  prove has_stage(steps, start, course, lowest)
+  prove every step in steps {
+    if step.stage == lowest { step.depth_under_boat(pound)?.value == least }
+  } by {
+    step.shows_its_depth(start, course, pound)
+  }
+
   prove every step in steps {
     if step.depth_under_boat(pound) is some(depth) { depth.value >= least }
   } by {
+    step.shows_its_depth(start, course, pound)
     is_never_lower(start, course, pound, step.stage)
   }
+}
+
+proof fn Step.shows_its_depth(self, start: Levels, course: Course, pound: Size) {
+  require @is_real(start, course) and pound < start.pounds.size
+  claim pound < @basins.size
+    and @basins[pound].depth.value == levels_at(start, course, @stage).depth(pound)
 }
 
 // The earliest of the steps at which a pound was found too shallow.
@@ -236,7 +256,19 @@ fn work_through(
   var steps = List<Step>()
   for stage, (place, work) in route(direction, top_ups) {
     invariant flight.levels() == levels_at(start, course, max(0, stage - 1))
+    invariant flight.run_in() == old flight.run_in() + given_before(course, stage)
     invariant every step in steps { step.is_real(start, course) }
+    invariant every at in 1..steps.size { steps[at - 1].stage < steps[at].stage }
+    invariant every earlier in 0..stage { has_stage(steps, start, course, earlier) }
+    invariant if stage == 0 {
+      steps.size == 0
+    } else {
+      steps.size > 0 and steps[0].stage == 0 and steps[steps.size - 1].stage < stage
+    }
+
+    invariant if stage % 6 == 1 { steps.size > 0 and steps[steps.size - 1].stage == stage - 1 }
+
+    proof gives_one_more(course, stage)
 
     var flow: Flow? = none, top_up: TopUp? = none
     match work {
@@ -263,13 +295,32 @@ fn work_through(
   steps
 }
 
+// The liters of the top-ups that come before a stage.
+spec fn given_before(course: Course, stage: Int) -> Int {
+  opaque
+
+  count = course.top_ups.size
+  met = max(0, min(stage / 6, count))
+  if course.direction == :down {
+    course.top_ups[..met].sum()
+  } else {
+    course.top_ups[count - met..].sum()
+  }
+}
+
+proof fn gives_one_more(course: Course, stage: Int) {
+  require course.top_ups.size < most_locks and 0 <= stage <= 6 * (course.top_ups.size + 1)
+  require every liters in course.top_ups { liters >= 0 }
+  claim given_before(course, stage + 1)
+    == given_before(course, stage) + match work_at(course.top_ups.size + 1, course, stage) {
+      :top_up(pound) => course.top_up(pound)
+      else => 0
+    }
+}
+
 // Where the boat is at each stage, and what's done while it's there.
 fn route(direction: Direction, top_ups: [Figure?]) -> List<(Place, Work)> {
-  proved require top_ups.size < most_locks
-  proved require every top_up in top_ups {
-    if top_up is some(amount) { amount.value > 0 }
-  }
-
+  proved require top_ups.size < most_locks and are_positive(top_ups)
   claim result.size == 6 * (top_ups.size + 1) + 1
   claim every stage, stop in result {
     stop.0 == place_at(top_ups.size + 1, direction, stage)

@@ -5,7 +5,13 @@ import ./passage { ends_at }
 import ./sheet { Figure }
 
 // `depth` is the least that the boat had. `leaves` is the depth after it has gone, if that differs.
-pub data Reading { depth: Figure, leaves: Figure?, short_by: Figure?, run: Figure?, top_up: Figure? }
+pub data Reading {
+  depth: Figure,
+  leaves: Figure?,
+  short_by: Figure?,
+  run: Figure?,
+  top_up: Figure?,
+}
 
 // The least depth met, the depth left behind, and the liters run in and topped up.
 spec fn facts(turn: Turn, pound: Size) -> (Int, Int, Int?, Int?) {
@@ -23,8 +29,12 @@ spec fn facts(turn: Turn, pound: Size) -> (Int, Int, Int?, Int?) {
 pub fn reading(turn: Turn, pound: Size) -> Reading? {
   claim (result is none) == (pound >= turn.passage.soundings.size)
   claim if result is some(found) {
-    (found.depth.value, (found.leaves else found.depth).value, found.run?.value, found.top_up?.value)
-        == facts(turn, pound)
+    (
+      found.depth.value,
+      (found.leaves else found.depth).value,
+      found.run?.value,
+      found.top_up?.value,
+    ) == facts(turn, pound)
       and found.leaves?.value != found.depth.value
       and found.short_by == turn.short_in(pound)
   }

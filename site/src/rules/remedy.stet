@@ -120,8 +120,29 @@ pub proof fn stays_below_the_weir(
   )
 }
 
+// The boat is given just the top-ups that are among the remedies.
+pub spec fn course_with(remedies: [Remedy], direction: Direction, pounds: Size) -> Course {
+  top_ups = range_list(0, pounds).map(pound => remedies.get(pound)?.top_up_liters() else 0)
+  Course { direction, top_ups }
+}
+
+pub spec fn can_be_followed(remedies: [Remedy], paper: Sheet) -> Bool {
+  every cure in remedies {
+    cure.is_on(paper) and if cure is :top_up(amount) { amount.value > 0 }
+  }
+}
+
 // The top-up for each of so many pounds, as far as the remedies go.
 pub fn top_ups_in(remedies: [Remedy], pounds: Size) -> List<Figure?> {
+  claim result.size == pounds
+  claim every direction: Direction {
+    course_of(direction, result) == course_with(remedies, direction, pounds)
+  }
+
+  claim every paper: Sheet {
+    if can_be_followed(remedies, paper) { can_be_given(result, paper) }
+  }
+
   List.filled_by(pounds, pound => if remedies.get(pound) is some(:top_up(amount)) {
     some(amount)
   } else {
@@ -139,13 +160,13 @@ pub fn prepare(
 ) -> List<Remedy> {
   proved require flight.is_on(paper) and paper.has(needs)
   claim paper.extends(old paper) and flight.is_on(paper)
-  claim every cure in result { cure.is_on(paper) }
+  claim can_be_followed(result, paper)
   claim flight.opening() == old flight.opening()
   claim flight.run_in() == old flight.run_in() + result.sum(cure => cure.liters())
   claim result.size == flight.basins.size
   claim were_followed(result, old flight.levels(), flight.levels())
   claim every pound, cure in result {
-    course = course_of(direction, top_ups_in(result, result.size))
+    course = course_with(result, direction, result.size)
     cure.is_right(flight.levels(), course, pound, needs.value)
   }
 
@@ -155,7 +176,9 @@ pub fn prepare(
     invariant trial.start() == flight.levels()
       and trial.direction == direction
       and trial.needs == needs
-      and trial.top_ups == top_ups_in(remedies, flight.basins.size)
+      and trial.course() == course_with(remedies, direction, flight.basins.size)
+    invariant paper.extends(old paper) and flight.is_on(paper) and trial.is_on(paper)
+    invariant can_be_followed(remedies, paper)
     invariant were_followed(remedies, old flight.levels(), flight.levels())
     invariant remedies.size == pound
     invariant every above, cure in remedies {
@@ -165,6 +188,10 @@ pub fn prepare(
     remedy = remedy_for(edit paper, trial, pound)
     proof stay_right(remedies, remedy, flight.levels(), trial.course(), needs.value)
     remedies.push(remedy)
+    prove course_with(remedies, direction, flight.basins.size)
+      == trial.course().with_top_up(pound, remedy.top_up_liters())
+    prove trial.course().with_top_up(pound, 0) == trial.course()
+    prove flight.levels().fed(pound, 0) == flight.levels()
     if remedy is :run(amount) { flight.run_down(edit paper, pound, amount) }
     if remedy is :run(_) | :top_up(_) {
       trial = rehearse(edit paper, flight, direction, needs, remedies)
@@ -213,12 +240,12 @@ fn rehearse(
   remedies: [Remedy],
 ) -> Passage {
   proved require flight.is_on(paper) and paper.has(needs)
-  proved require can_be_given(top_ups_in(remedies, flight.basins.size), paper)
+  proved require can_be_followed(remedies, paper)
   claim paper.extends(old paper) and result.is_on(paper)
   claim result.start() == flight.levels()
     and result.direction == direction
     and result.needs == needs
-    and result.top_ups == top_ups_in(remedies, flight.basins.size)
+    and result.course() == course_with(remedies, direction, flight.basins.size)
 
   heading = replace(edit paper.heading, "{paper.heading}, in rehearsal")
   var scratch = copy flight
@@ -233,7 +260,7 @@ fn rehearse(
 // if the pound can hold it all at once, and otherwise follows the lock's fill as a top-up.
 fn remedy_for(edit paper: Sheet, trial: Passage, pound: Size) -> Remedy {
   require pound < trial.soundings.size
-  proved require trial.is_on(paper) and trial.top_ups[pound] is none
+  proved require trial.is_on(paper) and trial.course().top_ups[pound] == 0
   claim paper.extends(old paper) and result.is_on(paper)
   spec start = trial.start()
   claim 0 <= result.liters() <= start.pounds[pound].room()

@@ -69,7 +69,10 @@ view BoatName(boat: Boat, at: Int, label: Str) {
 }
 
 view Depths(found: Reading) {
-  <div class.aground={found.short_by is not none} class.fed={found.run is not none or found.top_up is not none}>
+  <div
+    class.aground={found.short_by is not none}
+    class.fed={found.run is not none or found.top_up is not none}
+  >
     <Amount figure={found.depth} bare/>
     if found.leaves is some(leaves) {
       <span class="leaves">" → " <Amount figure={leaves} bare/></span>
