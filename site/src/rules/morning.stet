@@ -57,8 +57,53 @@ spec fn Turn.is_as_advised(self) -> Bool {
   every pound, sounding in @passage.soundings {
     is_hopeless = @remedies.get(pound) is some(:hopeless(_))
     (sounding.short_by is not none) == is_hopeless
+      and (@run_to(pound) is none or @top_up_in(pound) is none)
       and (@best_in(pound) is not none) == is_hopeless
       and if @best_in(pound) is some(best) { best.value == @passage.start().weir_depth(pound) }
+  }
+}
+
+spec fn Turn.grounds_only_at_low_weirs(self, planned: Plan) -> Bool {
+  opaque
+
+  every at, pound in planned.flight.pounds {
+    is_too_low = pound.weir_height.units < @boat.draft.units + planned.allowance.units
+    (@short_in(at) is not none) == is_too_low
+      and @best_in(at)?.value == if is_too_low { some(pound.weir_height.units) } else { none }
+  }
+}
+
+proof fn weirs_decide(turns: [Turn], planned: Plan) {
+  spec dawn = dawn_levels(planned.flight)
+
+  require are_turns_of(turns, planned.boats, dawn, planned.allowance.units, :aided)
+
+  claim every at, turn in turns { turn.grounds_only_at_low_weirs(planned) } by {
+    finds_the_same_flight(turns, planned, at)
+    weirs_decide_for(turn, left_by(dawn, turns, at), planned)
+  }
+}
+
+proof fn finds_the_same_flight(turns: [Turn], planned: Plan, at: Int) {
+  spec dawn = dawn_levels(planned.flight)
+
+  require are_turns_of(turns, planned.boats, dawn, planned.allowance.units, :aided)
+  require 0 <= at <= turns.size
+
+  claim left_by(dawn, turns, at).is_built_like(dawn)
+
+  if at > 0 { finds_the_same_flight(turns, planned, at - 1) }
+}
+
+proof fn weirs_decide_for(turn: Turn, found: Levels, planned: Plan) {
+  require turn.follows_from(found, :aided) and found.is_built_like(dawn_levels(planned.flight))
+  require turn.passage.needs.value == turn.boat.draft.units + planned.allowance.units
+  claim turn.grounds_only_at_low_weirs(planned)
+
+  ready = turn.passage.start()
+  prove every at, pound in planned.flight.pounds { ready.weir_depth(at) == pound.weir_height.units }
+  prove every at in 0..ready.pounds.size {
+    least_depth(ready, turn.passage.course(), at) <= ready.weir_depth(at)
   }
 }
 
@@ -128,9 +173,15 @@ pub fn Morning.new(edit paper: Sheet, planned: Plan, feed: Feed, prefix: Str = "
 
   claim result.follows(planned, feed)
 
-  // A keeper who takes the advice sees a boat ground only where they were told that it would.
+  // A keeper who takes the advice sees a boat ground only where they were told that it would, and
+  // never both runs water to a pound and tops it up for one boat.
   claim if feed == :aided {
     every turn in result.turns { turn.is_as_advised() }
+  }
+
+  // That's just where the weir is too low for it, whatever the order. The warning quotes that weir.
+  claim if feed == :aided {
+    every turn in result.turns { turn.grounds_only_at_low_weirs(planned) }
   }
 
   paper.heading = "The flight at dawn"
@@ -139,6 +190,12 @@ pub fn Morning.new(edit paper: Sheet, planned: Plan, feed: Feed, prefix: Str = "
 
   var flight = copy dawn, tally = Tally { opening: dawn.opening() }
   turns = take_turns(edit paper, edit flight, edit tally, planned.boats, allowance, feed, prefix)
+
+  prove if feed == :aided {
+    every turn in turns { turn.grounds_only_at_low_weirs(planned) }
+  } by {
+    weirs_decide(turns, planned)
+  }
 
   paper.heading = "{prefix}The whole morning"
   closed = tally.close(edit paper, "all morning", flight.opening())
