@@ -84,6 +84,9 @@ pub fn Tally.close(self, edit paper: Sheet, period: Str, closing: Figure) -> Acc
 pub fn Tally.add(edit self, account: Account) {
   claim balance(self) == balance(old self) + account.closing.value - account.opening.value
   claim @opening == old @opening
+  claim every paper: Sheet {
+    if (old self).is_on(paper) and account.is_on(paper) { @is_on(paper) }
+  }
 
   @locked_in.push(account.locked_in)
   @run_in.push(account.run_in)

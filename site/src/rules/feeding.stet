@@ -170,8 +170,6 @@ proof fn stays_ahead(more: Levels, course: Course, less: Levels, plain: Course, 
     if work_at(less.chambers.size, course, stage) is :paddles(lock, paddles) {
       if filled_ahead(less, course, stage - 1) is none {
         stays_ahead_through(ahead, behind, lock, paddles)
-      } else {
-        stays_ahead_through(ahead, behind.filled(lock), lock, paddles)
       }
     }
   }

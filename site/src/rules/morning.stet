@@ -233,6 +233,9 @@ fn take_turns(
 
     paper.heading = "{prefix}{boat.name} going {boat.direction.name}"
     turn = take_turn(edit paper, edit flight, boat, allowance, feed)
+
+    // Without this, the proof that the tally stays on the sheet only just passes.
+    prove tally.is_on(paper) and turn.account.is_on(paper)
     tally.add(turn.account)
     turns.push(turn)
   }

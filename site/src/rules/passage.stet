@@ -209,8 +209,6 @@ proof fn lowest_is_recorded(steps: [Step], start: Levels, course: Course, pound:
   claim is_ever_aground(steps, pound, least + 1) and not is_ever_aground(steps, pound, least)
 
   lowest = lowest_stage(start, course.direction, pound)
-  is_never_lower(start, course, pound, lowest)
-  prove has_stage(steps, start, course, lowest)
   prove every step in steps {
     if step.stage == lowest { step.depth_under_boat(pound)?.value == least }
   } by {
