@@ -93,9 +93,9 @@ bare liters. To catch a slip in those definitions, tests compare whole mornings 
 plain model. Their generated plans reach every limit on a measurement, a draft and the numbers of
 locks and boats, and include pounds that are dry at dawn.
 
-**Water is always accounted for.** It's proved that after every filling, emptying and run, and in
-the account of each passage and of the morning, what the flight held plus what entered at the top
-equals what it holds plus what left by the bottom lock or over the last weir. Each account opens
+**Water is always accounted for.** It's proved that after every filling, emptying, run and top-up,
+and in the account of each passage and of the morning, what the flight held plus what entered at the
+top equals what it holds plus what left by the bottom lock or over the last weir. Each account opens
 and closes with the real levels' water. No pound or chamber holds less than nothing, or more than it
 can, and the water ends up in the right ones. That fixes what entered less what left. Each of those
 by itself, and the totals for the top lock, the bottom lock and each weir, are only tested.
@@ -113,38 +113,45 @@ empty chamber, is tested on generated mornings. That an unfolded figure never ou
 checked after each event of the page tests.
 
 **Too little depth is marked at the pound where it fails.** It's proved that a boat is taken through
-every lock and pound in order, and that each step holds the real levels, starting from the keeper's
-measurements or from what the last boat left. The depth given for a pound is the least that it had
-while the boat was in it. The pound is marked if, and only if, that's less than the draft and the
-allowance, and by the difference. A depth is never overstated.
+every lock and pound in order, waiting in the right lock for each top-up, and that each step holds
+the real levels, starting from the keeper's measurements or from what the last boat left. The depth
+given for a pound is the least that it had while the boat was in it. The pound is marked if, and
+only if, that's less than the draft and the allowance, and by the difference. A depth is never
+overstated.
 
-**The advised water floats the boat.** It's proved that each amount fits below its pound's weir and
-floats the boat there, that a liter less wouldn't, and that the total is the sum of those amounts.
-That's pound by pound and boat by boat, and doesn't say that no other scheme has a smaller total. A
-boat that's called beyond help in a pound grounds there whatever is run to any of the pounds, with
-the locks as it finds them, and the best depth that's quoted is the one with them all brim full.
-With the advice taken, a boat grounds nowhere else.
+**The advised water floats the boat.** It's proved that each run and each top-up floats the boat in
+its pound, that a liter less wouldn't, and that the total is the sum of those amounts. A run fits
+below its pound's weir, and so does a top-up, once it has finished filling the lock below. That's
+pound by pound and boat by boat, and doesn't say that no other scheme has a smaller total. No pound
+gets both for one boat. A pound is topped up only if the boat would ground there whatever was run
+beforehand, with the locks as it finds them.
+
+**Only a low weir is beyond help.** It's proved that, with the advice taken, a boat grounds in a
+pound if, and only if, the depth at the weir that was typed is less than its draft and the
+allowance. That pound gets no water for it, and the warning's figure is that depth.
 
 **Running water down makes no new trouble.** It's proved that where a boat would have floated
-unaided, it neither grounds nor needs water once the earlier boats have had theirs. The verdict's
-lists have every grounding, run and lost cause. That the short verdict, before "Show all", leaves
-out whole boats and never part of one's advice is only tested.
+unaided, it neither grounds nor needs a run or a top-up once the earlier boats have had theirs. A
+passage with top-ups leaves every pound and lock with at least as much water as it would have
+without. The verdict's lists have every grounding, run, top-up and lost cause, with a boat's top-ups
+in the order that it meets them. That the short verdict, before "Show all", leaves out whole boats
+and never part of one's advice is only tested.
 
 **Each piece of advice points to one trip and one pound.** It's proved that, whatever is typed, no
-two boats have the same label, and nor do two pounds. A label is the name, or the name and its own
-place, and the verdict's lists have the label of the very boat and pound that each figure is for.
-Which names get a number, that a pound's name is the one that was typed for it, and that the table
-uses the same labels are only tested.
+two boats have the same label, and nor do two pounds or two locks. A label is the name, or the name
+and its own place, and the verdict's lists have the label of the very boat, pound and locks that
+each figure is for. Which names get a number, that a pound's or a lock's name is the one that was
+typed for it, and that the table uses the same labels are only tested.
 
 **The old order's figures are its own.** All of the above is proved of them too, and so is the
 subtraction of one order's total from the other's. A pound's old reading is given just when its
-least depth, the depth left behind or the water run in has changed. That the page compares the right
-two plans, pairs each boat with itself, and shows the old totals is only tested.
+least depth, the depth left behind, the water run in or the top-up has changed. That the page
+compares the right two plans, pairs each boat with itself, and shows the old totals and the number
+of top-ups is only tested.
 
 **No single swap beats the best swap.** It's proved that the search gives one swap that costs less
 than the present order and no more than any other swap, or gives none if none costs less. That a
-cost counts the right things is only tested, against the plain model. So is that, with the advice
-taken, the swap adds no grounding unless it gets one more boat right through.
+cost counts the right things is only tested, against the plain model.
 
 **Back to the sample waits for a yes.** It's proved that the page's code for restoring the sample
 only runs once a question has been agreed to. What the question says, and that no other button
