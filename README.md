@@ -11,12 +11,22 @@ only been tried in Chromium.
     stet prove --thorough
     stet test --thorough --scripts   # some tests need Chromium
 
+## An open question
+
+**Should a gauge mark that falls between two centimeters be rounded up?** The ticket doesn't say,
+and its cases all come out exact. Here it is, though every other depth is rounded down. In the
+sample, Smithy Pound has to stand at 1.4266 m before Old Collier sets off. The mark is 1.43 m,
+because stopping at 1.42 would leave the boat aground. So stopping at a mark can run in up to a
+centimeter more than the amount beside it. The amounts, the table, the account and the side view
+don't count that, and the side view shows Smithy Pound at 1.42 m.
+
 ## Using it
 
 - **Type the boats** in order, each with its direction and draft. The page opens on an invented
   flight, and **Edit the flight** takes your own. It allows 2 to 8 locks, and up to 20 boats.
 - **Read the verdict,** whose advice goes boat by boat: the water to run just before it, and then
-  each top-up in the order that it meets them. Warnings come last.
+  each top-up in the order that it meets them. Each of those amounts has its gauge mark, as in
+  "(stop at 1.43 m)". Warnings come last, and neither they nor the total have a mark.
 - **Read the table** for the least depth that each boat meets in each pound, either as things stand
   or with the advised water run down. **Play** follows the same morning lock by lock, and a top-up
   is a step of its own. Changing between the two mornings keeps the boat where it is.
@@ -27,6 +37,10 @@ only been tried in Chromium.
 - **Swap two boats** by their ⇅ buttons, drag one, or **Try the best swap**. Each figure in the
   table that changed then has the old order's beside it, and that unfolds too. Each of the old
   order's lines begins with "was" or "had".
+
+On a screen too narrow for two columns, such as a phone's, the boats come straight after the verdict,
+and the account comes last. Where the side view has to scroll, the sentence about its dashes stays
+put, on a line below it.
 
 Names may repeat. Where boats share one, the verdict and the table give each its place in the
 present order, as in "Heron (no. 3)", and pounds or locks that share one get their places from the
@@ -61,7 +75,8 @@ its row.
   levels, the sample's Old Collier would have 0.97 m in Kiln Pound, and not 0.73. And take empty
   22 × 4.4 m locks that fall 2, 1 and 3 m, with full 40 × 9 m pounds, the upper 1.30 m deep. A boat
   going up is told 1.03 m there, and would have 0.98.
-- Water is counted in whole liters. Only a depth is ever rounded, and that's down to the centimeter.
+- Water is counted in whole liters. A depth is rounded down to the centimeter, a gauge mark is
+  rounded up, and nothing else is rounded.
 - A boat needs its draft plus an allowance, which starts at 10 cm. With less it counts as aground,
   and is hauled through so that the rest of the morning can be seen.
 - Boats take the whole flight one at a time, and leave each lock as it is.
@@ -75,6 +90,10 @@ its row.
   least water that floats the boat. If that lock drank the pound dry and still isn't full, the
   top-up finishes filling it, and the amount includes that. Pounds further on and later boats count
   on the water, and so do the totals for water run down and water in at the top.
+- A **gauge mark** is the reading on a pound's board at which to shut the paddles: the lowest whole
+  centimeter at which all the advised water is in. A run's is for its pound before the boat sets
+  off. A top-up's is for its pound with the lock below full, and so is just the depth that the boat
+  needs. No mark is above its pound's weir.
 - A pound's least depth counts only while the boat is in it, and not while it waits in a lock.
 - A boat is beyond help only in a pound that's too shallow for it at the weir. The page says so,
   with the weir's depth, and gives that pound no water for it. The boat still goes, and is still
