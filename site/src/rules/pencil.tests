@@ -12,8 +12,8 @@ pub fn as_written(text: Str) -> (i128, Int) {
   (billionths, if symbol == "m³" { 3 } else if symbol == "m²" { 2 } else { 1 })
 }
 
-// Each row is a sign and a quantity.
-pub fn worked_again(rows: [(Text, Text)]) -> (i128, Int) {
+// Each row is a sign and a quantity. The remark beside the answer says how a division is rounded.
+pub fn worked_again(rows: [(Text, Text)], remark: Str) -> (i128, Int) {
   var so_far: (i128, Int) = (0, 3)
   for (sign, text) in rows {
     (value, power) = as_written(text)
@@ -23,6 +23,8 @@ pub fn worked_again(rows: [(Text, Text)]) -> (i128, Int) {
       "−" => (so_far.0 - value, power)
       "or" => (min(so_far.0, value), power)
       "×" => (so_far.0 * value / one, so_far.1 + power)
+      "÷" if remark.starts_with("Rounded up") =>
+        ((so_far.0 * 100 + value - 1) / value * (one / 100), so_far.1 - power)
       "÷" => (so_far.0 * 100 / value * (one / 100), so_far.1 - power)
       else => (value, power)
     }

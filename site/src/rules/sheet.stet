@@ -19,6 +19,7 @@ pub type Formula =
   | times(Figure, Figure)
   | box(length: Figure, width: Figure, height: Figure)
   | divided(Figure, Figure)
+  | divided_up(Figure, Figure)
   | lesser(Figure, Figure)
 
 pub spec fn Formula.figures(self) -> List<Figure> {
@@ -26,7 +27,8 @@ pub spec fn Formula.figures(self) -> List<Figure> {
     :given(_) => []
     :sum(figures) => figures
     :box(length, width, height) => [length, width, height]
-    :plus(a, b) | :minus(a, b) | :times(a, b) | :divided(a, b) | :lesser(a, b) => [a, b]
+    :plus(a, b) | :minus(a, b) | :times(a, b) | :lesser(a, b) => [a, b]
+    :divided(a, b) | :divided_up(a, b) => [a, b]
   }
 }
 
@@ -39,11 +41,12 @@ fn Formula.work_out(self) -> Int {
     :times(a, b) => a.value * b.value
     :box(length, width, height) => length.value * width.value * height.value
     :divided(a, b) => a.value / b.value
+    :divided_up(a, b) => a.value.ceil_div(b.value)
     :lesser(a, b) => min(a.value, b.value)
   }
 }
 
-// What a reader with a pencil would check. A division is rounded down, and nothing else is rounded.
+// What a reader with a pencil would check. Only a division is ever rounded.
 spec fn gives(formula: Formula, answer: Int) -> Bool {
   match formula {
     :given(value) => answer == value
@@ -53,6 +56,7 @@ spec fn gives(formula: Formula, answer: Int) -> Bool {
     :times(a, b) => answer == a.value * b.value
     :box(length, width, height) => answer == length.value * width.value * height.value
     :divided(a, b) => 0 <= a.value - answer * b.value < b.value
+    :divided_up(a, b) => 0 <= answer * b.value - a.value < b.value
     :lesser(a, b) => answer == if a.value < b.value { a.value } else { b.value }
   }
 }
@@ -97,9 +101,10 @@ pub spec fn Sheet.extends(self, earlier: Sheet) -> Bool {
   }
 }
 
-// Its terms are on this sheet, and a division of them would round down.
+// Its terms are on this sheet, and a division of them would round the way that it says.
 pub spec fn Sheet.allows(self, formula: Formula) -> Bool {
-  @has_all(formula.figures()) and if formula is :divided(a, b) { a.value >= 0 and b.value > 0 }
+  @has_all(formula.figures())
+    and if formula is :divided(a, b) | :divided_up(a, b) { a.value >= 0 and b.value > 0 }
 }
 
 pub fn Sheet.new() -> Sheet { Sheet {} }

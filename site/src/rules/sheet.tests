@@ -17,6 +17,14 @@ test "a depth is rounded down, so that it never promises water that isn't there"
   expect sheet.height("Depth", :divided(water, area)).text() == "1.19 m"
 }
 
+test "a division that's rounded up goes to the next centimeter only if there's water over" {
+  (liters, depth) = each((599_999, "1.20 m"), (600_000, "1.20 m"), (600_001, "1.21 m"))
+  var sheet = Sheet()
+  water = sheet.volume("Water", :given(liters))
+  area = sheet.write(:area, "Area", :given(5000))
+  expect sheet.height("Mark", :divided_up(water, area)).text() == depth
+}
+
 test "a line keeps the heading that it was written under" {
   var sheet = Sheet()
   sheet.heading = "At dawn"

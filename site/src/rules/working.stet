@@ -14,7 +14,7 @@ pub fn terms(formula: Formula) -> List<Term> {
     :minus(a, b) => joined_by("−", [a, b])
     :times(a, b) => joined_by("×", [a, b])
     :box(length, width, height) => joined_by("×", [length, width, height])
-    :divided(a, b) => joined_by("÷", [a, b])
+    :divided(a, b) | :divided_up(a, b) => joined_by("÷", [a, b])
     :lesser(a, b) => joined_by("or", [a, b])
   }
 }
@@ -32,6 +32,7 @@ pub fn remark(formula: Formula) -> Text {
     :given(_) => "As given"
     :sum(figures) if figures.is_empty() => "There was none"
     :divided(_, _) => "Rounded down to the cm"
+    :divided_up(_, _) => "Rounded up to the cm"
     :lesser(_, _) => "Whichever is less"
     else => ""
   }

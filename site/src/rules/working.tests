@@ -12,7 +12,7 @@ test "every line, read as it's printed, gives the answer that's printed" (seed: 
 
     rows = terms(line.formula)
     expect rows.all(term => paper.lines[term.figure.line].answer == term.figure)
-    expect worked_again(rows.map(term => (term.sign, term.figure.text())))
+    expect worked_again(rows.map(term => (term.sign, term.figure.text())), remark(line.formula))
       == as_written(line.answer.text())
   }
 }

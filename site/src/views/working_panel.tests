@@ -117,7 +117,8 @@ fn expect_working(tab: BrowserTab, position: Int, figure: Str) {
   expect answer == figure or answer.cut(' ').0 == figure
 
   (signs, values) = (tab.texts(css("{card} .term .sign")), tab.texts(css("{card} .term .value")))
-  expect worked_again(List.filled_by(values.size, at => (signs[at], values[at])))
+  remark = tab.texts(css("{card} .answer .label")).join("")
+  expect worked_again(List.filled_by(values.size, at => (signs[at], values[at])), remark)
     == as_written(answer)
 }
 
