@@ -2,6 +2,7 @@
 import ./account { Account, Tally, balance }
 import ./boats { Boat }
 import ./course { least_depth }
+import ./gauge { gauge_marks }
 import ./levels { Levels, dawn_levels }
 import ./passage { Passage }
 import ./plan { Plan }
@@ -16,13 +17,22 @@ pub table Feed | label: Str {
   aided        | "With water run down"
 }
 
-// One boat's part of the morning. It has no remedies if the morning is unaided.
-pub data Turn { boat: Boat, remedies: List<Remedy>, passage: Passage, account: Account }
+// One boat's part of the morning. It has no remedies or gauge marks if the morning is unaided.
+pub data Turn {
+  boat: Boat,
+  remedies: List<Remedy>,
+  marks: List<Figure?>,
+  passage: Passage,
+  account: Account,
+}
 
 pub spec fn Turn.is_on(self, paper: Sheet) -> Bool {
   opaque
 
-  @passage.is_on(paper) and @account.is_on(paper) and every cure in @remedies { cure.is_on(paper) }
+  @passage.is_on(paper)
+    and @account.is_on(paper)
+    and (every cure in @remedies { cure.is_on(paper) })
+    and every mark in @marks { paper.has_if_any(mark) }
 }
 
 proof fn stays_on(turn: Turn, earlier: Sheet, later: Sheet) {
@@ -269,9 +279,11 @@ fn take_turn(
 
   top_ups = top_ups_in(remedies, flight.basins.size)
   trip = Passage(edit paper, edit flight, boat.direction, needs, top_ups)
+  marks = gauge_marks(edit paper, remedies, trip)
   Turn {
     boat,
     remedies,
+    marks,
     passage: trip,
     account: flight.close_account(edit paper, "for {boat.name}"),
   }
@@ -319,6 +331,9 @@ pub fn Turn.top_up_in(self, pound: Size) -> Figure? {
 
   try @passage.top_ups.get(pound)
 }
+
+// The gauge's reading at which to stop this boat's run or top-up to a pound.
+pub fn Turn.mark_in(self, pound: Size) -> Figure? { try @marks.get(pound) }
 
 // A pound's depth at its weir, if that isn't enough for this boat.
 pub fn Turn.best_in(self, pound: Size) -> Figure? {

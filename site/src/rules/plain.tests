@@ -22,7 +22,7 @@ pub fn Model.new(planned: Plan) -> Model {
   model
 }
 
-fn Model.area(self, at: Int) -> Int {
+pub fn Model.area(self, at: Int) -> Int {
   @planned.flight.pounds[at].length * @planned.flight.pounds[at].width.units
 }
 
@@ -105,8 +105,16 @@ fn Model.depths(self) -> List<Int> {
 
 fn Model.river(self) -> Int { @reaches[@reaches.size - 1] }
 
-// `best` is the depth at the weir, if that isn't enough.
-pub data PlainPound { depth: Int, leaves: Int, short_by: Int?, run: Int?, top_up: Int?, best: Int? }
+// `best` is the depth at the weir, if that isn't enough. `mark` is where to stop a run or a top-up.
+pub data PlainPound {
+  depth: Int,
+  leaves: Int,
+  short_by: Int?,
+  run: Int?,
+  top_up: Int?,
+  mark: Int?,
+  best: Int?,
+}
 
 pub data PlainTurn { boat: Boat, needs: Int, pounds: List<PlainPound>, entered: Int, left: Int }
 
@@ -164,23 +172,38 @@ pub fn Given.with_top_up(take self, pound: Int, amount: Int) -> Given {
   self
 }
 
+// The least top-up that gives the boat this depth in a pound.
+pub fn Model.top_up_to(self, depth: Int, boat: Boat, given: Given, pound: Int) -> Int {
+  least(
+    @brim(pound) + @lockful(pound + 1),
+    amount => @would_have(boat, given.with_top_up(pound, amount))[pound] >= depth,
+  )
+}
+
 // It has no formula for the advice, and finds it by trying amounts.
 fn Model.take_turn(edit self, boat: Boat, feed: Feed) -> PlainTurn {
   needs = (boat.draft + @planned.allowance).units
   nothing = List.filled(@over_weirs.size, 0)
   var given = Given { runs: nothing, top_ups: nothing }
   var bests: List<Int?> = List.filled(nothing.size, none)
+  var marks: List<Int?> = List.filled(nothing.size, none)
   for pound in 0..if feed == :aided { nothing.size } else { 0 } {
     room = @brim(pound) - @reaches[pound + 1]
     weir = @planned.flight.pounds[pound].weir_height.units
     if @would_have(boat, given.with_run(pound, room))[pound] >= needs {
       given.runs[pound] =
         least(room, amount => @would_have(boat, given.with_run(pound, amount))[pound] >= needs)
+
+      // The mark is the lowest reading at which the keeper could stop, and still float the boat.
+      if given.runs[pound] > 0 {
+        marks[pound] = least(weir, reading => {
+          amount = max(0, reading * @area(pound) - @reaches[pound + 1])
+          @would_have(boat, given.with_run(pound, amount))[pound] >= needs
+        })
+      }
     } else if weir >= needs {
-      given.top_ups[pound] = least(
-        @brim(pound) + @lockful(pound + 1),
-        amount => @would_have(boat, given.with_top_up(pound, amount))[pound] >= needs,
-      )
+      given.top_ups[pound] = @top_up_to(needs, boat, given, pound)
+      marks[pound] = needs
     } else {
       bests[pound] = weir
     }
@@ -194,6 +217,7 @@ fn Model.take_turn(edit self, boat: Boat, feed: Feed) -> PlainTurn {
     short_by: if depths[at] < needs { needs - depths[at] } else { none },
     run: if given.runs[at] > 0 { given.runs[at] } else { none },
     top_up: if given.top_ups[at] > 0 { given.top_ups[at] } else { none },
+    mark: marks[at],
     best: bests[at],
   })
 
@@ -211,6 +235,7 @@ pub fn numbers_of(reckoned: Morning) -> PlainMorning {
       short_by: turn.short_in(at)?.value,
       run: turn.run_to(at)?.value,
       top_up: turn.top_up_in(at)?.value,
+      mark: turn.mark_in(at)?.value,
       best: turn.best_in(at)?.value,
     }),
     entered: turn.account.entered.value,
