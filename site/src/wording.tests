@@ -85,7 +85,13 @@ pub fn verdict_sentences(planned: Plan, unaided: PlainMorning, aided: PlainMorni
 
 fn advice_for(planned: Plan, turn: PlainTurn) -> List<Text> {
   var lines = List<Text>()
-  if listed(planned, turn, pound => "{cubic(try pound.run)} m³ to") is some(amounts) {
+  var runs = List<Text>()
+  for at, pound in turn.pounds {
+    liters = pound.run else continue
+    runs.push("{cubic(liters)} m³ to {pound_headings(planned)[at]} {stop_at(pound)}")
+  }
+
+  if joined(runs) is some(amounts) {
     lines.push("Just before {trip(planned, turn)}: {amounts}.")
   }
 
@@ -99,10 +105,14 @@ fn advice_for(planned: Plan, turn: PlainTurn) -> List<Text> {
     }
 
     topping_up = "top up {pound_headings(planned)[at]} with {cubic(liters)} m³"
-    lines.push("Hold {trip(planned, turn)} in {waiting}, then {topping_up}.")
+    lines.push("Hold {trip(planned, turn)} in {waiting}, then {topping_up} {stop_at(turn.pounds[at])}.")
   }
 
   lines
+}
+
+fn stop_at(pound: PlainPound) -> Text {
+  "(stop at {meters(pound.mark else panic("there's no mark"))} m)"
 }
 
 // Until then, it has all that there is to say of the morning up to the fourth boat that grounds.
@@ -122,6 +132,10 @@ fn listed(planned: Plan, turn: PlainTurn, describe: fn(PlainPound) -> Text?) -> 
     if describe(pound) is some(part) { parts.push("{part} {pound_headings(planned)[at]}") }
   }
 
+  joined(parts)
+}
+
+fn joined(take parts: List<Text>) -> Text? {
   last = try parts.pop()
   if parts.is_empty() { last } else { "{parts.join(", ")} and {last}" }
 }

@@ -9,14 +9,17 @@ pub data Finding { pound_label: Text, figure: Figure }
 // A boat that has at least one finding.
 pub data Case { boat: Boat, label: Text, needs: Figure, findings: List<Finding> }
 
+// Water to run to a pound before a boat sets off, and the gauge's reading at which to stop.
+pub data Run { pound_label: Text, amount: Figure, mark: Figure }
+
 // A boat waits in a lock while a pound is topped up. Going down, another lock is filled ahead of
 // it.
-pub data Hold { lock_label: Text, ahead_label: Text?, pound_label: Text, amount: Figure }
+pub data Hold { lock_label: Text, ahead_label: Text?, pound_label: Text, amount: Figure, mark: Figure }
 
 // The water to run before a boat sets off, and where to hold it on its way.
-pub data Instructions { boat: Boat, label: Text, runs: List<Finding>, holds: List<Hold> }
+pub data Instructions { boat: Boat, label: Text, runs: List<Run>, holds: List<Hold> }
 
-type Topic = grounding | run | lost_cause
+type Topic = grounding | lost_cause
 
 // What each boat is called, in the morning's order.
 pub fn boat_labels(reckoned: Morning) -> List<Text> {
@@ -51,7 +54,7 @@ pub fn instructions(reckoned: Morning) -> List<Instructions> {
   claim every at, turn in reckoned.turns {
     result[at].boat == turn.boat
       and result[at].label == boat_labels(reckoned)[at]
-      and are_all_of(result[at].runs, turn, pound_labels(reckoned), :run)
+      and are_runs_of(result[at].runs, turn, pound_labels(reckoned))
       and are_holds_of(result[at].holds, turn, lock_labels(reckoned), pound_labels(reckoned))
   }
 
@@ -61,7 +64,7 @@ pub fn instructions(reckoned: Morning) -> List<Instructions> {
     found.push(Instructions {
       boat: turn.boat,
       label: trips[at],
-      runs: findings_of(turn, pounds, :run),
+      runs: runs_of(turn, pounds),
       holds: holds_of(turn, locks, pounds),
     })
   }
@@ -75,7 +78,6 @@ pub fn lost_causes(reckoned: Morning) -> List<Case> { cases(reckoned, :lost_caus
 fn find(turn: Turn, pound: Size, topic: Topic) -> Figure? {
   match topic {
     :grounding => turn.short_in(pound)
-    :run => turn.run_to(pound)
     :lost_cause => turn.best_in(pound)
   }
 }
@@ -141,6 +143,29 @@ fn findings_of(turn: Turn, pounds: [Text], topic: Topic) -> List<Finding> {
   findings
 }
 
+// There's one for each run, from the top down, with its own pound's label and mark.
+spec fn are_runs_of(runs: [Run], turn: Turn, pounds: [Text]) -> Bool {
+  fed = range_list(0, pounds.size).filter(pound => turn.run_to(pound) is not none)
+  runs.size == fed.size and every at, pound in fed {
+    runs[at].pound_label == pounds[pound]
+      and runs[at].amount == turn.run_to(pound)
+      and runs[at].mark == turn.mark_in(pound)
+  }
+}
+
+fn runs_of(turn: Turn, pounds: [Text]) -> List<Run> {
+  claim are_runs_of(result, turn, pounds)
+
+  var runs = List<Run>()
+  for pound, pound_label in pounds {
+    amount = turn.run_to(pound) else continue
+    mark = turn.mark_in(pound) else panic("every run has a mark")
+    runs.push(Run { pound_label, amount, mark })
+  }
+
+  runs
+}
+
 // There's one for each top-up, in the order that the boat meets them.
 spec fn are_holds_of(holds: [Hold], turn: Turn, locks: [Text], pounds: [Text]) -> Bool {
   topped_up = range_list(0, pounds.size).filter(pound => turn.top_up_in(pound) is not none)
@@ -149,6 +174,7 @@ spec fn are_holds_of(holds: [Hold], turn: Turn, locks: [Text], pounds: [Text]) -
     hold = holds[if is_down { at } else { holds.size - 1 - at }]
     hold.pound_label == pounds[pound]
       and hold.amount == turn.top_up_in(pound)
+      and hold.mark == turn.mark_in(pound)
       and if is_down {
         hold.lock_label == locks[pound] and hold.ahead_label == locks[pound + 1]
       } else {
@@ -164,10 +190,11 @@ fn holds_of(turn: Turn, locks: [Text], pounds: [Text]) -> List<Hold> {
   var holds = List<Hold>()
   for pound, pound_label in pounds {
     amount = turn.top_up_in(pound) else continue
+    mark = turn.mark_in(pound) else panic("every top-up has a mark")
     (above, below) = (locks[pound], locks[pound + 1])
     holds.push(match turn.boat.direction {
-      :down => Hold { lock_label: above, ahead_label: below, pound_label, amount }
-      :up => Hold { lock_label: below, ahead_label: none, pound_label, amount }
+      :down => Hold { lock_label: above, ahead_label: below, pound_label, amount, mark }
+      :up => Hold { lock_label: below, ahead_label: none, pound_label, amount, mark }
     })
   }
 

@@ -22,6 +22,9 @@ pub view Assumptions() {
       <li>
         "Water is run before a boat sets off wherever that will float it. Otherwise a pound that’s deep enough at its weir gets a top-up, while the boat waits in the lock before it. Going down, the lock below is filled ahead of the boat first. A top-up comes straight from the summit, and is the least water that floats the boat, including any that the lock below still lacks."
       </li>
+      <li>
+        "A gauge mark is rounded up to the centimeter, since stopping any lower would ground the boat. The other figures don’t count the extra water that this lets in."
+      </li>
     </ul>
   </details>
 }

@@ -7,6 +7,7 @@
 
 /* A doubled space may be all that tells two names apart. */
 .verdict :is(h2, p) { white-space: pre-wrap; }
+.stop { white-space: nowrap; }
 
 .quiet { background: var(--secondary); }
 .clear { background: var(--success-soft); }

@@ -2,7 +2,8 @@
 import icons { Icon }
 import ../desk
 import ../rules/boats { Boat }
-import ../rules/findings { Case, Finding, Instructions, groundings, instructions, lost_causes }
+import ../rules/findings { Case, Instructions, groundings, instructions, lost_causes }
+import ../rules/sheet { Figure }
 import ./amount { Amount }
 
 // Any more boats than this would push the picture off the screen.
@@ -94,8 +95,9 @@ view ForOneBoat(given: Instructions) {
   if not given.runs.is_empty() {
     <p>
       "Just before " <b>{given.label}</b> ": "
-      for at, finding in given.runs key at {
-        {joiner(at, given.runs)} <Amount figure={finding.figure}/> " to {finding.pound_label}"
+      for at, run in given.runs key at {
+        {joiner(at, given.runs)} <Amount figure={run.amount}/> " to {run.pound_label} "
+        <StopAt mark={run.mark}/>
       }
       "."
     </p>
@@ -104,16 +106,21 @@ view ForOneBoat(given: Instructions) {
     <p>
       "Hold " <b>{given.label}</b> " in {hold.lock_label}: "
       if hold.ahead_label is some(ahead) { "empty it, fill {ahead}" } else { "fill it" }
-      ", then top up {hold.pound_label} with " <Amount figure={hold.amount}/> "."
+      ", then top up {hold.pound_label} with " <Amount figure={hold.amount}/> " "
+      <StopAt mark={hold.mark}/> "."
     </p>
   }
+}
+
+view StopAt(mark: Figure) {
+  <span class="stop">"(stop at " <Amount figure={mark}/> ")"</span>
 }
 
 fn without(cases: [Case], hidden: [Boat]) -> List<Case> {
   cases.filter(case => not hidden.has(case.boat))
 }
 
-// What goes before a finding, so that they read as "a, b and c".
-fn joiner(at: Size, findings: [Finding]) -> Text {
-  if at == 0 { "" } else if at == findings.size - 1 { " and " } else { ", " }
+// What goes before an item, so that they read as "a, b and c".
+fn joiner<T>(at: Size, items: [T]) -> Text {
+  if at == 0 { "" } else if at == items.size - 1 { " and " } else { ", " }
 }

@@ -1,8 +1,8 @@
 import test_tabs { BrowserTab, css, open_tab }
-import ../reading { boat_names, open_with, sums, with_draft }
-import ../rules/boats { Direction }
+import ../reading { boat_names, cell, open_with, sums, with_draft }
+import ../rules/boats { Boat, Direction, Draft }
 import ../rules/fixtures { dry_pound_plan, lower, small_flight, small_plan, upper }
-import ../rules/flight { Flight, Pound }
+import ../rules/flight { Flight, Lock, Pound }
 import ../rules/plan { Plan }
 
 with test_tabs
@@ -16,7 +16,7 @@ test "the verdict says where a boat grounds and what to run down, whichever morn
     "Old Collier will ground",
     "It’s 0.37 m short in Smithy Pound and 0.42 m short in Kiln Pound.",
     "Run down 427.03 m³",
-    "Just before Old Collier: 229.24 m³ to Smithy Pound and 197.79 m³ to Kiln Pound.",
+    "Just before Old Collier: 229.24 m³ to Smithy Pound (stop at 1.43 m) and 197.79 m³ to Kiln Pound (stop at 1.47 m).",
   ]
 }
 
@@ -34,7 +34,7 @@ test "a boat that no water can help is told apart from one that it can" {
     "A is 0.55 m short in Upper and 0.30 m short in Lower.",
     "B is 0.30 m short in Upper.",
     "Run down 150.00 m³",
-    "Just before B: 150.00 m³ to Upper.",
+    "Just before B: 150.00 m³ to Upper (stop at 1.30 m).",
     "A will ground even so. It needs 1.55 m, and even brim full there’s only 1.50 m in Upper and 1.30 m in Lower.",
   ]
 
@@ -51,7 +51,7 @@ test "a long list of groundings is cut short until it's asked for" {
   expect tab.count(css(".trouble p")) == 3 and tab.count(css(".advice p")) == 3
   tab.click("Show all 4 boats")
   expect sentences(tab)[4] == "D is 0.90 m short in Upper."
-  expect sentences(tab).last() == "Just before D: 100.00 m³ to Upper."
+  expect sentences(tab).last() == "Just before D: 100.00 m³ to Upper (stop at 1.50 m)."
 }
 
 test "the short verdict doesn't give a boat's water and hide that it grounds even so" {
@@ -79,7 +79,7 @@ test "boats that share a name are given their places in the present order" {
     "Heron (no. 3) will ground",
     "It’s 0.37 m short in Smithy Pound and 0.42 m short in Kiln Pound.",
     "Run down 427.03 m³",
-    "Just before Heron (no. 3): 229.24 m³ to Smithy Pound and 197.79 m³ to Kiln Pound.",
+    "Just before Heron (no. 3): 229.24 m³ to Smithy Pound (stop at 1.43 m) and 197.79 m³ to Kiln Pound (stop at 1.47 m).",
   ]
   expect boat_names(tab)
     == ["Kingfisher", "Marigold", "Heron (no. 3)", "Wren", "Tansy", "Heron (no. 6)"]
@@ -87,7 +87,7 @@ test "boats that share a name are given their places in the present order" {
   tab.click(in_boat(3, ".swap"))
   tab.click("Swap Wren")
   expect sentences(tab)[3]
-    == "Just before Heron (no. 4): 35.64 m³ to Smithy Pound and 40.53 m³ to Kiln Pound."
+    == "Just before Heron (no. 4): 35.64 m³ to Smithy Pound (stop at 1.43 m) and 40.53 m³ to Kiln Pound (stop at 1.47 m)."
   expect tab.value(in_boat(4, "[maxlength]")) == "Heron"
   expect tab.stored(:local, "plan")?.contains("no.") == false
 
@@ -113,7 +113,7 @@ test "pounds that share a name are given their places from the top" {
   tab.type(fourth, "Smithy Pound")
   tab.click("Save")
   expect sentences(tab)[3]
-    == "Just before Old Collier: 229.24 m³ to Smithy Pound (no. 2) and 197.79 m³ to Smithy Pound (no. 4)."
+    == "Just before Old Collier: 229.24 m³ to Smithy Pound (no. 2) (stop at 1.43 m) and 197.79 m³ to Smithy Pound (no. 4) (stop at 1.47 m)."
   expect tab.texts(css(".levels thead th"))[2..6]
     == ["Orchard Pound", "Smithy Pound (no. 2)", "Long Pound", "Smithy Pound (no. 4)"]
 
@@ -135,14 +135,15 @@ fn advice(tab: BrowserTab) -> List<Text> { tab.texts(css(".advice h2, .advice p"
 
 test "a centimeter more than a brim-full start can float turns a run into a top-up" {
   tab = with_draft("Old Collier", "1.13")
-  expect advice(tab)[1..]
-    == ["Just before Old Collier: 279.64 m³ to Smithy Pound and 236.19 m³ to Kiln Pound."]
+  expect advice(tab)[1..] == [
+    "Just before Old Collier: 279.64 m³ to Smithy Pound (stop at 1.51 m) and 236.19 m³ to Kiln Pound (stop at 1.55 m).",
+  ]
 
   tab.type("Draft of Old Collier", "1.14")
   expect advice(tab) == [
     "Run down 526.93 m³",
-    "Just before Old Collier: 285.94 m³ to Smithy Pound.",
-    "Hold Old Collier in River Lock: fill it, then top up Kiln Pound with 240.99 m³.",
+    "Just before Old Collier: 285.94 m³ to Smithy Pound (stop at 1.52 m).",
+    "Hold Old Collier in River Lock: fill it, then top up Kiln Pound with 240.99 m³ (stop at 1.24 m).",
   ]
 }
 
@@ -150,17 +151,17 @@ test "a boat going down is held above each pound, and locks that share a name ar
   tab = with_draft("Perseverance", "1.20")
   expect advice(tab) == [
     "Run down 535.26 m³",
-    "Just before Old Collier: 229.24 m³ to Smithy Pound and 197.79 m³ to Kiln Pound.",
-    "Hold Perseverance in Little Lock: empty it, fill Deep Lock, then top up Smithy Pound with 74.82 m³.",
-    "Hold Perseverance in Mill Lock: empty it, fill River Lock, then top up Kiln Pound with 33.41 m³.",
+    "Just before Old Collier: 229.24 m³ to Smithy Pound (stop at 1.43 m) and 197.79 m³ to Kiln Pound (stop at 1.47 m).",
+    "Hold Perseverance in Little Lock: empty it, fill Deep Lock, then top up Smithy Pound with 74.82 m³ (stop at 1.30 m).",
+    "Hold Perseverance in Mill Lock: empty it, fill River Lock, then top up Kiln Pound with 33.41 m³ (stop at 1.30 m).",
   ]
 
   tab.click("Edit the flight")
   tab.type(css("[aria-label='Lock 4'] [maxlength]"), "Deep Lock")
   tab.click("Save")
   expect advice(tab)[2..] == [
-    "Hold Perseverance in Little Lock: empty it, fill Deep Lock (no. 3), then top up Smithy Pound with 74.82 m³.",
-    "Hold Perseverance in Deep Lock (no. 4): empty it, fill River Lock, then top up Kiln Pound with 33.41 m³.",
+    "Hold Perseverance in Little Lock: empty it, fill Deep Lock (no. 3), then top up Smithy Pound with 74.82 m³ (stop at 1.30 m).",
+    "Hold Perseverance in Deep Lock (no. 4): empty it, fill River Lock, then top up Kiln Pound with 33.41 m³ (stop at 1.30 m).",
   ]
 }
 
@@ -168,18 +169,18 @@ test "a boat that needs just a weir's depth is topped up, and a deeper one is wa
   tab = with_draft("Old Collier", "1.25")
   expect advice(tab) == [
     "Run down 870.89 m³",
-    "Hold Old Collier in River Lock: fill it, then top up Kiln Pound with 293.79 m³.",
-    "Hold Old Collier in Mill Lock: fill it, then top up Long Pound with 207.42 m³.",
-    "Hold Old Collier in Deep Lock: fill it, then top up Smithy Pound with 355.24 m³.",
-    "Hold Old Collier in Little Lock: fill it, then top up Orchard Pound with 14.44 m³.",
+    "Hold Old Collier in River Lock: fill it, then top up Kiln Pound with 293.79 m³ (stop at 1.35 m).",
+    "Hold Old Collier in Mill Lock: fill it, then top up Long Pound with 207.42 m³ (stop at 1.35 m).",
+    "Hold Old Collier in Deep Lock: fill it, then top up Smithy Pound with 355.24 m³ (stop at 1.35 m).",
+    "Hold Old Collier in Little Lock: fill it, then top up Orchard Pound with 14.44 m³ (stop at 1.35 m).",
   ]
 
   tab.type("Draft of Old Collier", "1.26")
   expect advice(tab) == [
     "Run down 687.17 m³",
-    "Hold Old Collier in River Lock: fill it, then top up Kiln Pound with 298.59 m³.",
-    "Hold Old Collier in Deep Lock: fill it, then top up Smithy Pound with 361.54 m³.",
-    "Hold Old Collier in Little Lock: fill it, then top up Orchard Pound with 27.04 m³.",
+    "Hold Old Collier in River Lock: fill it, then top up Kiln Pound with 298.59 m³ (stop at 1.36 m).",
+    "Hold Old Collier in Deep Lock: fill it, then top up Smithy Pound with 361.54 m³ (stop at 1.36 m).",
+    "Hold Old Collier in Little Lock: fill it, then top up Orchard Pound with 27.04 m³ (stop at 1.36 m).",
     "Old Collier will ground even so. It needs 1.36 m, and even brim full there’s only 1.35 m in Long Pound.",
   ]
 }
@@ -189,22 +190,123 @@ test "a top-up includes what the lock below still lacks" {
     (Direction.up, "Lower Lock: fill it"),
     (Direction.down, "Upper Lock: empty it, fill Lower Lock"),
   )
-  expect advice(open_with(dry_pound_plan(direction)))
-    == ["Run down 520.00 m³", "Hold Ada in {waiting}, then top up Short Pound with 520.00 m³."]
+  expect advice(open_with(dry_pound_plan(direction))) == [
+    "Run down 520.00 m³",
+    "Hold Ada in {waiting}, then top up Short Pound with 520.00 m³ (stop at 1.00 m).",
+  ]
 }
 
 test "the advice goes boat by boat, and the short verdict leaves out a whole boat's top-ups" {
   tab = open_with(small_plan([(:up, 1.25), (:up, 1.0), (:up, 1.0), (:up, 1.25)]))
   first_three: List<Text> = [
-    "Hold A in Deep: fill it, then top up Upper with 175.00 m³.",
-    "Just before B: 75.00 m³ to Upper.",
-    "Just before C: 100.00 m³ to Upper.",
+    "Hold A in Deep: fill it, then top up Upper with 175.00 m³ (stop at 1.35 m).",
+    "Just before B: 75.00 m³ to Upper (stop at 1.50 m).",
+    "Just before C: 100.00 m³ to Upper (stop at 1.50 m).",
   ]
   warning = "will ground even so. It needs 1.35 m, and even brim full there’s only 1.30 m in Lower."
   expect advice(tab)[1..] == first_three + ["A {warning}"]
 
   tab.click("Show all 4 boats")
   expect advice(tab)[1..]
-    == first_three
-      + ["Hold D in Deep: fill it, then top up Upper with 225.00 m³.", "A {warning}", "D {warning}"]
+    == first_three + [
+      "Hold D in Deep: fill it, then top up Upper with 225.00 m³ (stop at 1.35 m).",
+      "A {warning}",
+      "D {warning}",
+    ]
+}
+
+const upper_lock = Lock {
+  name: "Upper Lock",
+  length: 20,
+  width: 2.0,
+  fall: 1.0,
+  starts_full: false,
+}
+
+const lower_lock = Lock { ..upper_lock, name: "Lower Lock", fall: 4.0 }
+
+// It's 400 m², so Upper Lock's 40 m³ is 0.10 m on its gauge, and Lower Lock's 160 m³ is 0.40.
+const short_pound = Pound {
+  name: "Short Pound",
+  length: 40,
+  width: 10.0,
+  weir_height: 1.5,
+  starts_below_weir: 0.3,
+}
+
+fn ada_alone(direction: Direction, draft: Draft, below: Lock = lower_lock) -> Plan {
+  Plan {
+    flight: Flight { locks: [upper_lock, below], pounds: [short_pound] },
+    boats: [Boat { id: 0, name: "Ada", direction, draft }],
+    allowance: 0.1,
+  }
+}
+
+test "a run's mark unfolds as far as the pound's size and the lock's fall, and isn't in the table" {
+  tab = open_with(ada_alone(:up, 0.9))
+  expect advice(tab)
+    == ["Run down 80.00 m³", "Just before Ada: 80.00 m³ to Short Pound (stop at 1.40 m)."]
+  tab.click("With water run down")
+  expect cell(tab, 1, 2) == "1.00 80.00 m³ run in"
+
+  tab.click(css(".advice .amount", text: "1.40 m"))
+  expect tab.texts(css("#sum-0 h3")) == ["Gauge mark for Short Pound"]
+  tab.click(css("#sum-3 .amount", text: "160.00 m³"))
+  tab.click(css("#sum-4 .amount", text: "160.00 m³"))
+  expect sums(tab) == [
+    "560.00 m³ ÷ 400.0 m² = 1.40 m",
+    "480.00 m³ + 80.00 m³ = 560.00 m³",
+    "560.00 m³ − 480.00 m³ = 80.00 m³",
+    "400.00 m³ + 160.00 m³ = 560.00 m³",
+    "160.00 m³ − 0.00 m³ = 160.00 m³",
+    "20 m × 2.0 m × 4.00 m = 160.00 m³",
+  ]
+
+  tab.click(css("#sum-0 .amount", text: "400.0 m²"))
+  expect sums(tab)[1] == "40 m × 10.0 m = 400.0 m²"
+}
+
+test "a mark that's rounded up says so in its working" {
+  tab = open_tab("/")
+  tab.click(css(".advice .amount", text: "1.43 m"))
+  expect sums(tab)[0] == "898.74 m³ ÷ 630.0 m² = 1.43 m"
+  expect tab.texts(css("#sum-0 .answer .label")) == ["Rounded up to the cm"]
+}
+
+test "a run's mark leaves out the water that comes later with the boat" {
+  expect advice(open_with(ada_alone(:down, 0.9)))[1..]
+    == ["Just before Ada: 40.00 m³ to Short Pound (stop at 1.30 m)."]
+}
+
+test "a run's mark can be at the weir, and a centimeter more gets a top-up's mark instead" {
+  expect advice(open_with(ada_alone(:up, 1.0)))[1..]
+    == ["Just before Ada: 120.00 m³ to Short Pound (stop at 1.50 m)."]
+  expect advice(open_with(ada_alone(:up, 1.01)))[1..]
+    == ["Hold Ada in Lower Lock: fill it, then top up Short Pound with 124.00 m³ (stop at 1.11 m)."]
+}
+
+test "each boat has its own mark for each pound" {
+  basin = Pound {
+    ..short_pound,
+    name: "Basin Pound",
+    length: 50,
+    width: 8.0,
+    starts_below_weir: 0.4,
+  }
+
+  bottom = Lock { ..upper_lock, name: "Bottom Lock", fall: 2.0 }
+  measured = Flight { locks: [upper_lock, lower_lock, bottom], pounds: [short_pound, basin] }
+  planned = Plan { ..ada_alone(:up, 0.9), flight: measured }.with_new_boat("Bea", :up, 0.8)
+  expect advice(open_with(planned)) == [
+    "Run down 280.00 m³",
+    "Just before Ada: 80.00 m³ to Short Pound (stop at 1.40 m) and 40.00 m³ to Basin Pound (stop at 1.20 m).",
+    "Just before Bea: 120.00 m³ to Short Pound (stop at 1.30 m) and 40.00 m³ to Basin Pound (stop at 1.10 m).",
+  ]
+}
+
+test "a top-up's mark leaves out what the lock below still takes" {
+  barge_lock = Lock { ..lower_lock, length: 30, width: 5.0 }
+  expect advice(open_with(ada_alone(:down, 0.9, below: barge_lock)))[1..] == [
+    "Hold Ada in Upper Lock: empty it, fill Lower Lock, then top up Short Pound with 480.00 m³ (stop at 1.00 m).",
+  ]
 }
