@@ -1,12 +1,25 @@
 // Helpers that open the page and read it back.
 import json
-import test_tabs { BrowserTab, css, open_tab }
+import test_tabs { BrowserTab, css, open_blank_tab, open_tab, wait }
 import ./rules/plan { Plan }
+import ./rules/sample { sample_plan }
 
 pub fn open_with(planned: Plan) -> BrowserTab {
   tab = open_tab("/")
   tab.store(:local, "plan", json.encode(planned))
   tab.reload()
+  tab
+}
+
+// The window is this many pixels wide, and the side view has got to its boat.
+pub fn open_sized(width: Int, planned: Plan = sample_plan) -> BrowserTab {
+  tab = open_blank_tab()
+  tab.resize(width, 800)
+  tab.set_reduced_motion(true)
+  tab.visit("/")
+  tab.store(:local, "plan", json.encode(planned))
+  tab.reload()
+  wait(1s)
   tab
 }
 

@@ -1,10 +1,10 @@
-.side-view { overflow: auto hidden; }
+.scroller { overflow: auto hidden; }
 
 @media (prefers-reduced-motion: no-preference) {
-  .side-view { scroll-behavior: smooth; }
+  .scroller { scroll-behavior: smooth; }
 }
 
-.picture { position: relative; }
+.picture { position: relative; min-width: var(--least-width); }
 
 .lock-label, .pound-label, .end-label {
   position: absolute;
@@ -31,4 +31,13 @@ b { max-width: 7.5rem; overflow: hidden; font-weight: 600; text-overflow: ellips
   font-size: 0.7rem;
 }
 
-.key { position: absolute; bottom: 0.3rem; left: 0.75rem; color: var(--muted-foreground); font-size: 0.75rem; }
+/* If the whole picture fits, the key is pulled up onto its empty corner. If it scrolls, labels pass
+   through that corner, so the margin is 0 and the key has a line of its own. */
+.side-view .key {
+  position: relative;
+  width: fit-content;
+  margin-top: clamp(-1lh - 0.6rem, (var(--least-width) - 100%) * 1000, 0px);
+  padding: 0.3rem 0.75rem;
+  color: var(--muted-foreground);
+  font-size: 0.75rem;
+}

@@ -1,7 +1,9 @@
-import test_tabs { BrowserTab, css, wait }
+import test_tabs { BoundingBox, BrowserTab, css, wait }
 import ../drawing/profile { units_per_cm }
-import ../reading { open_with }
-import ../rules/fixtures { dry_pound_plan, small_plan }
+import ../reading { open_sized, open_with }
+import ../rules/fixtures { dry_pound_plan, largest_plan, small_plan }
+import ../rules/plan { Plan }
+import ../rules/sample { sample_plan }
 
 with test_tabs
 
@@ -80,6 +82,51 @@ test "a boat that's held stays afloat in its lock while the pound below is drunk
   wait(2s)
   expect drawn_depth(tab, 1) == 100.0
   expect boat_at(tab) == [dropped[0], number(tab, "[data-reach='1']", "y")]
+}
+
+fn is_within(inner: BoundingBox, outer: BoundingBox) -> Bool {
+  outer.x <= inner.x
+    and inner.x + inner.width <= outer.x + outer.width
+    and outer.y <= inner.y
+    and inner.y + inner.height <= outer.y + outer.height
+}
+
+fn overlap(one: BoundingBox, other: BoundingBox) -> Bool {
+  max(one.x, other.x) < min(one.x + one.width, other.x + other.width)
+    and max(one.y, other.y) < min(one.y + one.height, other.y + other.height)
+}
+
+fn expect_key_in_the_clear(tab: BrowserTab) {
+  sentence = tab.bounding_box(css(".key"))
+  expect is_within(sentence, tab.bounding_box(css(".stage")))
+  expect not tab.overflows_horizontally(css(".key"))
+  labels = tab.bounding_boxes(css(".lock-label, .pound-label, .end-label"))
+  expect labels.size > 0 and not labels.any(label => overlap(label, sentence))
+}
+
+test "on a phone, the sentence about the dashes stays in view when the picture follows a boat" {
+  tab = open_sized(390)
+  tab.type("Draft of Old Collier", "1.26")
+  wait(1s)
+  expect tab.texts(css(".caption")) == ["Old Collier moves out into Kiln Pound. It’s aground."]
+  expect tab.texts(css(".key")) == ["Dashes mark the 1.36 m that Old Collier needs."]
+  expect tab.bounding_box(css(".picture")).x < -300.0
+  expect_key_in_the_clear(tab)
+}
+
+test "it stays in view on a wide screen too, if the flight is long enough to scroll" {
+  set_time_limit(120s)
+  tab = open_sized(1280, planned: Plan { ..largest_plan(), boats: sample_plan.boats })
+  tab.type("Moment of the morning", "0")
+  wait(1s)
+  expect tab.bounding_box(css(".picture")).x < tab.bounding_box(css(".stage")).x - 100.0
+  expect_key_in_the_clear(tab)
+}
+
+test "where the whole picture fits, that sentence lies in its corner" {
+  tab = open_sized(1440)
+  expect is_within(tab.bounding_box(css(".key")), tab.bounding_box(css(".picture")))
+  expect_key_in_the_clear(tab)
 }
 
 // The x and y of the middle of the boat's waterline.
