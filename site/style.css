@@ -52,8 +52,12 @@ main, .sidebar { display: grid; grid-template-columns: minmax(0, 1fr); gap: 0.9r
   .page { grid-template-columns: minmax(0, 1fr); }
   .masthead .row { margin: 0.4rem 0 0; }
 
-  /* The answer and the picture come first, and the boats follow the table that they change. */
-  .sidebar { order: 1; grid-template-columns: repeat(auto-fit, minmax(18rem, 1fr)); align-items: start; }
+  /* The two columns become one. The boats follow the verdict that they change, and the account is last. */
+  main, .sidebar { display: contents; }
+  .sidebar > * { max-width: 36rem; }
+  .sidebar > .order { order: 1; }
+  main > .verdict ~ * { order: 2; }
+  .sidebar > .ledger { order: 3; }
 }
 
 /* A figure that unfolds. */

@@ -1,5 +1,5 @@
-import test_tabs { css, open_blank_tab, open_tab, wait }
-import ./reading { boat_names, open_with, row }
+import test_tabs { BrowserTab, css, open_tab }
+import ./reading { boat_names, open_sized, open_with, row }
 import ./rules/fixtures { largest_plan, likely_plan, wild_plan, with_namesakes }
 import ./rules/morning { Feed }
 import ./rules/plain { PlainMorning }
@@ -10,15 +10,37 @@ import ./wording {
 
 with test_tabs
 
-test "the page fits a phone, with the boat in sight" {
-  tab = open_blank_tab()
-  tab.resize(390, 800)
-  tab.set_reduced_motion(true)
-  tab.visit("/")
-  wait(1s)
+test "the page fits a phone, with the boat in sight in the side view" {
+  tab = open_sized(390)
   expect not tab.overflows_horizontally(css("html"))
   boat = tab.bounding_box(css(".narrowboat"))
-  expect boat.x > 0.0 and boat.x + boat.width < 390.0 and boat.y < 800.0
+  expect boat.x > 0.0 and boat.x + boat.width < 390.0
+}
+
+// Each of these parts of the page is the next thing below the one before it.
+fn expect_stacked(tab: BrowserTab, parts: [Str]) {
+  boxes = parts.map(part => tab.bounding_box(css(part)))
+  for at in 1..boxes.size {
+    expect 0.0 <= boxes[at].y - (boxes[at - 1].y + boxes[at - 1].height) < 30.0
+    expect boxes[at].x == boxes[0].x
+  }
+}
+
+test "on a phone, held either way, the boats come straight after the verdict" {
+  tab = open_sized(each(390, 844))
+  tab.type("Draft of Old Collier", "1.26")
+  expect not tab.overflows_horizontally(css("html"))
+  expect_stacked(tab, [
+    ".masthead", ".verdict", ".order", ".stage", "section.levels", ".assumptions", ".ledger",
+  ])
+}
+
+test "on a wide screen, the boats and the account are beside the rest" {
+  tab = open_sized(1280)
+  expect_stacked(tab, [".masthead", ".order", ".ledger"])
+  expect_stacked(tab, [".verdict", ".stage", "section.levels", ".assumptions"])
+  (order, verdict) = (tab.bounding_box(css(".order")), tab.bounding_box(css(".verdict")))
+  expect order.y == verdict.y and order.x + order.width < verdict.x
 }
 
 test "the longest morning on the longest flight is shown in full, and its account balances" {
