@@ -91,9 +91,7 @@ fn advice_for(planned: Plan, turn: PlainTurn) -> List<Text> {
     runs.push("{cubic(liters)} m³ to {pound_headings(planned)[at]} {stop_at(pound)}")
   }
 
-  if joined(runs) is some(amounts) {
-    lines.push("Just before {trip(planned, turn)}: {amounts}.")
-  }
+  if joined(runs) is some(amounts) { lines.push("Just before {trip(planned, turn)}: {amounts}.") }
 
   locks = planned.flight.locks.map(lock => lock.name)
   for count in 0..turn.pounds.size {
@@ -105,7 +103,9 @@ fn advice_for(planned: Plan, turn: PlainTurn) -> List<Text> {
     }
 
     topping_up = "top up {pound_headings(planned)[at]} with {cubic(liters)} m³"
-    lines.push("Hold {trip(planned, turn)} in {waiting}, then {topping_up} {stop_at(turn.pounds[at])}.")
+    lines.push(
+      "Hold {trip(planned, turn)} in {waiting}, then {topping_up} {stop_at(turn.pounds[at])}."
+    )
   }
 
   lines

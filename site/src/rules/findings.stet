@@ -14,7 +14,13 @@ pub data Run { pound_label: Text, amount: Figure, mark: Figure }
 
 // A boat waits in a lock while a pound is topped up. Going down, another lock is filled ahead of
 // it.
-pub data Hold { lock_label: Text, ahead_label: Text?, pound_label: Text, amount: Figure, mark: Figure }
+pub data Hold {
+  lock_label: Text,
+  ahead_label: Text?,
+  pound_label: Text,
+  amount: Figure,
+  mark: Figure,
+}
 
 // The water to run before a boat sets off, and where to hold it on its way.
 pub data Instructions { boat: Boat, label: Text, runs: List<Run>, holds: List<Hold> }
@@ -170,17 +176,24 @@ fn runs_of(turn: Turn, pounds: [Text]) -> List<Run> {
 spec fn are_holds_of(holds: [Hold], turn: Turn, locks: [Text], pounds: [Text]) -> Bool {
   topped_up = range_list(0, pounds.size).filter(pound => turn.top_up_in(pound) is not none)
   locks.size == pounds.size + 1 and holds.size == topped_up.size and every at, pound in topped_up {
-    is_down = turn.boat.direction == :down
-    hold = holds[if is_down { at } else { holds.size - 1 - at }]
-    hold.pound_label == pounds[pound]
-      and hold.amount == turn.top_up_in(pound)
-      and hold.mark == turn.mark_in(pound)
-      and if is_down {
-        hold.lock_label == locks[pound] and hold.ahead_label == locks[pound + 1]
-      } else {
-        hold.lock_label == locks[pound + 1] and hold.ahead_label is none
-      }
+    met = if turn.boat.direction == :down { at } else { holds.size - 1 - at }
+    is_hold_for(holds[met], turn, locks, pounds, pound)
   }
+}
+
+spec fn is_hold_for(hold: Hold, turn: Turn, locks: [Text], pounds: [Text], pound: Int) -> Bool {
+  opaque
+
+  require 0 <= pound < pounds.size and locks.size == pounds.size + 1
+
+  hold.pound_label == pounds[pound]
+    and hold.amount == turn.top_up_in(pound)
+    and hold.mark == turn.mark_in(pound)
+    and if turn.boat.direction == :down {
+      hold.lock_label == locks[pound] and hold.ahead_label == locks[pound + 1]
+    } else {
+      hold.lock_label == locks[pound + 1] and hold.ahead_label is none
+    }
 }
 
 fn holds_of(turn: Turn, locks: [Text], pounds: [Text]) -> List<Hold> {
@@ -189,6 +202,12 @@ fn holds_of(turn: Turn, locks: [Text], pounds: [Text]) -> List<Hold> {
 
   var holds = List<Hold>()
   for pound, pound_label in pounds {
+    invariant {
+      done = range_list(0, pound).filter(above => turn.top_up_in(above) is not none)
+      holds.size == done.size
+        and every at, above in done { is_hold_for(holds[at], turn, locks, pounds, above) }
+    }
+
     amount = turn.top_up_in(pound) else continue
     mark = turn.mark_in(pound) else panic("every top-up has a mark")
     (above, below) = (locks[pound], locks[pound + 1])

@@ -2,7 +2,7 @@
 import ./account { Account, Tally, balance }
 import ./boats { Boat }
 import ./course { least_depth }
-import ./gauge { gauge_marks }
+import ./gauge { gauge_marks, is_mark_of }
 import ./levels { Levels, dawn_levels }
 import ./passage { Passage }
 import ./plan { Plan }
@@ -73,6 +73,29 @@ spec fn Turn.is_as_advised(self) -> Bool {
   }
 }
 
+// Each run and each top-up has its own gauge mark, and no other pound has one.
+spec fn Turn.has_its_marks(self) -> Bool {
+  opaque
+
+  @marks.size == @remedies.size
+    and @remedies.size <= @passage.soundings.size
+    and every pound, cure in @remedies {
+      is_mark_of(@mark_in(pound)?.value, cure, @passage.start(), @passage.course(), pound)
+    }
+}
+
+// The keeper is never left without a mark, or waiting for one that the water can't rise to.
+spec fn Turn.has_marks_in_reach(self, planned: Plan) -> Bool {
+  opaque
+
+  every at, pound in planned.flight.pounds {
+    match @mark_in(at) {
+      some(mark) => mark.value <= pound.weir_height.units
+      none => @run_to(at) is none and @top_up_in(at) is none
+    }
+  }
+}
+
 spec fn Turn.grounds_only_at_low_weirs(self, planned: Plan) -> Bool {
   opaque
 
@@ -92,6 +115,23 @@ proof fn weirs_decide(turns: [Turn], planned: Plan) {
     finds_the_same_flight(turns, planned, at)
     weirs_decide_for(turn, left_by(dawn, turns, at), planned)
   }
+}
+
+proof fn marks_are_in_reach(turns: [Turn], planned: Plan) {
+  spec dawn = dawn_levels(planned.flight)
+
+  require are_turns_of(turns, planned.boats, dawn, planned.allowance.units, :aided)
+
+  claim every at, turn in turns { turn.has_marks_in_reach(planned) } by {
+    finds_the_same_flight(turns, planned, at)
+    marks_are_in_reach_for(turn, left_by(dawn, turns, at), planned)
+  }
+}
+
+proof fn marks_are_in_reach_for(turn: Turn, found: Levels, planned: Plan) {
+  require turn.follows_from(found, :aided) and found.is_built_like(dawn_levels(planned.flight))
+  require turn.has_its_marks()
+  claim turn.has_marks_in_reach(planned)
 }
 
 proof fn finds_the_same_flight(turns: [Turn], planned: Plan, at: Int) {
@@ -153,6 +193,7 @@ spec fn are_turns_of(
       and turn.passage.needs.value == turn.boat.draft.units + allowance
       and turn.passage.soundings.size == dawn.pounds.size
       and turn.follows_from(left_by(dawn, turns, at), feed)
+      and turn.has_its_marks()
       and if feed == :aided { turn.is_as_advised() }
   }
 }
@@ -194,6 +235,11 @@ pub fn Morning.new(edit paper: Sheet, planned: Plan, feed: Feed, prefix: Str = "
     every turn in result.turns { turn.grounds_only_at_low_weirs(planned) }
   }
 
+  // Every run and top-up has a gauge mark, and none is above the weir that was typed.
+  claim if feed == :aided {
+    every turn in result.turns { turn.has_marks_in_reach(planned) }
+  }
+
   paper.heading = "The flight at dawn"
   dawn = Water.at_dawn(edit paper, planned.flight)
   allowance = paper.height("Allowance under the keel", :given(planned.allowance.units))
@@ -205,6 +251,12 @@ pub fn Morning.new(edit paper: Sheet, planned: Plan, feed: Feed, prefix: Str = "
     every turn in turns { turn.grounds_only_at_low_weirs(planned) }
   } by {
     weirs_decide(turns, planned)
+  }
+
+  prove if feed == :aided {
+    every turn in turns { turn.has_marks_in_reach(planned) }
+  } by {
+    marks_are_in_reach(turns, planned)
   }
 
   paper.heading = "{prefix}The whole morning"
@@ -264,6 +316,7 @@ fn take_turn(
   proved require flight.is_on(paper) and paper.has(allowance)
   claim paper.extends(old paper) and flight.is_on(paper) and result.is_on(paper)
   claim result.follows_from(old flight.levels(), feed)
+  claim result.has_its_marks()
   claim if feed == :aided { result.is_as_advised() }
   claim flight.levels() == result.passage.finish() and flight.is_just_counted()
   claim result.account.opening == old flight.opening()
