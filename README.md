@@ -145,6 +145,15 @@ pound by pound and boat by boat, and doesn't say that no other scheme has a smal
 gets both for one boat. A pound is topped up only if the boat would ground there whatever was run
 beforehand, with the locks as it finds them.
 
+**A gauge mark is where to stop.** It's proved that every run and every top-up has a mark, that no
+other pound does, and that no mark is above the depth at the weir that was typed. The verdict's lists
+have each amount with the mark of that very boat and pound. A run's mark is its pound's real level
+as the boat sets off, rounded up. Stopping that run there floats the boat in that pound, and a
+centimeter lower wouldn't. A top-up's mark is just the depth that the boat needs, and the lock below
+is full by then. Those proofs take all the other water as given to the liter. That a keeper who goes
+by the marks alone, all morning, floats every boat wherever the weir allows is only tested, on
+generated mornings.
+
 **Only a low weir is beyond help.** It's proved that, with the advice taken, a boat grounds in a
 pound if, and only if, the depth at the weir that was typed is less than its draft and the
 allowance. That pound gets no water for it, and the warning's figure is that depth.
@@ -183,14 +192,15 @@ against Escape and a reload. Two saves within a few milliseconds can still lose 
 **All that the page draws is only tested.** For 40 generated plans, whose names often repeat, a page
 test makes a swap if there are two boats, and compares the table, the verdict's lists and both
 orders' costs with the plain model. Others read back the account, the captions and the picture's
-geometry by example.
+geometry by example. In Chromium, others measure the order of the page's parts on a phone and on a
+wide screen, and that the sentence about the dashes is in view and covers no label.
 
 ## The code
 
 In site/src, rules/ has the calculation and its claims, with no vars or views. Read sheet, vessels,
-water, passage, remedy and morning in that order. Four files there never run: levels and course
-define the claims' words, and feeding and no_harm have lemmas. desk, playback and unfolding hold the
-page's state, views/ has its parts, and drawing/ has the side view's SVG.
+water, passage, remedy, gauge and morning in that order. Four files there never run: levels and
+course define the claims' words, and feeding and no_harm have lemmas. desk, playback and unfolding
+hold the page's state, views/ has its parts, and drawing/ has the side view's SVG.
 
 It uses Stet's look, data table, sortable list, undo history, dialog, toasts, tooltips, shortcuts
 and icons. These parts might have fitted, and were left:
