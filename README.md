@@ -104,96 +104,91 @@ its row.
 
 ## The rules, and how they're checked
 
-The proofs cover every plan that the page takes, but only calculations that finish. That none of
-them panics is only tested. All but one stop at site/src/rules, and none says what's drawn.
+The proofs cover every plan that the page takes. Three limits apply to all of them:
 
-"The real levels" below are those of the model above, which rules/levels and rules/course define in
-bare liters. To catch a slip in those definitions, tests compare whole mornings with a separate,
-plain model. Their generated plans reach every limit on a measurement, a draft and the numbers of
-locks and boats, and include pounds that are dry at dawn.
+- **They're about the model above, and not a real canal.** A depth that's proved right can still be
+  more than the boat will find, because falls are taken as built. To catch a slip in how the model
+  is written down, tests compare whole mornings with a second, plain model. Their generated plans
+  reach every limit on a measurement, a draft and the numbers of locks and boats, and include pounds
+  that are dry at dawn.
+- **They're about the figures that are worked out, and not what's on the screen.** That the page
+  shows the right ones, in the right places and words, is only tested.
+- **They hold when a calculation finishes.** That none stops with an error is only tested.
 
-**Water is always accounted for.** It's proved that after every filling, emptying, run and top-up,
-and in the account of each passage and of the morning, what the flight held plus what entered at the
-top equals what it holds plus what left by the bottom lock or over the last weir. Each account opens
-and closes with the real levels' water. No pound or chamber holds less than nothing, or more than it
-can, and the water ends up in the right ones. That fixes what entered less what left. Each of those
-by itself, and the totals for the top lock, the bottom lock and each weir, are only tested.
+**Water is always accounted for.** What the flight held, plus what entered at the top, equals what
+it holds, plus what left by the bottom lock or over the last weir. That's proved after every
+filling, emptying, run and top-up, and for the account of each passage and of the morning. So is the
+amount in each pound and chamber, which is never less than nothing or more than it can hold. That
+proves the difference between what entered and what left. Those two totals themselves, and the ones
+for the top lock, the bottom lock and each weir, are only tested.
 
-**The working gives exactly the answer.** All the arithmetic is done on one worksheet, and the
-working that unfolds is that sheet. It's proved that each line's answer follows from its terms, and
-that each term is the answer of an earlier line. Each figure of either order's mornings, and of
-their comparison, leads to a line of that sheet with that very answer. That proof names the fields
-that hold figures, so a new field has to be added to it.
+**The working gives exactly the answer.** The working that unfolds is the calculation itself. It's
+proved that each sum in it is right, that each number in a sum is the answer of an earlier line, and
+that each figure unfolds to a line with that very answer. The signs, units and labels are only
+tested, and so is that the working goes all the way back to something typed, or to an empty chamber.
 
-Printing is only tested: one test reads every line of generated mornings back from its text, units
-included, and does the sum again, and another does so from the screen for every figure on one page.
-The lines' labels are tested by example. That the working stops only at something typed, or at an
-empty chamber, is tested on generated mornings. That an unfolded figure never outlasts its sheet is
-checked after each event of the page tests.
-
-**Too little depth is marked at the pound where it fails.** It's proved that a boat is taken through
-every lock and pound in order, waiting in the right lock for each top-up, and that each step holds
-the real levels, starting from the keeper's measurements or from what the last boat left. The depth
-given for a pound is the least that it had while the boat was in it. The pound is marked if, and
-only if, that's less than the draft and the allowance, and by the difference. A depth is never
-overstated.
+**Too little depth is marked at the pound where it fails.** It's proved that a boat goes through
+every lock and pound in order, and waits in the right lock for each top-up. It starts from the
+levels at dawn, or from those that the last boat left. The depth given for a pound is the least that
+it had while the boat was in it, rounded down. The pound is marked if, and only if, that's less than
+the draft plus the allowance, and the shortfall is the difference.
 
 **The advised water floats the boat.** It's proved that each run and each top-up floats the boat in
-its pound, that a liter less wouldn't, and that the total is the sum of those amounts. A run fits
-below its pound's weir, and so does a top-up, once it has finished filling the lock below. That's
-pound by pound and boat by boat, and doesn't say that no other scheme has a smaller total. No pound
-gets both for one boat. A pound is topped up only if the boat would ground there whatever was run
-beforehand, with the locks as it finds them.
+its pound, that a liter less wouldn't, and that the total is the sum of those amounts. That's pound
+by pound and boat by boat, so some other scheme might use less in all. None of the water overflows
+its pound's weir as it's let in. A pound is topped up only if no run beforehand would float the
+boat, with the locks as it finds them, and no pound gets both for one boat.
 
-**A gauge mark is where to stop.** It's proved that every run and every top-up has a mark, that no
-other pound does, and that no mark is above the depth at the weir that was typed. The verdict's lists
-have each amount with the mark of that very boat and pound. A run's mark is its pound's real level
-as the boat sets off, rounded up. Stopping that run there floats the boat in that pound, and a
-centimeter lower wouldn't. A top-up's mark is just the depth that the boat needs, and the lock below
-is full by then. Those proofs take all the other water as given to the liter. That a keeper who goes
-by the marks alone, all morning, floats every boat wherever the weir allows is only tested, on
-generated mornings.
+**A gauge mark is where to stop.** It's proved that every run and top-up has a mark, which is for
+that very boat and pound, and is never above the pound's weir. Stopping a run at its mark floats the
+boat in that pound, and a centimeter lower wouldn't. A top-up's mark is just the depth that the boat
+needs, with the lock below full. Those proofs take all the other water as given to the liter. That
+going by the marks alone, all morning, floats every boat that the weirs allow is only tested.
 
 **Only a low weir is beyond help.** It's proved that, with the advice taken, a boat grounds in a
-pound if, and only if, the depth at the weir that was typed is less than its draft and the
-allowance. That pound gets no water for it, and the warning's figure is that depth.
+pound if, and only if, the depth at its weir is less than the draft plus the allowance. That pound
+gets no water for that boat.
 
-**Running water down makes no new trouble.** It's proved that where a boat would have floated
-unaided, it neither grounds nor needs a run or a top-up once the earlier boats have had theirs. A
-passage with top-ups leaves every pound and lock with at least as much water as it would have
-without. The verdict's lists have every grounding, run, top-up and lost cause, with a boat's top-ups
-in the order that it meets them. That the short verdict, before "Show all", leaves out whole boats
-and never part of one's advice is only tested.
+**Running water down makes no new trouble.** It's proved that where a boat would have floated with
+no water run down, it still floats, and needs none, once the earlier boats have had theirs. Top-ups
+never leave a pound or a lock with less water, at the end of a passage, than it would have had.
 
-**Each piece of advice points to one trip and one pound.** It's proved that, whatever is typed, no
-two boats have the same label, and nor do two pounds or two locks. A label is the name, or the name
-and its own place, and the verdict's lists have the label of the very boat, pound and locks that
-each figure is for. Which names get a number, that a pound's or a lock's name is the one that was
-typed for it, and that the table uses the same labels are only tested.
+**The verdict leaves nothing out.** It's proved that its advice has every run and top-up, with a
+boat's top-ups in the order that it meets them. Where each boat grounds, and where it's beyond help,
+are proved as above, but picking those out for the verdict is only tested. That includes the choice
+of "Every boat floats". It's also only tested that the short verdict, before "Show all", leaves out
+whole boats and never part of one's advice.
 
-**The old order's figures are its own.** All of the above is proved of them too, and so is the
-subtraction of one order's total from the other's. A pound's old reading is given just when its
-least depth, the depth left behind, the water run in or the top-up has changed. That the page
-compares the right two plans, pairs each boat with itself, and shows the old totals and the number
-of top-ups is only tested.
+**Each piece of advice points to one trip and one pound.** It's proved that, whatever is typed, the
+verdict never calls two boats by exactly the same name and number, nor two pounds or two locks, and
+that each amount goes with its own. Two names can still look alike, as when one has a doubled space.
+Which names get a number, and that a pound or a lock keeps the name typed for it, are only tested.
 
-**No single swap beats the best swap.** It's proved that the search gives one swap that costs less
-than the present order and no more than any other swap, or gives none if none costs less. That a
-cost counts the right things is only tested, against the plain model.
+**The old order's figures are its own.** What's proved above of a morning's figures is proved of the
+old order's too, and so is the subtraction that says how much more or less is drawn. A pound's old
+figures are given just when its least depth, the depth left behind, the water run in or the top-up
+has changed. That the right two orders are compared, that each boat is paired with itself, and the
+counts of boats aground and of top-ups are only tested.
 
-**Back to the sample waits for a yes.** It's proved that the page's code for restoring the sample
-only runs once a question has been agreed to. What the question says, and that no other button
-replaces the flight at one press, are only tested.
+**No single swap beats the best swap.** It's proved that the search tries every pair of boats, and
+gives the one with the lowest cost, or none if none beats the present order. That each try swaps
+those two boats, and that its cost counts the right things, are only tested.
 
-**Keeping the plan is otherwise only tested.** Page tests reload in the middle of entries, and try
-each kind of change against a save by another tab. Others try each kind of change in the editor
-against Escape and a reload. Two saves within a few milliseconds can still lose one.
+**Back to the sample waits for a yes.** It's proved that the sample is restored only once a question
+has been agreed to. What the question says, and that no other button replaces the flight at one
+press, are only tested.
 
-**All that the page draws is only tested.** For 40 generated plans, whose names often repeat, a page
-test makes a swap if there are two boats, and compares the table, the verdict's lists and both
-orders' costs with the plain model. Others read back the account, the captions and the picture's
-geometry by example. In Chromium, others measure the order of the page's parts on a phone and on a
-wide screen, and that the sentence about the dashes is in view and covers no label.
+**Keeping the plan is only tested.** Tests reload in the middle of entries, try each kind of change
+against a save by another tab, and try each kind of change in the editor against Escape and a
+reload. Two saves within a few milliseconds can still lose one.
+
+**How the screen is tested.** For 40 generated plans, whose names often repeat, a test makes a swap
+if there are two boats, and compares the table, the verdict and both orders' costs with the plain
+model. One test reads every line of generated mornings' working back from its text, and does the sum
+again, and another does so from the screen for every figure on one page. After each event, the page
+tests check that no working is left over from an older plan. The account, the captions, the picture
+and the layout on a phone and a wide screen are tested by example. REVIEWS.md has faults in the
+layout that those examples miss.
 
 ## The code
 
@@ -201,6 +196,9 @@ In site/src, rules/ has the calculation and its claims, with no vars or views. R
 water, passage, remedy, gauge and morning in that order. Four files there never run: levels and
 course define the claims' words, and feeding and no_harm have lemmas. desk, playback and unfolding
 hold the page's state, views/ has its parts, and drawing/ has the side view's SVG.
+
+The proof that each figure unfolds to its own answer names the fields that hold figures, in each
+type's `is_on`, so a new field has to be added there.
 
 It uses Stet's look, data table, sortable list, undo history, dialog, toasts, tooltips, shortcuts
 and icons. These parts might have fitted, and were left:
