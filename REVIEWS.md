@@ -70,3 +70,62 @@ All of it was on the built page in Chromium. "Phone" is its touch emulation at 3
   numbers, so only that space tells their "Just before" lines apart.
 - **On a phone's layout, Tab doesn't follow the screen.** From "Add boat" it jumps to the account at
   the foot of the page, and the verdict comes after that.
+
+## 2027-01-08, a second look, of 5dc4ce2
+
+I found no wrong sum. There are two more bugs, and the first saves a measurement that wasn't typed.
+The code hasn't changed since the review above, so its bugs stand, and I didn't try them again.
+
+### What I tried
+
+All of it was on the built page in Chromium, set to English.
+
+- Every step of Play, in both mornings of 60 generated plans. I carried out what the 7,380 captions
+  say on a model of my own, and it agreed with their amounts, spills and groundings, the side view's
+  depths, and the account's totals for the top lock, the bottom lock and each weir.
+- About 4,800 random clicks and entries, many during Play or with the working open. Nothing panicked,
+  and an open working always gave its own figure. In 321 of 322 checks the page matched a fresh one
+  with the saved plan. In the other, a best swap finished in the middle of my check.
+- Commas, pasting and odd numbers in the editor. Dragging by mouse and by keys, and during an entry.
+  Ctrl+Z in fields and behind dialogs, Japanese input, Hebrew and Arabic names, blocked storage,
+  coming back to the page after another tab's change, a working followed to its end, and dark mode
+  at 320 px.
+
+### Bugs, worst first
+
+**1. Correct a digit after a decimal comma, and the editor saves ten times the measurement.**
+
+- Input: take the flight of the ticket's case 2. Upper Lock and Lower Lock are 20 × 2.0 m and empty,
+  and fall 1.00 and 4.00. Short Pound is 40 × 10.0 m, 1.50 deep and 0.30 below its weir. The allowance
+  is 0.10, and Ada, of 0.90, goes down. In the editor, select Upper Lock's fall, type `0,5`, press
+  Backspace, type `6`, and save.
+- Right: either a fall of 0.60, which gives "Ada will ground" and "Run down 56.00 m³", or a refusal.
+  `0,6` typed straight off is refused, with "You typed 0,6, which this field would take for 6."
+  A draft may have a comma, so a keeper can well use one here.
+- Seen: the field reads "06", a fall of 6.00 is saved with no message, and the verdict is
+  **"Every boat floats"**. Likewise in the sample, `0,2`, Backspace, `1` for Kiln Pound's "Below it
+  at dawn" saves 1.00. The advice is then 787.03 m³, where 0.10 gives 355.03.
+
+**2. At a shallow lock, the side view has a rising boat sink, and water run uphill.**
+
+- Input: two empty 20 × 2.0 m locks that fall 1.00 and 0.80, and a 40 × 10.0 m pound, 1.80 deep and
+  0.50 below its weir. Ada, of 0.90, goes up. Press "Step on" three times.
+- Right: the boat goes up, as the caption says: "Ada rises as Lower Lock takes 32.00 m³ from Short
+  Pound." The pound is then 0.58 below its weir, and so still 0.22 m above the river.
+- Seen: the boat moves down. The pound is drawn lower than the river, both before and after, and the
+  full lock is drawn lower than the empty one was. The figures are right.
+
+### Gaps that could hurt, for the owner to decide
+
+- **A draft that's too deep stands beside "Every boat floats".** In the sample, give Old Collier
+  0.60 and press Enter. Now type 1.70 there, and read the verdict without leaving the field. It's
+  still for 0.60, and nothing marks the field or says so. `1.055`, `1.05m` and `105` do the same.
+  The warning comes only on Enter or on leaving the field, and a reload brings back 0.60 unasked.
+  Valid drafts need no Enter, so a keeper has no habit of pressing it.
+- **Ctrl+Z in a field can leave a draft that nobody meant.** Type 1.26 for Old Collier, whose draft
+  was 1.05, press Enter, and then Ctrl+Z. The browser takes back one key, and 1.20 is saved. The same
+  happens if Ctrl+Z is pressed in the empty "Next boat" field. The Undo button gives 1.05.
+- **The short verdict can hide that a boat is beyond help.** On the flight of bug 1, with its fall of
+  1.00, send up three boats of 0.90 and then one of 1.50. The verdict has "4 boats will ground",
+  "Run down 360.00 m³" and lines that add up to just that, so it reads as a full cure. Until
+  "Show all 4 boats" is pressed, it doesn't say that the fourth will ground even so.
