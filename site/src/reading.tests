@@ -31,6 +31,19 @@ pub fn with_draft(boat: Str, draft: Str) -> BrowserTab {
   tab
 }
 
+// Asking for the layout moves a test to Chromium, whose fields have ways of their own.
+pub fn use_chromium(tab: BrowserTab) { _ = tab.overflows_horizontally(css("html")) }
+
+// Replaces what's in a field, a key at a time. Each "<" is a Backspace.
+pub fn key_in(tab: BrowserTab, field: Str, keys: Str) {
+  tab.type(field, "")
+  for key in keys.chars { tab.press(if key == '<' { "backspace" } else { "{key}" }) }
+}
+
+pub fn saved_plan(tab: BrowserTab) -> Plan {
+  json.decode<Plan>(tab.stored(:local, "plan") else panic("no plan is saved"))
+}
+
 pub fn boat_names(tab: BrowserTab) -> List<Text> { tab.texts(css(".levels .passage")) }
 
 // One row of the table of levels. Row 0 is dawn, so row 1 is the first boat.

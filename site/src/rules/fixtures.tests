@@ -147,6 +147,33 @@ pub fn with_namesakes(planned: Plan, seed: u32) -> Plan {
   Plan { ..planned, boats: traffic, flight: Flight { locks, pounds } }
 }
 
+pub const upper_lock = Lock {
+  name: "Upper Lock",
+  length: 20,
+  width: 2.0,
+  fall: 1.0,
+  starts_full: false,
+}
+
+pub const lower_lock = Lock { ..upper_lock, name: "Lower Lock", fall: 4.0 }
+
+// It's 400 m², so Upper Lock's 40 m³ is 0.10 m on its gauge, and Lower Lock's 160 m³ is 0.40.
+pub const short_pound = Pound {
+  name: "Short Pound",
+  length: 40,
+  width: 10.0,
+  weir_height: 1.5,
+  starts_below_weir: 0.3,
+}
+
+pub fn ada_alone(direction: Direction, draft: Draft, below: Lock = lower_lock) -> Plan {
+  Plan {
+    flight: Flight { locks: [upper_lock, below], pounds: [short_pound] },
+    boats: [Boat { id: 0, name: "Ada", direction, draft }],
+    allowance: 0.1,
+  }
+}
+
 // Lower Lock takes 600 m³, and Short Pound holds only 480.
 pub fn dry_pound_plan(direction: Direction) -> Plan {
   locks: List<Lock> = [

@@ -1,6 +1,6 @@
 import test_tabs { BrowserTab, css, open_tab, wait }
-import ../reading { boat_names, cell, each_in, open_with, row }
-import ../rules/fixtures { small_plan }
+import ../reading { boat_names, cell, each_in, key_in, open_with, row, saved_plan, use_chromium }
+import ../rules/fixtures { ada_alone, small_plan }
 
 with test_tabs
 
@@ -252,8 +252,7 @@ test "in a real browser, a held Escape discards nothing, and the question fits a
 test "what's wrong with a fall is said once, under its row" {
   tab = open_tab("/")
 
-  // Asking for the layout moves the test to Chromium.
-  if each(false, true) { expect not tab.overflows_horizontally(css("html")) }
+  if each(false, true) { use_chromium(tab) }
 
   (fall, rule) = (field("Lock 1", 4), "A fall is from 0.5 to 6 m.")
   tab.click("Edit the flight")
@@ -265,4 +264,37 @@ test "what's wrong with a fall is said once, under its row" {
     expect tab.texts(css("[aria-label='Lock 1'] .field-error")) == [rule] and tab.is_focused(fall)
     expect tab.count(css(".form-error, #notices *, .toast")) == 0
   }
+}
+
+test "a fall may have a comma for its point, even if it was corrected along the way" {
+  tab = open_with(ada_alone(:down, 0.9))
+  use_chromium(tab)
+  tab.click("Edit the flight")
+  key_in(tab, field("Lock 1", 4), each("0,5<6", "0,6"))
+  tab.click("Save")
+  expect saved_plan(tab).flight.locks[0].fall == 0.6
+  expect tab.texts(css(".trouble > *, .advice p")) == [
+    "Ada will ground",
+    "It’s 0.14 m short in Short Pound.",
+    "Just before Ada: 56.00 m³ to Short Pound (stop at 1.34 m).",
+  ]
+}
+
+test "a comma is a depth's point, and in a length it only marks the thousands" {
+  tab = open_tab("/")
+  use_chromium(tab)
+  tab.click("Edit the flight")
+  key_in(tab, field("Pound 4", 5), "0,2<1")
+  tab.click("Save")
+  expect tab.texts(css(".advice h2")) == ["Run down 355.03 m³"]
+
+  tab.click("Edit the flight")
+  key_in(tab, field("Pound 4", 2), "22,4<5")
+  tab.click("Save")
+  expect tab.texts(css("[aria-label='Pound 4'] .field-error")) == ["Enter a whole number."]
+  expect saved_plan(tab).flight.pounds[3].length == 60
+
+  key_in(tab, field("Pound 4", 2), "1,500")
+  tab.click("Save")
+  expect saved_plan(tab).flight.pounds[3].length == 1500
 }

@@ -1,7 +1,7 @@
 import test_tabs { BrowserTab, css, open_tab }
 import ../reading { boat_names, cell, open_with, sums, with_draft }
 import ../rules/boats { Boat, Direction, Draft }
-import ../rules/fixtures { dry_pound_plan, lower, small_flight, small_plan, upper }
+import ../rules/fixtures { ada_alone, dry_pound_plan, lower, lower_lock, short_pound, small_flight, small_plan, upper, upper_lock }
 import ../rules/flight { Flight, Lock, Pound }
 import ../rules/plan { Plan }
 
@@ -213,33 +213,6 @@ test "the advice goes boat by boat, and the short verdict leaves out a whole boa
       "A {warning}",
       "D {warning}",
     ]
-}
-
-const upper_lock = Lock {
-  name: "Upper Lock",
-  length: 20,
-  width: 2.0,
-  fall: 1.0,
-  starts_full: false,
-}
-
-const lower_lock = Lock { ..upper_lock, name: "Lower Lock", fall: 4.0 }
-
-// It's 400 m², so Upper Lock's 40 m³ is 0.10 m on its gauge, and Lower Lock's 160 m³ is 0.40.
-const short_pound = Pound {
-  name: "Short Pound",
-  length: 40,
-  width: 10.0,
-  weir_height: 1.5,
-  starts_below_weir: 0.3,
-}
-
-fn ada_alone(direction: Direction, draft: Draft, below: Lock = lower_lock) -> Plan {
-  Plan {
-    flight: Flight { locks: [upper_lock, below], pounds: [short_pound] },
-    boats: [Boat { id: 0, name: "Ada", direction, draft }],
-    allowance: 0.1,
-  }
 }
 
 test "a run's mark unfolds as far as the pound's size and the lock's fall, and isn't in the table" {
