@@ -1,6 +1,8 @@
-import test_tabs { BrowserTab, css, open_tab, wait }
+import random
+import test_tabs { BrowserTab, css, open_blank_tab, open_tab, wait }
 import ../reading { boat_names, cell, each_in, key_in, open_with, row, saved_plan, use_chromium }
-import ../rules/fixtures { ada_alone, small_plan }
+import ../rules/fixtures { ada_alone, small_plan, wild_plan }
+import ../rules/sample { sample_plan }
 
 with test_tabs
 
@@ -297,4 +299,77 @@ test "a comma is a depth's point, and in a length it only marks the thousands" {
   key_in(tab, field("Pound 4", 2), "1,500")
   tab.click("Save")
   expect saved_plan(tab).flight.pounds[3].length == 1500
+}
+
+// The first lock's, the first pound's and the allowance, which is each kind that the form has.
+fn measurement_fields() -> List<Text> {
+  [2, 3, 4].map(number => field("Lock 1", number))
+    + [2, 3, 4, 5].map(number => field("Pound 1", number))
+    + ["Allowance under the keel"]
+}
+
+// What belongs in those fields, with a point in each that isn't a length.
+fn measurements(planned: Plan) -> List<Text> {
+  (lock, pound) = (planned.flight.locks[0], planned.flight.pounds[0])
+  [
+    "{lock.length}",
+    "{lock.width}",
+    "{lock.fall}",
+    pound.length.with_commas(),
+    "{pound.width}",
+    "{pound.weir_height}",
+    "{pound.starts_below_weir}",
+    "{planned.allowance}",
+  ]
+}
+
+// Keys that end up as this text, with wrong ones that are rubbed out along the way.
+fn with_slips(text: Str, edit dice: random.Rng) -> Text {
+  slips: List<Text> = ["5<", ",<", ".<", "m<", ",7<<"]
+  var keys = ""
+  for key in text.chars {
+    keys.add("{key}{slips.get(dice.below(2 * slips.size)) else ""}")
+  }
+
+  keys
+}
+
+test "every measurement is saved as it was typed, whatever its point, its slips or the language" {
+  set_time_limit(120s)
+  seed = u32(each(0..8))
+  tab = open_blank_tab()
+  tab.set_language(if seed % 4 == 3 { "de" } else { "en-GB" })
+  tab.visit("/")
+  use_chromium(tab)
+  tab.click("Edit the flight")
+
+  var dice = random.new(seed)
+  meant = measurements(wild_plan(seed))
+  for at, input in measurement_fields() {
+    text = meant[at].replace(".", if (Int(seed) + at) % 3 == 0 { "." } else { "," })
+    key_in(tab, input, with_slips(text, edit dice))
+    expect tab.value(input) == text
+  }
+
+  // Adding a lock draws every field afresh.
+  if seed % 2 == 0 { tab.click("Add a pound and a lock") }
+  tab.press_in("Allowance under the keel", "enter")
+  expect measurements(saved_plan(tab)) == meant
+}
+
+test "no entry that isn't a measurement is saved as one, and each is told why" {
+  set_time_limit(120s)
+  tab = open_tab("/")
+  use_chromium(tab)
+  tab.click("Edit the flight")
+
+  // Each of these would pass for some measurement if a key were dropped or a digit rounded.
+  at = each(0..8)
+  (input, good) = (measurement_fields()[at], measurements(sample_plan)[at].replace(".", ","))
+  for keys in ["{good},5<1", "{good}.1", "{good}x0", "{good},", "0,{good}", ",", "{good},01"] {
+    key_in(tab, input, keys)
+    tab.click("Save")
+    expect tab.is_focused(input) and tab.count(css(".field-error")) == 1
+    expect tab.stored(:local, "plan") is none
+  }
 }
