@@ -55,6 +55,11 @@ page says so and shows the sample. Undo takes back up to 200 changes since the p
 unless another tab has changed the plan meanwhile. A browser that's killed can lose its last minute
 of saves.
 
+A comma will do for the point in a draft, a width, a fall, a depth and the allowance. A length is in
+whole meters, so there a comma can only mark the thousands: `1,500` is 1500, and `22,5` is refused.
+The editor's fields keep every key that's typed, so `1.5m` is refused too. The up and down arrows
+step a measurement.
+
 **Back to the sample** asks before it replaces your flight and boats. The focus starts on keeping
 them, and Escape declines. Undo takes the replacement back. In the flight's editor, Escape asks
 whether to discard any change, even an invalid one, and Escape at that question declines, which
@@ -181,6 +186,9 @@ press, are only tested.
 **Keeping the plan is only tested.** Tests reload in the middle of entries, try each kind of change
 against a save by another tab, and try each kind of change in the editor against Escape and a
 reload. Two saves within a few milliseconds can still lose one.
+
+**That what's saved is what was typed is only tested.** In Chromium, tests type each kind of
+measurement with either point and with slips that are rubbed out, and read back what's saved.
 
 **How the screen is tested.** For 40 generated plans, whose names often repeat, a test makes a swap
 if there are two boats, and compares the table, the verdict and both orders' costs with the plain

@@ -36,8 +36,9 @@ pub fn use_chromium(tab: BrowserTab) { _ = tab.overflows_horizontally(css("html"
 
 // Replaces what's in a field, a key at a time. Each "<" is a Backspace.
 pub fn key_in(tab: BrowserTab, field: Str, keys: Str) {
-  tab.type(field, "")
-  for key in keys.chars { tab.press(if key == '<' { "backspace" } else { "{key}" }) }
+  start = keys.cut('<').0
+  tab.type(field, start)
+  for key in keys[start.size..].chars { tab.press(if key == '<' { "backspace" } else { "{key}" }) }
 }
 
 pub fn saved_plan(tab: BrowserTab) -> Plan {

@@ -1,5 +1,6 @@
 // The morning's traffic.
 import ./flight { Meters, Name }
+import ./units { Unit }
 
 pub type Direction = down | up
 
@@ -12,9 +13,7 @@ pub type Draft = Meters where 0.2 <= it <= 1.6
 pub const draft_rule = "Give the draft in meters to the nearest centimeter, from 0.20 to 1.60."
 
 // A comma will do for the point, and the zero before it can be left off.
-pub fn read_draft(typed: Str) -> Draft? {
-  Draft.of(try Meters.read("0{typed.trim().replace(",", ".")}"))
-}
+pub fn read_draft(typed: Str) -> Draft? { Draft.of(try Meters.read("0{Unit.height.plain(typed)}")) }
 
 expect [" 0.8 ", ".8", "0,80"].all(typed => read_draft(typed) == 0.8)
 expect ["", "80", "-0.8", "0.805", "deep"].all(typed => read_draft(typed) is none)

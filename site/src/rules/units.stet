@@ -32,3 +32,17 @@ expect Unit.area.digits(12_000) == "1,200.0"
 expect Unit.volume.digits(0) == "0.00"
 expect Unit.volume.digits(169_400) == "169.40"
 expect Unit.volume.digits(1_169_004) == "1,169.004"
+
+// What the keeper typed, as a program would write it. A comma will do for the point, but a length
+// has none, so there it can only mark the thousands.
+pub fn Unit.plain(self, typed: Str) -> Text {
+  text = typed.trim()
+  if @places > 0 { return text.replace(",", ".") }
+
+  bare = text.replace(",", "")
+  if bare.to_int() is some(whole) and whole.with_commas() == text { bare } else { text }
+}
+
+expect Unit.width.plain(" 2,2 ") == "2.2" and Unit.height.plain("1,500") == "1.500"
+expect Unit.length.plain("1,500") == "1500"
+expect ["22,5", "1,50", "0,500", "22,"].all(typed => Unit.length.plain(typed) == typed)

@@ -5,8 +5,9 @@ import router
 import widgets/dialog
 import ../desk
 import ../rules/boats { Allowance }
-import ../rules/flight { Flight, Lock, Name, Pound, most_locks }
+import ../rules/flight { Flight, Lock, Meters, Name, Pound, most_locks }
 import ../rules/plan { Plan }
+import ../rules/units { Unit }
 
 data Survey { locks: List<Lock>, pounds: List<Pound>, allowance: Allowance }
 
@@ -129,13 +130,12 @@ pub view FlightEditor(on.close) {
         </button>
         <label class="allowance">
           "Allowance under the keel"
-          <input
-            type="number"
-            required
-            min="0"
-            max="0.3"
-            step="0.01"
+          <Measurement
+            unit={:height}
+            least={0.0}
+            most={0.3}
             value={edit @entries.allowance}
+            on.enter={editing.enter(edit @entries.allowance, value.plain, shown: value.shown)}
           />
         </label>
       </div>
@@ -164,13 +164,34 @@ view LockFields(edit lock: editing.Draft<Lock>, number: Int) {
   <div class="fields" role="group" aria-label="Lock {number}">
     <label>"Lock" <input required maxlength="24" value={edit @lock.name}/></label>
     <label>
-      "Length" <input type="number" required min="10" max="60" value={edit @lock.length}/>
+      "Length"
+      <Measurement
+        unit={:length}
+        least={10.0}
+        most={60.0}
+        value={edit @lock.length}
+        on.enter={editing.enter(edit @lock.length, value.plain, shown: value.shown)}
+      />
     </label>
     <label>
-      "Width" <input type="number" required min="2" max="8" step="0.1" value={edit @lock.width}/>
+      "Width"
+      <Measurement
+        unit={:width}
+        least={2.0}
+        most={8.0}
+        value={edit @lock.width}
+        on.enter={editing.enter(edit @lock.width, value.plain, shown: value.shown)}
+      />
     </label>
     <label>
-      "Fall" <input type="number" required min="0.5" max="6" step="0.01" value={edit @lock.fall}/>
+      "Fall"
+      <Measurement
+        unit={:height}
+        least={0.5}
+        most={6.0}
+        value={edit @lock.fall}
+        on.enter={editing.enter(edit @lock.fall, value.plain, shown: value.shown)}
+      />
     </label>
     <label class="tick">
       <input type="checkbox" checked={edit @lock.starts_full}/> "Full at dawn"
@@ -182,25 +203,69 @@ view PoundFields(edit pound: editing.Draft<Pound>, number: Int) {
   <div class="fields" role="group" aria-label="Pound {number}">
     <label>"Pound" <input required maxlength="24" value={edit @pound.name}/></label>
     <label>
-      "Length" <input type="number" required min="20" max="2000" value={edit @pound.length}/>
+      "Length"
+      <Measurement
+        unit={:length}
+        least={20.0}
+        most={2000.0}
+        value={edit @pound.length}
+        on.enter={editing.enter(edit @pound.length, value.plain, shown: value.shown)}
+      />
     </label>
     <label>
-      "Width" <input type="number" required min="4" max="30" step="0.1" value={edit @pound.width}/>
+      "Width"
+      <Measurement
+        unit={:width}
+        least={4.0}
+        most={30.0}
+        value={edit @pound.width}
+        on.enter={editing.enter(edit @pound.width, value.plain, shown: value.shown)}
+      />
     </label>
     <label>
       "Depth at weir"
-      <input type="number" required min="1" max="2" step="0.01" value={edit @pound.weir_height}/>
+      <Measurement
+        unit={:height}
+        least={1.0}
+        most={2.0}
+        value={edit @pound.weir_height}
+        on.enter={editing.enter(edit @pound.weir_height, value.plain, shown: value.shown)}
+      />
     </label>
     <label>
       "Below it at dawn"
-      <input
-        type="number"
-        required
-        min="0"
-        max="1"
-        step="0.01"
+      <Measurement
+        unit={:height}
+        least={0.0}
+        most={1.0}
         value={edit @pound.starts_below_weir}
+        on.enter={editing.enter(edit @pound.starts_below_weir, value.plain, shown: value.shown)}
       />
     </label>
   </div>
+}
+
+// What a field shows, and the same number as a program would write it.
+data Entry { shown: Text, plain: Text }
+
+// It's a text field, because a browser's number field drops a comma as it's typed. A tied field
+// would read a comma by the browser's language, so `on.enter` has the caller store our own reading.
+view Measurement(unit: Unit, least: Meters, most: Meters, on.enter: Entry, ...input) {
+  fn enter(text: Str) { on.enter(Entry { shown: text, plain: unit.plain(text) }) }
+
+  fn step(typed: Str, by: Int) {
+    number = Meters.read(unit.plain(typed)) else return
+    centimeters = 10.pow(2 - unit.places)
+    next = (number.clamp(least, most) + Meters.units(by * centimeters)).clamp(least, most)
+    enter(unit.plain(unit.digits(next.units / centimeters)))
+  }
+
+  <input
+    required
+    inputmode={if unit.places == 0 { "numeric" } else { "decimal" }}
+    on.input={if value.has(',') { enter(value) }}
+    on.keydown.up.prevent={step(value, 1)}
+    on.keydown.down.prevent={step(value, -1)}
+    ...
+  />
 }

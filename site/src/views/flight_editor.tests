@@ -373,3 +373,25 @@ test "no entry that isn't a measurement is saved as one, and each is told why" {
     expect tab.stored(:local, "plan") is none
   }
 }
+
+test "the arrow keys step each measurement by its last place, as far as its limits" {
+  (tab, at) = (editing(), each(0..8))
+  input = measurement_fields()[at]
+  (least, next, most) = [
+    ("10", "11", "60"),
+    ("2,0", "2.1", "8.0"),
+    ("0,5", "0.51", "6.00"),
+    ("20", "21", "2000"),
+    ("4", "4.1", "30.0"),
+    ("1", "1.01", "2.00"),
+    ("0", "0.01", "1.00"),
+    ("0,00", "0.01", "0.30"),
+  ][at]
+  tab.type(input, most)
+  tab.press("up")
+  expect tab.value(input) == most
+  tab.type(input, least)
+  for key in ["down", "up"] { tab.press(key) }
+  tab.click("Save")
+  expect measurements(saved_plan(tab))[at] == next
+}
