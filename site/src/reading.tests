@@ -12,9 +12,9 @@ pub fn open_with(planned: Plan) -> BrowserTab {
 }
 
 // The window is this many pixels wide, and the side view has got to its boat.
-pub fn open_sized(width: Int, planned: Plan = sample_plan) -> BrowserTab {
+pub fn open_sized(width: Int, planned: Plan = sample_plan, height: Int = 800) -> BrowserTab {
   tab = open_blank_tab()
-  tab.resize(width, 800)
+  tab.resize(width, height)
   tab.set_reduced_motion(true)
   tab.visit("/")
   tab.store(:local, "plan", json.encode(planned))

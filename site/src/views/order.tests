@@ -1,5 +1,5 @@
-import test_tabs { css, open_tab, wait }
-import ../reading { boat_names, cell, open_with, row, sums }
+import test_tabs { BoundingBox, BrowserTab, css, open_tab, wait }
+import ../reading { boat_names, cell, open_sized, open_with, row, sums }
 import ../rules/boats { Draft }
 import ../rules/fixtures { small_plan }
 
@@ -115,4 +115,38 @@ test "putting back a finger's drag keeps a draft whose field still had the focus
   wait(1s)
   tab.tap("Put it back")
   expect boat_names(tab) == ["A", "B", "C"] and tab.value("Draft of A") == "1.05"
+}
+
+fn row_places(tab: BrowserTab) -> List<BoundingBox> { tab.bounding_boxes(css(".order li")) }
+
+fn headings(tab: BrowserTab) -> List<Text> { tab.texts(css(".verdict h2")) }
+
+test "on a phone, a second tap on the same spot turns the same boat back" {
+  tab = open_sized(390, height: 844)
+  spot = tab.bounding_box("Wren is going down")
+  for verdict in ["2 boats will ground", "Old Collier will ground"] {
+    tab.finger_down(css("html"), spot.x + spot.width / 2.0, spot.y + spot.height / 2.0)
+    tab.finger_up()
+    wait(1s)
+    expect headings(tab)[0] == verdict
+  }
+
+  expect tab.is_visible("Wren is going down") and tab.is_visible("Old Collier is going up")
+}
+
+test "on a phone, the rows keep still while Old Collier is turned and its draft is typed" {
+  tab = open_sized(390, height: 844)
+  places = row_places(tab)
+  tab.tap("Old Collier is going up")
+  expect headings(tab) == ["Every boat floats"] and row_places(tab) == places
+  tab.tap("Old Collier is going down")
+  expect row_places(tab) == places
+
+  tab.type("Draft of Old Collier", "")
+  for key in ["1", ".", "2", "6"] {
+    expect row_places(tab) == places
+    tab.press(key)
+  }
+
+  expect headings(tab)[1] == "Run down 687.17 m³" and row_places(tab) == places
 }
