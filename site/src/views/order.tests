@@ -1,7 +1,8 @@
 import test_tabs { BoundingBox, BrowserTab, css, open_tab, wait }
 import ../reading { boat_names, cell, open_sized, open_with, row, sums }
 import ../rules/boats { Draft }
-import ../rules/fixtures { small_plan }
+import ../rules/fixtures { likely_plan, small_plan }
+import ../rules/sample { sample_plan }
 
 with test_tabs
 
@@ -149,4 +150,51 @@ test "on a phone, the rows keep still while Old Collier is turned and its draft 
   }
 
   expect headings(tab)[1] == "Run down 687.17 m³" and row_places(tab) == places
+}
+
+// Turns the boat in this place and types in its row, so that the verdict grows and shrinks.
+fn expect_rows_keep_still(tab: BrowserTab, place: Int) {
+  (places, boat) = (row_places(tab), ".order li:nth-child({place})")
+  for _ in 0..2 {
+    tab.click(css("{boat} .way"))
+    expect row_places(tab) == places
+  }
+
+  for (field, typed) in [
+    ("[inputmode]", "0.2"),
+    ("[inputmode]", "1.6"),
+    ("[inputmode]", "16"),
+    ("[maxlength]", "SPIRIT OF THE WATERWAYS"),
+  ] {
+    tab.type(css("{boat} {field}"), typed)
+    wait(1s)
+    expect row_places(tab) == places
+  }
+}
+
+test "no change to a boat moves any row, whatever the screen, the plan or how far it's scrolled" {
+  set_time_limit(120s)
+  (width, height) = each((320, 568), (844, 390), (960, 1400), (1280, 800))
+  planned = each(sample_plan, likely_plan(u32(width)).with_new_boat("Ada", :up, 1.2))
+  tab = open_sized(width, planned: planned, height: height)
+  tab.set_frame_rate(4)
+  expect_rows_keep_still(tab, 1)
+
+  // The last row goes as near to the top of the window as it will.
+  last = row_places(tab)[planned.boats.size - 1]
+  tab.scroll_by(css(".order li:first-child"), 0.0, last.y - 1.0)
+  wait(1s)
+  expect_rows_keep_still(tab, planned.boats.size)
+}
+
+test "nor does a notice or a prompt move the rows, when a change takes it away" {
+  tab = open_sized(each(320, 1280))
+  if each(true, false) {
+    tab.store(:local, "plan", "unreadable")
+    tab.reload()
+  } else {
+    tab.click("Swap Wren")
+  }
+
+  expect_rows_keep_still(tab, 3)
 }
