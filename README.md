@@ -38,9 +38,9 @@ don't count that, and the side view shows Smithy Pound at 1.42 m.
   table that changed then has the old order's beside it, and that unfolds too. Each of the old
   order's lines begins with "was" or "had".
 
-On a screen too narrow for two columns, such as a phone's, the boats come straight after the verdict,
-and the account comes last. Where the side view has to scroll, the sentence about its dashes stays
-put, on a line below it.
+Turning a boat, or typing in its row, moves no boat's row on the screen. So on a phone, which means
+any screen with one column, the verdict comes straight after the boats, and the account comes last.
+Wherever the side view has to scroll, the sentence about its dashes stays put, on a line below it.
 
 Names may repeat. Where boats share one, the verdict and the table give each its place in the
 present order, as in "Heron (no. 3)", and pounds or locks that share one get their places from the

@@ -52,12 +52,11 @@ main, .sidebar { display: grid; grid-template-columns: minmax(0, 1fr); gap: 0.9r
   .page { grid-template-columns: minmax(0, 1fr); }
   .masthead .row { margin: 0.4rem 0 0; }
 
-  /* The two columns become one. The boats follow the verdict that they change, and the account is last. */
+  /* The two columns become one. Nothing that a boat can change is above the boats, since it would move
+     their rows from under a finger. The account is last. */
   main, .sidebar { display: contents; }
   .sidebar > * { max-width: 36rem; }
-  .sidebar > .order { order: 1; }
-  main > .verdict ~ * { order: 2; }
-  .sidebar > .ledger { order: 3; }
+  .sidebar > .ledger { order: 1; }
 }
 
 /* A figure that unfolds. */

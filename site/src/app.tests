@@ -26,12 +26,12 @@ fn expect_stacked(tab: BrowserTab, parts: [Str]) {
   }
 }
 
-test "on a phone, held either way, the boats come straight after the verdict" {
+test "on a phone, held either way, the verdict comes straight after the boats" {
   tab = open_sized(each(390, 844))
   tab.type("Draft of Old Collier", "1.26")
   expect not tab.overflows_horizontally(css("html"))
   expect_stacked(tab, [
-    ".masthead", ".verdict", ".order", ".stage", "section.levels", ".assumptions", ".ledger",
+    ".masthead", ".order", ".verdict", ".stage", "section.levels", ".assumptions", ".ledger",
   ])
 }
 
