@@ -174,13 +174,15 @@ fn expect_rows_keep_still(tab: BrowserTab, place: Int) {
 
 test "no change to a boat moves any row, whatever the screen, the plan or how far it's scrolled" {
   set_time_limit(120s)
-  (width, height) = each((320, 568), (844, 390), (960, 1400), (1280, 800))
+  (width, height) = each((320, 568), (844, 390), (960, 1400), (1280, 800), (1920, 1080))
   planned = each(sample_plan, likely_plan(u32(width)).with_new_boat("Ada", :up, 1.2))
   tab = open_sized(width, planned: planned, height: height)
   tab.set_frame_rate(4)
   expect_rows_keep_still(tab, 1)
 
-  // The last row goes as near to the top of the window as it will.
+  // With a long verdict, the last row goes as near to the top of the window as it will.
+  tab.type(css(".order li:last-child [inputmode]"), "1.3")
+  tab.press("enter")
   last = row_places(tab)[planned.boats.size - 1]
   tab.scroll_by(css(".order li:first-child"), 0.0, last.y - 1.0)
   wait(1s)
