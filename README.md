@@ -40,6 +40,7 @@ don't count that, and the side view shows Smithy Pound at 1.42 m.
 
 Turning a boat, or typing in its row, moves no boat's row on the screen. So on a phone, which means
 any screen with one column, the verdict comes straight after the boats, and the account comes last.
+And the page always scrolls far enough to bring the last row to the top, even if that leaves a blank.
 Wherever the side view has to scroll, the sentence about its dashes stays put, on a line below it.
 
 Names may repeat. Where boats share one, the verdict and the table give each its place in the

@@ -2,6 +2,13 @@
 .order :global(ul) { gap: 0; min-height: 0; }
 .order :global(li) { gap: 0; padding: 0.1rem 0; border-width: 0 0 1px; border-radius: 0; background: var(--background); box-shadow: none; }
 
+/* The page always reaches a whole window below the last row. Otherwise a change in the verdict's
+   length could make the browser scroll back, or add a scroll bar, and either would move the rows. */
+@media screen {
+  .order :global(ul) { position: relative; }
+  .order :global(ul)::after { content: ""; position: absolute; top: 100%; width: 1px; height: 100lvh; pointer-events: none; }
+}
+
 .boat {
   display: grid;
   flex: 1;
