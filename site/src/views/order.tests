@@ -200,3 +200,36 @@ test "nor does a notice or a prompt move the rows, when a change takes it away" 
 
   expect_rows_keep_still(tab, 3)
 }
+
+fn warnings(tab: BrowserTab) -> List<Text> { tab.texts(css(".order [role=alert]")) }
+
+fn is_marked(tab: BrowserTab, field: Str) -> Bool { tab.attribute(field, "aria-invalid") == "true" }
+
+// The warning is all in the window, and leaves the field in sight.
+fn expect_readable(tab: BrowserTab, field: Str, width: Int, height: Int) {
+  box = tab.bounding_box(css(".order [role=alert]"))
+  expect box.x >= 0.0 and box.x + box.width <= F64(width)
+  expect box.y >= 0.0 and box.y + box.height <= F64(height)
+  expect not box.overlaps(tab.bounding_box(field))
+}
+
+test "a draft that can't be taken is marked while it's in its field, with the one that's in use" {
+  (width, height) = each((390, 844), (1280, 800))
+  (tab, field) = (open_sized(width, height: height), "Draft of Old Collier")
+  tab.set_frame_rate(4)
+  tab.type(field, "0.60")
+  tab.press("enter")
+  for typed in ["1.70", "1.055", "1.05m", "105", ""] {
+    tab.type(field, typed)
+    wait(1s)
+    expect warnings(tab) == ["{draft_rule} The figures are still for 0.60 m."]
+    expect is_marked(tab, field)
+      and tab.is_focused(field)
+      and headings(tab) == ["Every boat floats"]
+    expect_readable(tab, field, width, height)
+
+    tab.type(field, "1.05")
+    expect warnings(tab).is_empty() and not is_marked(tab, field)
+    expect headings(tab)[0] == "Old Collier will ground"
+  }
+}
