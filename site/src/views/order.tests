@@ -1,5 +1,6 @@
+import random
 import test_tabs { BoundingBox, BrowserTab, css, open_tab, wait }
-import ../reading { boat_names, cell, open_sized, open_with, row, sums }
+import ../reading { boat_names, cell, open_sized, open_with, row, saved_plan, sums }
 import ../rules/boats { Draft }
 import ../rules/fixtures { likely_plan, small_plan }
 import ../rules/sample { sample_plan }
@@ -232,4 +233,58 @@ test "a draft that can't be taken is marked while it's in its field, with the on
     expect warnings(tab).is_empty() and not is_marked(tab, field)
     expect headings(tab)[0] == "Old Collier will ground"
   }
+}
+
+test "after any keys, a draft's field has the draft that's in use, or the page says which that is" {
+  set_time_limit(120s)
+  var dice = random.new(u32(each(0..6)))
+  (tab, field) = (open_with(small_plan([(:up, 0.6), (:down, 0.7)])), "Draft of B")
+  starts: List<Text> = ["", "0.8", "1", "1,2", "1.6"]
+  keys: List<Text> = ["0", "1", "7", ".", ",", "m", "backspace", "backspace", "enter"]
+  for step in 0..20 {
+    if step % 4 == 0 {
+      tab.type(field, starts[dice.below(starts.size)])
+    } else {
+      tab.press(keys[dice.below(keys.size)])
+    }
+
+    wait(1s)
+    in_use = saved_plan(tab).boats[1].draft
+    expect cell(tab, 2, 1) == "{in_use + 0.1}"
+    if tab.value(field).replace(",", ".").to_float() == "{in_use}".to_float() {
+      expect warnings(tab).is_empty() and not is_marked(tab, field)
+    } else {
+      expect warnings(tab) == ["{draft_rule} The figures are still for {in_use} m."]
+      expect is_marked(tab, field) and not is_marked(tab, "Draft of A")
+    }
+  }
+}
+
+test "the warning of a draft can be read with its row at either edge of the window" {
+  set_time_limit(120s)
+  (width, height) = each((320, 400), (1280, 400))
+  planned = small_plan(List.filled(12, (Direction.down, Draft(0.6))))
+  tab = open_sized(width, planned: planned, height: height)
+  (first, last) = (row_places(tab)[0], row_places(tab)[11])
+  (field, distance) =
+    each(("Draft of A", first.y - 1.0), ("Draft of L", last.y + last.height + 1.0 - F64(height)))
+  tab.scroll_by(css(".masthead"), 0.0, distance)
+  wait(1s)
+  tab.type(field, "6")
+  wait(1s)
+  expect_readable(tab, field, width, height)
+}
+
+test "the warning goes when the old draft is put back, or another tab's takes its place" {
+  (tab, field) = (open_with(small_plan([(:up, 0.6)])), "Draft of A")
+  other = open_tab("/")
+  tab.type(field, "1.70")
+  wait(1s)
+  expect is_marked(tab, field)
+
+  ending = each("enter", "tab", "other tab")
+  if ending == "other tab" { other.click("A is going up") } else { tab.press(ending) }
+  wait(1s)
+  expect warnings(tab).is_empty() and not is_marked(tab, field) and tab.value(field) == "0.60"
+  expect tab.screen().contains(draft_rule) == (ending != "other tab")
 }
