@@ -50,6 +50,11 @@ that gets a number is one that could pass for a numbered one: "Heron (no. 3)", t
 boat, Heron, is third. The name that's typed and saved never gets one, and nor do those in the side
 view, the captions, the account and the working.
 
+While a listed boat's draft can't be taken, the figures are for the draft that it had before the
+entry began. After a short pause the field is marked, and a note beside it gives the rule for drafts
+and that draft. Both go as soon as the draft is good. Enter, or leaving the field, puts the old draft
+back and says why.
+
 The plan is kept in the browser, and a boat's name and draft are saved as they're typed. The browser
 asks before you leave a changed flight or a next boat unsaved. If the saved plan can't be read, the
 page says so and shows the sample. Undo takes back up to 200 changes since the page was opened,

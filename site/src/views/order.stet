@@ -3,14 +3,18 @@ import icons { Icon }
 import router
 import unicode
 import extra/sortable { Sortable }
+import widgets/floating
 import widgets/toasts
 import ../desk
-import ../rules/boats { Boat, Direction, draft_rule, read_draft }
+import ../rules/boats { Boat, Direction, Draft, draft_rule, read_draft }
 import ../rules/flight { Name }
 import ../rules/plan { most_boats }
 import ./best_swap { BestSwap }
 
 const name_rule = "Give the boat a name."
+
+// "0.60" is no draft until its third key, so a warning waits for a pause this long.
+const typing_pause = 600ms
 
 pub view Order() {
   <section class="order" tabindex="-1">
@@ -103,7 +107,18 @@ fn with_typed(boat: Boat, detail: Detail, typed: Str) -> Boat? {
 // undone as one change, and one that ends up invalid leaves the boat as it was.
 view Entry(boat: Boat, detail: Detail, ...input) {
   var typed: Text? = none
+  var has_paused = false
   live current = if detail == :draft { "{boat.draft}" } else { "{boat.name}" }
+  live shown = if desk.is_typing { @typed else @current } else { @current }
+  live is_bad_draft = detail == :draft and read_draft(@shown) is none
+  live is_marked = @is_bad_draft and @has_paused
+
+  task wait_for_pause {
+    restart on @shown
+
+    if @is_bad_draft { await sleep(typing_pause) }
+    @has_paused = @is_bad_draft
+  }
 
   fn follow(text: Str) {
     @typed = text
@@ -117,12 +132,27 @@ view Entry(boat: Boat, detail: Detail, ...input) {
   }
 
   <input
-    value={if desk.is_typing { @typed else @current } else { @current }}
+    value={@shown}
+    aria-invalid={@is_marked}
     on.input={follow(value)}
     on.change={finish()}
     on.blur={finish()}
     ...
   />
+  if @is_marked { <DraftWarning in_use={boat.draft}/> }
+}
+
+// It floats, so that no row moves, and is above its field, where a phone's keyboard won't hide it.
+view DraftWarning(in_use: Draft) {
+  <floating.Panel
+    id="draft-warning"
+    anchor={floating.element_before("draft-warning")}
+    placement={floating.Placement { side: :top, align: :center }}
+  >
+    <p class="draft-warning" role="alert">
+      "{draft_rule} " <b>"The figures are still for {in_use} m."</b>
+    </p>
+  </floating.Panel>
 }
 
 // The arrow points the way that the boat crosses the side view.

@@ -288,3 +288,14 @@ test "the warning goes when the old draft is put back, or another tab's takes it
   expect warnings(tab).is_empty() and not is_marked(tab, field) and tab.value(field) == "0.60"
   expect tab.screen().contains(draft_rule) == (ending != "other tab")
 }
+
+test "a tap on the warning doesn't reach the boat that it covers" {
+  tab = open_sized(390)
+  spot = tab.bounding_box("Marigold is going up")
+  tab.type("Draft of Old Collier", "1.70")
+  wait(1s)
+  expect tab.bounding_box(css(".order [role=alert]")).overlaps(spot)
+  tab.finger_down(css("html"), spot.x + spot.width / 2.0, spot.y + spot.height / 2.0)
+  tab.finger_up()
+  expect saved_plan(tab) == sample_plan and tab.value("Draft of Old Collier") == "1.05"
+}
