@@ -1,7 +1,10 @@
 import test_tabs { BrowserTab, css, open_tab }
 import ../reading { boat_names, cell, open_with, sums, with_draft }
 import ../rules/boats { Boat, Direction, Draft }
-import ../rules/fixtures { ada_alone, dry_pound_plan, lower, lower_lock, short_pound, small_flight, small_plan, upper, upper_lock }
+import ../rules/fixtures {
+  ada_alone, dry_pound_plan, lower, lower_lock, short_pound, small_flight, small_plan, upper,
+  upper_lock,
+}
 import ../rules/flight { Flight, Lock, Pound }
 import ../rules/plan { Plan }
 
@@ -282,4 +285,46 @@ test "a top-up's mark leaves out what the lock below still takes" {
   expect advice(open_with(ada_alone(:down, 0.9, below: barge_lock)))[1..] == [
     "Hold Ada in Upper Lock: empty it, fill Lower Lock, then top up Short Pound with 480.00 m³ (stop at 1.00 m).",
   ]
+}
+
+// Ada, of 0.90, goes up Short Pound's flight, and these follow her.
+fn behind_ada(others: [(Str, Draft)]) -> Plan {
+  var planned = ada_alone(:up, 0.9)
+  for (name, draft) in others { planned = planned.with_new_boat(name, :up, draft) }
+  planned
+}
+
+const dots_warning =
+  "Dot will ground even so. It needs 1.60 m, and even brim full there’s only 1.50 m in Short Pound."
+
+test "a fourth boat that's beyond help is in the short verdict, which leaves no more to show" {
+  tab = open_with(behind_ada([("Bea", 0.9), ("Cy", 0.9), ("Dot", 1.5)]))
+  for sentence in [
+    "4 boats will ground",
+    "Dot is 1.60 m short in Short Pound.",
+    "Run down 360.00 m³",
+    dots_warning,
+  ] {
+    expect sentences(tab).has(sentence)
+  }
+
+  expect tab.count(css(".verdict > button")) == 0
+}
+
+test "the short verdict skips a boat that water will float, to reach one that's beyond help" {
+  tab = open_with(behind_ada([("Bea", 0.9), ("Cy", 0.9), ("Eve", 0.9), ("Dot", 1.5)]))
+  expect tab.texts(css(".verdict h2")) == ["5 boats will ground", "Run down 480.00 m³"]
+  expect tab.texts(css(".trouble b")) == ["Ada", "Bea", "Cy", "Dot"]
+  expect tab.texts(css(".advice b")) == ["Ada", "Bea", "Cy", "Dot"]
+
+  short = sentences(tab)
+  tab.click("Show all 5 boats")
+  expect tab.texts(css(".trouble b")) == ["Ada", "Bea", "Cy", "Eve", "Dot"]
+  expect sentences(tab).filter(sentence => not short.has(sentence)) == [
+    "Eve is 1.00 m short in Short Pound.",
+    "Just before Eve: 120.00 m³ to Short Pound (stop at 1.40 m).",
+  ]
+
+  tab.click("Show only the first few")
+  expect sentences(tab) == short
 }
