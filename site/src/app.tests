@@ -69,12 +69,16 @@ test "after a swap, the table, the verdict and the costs say what the plain mode
   expect Set.of(headings).size == headings.size and headings == pound_headings(planned)
 
   (unaided, aided) = (PlainMorning(planned, :unaided), PlainMorning(planned, :aided))
-  if unaided.boats_aground() > 3 {
-    expect tab.texts(css(".trouble p, .advice p")) == short_verdict(planned, unaided, aided)
+  (short, whole) =
+    (short_verdict(planned, unaided, aided), verdict_sentences(planned, unaided, aided))
+  expect tab.texts(css(".trouble p, .advice p")) == short
+  if short == whole {
+    expect tab.count(css(".verdict > button")) == 0
+  } else {
     tab.click("Show all {unaided.boats_aground()} boats")
   }
 
-  expect tab.texts(css(".trouble p, .advice p")) == verdict_sentences(planned, unaided, aided)
+  expect tab.texts(css(".trouble p, .advice p")) == whole
   expect tab.is_visible("Every boat floats") == (unaided.boats_aground() == 0)
 
   old_cost = cost_phrase(PlainMorning(earlier, :unaided), PlainMorning(earlier, :aided))

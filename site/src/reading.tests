@@ -38,7 +38,9 @@ pub fn use_chromium(tab: BrowserTab) { _ = tab.overflows_horizontally(css("html"
 pub fn key_in(tab: BrowserTab, field: Str, keys: Str) {
   start = keys.cut('<').0
   tab.type(field, start)
-  for key in keys[start.size..].chars { tab.press(if key == '<' { "backspace" } else { "{key}" }) }
+  for key in keys[start.size..].chars {
+    tab.press(if key == '<' { "backspace" } else { "{key}" })
+  }
 }
 
 pub fn saved_plan(tab: BrowserTab) -> Plan {

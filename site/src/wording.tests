@@ -115,14 +115,23 @@ fn stop_at(pound: PlainPound) -> Text {
   "(stop at {meters(pound.mark else panic("there's no mark"))} m)"
 }
 
-// Until then, it has all that there is to say of the morning up to the fourth boat that grounds.
+// Until then, it has all that there is to say of the first three boats that ground, and of each
+// that's beyond help.
 pub fn short_verdict(
   planned: Plan,
   take unaided: PlainMorning,
   take aided: PlainMorning,
 ) -> List<Text> {
-  while unaided.boats_aground() > 3 { _ = unaided.turns.pop() }
-  aided.turns.truncate(unaided.turns.size)
+  var aground = 0, kept = List<Int>()
+  for at, turn in unaided.turns {
+    if turn.pounds.any(pound => pound.short_by is not none) { aground += 1 }
+    if aground <= 3 or aided.turns[at].pounds.any(pound => pound.best is not none) {
+      kept.push(turn.boat.id)
+    }
+  }
+
+  unaided.turns.retain(turn => kept.has(turn.boat.id))
+  aided.turns.retain(turn => kept.has(turn.boat.id))
   verdict_sentences(planned, unaided, aided)
 }
 

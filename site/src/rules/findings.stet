@@ -1,7 +1,9 @@
 // What the keeper most needs to know about a morning, picked out boat by boat.
 import ./boats { Boat }
+import ./forecast { Outlook }
 import ./labels { are_distinct, is_label_of, labels }
-import ./morning { Morning, Turn }
+import ./morning { Morning, Turn, weirs_decide }
+import ./plan { Plan }
 import ./sheet { Figure }
 
 pub data Finding { pound_label: Text, figure: Figure }
@@ -80,6 +82,32 @@ pub fn instructions(reckoned: Morning) -> List<Instructions> {
 
 // A pound's depth at its weir, wherever that isn't enough.
 pub fn lost_causes(reckoned: Morning) -> List<Case> { cases(reckoned, :lost_cause) }
+
+// Any more boats than this would push the picture off the screen.
+pub const boats_at_first = 3
+
+// The boats that ground, and that the short verdict doesn't have.
+pub fn left_out(now: Outlook) -> List<Boat> {
+  aground = groundings(now.unaided)
+  aground[min(boats_at_first, aground.size)..].map(case => case.boat)
+}
+
+// It goes only by what the keeper typed.
+spec fn has_deep_enough_weirs(planned: Plan, boat: Boat) -> Bool {
+  every pound in planned.flight.pounds {
+    pound.weir_height.units >= boat.draft.units + planned.allowance.units
+  }
+}
+
+// A boat is left out just if three ground before it, and every weir is deep enough for it.
+pub proof fn hides_no_lost_cause(now: Outlook, planned: Plan, boat: Boat) {
+  require now.follows(planned) and planned.boats.has(boat)
+
+  spec is_later = any at, case in groundings(now.unaided) { at >= 3 and case.boat == boat }
+  claim left_out(now).has(boat) == (is_later and has_deep_enough_weirs(planned, boat))
+
+  weirs_decide(now.aided.turns, planned)
+}
 
 fn find(turn: Turn, pound: Size, topic: Topic) -> Figure? {
   match topic {

@@ -106,7 +106,7 @@ spec fn Turn.grounds_only_at_low_weirs(self, planned: Plan) -> Bool {
   }
 }
 
-proof fn weirs_decide(turns: [Turn], planned: Plan) {
+pub proof fn weirs_decide(turns: [Turn], planned: Plan) {
   spec dawn = dawn_levels(planned.flight)
 
   require are_turns_of(turns, planned.boats, dawn, planned.allowance.units, :aided)

@@ -2,20 +2,18 @@
 import icons { Icon }
 import ../desk
 import ../rules/boats { Boat }
-import ../rules/findings { Case, Instructions, groundings, instructions, lost_causes }
+import ../rules/findings {
+  Case, Instructions, boats_at_first, groundings, instructions, left_out, lost_causes,
+}
 import ../rules/sheet { Figure }
 import ./amount { Amount }
-
-// Any more boats than this would push the picture off the screen.
-const boats_at_first = 3
 
 pub view Verdict() {
   var shows_all = false
   live aground = groundings(desk.reckoning.now.unaided)
-  live shown_count = if @shows_all { @aground.size } else { min(boats_at_first, @aground.size) }
 
   // A boat is left out of every list or none, so its water is never given without its warning.
-  live hidden = @aground[@shown_count..].map(case => case.boat)
+  live hidden: List<Boat> = if @shows_all { [] } else { left_out(desk.reckoning.now) }
 
   <section class="verdict" aria-label="Verdict" aria-live="polite">
     if desk.planned.boats.is_empty() {
