@@ -26,7 +26,9 @@ don't count that, and the side view shows Smithy Pound at 1.42 m.
   flight, and **Edit the flight** takes your own. It allows 2 to 8 locks, and up to 20 boats.
 - **Read the verdict,** whose advice goes boat by boat: the water to run just before it, and then
   each top-up in the order that it meets them. Each of those amounts has its gauge mark, as in
-  "(stop at 1.43 m)". Warnings come last, and neither they nor the total have a mark.
+  "(stop at 1.43 m)". Warnings come last, and neither they nor the total have a mark. At first it
+  has the first three boats that ground, and every boat that's beyond help, each whole and in order.
+  **Show all** is offered only when that leaves a boat out.
 - **Read the table** for the least depth that each boat meets in each pound, either as things stand
   or with the advised water run down. **Play** follows the same morning lock by lock, and a top-up
   is a step of its own. Changing between the two mornings keeps the boat where it is.
@@ -167,8 +169,12 @@ never leave a pound or a lock with less water, at the end of a passage, than it 
 **The verdict leaves nothing out.** It's proved that its advice has every run and top-up, with a
 boat's top-ups in the order that it meets them. Where each boat grounds, and where it's beyond help,
 are proved as above, but picking those out for the verdict is only tested. That includes the choice
-of "Every boat floats". It's also only tested that the short verdict, before "Show all", leaves out
-whole boats and never part of one's advice.
+of "Every boat floats".
+
+**The short verdict never hides a boat that's beyond help.** It's proved that it leaves a boat out
+if, and only if, three come before it in the list of groundings and every weir is deep enough for
+its draft and the allowance. That the page shows the other boats whole, and when it offers "Show
+all", are only tested.
 
 **Each piece of advice points to one trip and one pound.** It's proved that, whatever is typed, the
 verdict never calls two boats by exactly the same name and number, nor two pounds or two locks, and

@@ -83,13 +83,26 @@ pub fn instructions(reckoned: Morning) -> List<Instructions> {
 // A pound's depth at its weir, wherever that isn't enough.
 pub fn lost_causes(reckoned: Morning) -> List<Case> { cases(reckoned, :lost_cause) }
 
-// Any more boats than this would push the picture off the screen.
-pub const boats_at_first = 3
+// Any more boats than this would push the picture off the screen, which only a warning is worth.
+const boats_at_first = 3
 
 // The boats that ground, and that the short verdict doesn't have.
 pub fn left_out(now: Outlook) -> List<Boat> {
   aground = groundings(now.unaided)
-  aground[min(boats_at_first, aground.size)..].map(case => case.boat)
+  later = aground[min(boats_at_first, aground.size)..].map(case => case.boat)
+  later.filter(boat => not is_beyond_help(boat, now.aided))
+}
+
+fn is_beyond_help(boat: Boat, aided: Morning) -> Bool {
+  aided.turns.any(turn => turn.boat == boat and meets_a_low_weir(turn, aided.dawn.basins.size))
+}
+
+fn meets_a_low_weir(turn: Turn, pounds: Size) -> Bool {
+  for pound in 0..pounds {
+    if turn.best_in(pound) is not none { return true }
+  }
+
+  false
 }
 
 // It goes only by what the keeper typed.
@@ -106,7 +119,19 @@ pub proof fn hides_no_lost_cause(now: Outlook, planned: Plan, boat: Boat) {
   spec is_later = any at, case in groundings(now.unaided) { at >= 3 and case.boat == boat }
   claim left_out(now).has(boat) == (is_later and has_deep_enough_weirs(planned, boat))
 
-  weirs_decide(now.aided.turns, planned)
+  goes_by_the_weirs(now.aided, planned, boat)
+}
+
+proof fn goes_by_the_weirs(aided: Morning, planned: Plan, boat: Boat) {
+  require aided.follows(planned, :aided) and planned.boats.has(boat)
+  claim is_beyond_help(boat, aided) == not has_deep_enough_weirs(planned, boat)
+
+  weirs_decide(aided.turns, planned)
+  prove aided.dawn.basins.size == planned.flight.pounds.size
+  prove any turn in aided.turns { turn.boat == boat }
+  prove every turn in aided.turns {
+    meets_a_low_weir(turn, aided.dawn.basins.size) == not has_deep_enough_weirs(planned, turn.boat)
+  }
 }
 
 fn find(turn: Turn, pound: Size, topic: Topic) -> Figure? {

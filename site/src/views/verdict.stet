@@ -2,18 +2,17 @@
 import icons { Icon }
 import ../desk
 import ../rules/boats { Boat }
-import ../rules/findings {
-  Case, Instructions, boats_at_first, groundings, instructions, left_out, lost_causes,
-}
+import ../rules/findings { Case, Instructions, groundings, instructions, left_out, lost_causes }
 import ../rules/sheet { Figure }
 import ./amount { Amount }
 
 pub view Verdict() {
   var shows_all = false
   live aground = groundings(desk.reckoning.now.unaided)
+  live skipped = left_out(desk.reckoning.now)
 
-  // A boat is left out of every list or none, so its water is never given without its warning.
-  live hidden: List<Boat> = if @shows_all { [] } else { left_out(desk.reckoning.now) }
+  // A boat is left out of both lists or neither. None that's left out has a warning.
+  live hidden: List<Boat> = if @shows_all { [] } else { @skipped }
 
   <section class="verdict" aria-label="Verdict" aria-live="polite">
     if desk.planned.boats.is_empty() {
@@ -29,7 +28,7 @@ pub view Verdict() {
     } else {
       <Trouble aground={@aground} hidden={@hidden}/>
       <Advice hidden={@hidden}/>
-      if @aground.size > boats_at_first {
+      if not @skipped.is_empty() {
         <button class="small" on.click={@shows_all = not @shows_all}>
           if @shows_all { "Show only the first few" } else { "Show all {@aground.size} boats" }
         </button>
@@ -48,7 +47,7 @@ view Trouble(aground: [Case], hidden: [Boat]) {
         "{aground.size} boats will ground"
       }
     </h2>
-    for case in without(aground, hidden) key case.boat.id {
+    for case in aground.filter(other => not hidden.has(other.boat)) key case.boat.id {
       <p>
         if aground.size == 1 { "It’s " } else { <b>{case.label}</b> " is " }
         for at, finding in case.findings key at {
@@ -76,7 +75,7 @@ view Advice(hidden: [Boat]) {
     for given in instructions(aided) key given.boat.id {
       if not hidden.has(given.boat) { <ForOneBoat given={given}/> }
     }
-    for case in without(lost_causes(aided), hidden) key case.boat.id {
+    for case in lost_causes(aided) key case.boat.id {
       <p class="danger">
         <b>{case.label}</b> " will ground even so. It needs " <Amount figure={case.needs}/>
         ", and even brim full there’s only "
@@ -112,10 +111,6 @@ view ForOneBoat(given: Instructions) {
 
 view StopAt(mark: Figure) {
   <span class="stop">"(stop at " <Amount figure={mark}/> ")"</span>
-}
-
-fn without(cases: [Case], hidden: [Boat]) -> List<Case> {
-  cases.filter(case => not hidden.has(case.boat))
 }
 
 // What goes before an item, so that they read as "a, b and c".

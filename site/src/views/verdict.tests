@@ -61,8 +61,8 @@ test "the short verdict doesn't give a boat's water and hide that it grounds eve
   // Every boat is beyond help in Lower, and needs water in Upper.
   measured = Flight { ..small_flight, pounds: [upper, Pound { ..lower, weir_height: 1.0 }] }
   tab = open_with(Plan { ..small_plan(List.filled(4, (:up, 0.95))), flight: measured })
-  expect tab.texts(css(".advice .danger b")) == ["A", "B", "C"]
-  expect tab.texts(css(".advice p:not(.danger) b")) == ["A", "B", "C"]
+  expect tab.texts(css(".advice .danger b")) == ["A", "B", "C", "D"]
+  expect tab.texts(css(".advice p:not(.danger) b")) == ["A", "B", "C", "D"]
 }
 
 fn with_names(third: Str, sixth: Str) -> BrowserTab {
@@ -200,22 +200,26 @@ test "a top-up includes what the lock below still lacks" {
 }
 
 test "the advice goes boat by boat, and the short verdict leaves out a whole boat's top-ups" {
-  tab = open_with(small_plan([(:up, 1.25), (:up, 1.0), (:up, 1.0), (:up, 1.25)]))
+  tab = open_with(small_plan([(:up, 1.25), (:up, 1.0), (:up, 1.0), (:up, 1.2), (:up, 1.25)]))
   first_three: List<Text> = [
     "Hold A in Deep: fill it, then top up Upper with 175.00 m³ (stop at 1.35 m).",
     "Just before B: 75.00 m³ to Upper (stop at 1.50 m).",
     "Just before C: 100.00 m³ to Upper (stop at 1.50 m).",
   ]
   warning = "will ground even so. It needs 1.35 m, and even brim full there’s only 1.30 m in Lower."
-  expect advice(tab)[1..] == first_three + ["A {warning}"]
+  the_rest: List<Text> = [
+    "Hold E in Deep: fill it, then top up Upper with 125.00 m³ (stop at 1.35 m).",
+    "A {warning}",
+    "E {warning}",
+  ]
+  expect advice(tab)[1..] == first_three + the_rest
 
-  tab.click("Show all 4 boats")
-  expect advice(tab)[1..]
-    == first_three + [
-      "Hold D in Deep: fill it, then top up Upper with 225.00 m³ (stop at 1.35 m).",
-      "A {warning}",
-      "D {warning}",
-    ]
+  tab.click("Show all 5 boats")
+  skipped: List<Text> = [
+    "Hold D in Foot: fill it, then top up Lower with 50.00 m³ (stop at 1.30 m).",
+    "Hold D in Deep: fill it, then top up Upper with 200.00 m³ (stop at 1.30 m).",
+  ]
+  expect advice(tab)[1..] == first_three + skipped + the_rest
 }
 
 test "a run's mark unfolds as far as the pound's size and the lock's fall, and isn't in the table" {
