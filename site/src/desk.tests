@@ -1,7 +1,7 @@
 // Nothing that the keeper has entered is lost.
 import json
 import test_tabs { css, open_tab, wait }
-import ./reading { boat_names, each_in, open_with, row }
+import ./reading { boat_names, each_in, open_with, row, use_chromium }
 import ./rules/fixtures { small_plan }
 
 with test_tabs
@@ -123,4 +123,21 @@ test "no stray press of a button, with Enter or Escape after it, loses the keepe
     kept = json.decode<Plan>(tab.stored(:local, "plan") else "")
     expect (kept.flight, kept.allowance) == (own.flight, own.allowance)
   }
+}
+
+test "Ctrl+Z in a draft takes back the whole entry, and in Next boat leaves it alone" {
+  (tab, field) = (open_tab("/"), "Draft of Old Collier")
+  use_chromium(tab)
+  tab.type(field, "1.26")
+  tab.press("enter")
+  tab.press("ctrl+z")
+  expect tab.value(field) == "1.05" and tab.texts(css(".advice h2")) == ["Run down 427.03 m³"]
+  tab.press("ctrl+shift+z")
+  expect tab.value(field) == "1.26"
+
+  tab.click("Next boat")
+  tab.press("ctrl+z")
+  expect tab.value(field) == "1.26"
+  tab.reload()
+  expect tab.value(field) == "1.26"
 }
