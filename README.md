@@ -63,6 +63,10 @@ page says so and shows the sample. Undo takes back up to 200 changes since the p
 unless another tab has changed the plan meanwhile. A browser that's killed can lose its last minute
 of saves.
 
+In a listed boat's name or draft, Ctrl+Z and Ctrl+Shift+Z do just what Undo and Redo do, and the
+browser's other ways to undo typing do nothing. In any other field that takes typing, they only take
+back or redo typing in that field, and only as far back as the last typing elsewhere.
+
 A comma will do for the point in a draft, a width, a fall, a depth and the allowance. A length is in
 whole meters, so there a comma can only mark the thousands: `1,500` is 1500, and `22,5` is refused.
 The editor's fields keep every key that's typed, so `1.5m` is refused too. The up and down arrows
@@ -200,7 +204,9 @@ against a save by another tab, and try each kind of change in the editor against
 reload. Two saves within a few milliseconds can still lose one.
 
 **That what's saved is what was typed is only tested.** In Chromium, tests type each kind of
-measurement with either point and with slips that are rubbed out, and read back what's saved.
+measurement with either point and with slips that are rubbed out, and read back what's saved. They
+compare the undo keys with the buttons, and press them in the other kinds of field. After drawn keys,
+a test checks that a draft's field has the draft that's in use, or that the page says which that is.
 
 **How the screen is tested.** For 40 generated plans, whose names often repeat, a test makes a swap
 if there are two boats, and compares the table, the verdict and both orders' costs with the plain
