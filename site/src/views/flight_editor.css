@@ -19,7 +19,7 @@ form { gap: 0.75rem; }
 .fields input:not([type="checkbox"]) { width: 100%; min-width: 0; height: 1.8rem; min-height: 0; padding: 0 0.4rem; }
 .fields .tick { gap: 0.4rem; align-items: center; height: 1.8rem; }
 .tick input { margin: 0; }
-input:user-invalid { border-color: var(--destructive); }
+input:user-invalid, input.unfit:not(:focus) { border-color: var(--destructive); }
 .parts :global(.field-error), .extras :global(.field-error) { order: 1; grid-column: 1 / -1; width: 100%; }
 
 .extras { justify-content: space-between; }

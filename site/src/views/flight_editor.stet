@@ -135,6 +135,7 @@ pub view FlightEditor(on.close) {
             least={0.0}
             most={0.3}
             value={edit @entries.allowance}
+            class.unfit={@entries.allowance.value() is none}
             on.enter={editing.enter(edit @entries.allowance, value.plain, shown: value.shown)}
           />
         </label>
@@ -170,6 +171,7 @@ view LockFields(edit lock: editing.Draft<Lock>, number: Int) {
         least={10.0}
         most={60.0}
         value={edit @lock.length}
+        class.unfit={@lock.length.value() is none}
         on.enter={editing.enter(edit @lock.length, value.plain, shown: value.shown)}
       />
     </label>
@@ -180,6 +182,7 @@ view LockFields(edit lock: editing.Draft<Lock>, number: Int) {
         least={2.0}
         most={8.0}
         value={edit @lock.width}
+        class.unfit={@lock.width.value() is none}
         on.enter={editing.enter(edit @lock.width, value.plain, shown: value.shown)}
       />
     </label>
@@ -190,6 +193,7 @@ view LockFields(edit lock: editing.Draft<Lock>, number: Int) {
         least={0.5}
         most={6.0}
         value={edit @lock.fall}
+        class.unfit={@lock.fall.value() is none}
         on.enter={editing.enter(edit @lock.fall, value.plain, shown: value.shown)}
       />
     </label>
@@ -209,6 +213,7 @@ view PoundFields(edit pound: editing.Draft<Pound>, number: Int) {
         least={20.0}
         most={2000.0}
         value={edit @pound.length}
+        class.unfit={@pound.length.value() is none}
         on.enter={editing.enter(edit @pound.length, value.plain, shown: value.shown)}
       />
     </label>
@@ -219,6 +224,7 @@ view PoundFields(edit pound: editing.Draft<Pound>, number: Int) {
         least={4.0}
         most={30.0}
         value={edit @pound.width}
+        class.unfit={@pound.width.value() is none}
         on.enter={editing.enter(edit @pound.width, value.plain, shown: value.shown)}
       />
     </label>
@@ -229,6 +235,7 @@ view PoundFields(edit pound: editing.Draft<Pound>, number: Int) {
         least={1.0}
         most={2.0}
         value={edit @pound.weir_height}
+        class.unfit={@pound.weir_height.value() is none}
         on.enter={editing.enter(edit @pound.weir_height, value.plain, shown: value.shown)}
       />
     </label>
@@ -239,6 +246,7 @@ view PoundFields(edit pound: editing.Draft<Pound>, number: Int) {
         least={0.0}
         most={1.0}
         value={edit @pound.starts_below_weir}
+        class.unfit={@pound.starts_below_weir.value() is none}
         on.enter={editing.enter(edit @pound.starts_below_weir, value.plain, shown: value.shown)}
       />
     </label>

@@ -395,3 +395,14 @@ test "the arrow keys step each measurement by its last place, as far as its limi
   tab.click("Save")
   expect measurements(saved_plan(tab))[at] == next
 }
+
+test "a measurement that doesn't fit is marked before Save is pressed" {
+  tab = editing()
+  for input in measurement_fields() {
+    good = tab.value(input).replace(".", ",")
+    tab.type(input, "9999")
+    expect tab.count(css(".unfit")) == 1 and tab.is_focused(css(".unfit"))
+    tab.type(input, good)
+    expect tab.count(css(".unfit")) == 0
+  }
+}
