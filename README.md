@@ -11,15 +11,6 @@ only been tried in Chromium.
     stet prove --thorough
     stet test --thorough --scripts   # some tests need Chromium
 
-## An open question
-
-**Should a gauge mark that falls between two centimeters be rounded up?** The ticket doesn't say,
-and its cases all come out exact. Here it is, though every other depth is rounded down. In the
-sample, Smithy Pound has to stand at 1.4266 m before Old Collier sets off. The mark is 1.43 m,
-because stopping at 1.42 would leave the boat aground. So stopping at a mark can run in up to a
-centimeter more than the amount beside it. The amounts, the table, the account and the side view
-don't count that, and the side view shows Smithy Pound at 1.42 m.
-
 ## Using it
 
 - **Type the boats** in order, each with its direction and draft. The page opens on an invented
@@ -60,8 +51,7 @@ back and says why.
 The plan is kept in the browser, and a boat's name and draft are saved as they're typed. The browser
 asks before you leave a changed flight or a next boat unsaved. If the saved plan can't be read, the
 page says so and shows the sample. Undo takes back up to 200 changes since the page was opened,
-unless another tab has changed the plan meanwhile. A browser that's killed can lose its last minute
-of saves.
+unless another tab has changed the plan meanwhile.
 
 In a listed boat's name or draft, Ctrl+Z and Ctrl+Shift+Z do just what Undo and Redo do, and the
 browser's other ways to undo typing do nothing. In any other field that takes typing, they only take
@@ -110,7 +100,8 @@ its row.
 - A **gauge mark** is the reading on a pound's board at which to shut the paddles: the lowest whole
   centimeter at which all the advised water is in. A run's is for its pound before the boat sets
   off. A top-up's is for its pound with the lock below full, and so is just the depth that the boat
-  needs. No mark is above its pound's weir.
+  needs. No mark is above its pound's weir. The other figures don't count the extra water, up to a
+  centimeter's worth, that stopping at a mark lets in.
 - A pound's least depth counts only while the boat is in it, and not while it waits in a lock.
 - A boat is beyond help only in a pound that's too shallow for it at the weir. The page says so,
   with the weir's depth, and gives that pound no water for it. The boat still goes, and is still
@@ -118,6 +109,20 @@ its row.
 - The best swap has the fewest top-ups, then the least water run down, and then draws the least from
   the summit. No order changes where a boat is beyond help. It's the best single swap, which may not
   give the best order.
+
+## Known limits
+
+The owner has chosen to leave these. REVIEWS.md has an input for each.
+
+- In a long pound, stopping at a gauge mark can let in many times the amount that's beside it.
+- "Every boat floats" can be wrong in a badly drained pound, because falls are taken as built.
+- A browser that's killed can lose its last minute of saves, and the page doesn't say so.
+- Two boats' advice can look alike, if their names differ only by a doubled space.
+- On a shallow flight, the sentence about the dashes can cover a grounding, which then won't unfold.
+- At a shallow lock below a low pound, the side view can draw a rising boat as sinking.
+- On a phone, a long name can hide nearly all of the table.
+- Turning a phone upright can leave the boat out of sight in the side view.
+- On a phone, Tab goes from "Add boat" to the account at the foot of the page, and then the verdict.
 
 ## The rules, and how they're checked
 
@@ -213,8 +218,8 @@ if there are two boats, and compares the table, the verdict and both orders' cos
 model. One test reads every line of generated mornings' working back from its text, and does the sum
 again, and another does so from the screen for every figure on one page. After each event, the page
 tests check that no working is left over from an older plan. The account, the captions, the picture
-and the layout on a phone and a wide screen are tested by example. REVIEWS.md has faults in the
-layout that those examples miss.
+and the layout on a phone and a wide screen are tested by example. That the rows keep still is tested on
+five sizes of screen, both at the top of the page and scrolled down.
 
 ## The code
 
@@ -226,8 +231,8 @@ hold the page's state, views/ has its parts, and drawing/ has the side view's SV
 The proof that each figure unfolds to its own answer names the fields that hold figures, in each
 type's `is_on`, so a new field has to be added there.
 
-It uses Stet's look, data table, sortable list, undo history, dialog, toasts, tooltips, shortcuts
-and icons. These parts might have fitted, and were left:
+It uses Stet's look, data table, sortable list, undo history, dialog, toasts, tooltips, floating
+panel, shortcuts and icons. These parts might have fitted, and were left:
 
 - tree_view, for the working. A depth's history runs dozens of sums deep, and each needs columns and
   an answer line, so they're cards in a row and not indented rows.
