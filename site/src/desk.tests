@@ -225,3 +225,17 @@ test "Ctrl+Z still takes back typing in Next boat, and stops there" {
   for _ in 0..6 { tab.press("ctrl+shift+z") }
   expect tab.value("Next boat") == "Ada" and saved_plan(tab).boats[2].draft == 1.26
 }
+
+// The browser sends no change for text that's what it last saw entered, whatever came between.
+test "Enter ends an entry that was made after undoing and redoing in the same field" {
+  (tab, field) = (open_tab("/"), "Draft of Old Collier")
+  use_chromium(tab)
+  tab.type(field, "1.26")
+  for key in ["ctrl+z", "ctrl+shift+z"] { tab.press(key) }
+  for typed in ["1.05", "1.70"] {
+    tab.type(field, typed)
+    tab.press("enter")
+  }
+
+  expect saved_plan(tab).boats[2].draft == 1.05
+}

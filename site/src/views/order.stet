@@ -147,6 +147,7 @@ view Entry(boat: Boat, detail: Detail, ...input) {
     aria-invalid={@is_marked}
     on.input={follow(value)}
     on.keydown={undo_or_redo(event)}
+    on.keydown.enter={finish()}
     on.change={finish()}
     on.blur={finish()}
     ...
