@@ -1,5 +1,5 @@
 import test_tabs { BrowserTab, css, open_tab }
-import ./reading { boat_names, open_sized, open_with, row }
+import ./page_helpers { boat_control, boat_names, open_sized, open_with, row }
 import ./rules/fixtures { largest_plan, likely_plan, wild_plan, with_namesakes }
 import ./rules/morning { Feed }
 import ./rules/plain { PlainMorning }
@@ -61,7 +61,7 @@ test "after a swap, the table, the verdict and the costs say what the plain mode
   first = Int(seed) / 2 % second
   planned = Plan { ..earlier, boats: swapped(earlier.boats, first, second) }
   tab = open_with(earlier)
-  for at in [first, second] { tab.click(css(".order li:nth-child({at + 1}) .swap")) }
+  for at in [first, second] { tab.click(boat_control(at + 1, :swap)) }
 
   // Whatever the verdict calls a trip or a pound, only one row or column answers to it.
   headings = tab.texts(css(".levels thead th"))[2..2 + planned.flight.pounds.size]

@@ -1,7 +1,10 @@
 // Nothing that the keeper has entered is lost.
 import json
 import test_tabs { BrowserTab, css, open_tab, wait }
-import ./reading { boat_names, each_in, open_with, row, saved_plan, use_chromium }
+import ./page_helpers {
+  allowance_field, boat_control, boat_names, each_in, lock_field, open_with, row, saved_plan,
+  use_chromium,
+}
 import ./rules/fixtures { small_plan }
 
 with test_tabs
@@ -73,9 +76,9 @@ test "no control saves over a plan that its tab hasn't shown" {
     "restoring" => for button in ["Back to the sample", "Replace them"] { tab.click(button) }
     "measuring" => {
       tab.click("Edit the flight")
-      tab.type("Allowance under the keel", "0.3")
+      tab.type(allowance_field, "0.3")
       tab.click("Save")
-      expect tab.value("Allowance under the keel").to_float() == 0.3
+      expect tab.value(allowance_field).to_float() == 0.3
       tab.click("Cancel")
     }
     button => tab.click(button)
@@ -145,17 +148,13 @@ test "Ctrl+Z in a draft takes back the whole entry, and in Next boat leaves it a
 // What's in each of these fields.
 fn values(tab: BrowserTab, fields: [Text]) -> List<Text> { fields.map(field => tab.value(field)) }
 
-const listed_fields: List<Text> = [
-  ".order li:nth-child(1) [maxlength]",
-  ".order li:nth-child(1) [inputmode]",
-  ".order li:nth-child(2) [inputmode]",
-]
-
 test "in a listed boat's field, the keys do just what Undo and Redo do, however the entry stands" {
   set_time_limit(120s)
   (by_keys, by_buttons) = (open_tab("/"), open_tab("/", browser: "another"))
   use_chromium(by_keys)
-  fields = listed_fields.map(selector => css(selector))
+  fields: List<Text> = [
+    boat_control(1, :boat_name), boat_control(1, :draft), boat_control(2, :draft),
+  ]
   (at, typed, ending) = each(
     (0, "Heron", "enter"),
     (0, "Heron", "end"),
@@ -184,9 +183,9 @@ test "the browser's own undo and redo change no field but the one with the focus
   set_time_limit(120s)
   tab = open_tab("/")
   use_chromium(tab)
-  (draft, fall) = (css(listed_fields[1]), css("[aria-label='Lock 1'] label:nth-child(4) input"))
+  (draft, fall) = (boat_control(1, :draft), lock_field(1, :fall))
   (name, new_draft) = (css("#new-name"), css("#new-draft"))
-  (allowance, tick) = (css(".allowance input"), css("[aria-label='Lock 1'] .tick input"))
+  (allowance, tick) = (Text(allowance_field), lock_field(1, :starts_full))
   (typed_in, focused) = each(
     (draft, new_draft),
     (name, new_draft),

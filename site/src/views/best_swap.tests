@@ -1,5 +1,5 @@
 import test_tabs { css, wait }
-import ../reading { boat_names, cell, open_with, with_draft }
+import ../page_helpers { boat_names, cell, open_with, with_draft }
 import ../rules/fixtures { small_plan }
 
 with test_tabs

@@ -1,6 +1,9 @@
 import random
 import test_tabs { BrowserTab, css, open_blank_tab, open_tab, wait }
-import ../reading { boat_names, cell, each_in, key_in, open_with, row, saved_plan, use_chromium }
+import ../page_helpers {
+  allowance_field, boat_names, cell, each_in, key_in, lock_field, open_with, pound_field, row,
+  saved_plan, use_chromium,
+}
 import ../rules/fixtures { ada_alone, small_plan, wild_plan }
 import ../rules/sample { sample_plan }
 
@@ -14,17 +17,24 @@ fn editing() -> BrowserTab {
   tab
 }
 
-// A part's fields are counted from 1, which is its name.
-fn field(part: Str, number: Int) -> Text {
-  css("[aria-label='{part}'] label:nth-child({number}) input")
-}
-
 test "each of a lock's and a pound's measurements reaches the table" {
   tab = editing()
-  for at, typed in ["Head", "30", "2.0", "1.5"] { tab.type(field("Lock 1", at + 1), typed) }
-  for at, typed in ["Basin", "100", "9", "1.8", "0.6"] { tab.type(field("Pound 1", at + 1), typed) }
-  tab.click(field("Lock 2", 5))
-  tab.type("Allowance under the keel", "0.25")
+  for (field, typed) in [
+    (lock_field(1, :lock_name), "Head"),
+    (lock_field(1, :length), "30"),
+    (lock_field(1, :width), "2.0"),
+    (lock_field(1, :fall), "1.5"),
+    (pound_field(1, :pound_name), "Basin"),
+    (pound_field(1, :length), "100"),
+    (pound_field(1, :width), "9"),
+    (pound_field(1, :weir_height), "1.8"),
+    (pound_field(1, :starts_below_weir), "0.6"),
+  ] {
+    tab.type(field, typed)
+  }
+
+  tab.click(lock_field(2, :starts_full))
+  tab.type(allowance_field, "0.25")
   tab.click("Save")
 
   // Basin gains 90 m³ over its 900 m², and Deep now stands full, so it takes nothing.
@@ -36,21 +46,27 @@ test "each of a lock's and a pound's measurements reaches the table" {
 
 test "a form that's abandoned changes nothing, and starts afresh next time" {
   tab = editing()
-  tab.type(field("Lock 1", 2), "30")
+  tab.type(lock_field(1, :length), "30")
   ending = each("Discard", "Cancel")
   if ending == "Discard" { tab.press("escape") }
   tab.click(ending)
   expect row(tab, 1) == unchanged
   tab.click("Edit the flight")
-  expect tab.value(field("Lock 1", 2)) == "20"
+  expect tab.value(lock_field(1, :length)) == "20"
 }
 
 test "a blank or impossible entry can't be saved" {
   tab = editing()
-  (number, typed) = each((1, " "), (2, ""), (2, "5"), (3, "2.25"), (4, "0"))
-  tab.type(field("Lock 1", number), typed)
+  (field, typed) = each(
+    (lock_field(1, :lock_name), " "),
+    (lock_field(1, :length), ""),
+    (lock_field(1, :length), "5"),
+    (lock_field(1, :width), "2.25"),
+    (lock_field(1, :fall), "0"),
+  )
+  tab.type(field, typed)
   tab.click("Save")
-  expect tab.is_focused(field("Lock 1", number)) and tab.count(css(".field-error")) == 1
+  expect tab.is_focused(field) and tab.count(css(".field-error")) == 1
   tab.click("Cancel")
   expect row(tab, 1) == unchanged and tab.is_disabled("Undo")
 }
@@ -79,10 +95,10 @@ test "going back to the sample can be undone" {
 test "a form that was left open doesn't put back a fall that another tab has corrected" {
   (tab, other) = (editing(), open_tab("/"))
   other.click("Edit the flight")
-  other.type(field("Lock 2", 4), "5")
+  other.type(lock_field(2, :fall), "5")
   other.click("Save")
 
-  tab.type("Allowance under the keel", "0.2")
+  tab.type(allowance_field, "0.2")
   tab.press("enter")
   expect other.texts(css(".lock-label .amount"))[1] == "250.00 m³"
 
@@ -93,43 +109,49 @@ test "a form that was left open doesn't put back a fall that another tab has cor
 test "a form that was left open is saved beside another tab's change to the boats" {
   (tab, other) = (editing(), open_tab("/"))
   other.type("Draft of A", "0.9")
-  tab.type("Allowance under the keel", "0.2")
+  tab.type(allowance_field, "0.2")
   tab.click("Save")
   expect cell(other, 1, 1) == "1.10"
 }
 
 test "a reload doesn't throw away measurements without asking" {
   tab = editing()
-  tab.type(field("Lock 2", 4), "5")
+  tab.type(lock_field(2, :fall), "5")
   tab.reload()
   expect tab.browser_messages() == ["Leave site?"]
 }
 
 test "adding a lock doesn't put an old width in place of one that can't be saved" {
   tab = editing()
-  tab.type(field("Lock 3", 3), "4.35")
+  tab.type(lock_field(3, :width), "4.35")
   tab.click("Add a pound and a lock")
-  expect tab.value(field("Lock 3", 3)) == "4.35" and tab.is_focused(field("Lock 3", 3))
+  expect tab.value(lock_field(3, :width)) == "4.35" and tab.is_focused(lock_field(3, :width))
 }
 
 test "an invalid entry stays until it's mended, whichever button is pressed" {
   tab = editing()
-  (kind, position, number, typed) =
-    each(("Lock", 3, 1, " "), ("Lock", 3, 4, "7"), ("Pound", 2, 2, "2500"), ("Pound", 2, 5, ""))
-  tab.type(field("{kind} {position}", number), typed)
-  tab.click(each("Add a pound and a lock", "Remove Top", "Remove Deep", field("Lock 1", 5)))
+  (field, typed) = each(
+    (lock_field(3, :lock_name), " "),
+    (lock_field(3, :fall), "7"),
+    (pound_field(2, :length), "2500"),
+    (pound_field(2, :starts_below_weir), ""),
+  )
+  tab.type(field, typed)
+  tab.click(
+    each("Add a pound and a lock", "Remove Top", "Remove Deep", lock_field(1, :starts_full))
+  )
   tab.click("Save")
   expect tab.is_visible("Save")
-  expect tab.value(field("{kind} {position}", number)) == typed
+  expect tab.value(field) == typed
 }
 
 test "a reload asks first for as long as the form has any change that's unsaved" {
   tab = editing()
   change = each("lock", "pound", "allowance", "Remove Top", "nothing")
   match change {
-    "lock" => tab.click(field("Lock 1", 5))
-    "pound" => tab.type(field("Pound 2", 1), "Basin")
-    "allowance" => tab.type("Allowance under the keel", "0.2")
+    "lock" => tab.click(lock_field(1, :starts_full))
+    "pound" => tab.type(pound_field(2, :pound_name), "Basin")
+    "allowance" => tab.type(allowance_field, "0.2")
     "nothing" => {}
     button => tab.click(button)
   }
@@ -153,8 +175,8 @@ test "whatever the others are called, the editor never makes up a name that's ta
   tab = editing()
   (first, second) = each((3, 4), (4, 3), (2, 4), (5, 3))
   for at, number in [first, second] {
-    tab.type(field("Pound {at + 1}", 1), "Pound {number}")
-    tab.type(field("Lock {at + 1}", 1), "Lock {number + 1}")
+    tab.type(pound_field(at + 1, :pound_name), "Pound {number}")
+    tab.type(lock_field(at + 1, :lock_name), "Lock {number + 1}")
   }
 
   for _ in 0..2 { tab.click("Add a pound and a lock") }
@@ -168,7 +190,7 @@ test "Escape asks before it discards a changed fall, and no number of them agree
   tab.press("escape")
   expect not tab.is_visible("Save")
 
-  (fall, typed) = (field("Lock 1", 4), each("3.00", "9"))
+  (fall, typed) = (lock_field(1, :fall), each("3.00", "9"))
   tab.click("Edit the flight")
   tab.type(fall, typed)
   for _ in 0..4 { tab.press("escape") }
@@ -195,24 +217,24 @@ fn entries(tab: BrowserTab) -> List<Text> {
 
 // Each kind of change that the form takes, valid or not. With no text, the control is clicked.
 const changes: List<(Text, Text?)> = [
-  ("[aria-label='Lock 1'] label:nth-child(1) input", "Head"),
-  ("[aria-label='Lock 1'] label:nth-child(1) input", " "),
-  ("[aria-label='Lock 2'] label:nth-child(2) input", ""),
-  ("[aria-label='Lock 3'] label:nth-child(3) input", "4.35"),
-  ("[aria-label='Lock 3'] label:nth-child(5) input", none),
-  ("[aria-label='Pound 1'] label:nth-child(4) input", "1.8"),
-  ("[aria-label='Pound 2'] label:nth-child(2) input", "2500"),
-  (".allowance input", "0.2"),
-  (".allowance input", "0.9"),
-  ("[aria-label='Remove Deep']", none),
-  (".extras button", none),
+  (lock_field(1, :lock_name), "Head"),
+  (lock_field(1, :lock_name), " "),
+  (lock_field(2, :length), ""),
+  (lock_field(3, :width), "4.35"),
+  (lock_field(3, :starts_full), none),
+  (pound_field(1, :weir_height), "1.8"),
+  (pound_field(2, :length), "2500"),
+  (allowance_field, "0.2"),
+  (allowance_field, "0.9"),
+  ("Remove Deep", none),
+  ("Add a pound and a lock", none),
 ]
 
 test "whatever has changed in the form, neither Escape nor a reload loses it unasked" {
   set_time_limit(120s)
   tab = editing()
   (control, typed) = changes[each(0..changes.size)]
-  if typed is some(text) { tab.type(css(control), text) } else { tab.click(css(control)) }
+  if typed is some(text) { tab.type(control, text) } else { tab.click(control) }
   left = entries(tab)
 
   for decline in ["escape", "enter", "click"] {
@@ -229,7 +251,7 @@ test "whatever has changed in the form, neither Escape nor a reload loses it una
 
 test "a change that's been put back is no change, even if it was invalid" {
   tab = editing()
-  for typed in [each("3", "9"), "2"] { tab.type(field("Lock 1", 4), typed) }
+  for typed in [each("3", "9"), "2"] { tab.type(lock_field(1, :fall), typed) }
   if each(true, false) { tab.press("escape") } else { tab.reload() }
   expect not tab.is_visible("Save") and tab.browser_messages().is_empty()
 }
@@ -238,7 +260,7 @@ test "a change that's been put back is no change, even if it was invalid" {
 test "in a real browser, a held Escape discards nothing, and the question fits a phone" {
   tab = editing()
   tab.resize(390, 800)
-  tab.type(field("Lock 1", 4), "9")
+  tab.type(lock_field(1, :fall), "9")
   tab.key_down("escape")
   for _ in 0..7 { tab.key_repeat("escape") }
   tab.key_up("escape")
@@ -248,7 +270,7 @@ test "in a real browser, a held Escape discards nothing, and the question fits a
   question = tab.bounding_box(css("dialog.confirm"))
   expect question.x >= 0.0 and question.x + question.width <= 390.0
   tab.click("Keep editing")
-  expect tab.value(field("Lock 1", 4)) == "9" and tab.is_focused(field("Lock 1", 4))
+  expect tab.value(lock_field(1, :fall)) == "9" and tab.is_focused(lock_field(1, :fall))
 }
 
 test "what's wrong with a fall is said once, under its row" {
@@ -256,7 +278,7 @@ test "what's wrong with a fall is said once, under its row" {
 
   if each(false, true) { use_chromium(tab) }
 
-  (fall, rule) = (field("Lock 1", 4), "A fall is from 0.5 to 6 m.")
+  (fall, rule) = (lock_field(1, :fall), "A fall is from 0.5 to 6 m.")
   tab.click("Edit the flight")
   tab.type(fall, "9")
   for _ in 0..2 {
@@ -272,7 +294,7 @@ test "a fall may have a comma for its point, even if it was corrected along the 
   tab = open_with(ada_alone(:down, 0.9))
   use_chromium(tab)
   tab.click("Edit the flight")
-  key_in(tab, field("Lock 1", 4), each("0,5<6", "0,6"))
+  key_in(tab, lock_field(1, :fall), each("0,5<6", "0,6"))
   tab.click("Save")
   expect saved_plan(tab).flight.locks[0].fall == 0.6
   expect tab.texts(css(".trouble > *, .advice p")) == [
@@ -286,26 +308,33 @@ test "a comma is a depth's point, and in a length it only marks the thousands" {
   tab = open_tab("/")
   use_chromium(tab)
   tab.click("Edit the flight")
-  key_in(tab, field("Pound 4", 5), "0,2<1")
+  key_in(tab, pound_field(4, :starts_below_weir), "0,2<1")
   tab.click("Save")
   expect tab.texts(css(".advice h2")) == ["Run down 355.03 m³"]
 
   tab.click("Edit the flight")
-  key_in(tab, field("Pound 4", 2), "22,4<5")
+  key_in(tab, pound_field(4, :length), "22,4<5")
   tab.click("Save")
   expect tab.texts(css("[aria-label='Pound 4'] .field-error")) == ["Enter a whole number."]
   expect saved_plan(tab).flight.pounds[3].length == 60
 
-  key_in(tab, field("Pound 4", 2), "1,500")
+  key_in(tab, pound_field(4, :length), "1,500")
   tab.click("Save")
   expect saved_plan(tab).flight.pounds[3].length == 1500
 }
 
 // The first lock's, the first pound's and the allowance, which is each kind that the form has.
 fn measurement_fields() -> List<Text> {
-  [2, 3, 4].map(number => field("Lock 1", number))
-    + [2, 3, 4, 5].map(number => field("Pound 1", number))
-    + ["Allowance under the keel"]
+  [
+    lock_field(1, :length),
+    lock_field(1, :width),
+    lock_field(1, :fall),
+    pound_field(1, :length),
+    pound_field(1, :width),
+    pound_field(1, :weir_height),
+    pound_field(1, :starts_below_weir),
+    allowance_field,
+  ]
 }
 
 // What belongs in those fields, with a point in each that isn't a length.
@@ -353,7 +382,7 @@ test "every measurement is saved as it was typed, whatever its point, its slips 
 
   // Adding a lock draws every field afresh.
   if seed % 2 == 0 { tab.click("Add a pound and a lock") }
-  tab.press_in("Allowance under the keel", "enter")
+  tab.press_in(allowance_field, "enter")
   expect measurements(saved_plan(tab)) == meant
 }
 

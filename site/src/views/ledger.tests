@@ -1,5 +1,5 @@
 import test_tabs { css }
-import ../reading { open_with }
+import ../page_helpers { open_with }
 import ../rules/fixtures { small_plan }
 
 test "both sides of the account are shown, and agree" with test_tabs {

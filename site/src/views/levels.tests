@@ -1,7 +1,7 @@
 // The figures here were worked out by hand from the sample. Its lockfuls, from the top, are 116.16,
 // 77.44, 174.24, 95.22 and 153.41 m³, and its pounds are 1,260, 630, 3,200 and 480 m².
 import test_tabs { css, open_tab }
-import ../reading { cell, open_with, row, sums, with_draft }
+import ../page_helpers { cell, open_with, row, sums, with_draft }
 import ../rules/boats { Direction }
 import ../rules/fixtures { dry_pound_plan }
 

@@ -1,14 +1,12 @@
 import test_tabs { BrowserTab, css, open_tab }
-import ../reading { open_with }
+import ../page_helpers { lock_field, open_with }
 import ../rules/fixtures { small_plan }
 
 with test_tabs
 
-fn top_fall() -> Text { css("[aria-label='Lock 1'] label:nth-child(4) input") }
-
 fn saved_fall(tab: BrowserTab) -> F64? {
   tab.click("Edit the flight")
-  fall = tab.value(top_fall()).to_float()
+  fall = tab.value(lock_field(1, :fall)).to_float()
   tab.click("Cancel")
   fall
 }
@@ -16,7 +14,7 @@ fn saved_fall(tab: BrowserTab) -> F64? {
 test "going back to the sample asks first, and only agreeing replaces the plan" {
   tab = open_tab("/")
   tab.click("Edit the flight")
-  tab.type(top_fall(), "3.00")
+  tab.type(lock_field(1, :fall), "3.00")
   tab.click("Save")
 
   tab.click("Back to the sample")

@@ -1,5 +1,5 @@
 import test_tabs { BrowserTab, css, open_tab, wait }
-import ../reading { boat_names, cell, open_with, row, sums }
+import ../page_helpers { boat_names, cell, open_with, row, sums }
 import ../rules/fixtures { small_plan }
 
 with test_tabs

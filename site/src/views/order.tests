@@ -1,6 +1,8 @@
 import random
 import test_tabs { BoundingBox, BrowserTab, css, open_tab, wait }
-import ../reading { boat_names, cell, open_sized, open_with, row, saved_plan, sums }
+import ../page_helpers {
+  boat_control, boat_names, cell, open_sized, open_with, row, saved_plan, sums,
+}
 import ../rules/boats { Draft }
 import ../rules/fixtures { likely_plan, small_plan }
 import ../rules/sample { sample_plan }
@@ -155,19 +157,20 @@ test "on a phone, the rows keep still while Old Collier is turned and its draft 
 
 // Turns the boat in this place and types in its row, so that the verdict grows and shrinks.
 fn expect_rows_keep_still(tab: BrowserTab, place: Int) {
-  (places, boat) = (row_places(tab), ".order li:nth-child({place})")
+  places = row_places(tab)
   for _ in 0..2 {
-    tab.click(css("{boat} .way"))
+    tab.click(boat_control(place, :direction))
     expect row_places(tab) == places
   }
 
+  (name, draft) = (boat_control(place, :boat_name), boat_control(place, :draft))
   for (field, typed) in [
-    ("[inputmode]", "0.2"),
-    ("[inputmode]", "1.6"),
-    ("[inputmode]", "16"),
-    ("[maxlength]", "SPIRIT OF THE WATERWAYS"),
+    (draft, "0.2"),
+    (draft, "1.6"),
+    (draft, "16"),
+    (name, "SPIRIT OF THE WATERWAYS"),
   ] {
-    tab.type(css("{boat} {field}"), typed)
+    tab.type(field, typed)
     wait(1s)
     expect row_places(tab) == places
   }
@@ -182,7 +185,7 @@ test "no change to a boat moves any row, whatever the screen, the plan or how fa
   expect_rows_keep_still(tab, 1)
 
   // With a long verdict, the last row goes as near to the top of the window as it will.
-  tab.type(css(".order li:last-child [inputmode]"), "1.3")
+  tab.type(boat_control(planned.boats.size, :draft), "1.3")
   tab.press("enter")
   last = row_places(tab)[planned.boats.size - 1]
   tab.scroll_by(css(".order li:first-child"), 0.0, last.y - 1.0)

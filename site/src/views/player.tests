@@ -1,5 +1,5 @@
 import test_tabs { BrowserTab, css, wait }
-import ../reading { open_with, sums, with_draft }
+import ../page_helpers { open_with, sums, with_draft }
 import ../rules/fixtures { dry_pound_plan, small_plan }
 
 with test_tabs

@@ -1,6 +1,6 @@
 import test_tabs { BoundingBox, BrowserTab, css, wait }
 import ../drawing/profile { units_per_cm }
-import ../reading { open_sized, open_with }
+import ../page_helpers { open_sized, open_with }
 import ../rules/fixtures { dry_pound_plan, largest_plan, small_plan }
 import ../rules/plan { Plan }
 import ../rules/sample { sample_plan }

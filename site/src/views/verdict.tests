@@ -1,5 +1,7 @@
 import test_tabs { BrowserTab, css, open_tab }
-import ../reading { boat_names, cell, open_with, sums, with_draft }
+import ../page_helpers {
+  boat_control, boat_names, cell, lock_field, open_with, pound_field, sums, with_draft,
+}
 import ../rules/boats { Boat, Direction, Draft }
 import ../rules/fixtures {
   ada_alone, dry_pound_plan, lower, lower_lock, short_pound, small_flight, small_plan, upper,
@@ -74,8 +76,6 @@ fn with_names(third: Str, sixth: Str) -> BrowserTab {
   tab
 }
 
-fn in_boat(place: Int, control: Str) -> Text { css(".order li:nth-child({place}) {control}") }
-
 test "boats that share a name are given their places in the present order" {
   tab = with_names("Heron", "Heron")
   expect sentences(tab) == [
@@ -87,14 +87,14 @@ test "boats that share a name are given their places in the present order" {
   expect boat_names(tab)
     == ["Kingfisher", "Marigold", "Heron (no. 3)", "Wren", "Tansy", "Heron (no. 6)"]
 
-  tab.click(in_boat(3, ".swap"))
+  tab.click(boat_control(3, :swap))
   tab.click("Swap Wren")
   expect sentences(tab)[3]
     == "Just before Heron (no. 4): 35.64 m³ to Smithy Pound (stop at 1.43 m) and 40.53 m³ to Kiln Pound (stop at 1.47 m)."
-  expect tab.value(in_boat(4, "[maxlength]")) == "Heron"
+  expect tab.value(boat_control(4, :boat_name)) == "Heron"
   expect tab.stored(:local, "plan")?.contains("no.") == false
 
-  tab.type(in_boat(6, "[maxlength]"), "Tern")
+  tab.type(boat_control(6, :boat_name), "Tern")
   expect sentences(tab)[3].starts_with("Just before Heron:")
 }
 
@@ -110,8 +110,7 @@ test "names that differ only in their capitals are shared" {
 
 test "pounds that share a name are given their places from the top" {
   tab = open_tab("/")
-  (second, fourth) =
-    (css("[aria-label='Pound 2'] [maxlength]"), css("[aria-label='Pound 4'] [maxlength]"))
+  (second, fourth) = (pound_field(2, :pound_name), pound_field(4, :pound_name))
   tab.click("Edit the flight")
   tab.type(fourth, "Smithy Pound")
   tab.click("Save")
@@ -160,7 +159,7 @@ test "a boat going down is held above each pound, and locks that share a name ar
   ]
 
   tab.click("Edit the flight")
-  tab.type(css("[aria-label='Lock 4'] [maxlength]"), "Deep Lock")
+  tab.type(lock_field(4, :lock_name), "Deep Lock")
   tab.click("Save")
   expect advice(tab)[2..] == [
     "Hold Perseverance in Little Lock: empty it, fill Deep Lock (no. 3), then top up Smithy Pound with 74.82 m³ (stop at 1.30 m).",

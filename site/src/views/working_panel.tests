@@ -1,5 +1,5 @@
 import test_tabs { BrowserTab, css, open_tab, wait }
-import ../reading { each_in, open_with, sums }
+import ../page_helpers { each_in, open_with, sums }
 import ../rules/fixtures { small_plan }
 import ../rules/pencil { as_written, worked_again }
 

@@ -1,4 +1,4 @@
-// Helpers that open the page and read it back.
+// Helpers that open the page, find its controls and read it back.
 import json
 import test_tabs { BrowserTab, css, open_blank_tab, open_tab, wait }
 import ./rules/plan { Plan }
@@ -33,6 +33,35 @@ pub fn with_draft(boat: Str, draft: Str) -> BrowserTab {
 
 // Asking for the layout moves a test to Chromium, whose fields have ways of their own.
 pub fn use_chromium(tab: BrowserTab) { _ = tab.overflows_horizontally(css("html")) }
+
+// The editor's fields for a lock and for a pound, in the order that they stand.
+pub type LockField = lock_name | length | width | fall | starts_full
+pub type PoundField = pound_name | length | width | weir_height | starts_below_weir
+
+// Locks and pounds are counted from 1, at the top.
+pub fn lock_field(number: Int, field: LockField) -> Text { field_in("Lock {number}", Int(field)) }
+
+pub fn pound_field(number: Int, field: PoundField) -> Text {
+  field_in("Pound {number}", Int(field))
+}
+
+fn field_in(part: Str, at: Int) -> Text {
+  css("[aria-label='{part}'] label:nth-child({at + 1}) input")
+}
+
+pub const allowance_field = "Allowance under the keel"
+
+pub table BoatControl | selector: Str {
+  boat_name           | "[maxlength]"
+  direction           | ".way"
+  draft               | "[inputmode]"
+  swap                | ".swap"
+}
+
+// This finds a boat's row by its place in the order, counted from 1, since names can repeat.
+pub fn boat_control(place: Int, control: BoatControl) -> Text {
+  css(".order li:nth-child({place}) {control.selector}")
+}
 
 // Replaces what's in a field, a key at a time. Each "<" is a Backspace.
 pub fn key_in(tab: BrowserTab, field: Str, keys: Str) {
