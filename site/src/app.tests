@@ -1,5 +1,7 @@
 import test_tabs { BrowserTab, css, open_tab }
-import ./page_helpers { boat_control, boat_names, open_sized, open_with, row }
+import ./page_helpers {
+  boat_control, boat_names, offers_to_show_all, open_sized, open_with, row, verdict,
+}
 import ./rules/fixtures { largest_plan, likely_plan, wild_plan, with_namesakes }
 import ./rules/morning { Feed }
 import ./rules/plain { PlainMorning }
@@ -39,8 +41,8 @@ test "on a wide screen, the boats and the account are beside the rest" {
   tab = open_sized(1280)
   expect_stacked(tab, [".masthead", ".order", ".ledger"])
   expect_stacked(tab, [".verdict", ".stage", "section.levels", ".assumptions"])
-  (order, verdict) = (tab.bounding_box(css(".order")), tab.bounding_box(css(".verdict")))
-  expect order.y == verdict.y and order.x + order.width < verdict.x
+  (boats, answer) = (tab.bounding_box(css(".order")), tab.bounding_box(css(".verdict")))
+  expect boats.y == answer.y and boats.x + boats.width < answer.x
 }
 
 test "the longest morning on the longest flight is shown in full, and its account balances" {
@@ -71,14 +73,14 @@ test "after a swap, the table, the verdict and the costs say what the plain mode
   (unaided, aided) = (PlainMorning(planned, :unaided), PlainMorning(planned, :aided))
   (short, whole) =
     (short_verdict(planned, unaided, aided), verdict_sentences(planned, unaided, aided))
-  expect tab.texts(css(".trouble p, .advice p")) == short
+  expect verdict(tab, :sentences) == short
   if short == whole {
-    expect tab.count(css(".verdict > button")) == 0
+    expect not offers_to_show_all(tab)
   } else {
     tab.click("Show all {unaided.boats_aground()} boats")
   }
 
-  expect tab.texts(css(".trouble p, .advice p")) == whole
+  expect verdict(tab, :sentences) == whole
   expect tab.is_visible("Every boat floats") == (unaided.boats_aground() == 0)
 
   old_cost = cost_phrase(PlainMorning(earlier, :unaided), PlainMorning(earlier, :aided))

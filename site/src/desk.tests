@@ -3,7 +3,7 @@ import json
 import test_tabs { BrowserTab, css, open_tab, wait }
 import ./page_helpers {
   allowance_field, boat_control, boat_names, each_in, lock_field, open_with, row, saved_plan,
-  use_chromium,
+  use_chromium, verdict,
 }
 import ./rules/fixtures { small_plan }
 
@@ -134,7 +134,7 @@ test "Ctrl+Z in a draft takes back the whole entry, and in Next boat leaves it a
   tab.type(field, "1.26")
   tab.press("enter")
   tab.press("ctrl+z")
-  expect tab.value(field) == "1.05" and tab.texts(css(".advice h2")) == ["Run down 427.03 m³"]
+  expect tab.value(field) == "1.05" and verdict(tab, :total) == ["Run down 427.03 m³"]
   tab.press("ctrl+shift+z")
   expect tab.value(field) == "1.26"
 

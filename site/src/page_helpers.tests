@@ -76,6 +76,26 @@ pub fn saved_plan(tab: BrowserTab) -> Plan {
   json.decode<Plan>(tab.stored(:local, "plan") else panic("no plan is saved"))
 }
 
+// `advice` has its heading, which is the `total`. The last three are just the boats' names.
+pub table VerdictPart | selector: Str {
+  whole               | ".verdict h2, .verdict p"
+  headings            | ".verdict h2"
+  sentences           | ".trouble p, .advice p"
+  groundings          | ".trouble p"
+  advice              | ".advice h2, .advice p"
+  total               | ".advice h2"
+  warnings            | ".advice .danger"
+  boats_aground       | ".trouble b"
+  boats_fed           | ".advice p:not(.danger) b"
+  boats_warned        | ".advice .danger b"
+}
+
+pub fn verdict(tab: BrowserTab, part: VerdictPart = :whole) -> List<Text> {
+  tab.texts(css(part.selector))
+}
+
+pub fn offers_to_show_all(tab: BrowserTab) -> Bool { tab.count(css(".verdict > button")) > 0 }
+
 pub fn boat_names(tab: BrowserTab) -> List<Text> { tab.texts(css(".levels .passage")) }
 
 // One row of the table of levels. Row 0 is dawn, so row 1 is the first boat.

@@ -115,8 +115,8 @@ fn stop_at(pound: PlainPound) -> Text {
   "(stop at {meters(pound.mark else panic("there's no mark"))} m)"
 }
 
-// Until then, it has all that there is to say of the first three boats that ground, and of each
-// that's beyond help.
+// The verdict's sentences before "Show all" is pressed. They're all that there is to say of the
+// first three boats that ground, and of each that's beyond help.
 pub fn short_verdict(
   planned: Plan,
   take unaided: PlainMorning,

@@ -2,7 +2,15 @@
 import random
 import ./boats { Allowance, Boat, Direction, Draft }
 import ./flight { Fall, Flight, Lock, Meters, Name, Pound, RoughMeters, most_locks }
+import ./morning { Feed, Morning }
 import ./plan { Plan, most_boats }
+import ./sheet { Sheet }
+
+// Works out a morning on a sheet of its own.
+pub fn reckon(planned: Plan, feed: Feed) -> Morning {
+  var paper = Sheet()
+  Morning(edit paper, planned, feed)
+}
 
 // Its chamber is 50 m², so each meter of fall is 50 m³.
 pub fn lock(name: Str, fall: Fall, starts_full: Bool = false) -> Lock {
@@ -166,9 +174,17 @@ pub const short_pound = Pound {
   starts_below_weir: 0.3,
 }
 
-pub fn ada_alone(direction: Direction, draft: Draft, below: Lock = lower_lock) -> Plan {
+// It takes 600 m³, which is all that Short Pound can hold.
+pub const barge_lock = Lock { ..lower_lock, length: 30, width: 5.0 }
+
+pub fn ada_alone(
+  direction: Direction,
+  draft: Draft,
+  below: Lock = lower_lock,
+  between: Pound = short_pound,
+) -> Plan {
   Plan {
-    flight: Flight { locks: [upper_lock, below], pounds: [short_pound] },
+    flight: Flight { locks: [upper_lock, below], pounds: [between] },
     boats: [Boat { id: 0, name: "Ada", direction, draft }],
     allowance: 0.1,
   }
@@ -176,23 +192,8 @@ pub fn ada_alone(direction: Direction, draft: Draft, below: Lock = lower_lock) -
 
 // Lower Lock takes 600 m³, and Short Pound holds only 480.
 pub fn dry_pound_plan(direction: Direction) -> Plan {
-  locks: List<Lock> = [
-    Lock { name: "Upper Lock", length: 20, width: 2.0, fall: 1.0, starts_full: false },
-    Lock { name: "Lower Lock", length: 30, width: 5.0, fall: 4.0, starts_full: false },
-  ]
-  short = Pound {
-    name: "Short Pound",
-    length: 40,
-    width: 10.0,
-    weir_height: 1.2,
-    starts_below_weir: 0.0,
-  }
-
-  Plan {
-    flight: Flight { locks, pounds: [short] },
-    boats: [Boat { id: 0, name: "Ada", direction, draft: 0.9 }],
-    allowance: 0.1,
-  }
+  shallow = Pound { ..short_pound, weir_height: 1.2, starts_below_weir: 0.0 }
+  ada_alone(direction, 0.9, below: barge_lock, between: shallow)
 }
 
 test "the wild plans reach every limit of what the page takes" {

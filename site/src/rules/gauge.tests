@@ -1,32 +1,26 @@
-import ./fixtures { likely_plan, small_plan, wild_plan }
-import ./morning { Morning, Turn }
+import ./fixtures { likely_plan, reckon, small_plan, wild_plan }
+import ./morning { Turn }
 import ./plain { Given, Model }
-import ./plan { Plan }
 import ./sample { sample_plan }
-
-fn turns_of(planned: Plan) -> List<Turn> {
-  var paper = Sheet()
-  Morning(edit paper, planned, :aided).turns
-}
 
 fn marks(turn: Turn) -> List<Int?> { turn.marks.map(mark => mark?.value) }
 
 test "a run's mark is for its pound before the boat sets off, and a top-up's is what the boat needs" {
   // A leaves Upper with 500 m³. B needs 450 under it and 200 for Deep, and C is topped up.
-  turns = turns_of(small_plan([(:up, 0.6), (:up, 0.8), (:up, 1.21)]))
+  turns = reckon(small_plan([(:up, 0.6), (:up, 0.8), (:up, 1.21)]), :aided).turns
   expect turns.map(marks) == [[none, none], [130, none], [131, none]]
 }
 
 test "a mark between two centimeters is the higher, since the lower would ground the boat" {
   // Smithy Pound has to hold 898.74 m³ on 630 m², and Kiln Pound 705.41 m³ on 480 m².
-  expect marks(turns_of(sample_plan)[2]) == [none, 143, none, 147]
+  expect marks(reckon(sample_plan, :aided).turns[2]) == [none, 143, none, 147]
 }
 
 // The model's water is all that the keeper has run in, so what each mark adds is carried forward.
 test "a keeper who goes by the marks alone floats every boat that the weirs allow" (seed: u32) {
   planned = each(likely_plan(seed), wild_plan(seed))
   var model = Model(planned)
-  for turn in turns_of(planned) {
+  for turn in reckon(planned, :aided).turns {
     needs = (turn.boat.draft + planned.allowance).units
     depths = model.pass(turn.boat, by_the_gauge(model, turn))
     for at, pound in planned.flight.pounds {

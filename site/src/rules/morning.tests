@@ -1,12 +1,7 @@
 import ./boats { Draft }
-import ./fixtures { lock, likely_plan, wild_plan, small_plan, upper }
+import ./fixtures { likely_plan, lock, reckon, small_plan, upper, wild_plan }
 import ./flight { Flight, Pound }
 import ./plain { Given, Model, PlainMorning, numbers_of }
-
-fn reckon(planned: Plan, feed: Feed) -> Morning {
-  var paper = Sheet()
-  Morning(edit paper, planned, feed)
-}
 
 fn runs(turn: Turn) -> List<Int> {
   turn.remedies.map(cure => if cure is :run(amount) { amount.value } else { 0 })

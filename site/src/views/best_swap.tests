@@ -1,5 +1,5 @@
 import test_tabs { css, wait }
-import ../page_helpers { boat_names, cell, open_with, with_draft }
+import ../page_helpers { boat_names, cell, open_with, verdict, with_draft }
 import ../rules/fixtures { small_plan }
 
 with test_tabs
@@ -21,7 +21,7 @@ test "a boat that needs no top-up behind one going up is put there" {
   tab.click("Try the best swap")
   wait(1s)
   expect boat_names(tab) == ["B", "A"]
-  expect tab.texts(css(".advice h2")) == ["Run down 50.00 m³"]
+  expect verdict(tab, :total) == ["Run down 50.00 m³"]
 }
 
 test "of two swaps, the one with no top-up is made, and the old order's top-ups are shown" {

@@ -1,8 +1,8 @@
 import random
 import test_tabs { BrowserTab, css, open_blank_tab, open_tab, wait }
 import ../page_helpers {
-  allowance_field, boat_names, cell, each_in, key_in, lock_field, open_with, pound_field, row,
-  saved_plan, use_chromium,
+  allowance_field, cell, each_in, key_in, lock_field, open_with, pound_field, row, saved_plan,
+  use_chromium, verdict,
 }
 import ../rules/fixtures { ada_alone, small_plan, wild_plan }
 import ../rules/sample { sample_plan }
@@ -81,15 +81,6 @@ test "a flight can shrink to two locks and grow to eight" {
   expect tab.texts(css(".lock-label b"))[..3] == ["Top", "Foot", "Lock 3"]
   expect tab.texts(css(".pound-label b"))[..2] == ["Lower", "Pound 2"]
   expect tab.count(css(".lock-label")) == 8
-}
-
-test "going back to the sample can be undone" {
-  tab = open_with(small_plan([(:down, 0.6)]))
-  tab.click("Back to the sample")
-  tab.click("Replace them")
-  expect boat_names(tab).size == 6
-  tab.click("Undo")
-  expect row(tab, 1) == unchanged
 }
 
 test "a form that was left open doesn't put back a fall that another tab has corrected" {
@@ -297,9 +288,10 @@ test "a fall may have a comma for its point, even if it was corrected along the 
   key_in(tab, lock_field(1, :fall), each("0,5<6", "0,6"))
   tab.click("Save")
   expect saved_plan(tab).flight.locks[0].fall == 0.6
-  expect tab.texts(css(".trouble > *, .advice p")) == [
+  expect verdict(tab) == [
     "Ada will ground",
     "It’s 0.14 m short in Short Pound.",
+    "Run down 56.00 m³",
     "Just before Ada: 56.00 m³ to Short Pound (stop at 1.34 m).",
   ]
 }
@@ -310,7 +302,7 @@ test "a comma is a depth's point, and in a length it only marks the thousands" {
   tab.click("Edit the flight")
   key_in(tab, pound_field(4, :starts_below_weir), "0,2<1")
   tab.click("Save")
-  expect tab.texts(css(".advice h2")) == ["Run down 355.03 m³"]
+  expect verdict(tab, :total) == ["Run down 355.03 m³"]
 
   tab.click("Edit the flight")
   key_in(tab, pound_field(4, :length), "22,4<5")

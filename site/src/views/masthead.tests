@@ -1,5 +1,5 @@
 import test_tabs { BrowserTab, css, open_tab }
-import ../page_helpers { lock_field, open_with }
+import ../page_helpers { boat_names, lock_field, open_with, row }
 import ../rules/fixtures { small_plan }
 
 with test_tabs
@@ -32,6 +32,15 @@ test "going back to the sample asks first, and only agreeing replaces the plan" 
   expect saved_fall(tab) == 2.4
   tab.click("Undo")
   expect saved_fall(tab) == 3.0
+}
+
+test "going back to the sample can be undone" {
+  tab = open_with(small_plan([(:down, 0.6)]))
+  tab.click("Back to the sample")
+  tab.click("Replace them")
+  expect boat_names(tab).size == 6
+  tab.click("Undo")
+  expect row(tab, 1) == "A | 0.70 | 1.10 | 1.25 | 100.00 | 300.00"
 }
 
 test "declining leaves the comparison, the working and a half-made swap as they were" {

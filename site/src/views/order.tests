@@ -1,7 +1,7 @@
 import random
 import test_tabs { BoundingBox, BrowserTab, css, open_tab, wait }
 import ../page_helpers {
-  boat_control, boat_names, cell, open_sized, open_with, row, saved_plan, sums,
+  boat_control, boat_names, cell, open_sized, open_with, row, saved_plan, sums, verdict,
 }
 import ../rules/boats { Draft }
 import ../rules/fixtures { likely_plan, small_plan }
@@ -123,16 +123,14 @@ test "putting back a finger's drag keeps a draft whose field still had the focus
 
 fn row_places(tab: BrowserTab) -> List<BoundingBox> { tab.bounding_boxes(css(".order li")) }
 
-fn headings(tab: BrowserTab) -> List<Text> { tab.texts(css(".verdict h2")) }
-
 test "on a phone, a second tap on the same spot turns the same boat back" {
   tab = open_sized(390, height: 844)
   spot = tab.bounding_box("Wren is going down")
-  for verdict in ["2 boats will ground", "Old Collier will ground"] {
+  for heading in ["2 boats will ground", "Old Collier will ground"] {
     tab.finger_down(css("html"), spot.x + spot.width / 2.0, spot.y + spot.height / 2.0)
     tab.finger_up()
     wait(1s)
-    expect headings(tab)[0] == verdict
+    expect verdict(tab, :headings)[0] == heading
   }
 
   expect tab.is_visible("Wren is going down") and tab.is_visible("Old Collier is going up")
@@ -142,7 +140,7 @@ test "on a phone, the rows keep still while Old Collier is turned and its draft 
   tab = open_sized(390, height: 844)
   places = row_places(tab)
   tab.tap("Old Collier is going up")
-  expect headings(tab) == ["Every boat floats"] and row_places(tab) == places
+  expect verdict(tab, :headings) == ["Every boat floats"] and row_places(tab) == places
   tab.tap("Old Collier is going down")
   expect row_places(tab) == places
 
@@ -152,7 +150,7 @@ test "on a phone, the rows keep still while Old Collier is turned and its draft 
     tab.press(key)
   }
 
-  expect headings(tab)[1] == "Run down 687.17 m³" and row_places(tab) == places
+  expect verdict(tab, :headings)[1] == "Run down 687.17 m³" and row_places(tab) == places
 }
 
 // Turns the boat in this place and types in its row, so that the verdict grows and shrinks.
@@ -229,12 +227,12 @@ test "a draft that can't be taken is marked while it's in its field, with the on
     expect warnings(tab) == ["{draft_rule} The figures are still for 0.60 m."]
     expect is_marked(tab, field)
       and tab.is_focused(field)
-      and headings(tab) == ["Every boat floats"]
+      and verdict(tab, :headings) == ["Every boat floats"]
     expect_readable(tab, field, width, height)
 
     tab.type(field, "1.05")
     expect warnings(tab).is_empty() and not is_marked(tab, field)
-    expect headings(tab)[0] == "Old Collier will ground"
+    expect verdict(tab, :headings)[0] == "Old Collier will ground"
   }
 }
 

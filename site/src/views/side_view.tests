@@ -91,17 +91,12 @@ fn is_within(inner: BoundingBox, outer: BoundingBox) -> Bool {
     and inner.y + inner.height <= outer.y + outer.height
 }
 
-fn overlap(one: BoundingBox, other: BoundingBox) -> Bool {
-  max(one.x, other.x) < min(one.x + one.width, other.x + other.width)
-    and max(one.y, other.y) < min(one.y + one.height, other.y + other.height)
-}
-
 fn expect_key_in_the_clear(tab: BrowserTab) {
   sentence = tab.bounding_box(css(".key"))
   expect is_within(sentence, tab.bounding_box(css(".stage")))
   expect not tab.overflows_horizontally(css(".key"))
   labels = tab.bounding_boxes(css(".lock-label, .pound-label, .end-label"))
-  expect labels.size > 0 and not labels.any(label => overlap(label, sentence))
+  expect labels.size > 0 and not labels.any(label => label.overlaps(sentence))
 }
 
 test "on a phone, the sentence about the dashes stays in view when the picture follows a boat" {
