@@ -5,7 +5,7 @@ import ./page_helpers {
   allowance_field, boat_control, boat_names, each_in, lock_field, open_with, row, saved_plan,
   use_chromium, verdict,
 }
-import ./rules/fixtures { small_plan }
+import ./rules/fixtures { ada_alone, small_plan }
 
 with test_tabs
 
@@ -126,6 +126,18 @@ test "no stray press of a button, with Enter or Escape after it, loses the keepe
     kept = json.decode<Plan>(tab.stored(:local, "plan") else "")
     expect (kept.flight, kept.allowance) == (own.flight, own.allowance)
   }
+}
+
+test "Undo takes back the last 200 changes, and no more" {
+  set_time_limit(120s)
+  tab = open_with(ada_alone(:down, 0.9))
+  for _ in 0..201 { tab.click(boat_control(1, :direction)) }
+  for _ in 0..200 {
+    expect tab.is_enabled("Undo")
+    tab.click("Undo")
+  }
+
+  expect tab.is_disabled("Undo") and tab.is_visible("Ada is going up")
 }
 
 test "Ctrl+Z in a draft takes back the whole entry, and in Next boat leaves it alone" {

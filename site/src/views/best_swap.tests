@@ -1,6 +1,6 @@
 import test_tabs { css, wait }
 import ../page_helpers { boat_names, cell, open_with, verdict, with_draft }
-import ../rules/fixtures { small_plan }
+import ../rules/fixtures { dry_pound_plan, small_plan }
 
 with test_tabs
 
@@ -44,4 +44,10 @@ test "a search that's overtaken by a change leaves that change alone" {
   tab.click("Remove A")
   wait(1s)
   expect boat_names(tab) == ["B", "C"]
+}
+
+test "a boat that's alone has no swap to try, and none is suggested" {
+  tab = open_with(dry_pound_plan(:up))
+  expect tab.is_disabled("Try the best swap")
+    and tab.is_visible("Add them in order, with drafts in m.")
 }

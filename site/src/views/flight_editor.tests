@@ -427,3 +427,69 @@ test "a measurement that doesn't fit is marked before Save is pressed" {
     expect tab.count(css(".unfit")) == 0
   }
 }
+
+test "a measurement that's out of range is told its own limits" {
+  (tab, at) = (open_tab("/"), each(0..8))
+  tab.click("Edit the flight")
+  tab.type(measurement_fields()[at], "9999")
+  tab.click("Save")
+  expect tab.texts(css(".field-error")) == [
+    [
+      "A chamber is 10 to 60 m long.",
+      "A chamber is 2 to 8 m wide.",
+      "A fall is from 0.5 to 6 m.",
+      "A pound is 20 to 2,000 m long.",
+      "A pound is 4 to 30 m wide.",
+      "A weir is 1 to 2 m above the bed.",
+      "A pound starts 0 to 1 m below its weir.",
+      "The allowance is from 0 to 0.30 m.",
+    ][at],
+  ]
+}
+
+test "an arrow key steps from the nearest limit, and leaves alone what isn't a number" {
+  (fall, length) = (lock_field(1, :fall), pound_field(4, :length))
+  (field, typed, key, stepped) = each(
+    (fall, "9", "up", "6.00"),
+    (fall, "9", "down", "5.99"),
+    (fall, "deep", "up", "deep"),
+    (fall, "", "down", ""),
+    (length, "1,500", "up", "1501"),
+    (length, "22.5", "down", "21"),
+  )
+  tab = open_tab("/")
+  tab.click("Edit the flight")
+  tab.type(field, typed)
+  tab.press(key)
+  expect tab.value(field) == stepped
+}
+
+test "a measurement may be typed in full-width or Arabic digits" {
+  tab = open_tab("/")
+  use_chromium(tab)
+  tab.click("Edit the flight")
+  tab.type(pound_field(1, :length), each("１５０", "١٥٠"))
+  tab.click("Save")
+  expect saved_plan(tab).flight.pounds[0].length == 150
+}
+
+test "the top lock takes the pound below it away too" {
+  tab = open_tab("/")
+  for button in ["Edit the flight", "Remove Top Lock", "Save"] { tab.click(button) }
+  expect tab.texts(css(".pound-label b")) == ["Smithy Pound", "Long Pound", "Kiln Pound"]
+  expect verdict(tab, :headings)[0] == "2 boats will ground"
+  expect verdict(tab, :groundings).has("Perseverance is 0.35 m short in Smithy Pound.")
+  expect verdict(tab, :advice) == [
+    "Run down 441.47 m³",
+    "Just before Old Collier: 243.68 m³ to Smithy Pound (stop at 1.43 m) and 197.79 m³ to Kiln Pound (stop at 1.47 m).",
+  ]
+}
+
+test "a pound and a lock are added at the foot of the flight, with measurements to start from" {
+  tab = open_tab("/")
+  for button in ["Edit the flight", "Add a pound and a lock", "Save"] { tab.click(button) }
+  expect tab.texts(css(".pound-label b")).last() == "Pound 5"
+  expect tab.texts(css(".lock-label b")).last() == "Lock 6"
+  expect tab.texts(css(".lock-label .amount")).last() == "96.80 m³"
+  expect row(tab, 7) == "By noon |  | 1.33 | 1.18 | 1.32 | 1.23 | 1.39 | 580.80 | 1,117.97"
+}

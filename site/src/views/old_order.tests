@@ -42,6 +42,13 @@ test "the two orders' costs are summed up, whichever is better" {
     .ends_with("300.00 m³ from the summit, which is 100.00 m³ more.")
 }
 
+test "an order that draws just as much is said to be the same" {
+  tab = open_tab("/")
+  for boat in ["Wren", "Tansy"] { tab.click("Swap {boat}") }
+  expect tab.texts(css(".old-order p"))[1]
+    == "This order grounds 1 boat. With 427.03 m³ run down, it draws 1,007.83 m³ from the summit, which is the same."
+}
+
 test "an old figure unfolds into the old order's working" {
   tab = after_swap()
   tab.click(css(".was .amount", text: "0.60"))

@@ -1,4 +1,4 @@
-import test_tabs { BrowserTab, css, wait }
+import test_tabs { BrowserTab, css, open_tab, wait }
 import ../page_helpers { open_with, sums, with_draft }
 import ../rules/fixtures { dry_pound_plan, small_plan }
 
@@ -61,6 +61,12 @@ test "a gate opens only for the boat, and a weir is drawn running only when it s
   expect tab.attribute(css(".gate.open"), "transform")?.starts_with("translate({top_end} ") == true
   tab.click("Step on")
   expect (tab.count(css(".gate.open")), tab.count(css(".bywash"))) == (0, 2)
+}
+
+test "the first play starts with the boat that grounds, as it sets off" {
+  tab = open_tab("/")
+  tab.click("Play")
+  expect caption(tab) == "Old Collier sets off up the flight."
 }
 
 test "the morning plays to its end, and then starts over" {

@@ -1,6 +1,6 @@
 import test_tabs { BrowserTab, css, open_tab, wait }
 import ../page_helpers { each_in, open_with, sums }
-import ../rules/fixtures { small_plan }
+import ../rules/fixtures { dry_pound_plan, small_plan }
 import ../rules/pencil { as_written, worked_again }
 
 with test_tabs
@@ -28,6 +28,14 @@ test "the working says so when a lock stood full" {
   tab.click(css(".levels .amount", text: "1.42"))
   expect tab.texts(css("#sum-2 h3")) == ["To fill River Lock, which stood full"]
   expect sums(tab)[2] == "153.41 m³ − 153.41 m³ = 0.00 m³"
+}
+
+test "the working says so when a pound couldn't give all that a lock wanted" {
+  tab = open_with(dry_pound_plan(:up))
+  tab.click(css(".levels .aground .amount", text: "0.00"))
+  expect tab.texts(css("#sum-2 h3")) == ["All that Short Pound could give"]
+  expect sums(tab)[2] == "600.00 m³ or 480.00 m³ = 480.00 m³"
+  expect tab.texts(css("#sum-2 .answer .label")) == ["Whichever is less"]
 }
 
 test "another term unfolds in place of the rest" {
