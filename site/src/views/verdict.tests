@@ -13,6 +13,27 @@ import ../rules/plan { Plan }
 
 with test_tabs
 
+fn with_names(third: Str, sixth: Str) -> BrowserTab {
+  tab = open_tab("/")
+  tab.type("Name of Old Collier", third)
+  tab.press("enter")
+  tab.type("Name of Perseverance", sixth)
+  tab.press("enter")
+  tab
+}
+
+// Ada, of 0.90, goes up Short Pound's flight, and these follow her.
+fn behind_ada(others: [(Str, Draft)]) -> Plan {
+  var planned = ada_alone(:up, 0.9)
+  for (name, draft) in others { planned = planned.with_new_boat(name, :up, draft) }
+  planned
+}
+
+const dots_warning =
+  "Dot will ground even so. It needs 1.60 m, and even brim full there’s only 1.50 m in Short Pound."
+
+// Groundings, runs and warnings.
+
 test "the verdict says where a boat grounds and what to run down, whichever morning is shown" {
   tab = open_tab("/")
   tab.click(each("As it stands", "With water run down"))
@@ -50,87 +71,7 @@ test "a boat that no water can help is told apart from one that it can" {
   expect verdict(tab)[0] == "No boats yet"
 }
 
-test "a long list of groundings is cut short until it's asked for" {
-  tab = open_with(small_plan([(:up, 1.0), (:up, 1.0), (:up, 1.0), (:up, 1.0)]))
-  expect verdict(tab, :groundings).size == 3 and verdict(tab, :advice)[1..].size == 3
-  tab.click("Show all 4 boats")
-  expect verdict(tab)[4] == "D is 0.90 m short in Upper."
-  expect verdict(tab).last() == "Just before D: 100.00 m³ to Upper (stop at 1.50 m)."
-}
-
-test "the short verdict doesn't give a boat's water and hide that it grounds even so" {
-  // Every boat is beyond help in Lower, and needs water in Upper.
-  measured = Flight { ..small_flight, pounds: [upper, Pound { ..lower, weir_height: 1.0 }] }
-  tab = open_with(Plan { ..small_plan(List.filled(4, (:up, 0.95))), flight: measured })
-  expect verdict(tab, :boats_warned) == ["A", "B", "C", "D"]
-  expect verdict(tab, :boats_fed) == ["A", "B", "C", "D"]
-}
-
-fn with_names(third: Str, sixth: Str) -> BrowserTab {
-  tab = open_tab("/")
-  tab.type("Name of Old Collier", third)
-  tab.press("enter")
-  tab.type("Name of Perseverance", sixth)
-  tab.press("enter")
-  tab
-}
-
-test "boats that share a name are given their places in the present order" {
-  tab = with_names("Heron", "Heron")
-  expect verdict(tab) == [
-    "Heron (no. 3) will ground",
-    "It’s 0.37 m short in Smithy Pound and 0.42 m short in Kiln Pound.",
-    "Run down 427.03 m³",
-    "Just before Heron (no. 3): 229.24 m³ to Smithy Pound (stop at 1.43 m) and 197.79 m³ to Kiln Pound (stop at 1.47 m).",
-  ]
-  expect boat_names(tab)
-    == ["Kingfisher", "Marigold", "Heron (no. 3)", "Wren", "Tansy", "Heron (no. 6)"]
-
-  tab.click(boat_control(3, :swap))
-  tab.click("Swap Wren")
-  expect verdict(tab)[3]
-    == "Just before Heron (no. 4): 35.64 m³ to Smithy Pound (stop at 1.43 m) and 40.53 m³ to Kiln Pound (stop at 1.47 m)."
-  expect tab.value(boat_control(4, :boat_name)) == "Heron"
-  expect tab.stored(:local, "plan")?.contains("no.") == false
-
-  tab.type(boat_control(6, :boat_name), "Tern")
-  expect verdict(tab)[3].starts_with("Just before Heron:")
-}
-
-test "names that differ only in their capitals are shared" {
-  tab = with_names("Heron", "HERON")
-  tab.type("Draft of HERON", "1.30")
-  expect verdict(tab, :groundings) + verdict(tab, :warnings) == [
-    "Heron (no. 3) is 0.37 m short in Smithy Pound and 0.42 m short in Kiln Pound.",
-    "HERON (no. 6) is 0.07 m short in Orchard Pound, 0.22 m short in Smithy Pound, 0.08 m short in Long Pound and 0.17 m short in Kiln Pound.",
-    "HERON (no. 6) will ground even so. It needs 1.40 m, and even brim full there’s only 1.35 m in Long Pound.",
-  ]
-}
-
-test "pounds that share a name are given their places from the top" {
-  tab = open_tab("/")
-  (second, fourth) = (pound_field(2, :pound_name), pound_field(4, :pound_name))
-  tab.click("Edit the flight")
-  tab.type(fourth, "Smithy Pound")
-  tab.click("Save")
-  expect verdict(tab)[3]
-    == "Just before Old Collier: 229.24 m³ to Smithy Pound (no. 2) (stop at 1.43 m) and 197.79 m³ to Smithy Pound (no. 4) (stop at 1.47 m)."
-  expect tab.texts(css(".levels thead th"))[2..6]
-    == ["Orchard Pound", "Smithy Pound (no. 2)", "Long Pound", "Smithy Pound (no. 4)"]
-
-  tab.click("Edit the flight")
-  expect tab.value(second) == "Smithy Pound" and tab.value(fourth) == "Smithy Pound"
-}
-
-test "names that differ only by a space inside get no number, and so mustn't be drawn alike" {
-  tab = open_with(small_plan([(:up, 1.0), (:up, 1.0)]))
-  tab.type("Name of A", "Old Collier")
-  tab.type("Name of B", "Old  Collier")
-  for named in [".trouble b", ".advice b", ".passage"] {
-    drawn = tab.bounding_boxes(css(named))
-    expect drawn[0].width < drawn[1].width
-  }
-}
+// Top-ups.
 
 test "a centimeter more than a brim-full start can float turns a run into a top-up" {
   tab = with_draft("Old Collier", "1.13")
@@ -195,28 +136,7 @@ test "a top-up includes what the lock below still lacks" {
   ]
 }
 
-test "the advice goes boat by boat, and the short verdict leaves out a whole boat's top-ups" {
-  tab = open_with(small_plan([(:up, 1.25), (:up, 1.0), (:up, 1.0), (:up, 1.2), (:up, 1.25)]))
-  first_three: List<Text> = [
-    "Hold A in Deep: fill it, then top up Upper with 175.00 m³ (stop at 1.35 m).",
-    "Just before B: 75.00 m³ to Upper (stop at 1.50 m).",
-    "Just before C: 100.00 m³ to Upper (stop at 1.50 m).",
-  ]
-  warning = "will ground even so. It needs 1.35 m, and even brim full there’s only 1.30 m in Lower."
-  the_rest: List<Text> = [
-    "Hold E in Deep: fill it, then top up Upper with 125.00 m³ (stop at 1.35 m).",
-    "A {warning}",
-    "E {warning}",
-  ]
-  expect verdict(tab, :advice)[1..] == first_three + the_rest
-
-  tab.click("Show all 5 boats")
-  skipped: List<Text> = [
-    "Hold D in Foot: fill it, then top up Lower with 50.00 m³ (stop at 1.30 m).",
-    "Hold D in Deep: fill it, then top up Upper with 200.00 m³ (stop at 1.30 m).",
-  ]
-  expect verdict(tab, :advice)[1..] == first_three + skipped + the_rest
-}
+// Gauge marks.
 
 test "a run's mark unfolds as far as the pound's size and the lock's fall, and isn't in the table" {
   tab = open_with(ada_alone(:up, 0.9))
@@ -286,15 +206,46 @@ test "a top-up's mark leaves out what the lock below still takes" {
   ]
 }
 
-// Ada, of 0.90, goes up Short Pound's flight, and these follow her.
-fn behind_ada(others: [(Str, Draft)]) -> Plan {
-  var planned = ada_alone(:up, 0.9)
-  for (name, draft) in others { planned = planned.with_new_boat(name, :up, draft) }
-  planned
+// The short verdict.
+
+test "a long list of groundings is cut short until it's asked for" {
+  tab = open_with(small_plan([(:up, 1.0), (:up, 1.0), (:up, 1.0), (:up, 1.0)]))
+  expect verdict(tab, :groundings).size == 3 and verdict(tab, :advice)[1..].size == 3
+  tab.click("Show all 4 boats")
+  expect verdict(tab)[4] == "D is 0.90 m short in Upper."
+  expect verdict(tab).last() == "Just before D: 100.00 m³ to Upper (stop at 1.50 m)."
 }
 
-const dots_warning =
-  "Dot will ground even so. It needs 1.60 m, and even brim full there’s only 1.50 m in Short Pound."
+test "the advice goes boat by boat, and the short verdict leaves out a whole boat's top-ups" {
+  tab = open_with(small_plan([(:up, 1.25), (:up, 1.0), (:up, 1.0), (:up, 1.2), (:up, 1.25)]))
+  first_three: List<Text> = [
+    "Hold A in Deep: fill it, then top up Upper with 175.00 m³ (stop at 1.35 m).",
+    "Just before B: 75.00 m³ to Upper (stop at 1.50 m).",
+    "Just before C: 100.00 m³ to Upper (stop at 1.50 m).",
+  ]
+  warning = "will ground even so. It needs 1.35 m, and even brim full there’s only 1.30 m in Lower."
+  the_rest: List<Text> = [
+    "Hold E in Deep: fill it, then top up Upper with 125.00 m³ (stop at 1.35 m).",
+    "A {warning}",
+    "E {warning}",
+  ]
+  expect verdict(tab, :advice)[1..] == first_three + the_rest
+
+  tab.click("Show all 5 boats")
+  skipped: List<Text> = [
+    "Hold D in Foot: fill it, then top up Lower with 50.00 m³ (stop at 1.30 m).",
+    "Hold D in Deep: fill it, then top up Upper with 200.00 m³ (stop at 1.30 m).",
+  ]
+  expect verdict(tab, :advice)[1..] == first_three + skipped + the_rest
+}
+
+test "the short verdict doesn't give a boat's water and hide that it grounds even so" {
+  // Every boat is beyond help in Lower, and needs water in Upper.
+  measured = Flight { ..small_flight, pounds: [upper, Pound { ..lower, weir_height: 1.0 }] }
+  tab = open_with(Plan { ..small_plan(List.filled(4, (:up, 0.95))), flight: measured })
+  expect verdict(tab, :boats_warned) == ["A", "B", "C", "D"]
+  expect verdict(tab, :boats_fed) == ["A", "B", "C", "D"]
+}
 
 test "a fourth boat that's beyond help is in the short verdict, which leaves no more to show" {
   tab = open_with(behind_ada([("Bea", 0.9), ("Cy", 0.9), ("Dot", 1.5)]))
@@ -326,4 +277,63 @@ test "the short verdict skips a boat that water will float, to reach one that's 
 
   tab.click("Show only the first few")
   expect verdict(tab) == short
+}
+
+// Shared names.
+
+test "boats that share a name are given their places in the present order" {
+  tab = with_names("Heron", "Heron")
+  expect verdict(tab) == [
+    "Heron (no. 3) will ground",
+    "It’s 0.37 m short in Smithy Pound and 0.42 m short in Kiln Pound.",
+    "Run down 427.03 m³",
+    "Just before Heron (no. 3): 229.24 m³ to Smithy Pound (stop at 1.43 m) and 197.79 m³ to Kiln Pound (stop at 1.47 m).",
+  ]
+  expect boat_names(tab)
+    == ["Kingfisher", "Marigold", "Heron (no. 3)", "Wren", "Tansy", "Heron (no. 6)"]
+
+  tab.click(boat_control(3, :swap))
+  tab.click("Swap Wren")
+  expect verdict(tab)[3]
+    == "Just before Heron (no. 4): 35.64 m³ to Smithy Pound (stop at 1.43 m) and 40.53 m³ to Kiln Pound (stop at 1.47 m)."
+  expect tab.value(boat_control(4, :boat_name)) == "Heron"
+  expect tab.stored(:local, "plan")?.contains("no.") == false
+
+  tab.type(boat_control(6, :boat_name), "Tern")
+  expect verdict(tab)[3].starts_with("Just before Heron:")
+}
+
+test "names that differ only in their capitals are shared" {
+  tab = with_names("Heron", "HERON")
+  tab.type("Draft of HERON", "1.30")
+  expect verdict(tab, :groundings) + verdict(tab, :warnings) == [
+    "Heron (no. 3) is 0.37 m short in Smithy Pound and 0.42 m short in Kiln Pound.",
+    "HERON (no. 6) is 0.07 m short in Orchard Pound, 0.22 m short in Smithy Pound, 0.08 m short in Long Pound and 0.17 m short in Kiln Pound.",
+    "HERON (no. 6) will ground even so. It needs 1.40 m, and even brim full there’s only 1.35 m in Long Pound.",
+  ]
+}
+
+test "pounds that share a name are given their places from the top" {
+  tab = open_tab("/")
+  (second, fourth) = (pound_field(2, :pound_name), pound_field(4, :pound_name))
+  tab.click("Edit the flight")
+  tab.type(fourth, "Smithy Pound")
+  tab.click("Save")
+  expect verdict(tab)[3]
+    == "Just before Old Collier: 229.24 m³ to Smithy Pound (no. 2) (stop at 1.43 m) and 197.79 m³ to Smithy Pound (no. 4) (stop at 1.47 m)."
+  expect tab.texts(css(".levels thead th"))[2..6]
+    == ["Orchard Pound", "Smithy Pound (no. 2)", "Long Pound", "Smithy Pound (no. 4)"]
+
+  tab.click("Edit the flight")
+  expect tab.value(second) == "Smithy Pound" and tab.value(fourth) == "Smithy Pound"
+}
+
+test "names that differ only by a space inside get no number, and so mustn't be drawn alike" {
+  tab = open_with(small_plan([(:up, 1.0), (:up, 1.0)]))
+  tab.type("Name of A", "Old Collier")
+  tab.type("Name of B", "Old  Collier")
+  for named in [".trouble b", ".advice b", ".passage"] {
+    drawn = tab.bounding_boxes(css(named))
+    expect drawn[0].width < drawn[1].width
+  }
 }
