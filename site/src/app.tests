@@ -12,13 +12,6 @@ import ./wording {
 
 with test_tabs
 
-test "the page fits a phone, with the boat in sight in the side view" {
-  tab = open_sized(390)
-  expect not tab.overflows_horizontally(css("html"))
-  boat = tab.bounding_box(css(".narrowboat"))
-  expect boat.x > 0.0 and boat.x + boat.width < 390.0
-}
-
 // Each of these parts of the page is the next thing below the one before it.
 fn expect_stacked(tab: BrowserTab, parts: [Str]) {
   boxes = parts.map(part => tab.bounding_box(css(part)))
@@ -26,6 +19,15 @@ fn expect_stacked(tab: BrowserTab, parts: [Str]) {
     expect 0.0 <= boxes[at].y - (boxes[at - 1].y + boxes[at - 1].height) < 30.0
     expect boxes[at].x == boxes[0].x
   }
+}
+
+// The layout.
+
+test "the page fits a phone, with the boat in sight in the side view" {
+  tab = open_sized(390)
+  expect not tab.overflows_horizontally(css("html"))
+  boat = tab.bounding_box(css(".narrowboat"))
+  expect boat.x > 0.0 and boat.x + boat.width < 390.0
 }
 
 test "on a phone, held either way, the verdict comes straight after the boats" {
@@ -45,13 +47,7 @@ test "on a wide screen, the boats and the account are beside the rest" {
   expect boats.y == answer.y and boats.x + boats.width < answer.x
 }
 
-test "the longest morning on the longest flight is shown in full, and its account balances" {
-  set_time_limit(120s)
-  tab = open_with(largest_plan())
-  expect boat_names(tab).size == 20 and tab.count(css(".pound-label")) == 7
-  totals = tab.texts(css(".ledger .total dd"))
-  expect totals[0] == totals[1]
-}
+// Whole plans.
 
 test "after a swap, the table, the verdict and the costs say what the plain model does" {
   set_time_limit(120s)
@@ -100,6 +96,14 @@ test "after a swap, the table, the verdict and the costs say what the plain mode
       expect row(tab, at) == text
     }
   }
+}
+
+test "the longest morning on the longest flight is shown in full, and its account balances" {
+  set_time_limit(120s)
+  tab = open_with(largest_plan())
+  expect boat_names(tab).size == 20 and tab.count(css(".pound-label")) == 7
+  totals = tab.texts(css(".ledger .total dd"))
+  expect totals[0] == totals[1]
 }
 
 test "a saved plan that can't be read gives way to the sample, and the page says so" {

@@ -9,6 +9,9 @@ import ./rules/fixtures { ada_alone, small_plan }
 
 with test_tabs
 
+// What's in each of these fields.
+fn values(tab: BrowserTab, fields: [Text]) -> List<Text> { fields.map(field => tab.value(field)) }
+
 test "whatever is typed of a boat, the plan that's shown is the plan that's kept" {
   tab = open_with(small_plan([(:up, 0.6), (:up, 0.6)]))
   other = open_tab("/")
@@ -156,9 +159,6 @@ test "Ctrl+Z in a draft takes back the whole entry, and in Next boat leaves it a
   tab.reload()
   expect tab.value(field) == "1.26"
 }
-
-// What's in each of these fields.
-fn values(tab: BrowserTab, fields: [Text]) -> List<Text> { fields.map(field => tab.value(field)) }
 
 test "in a listed boat's field, the keys do just what Undo and Redo do, however the entry stands" {
   set_time_limit(120s)

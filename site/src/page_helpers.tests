@@ -63,6 +63,20 @@ pub fn boat_control(place: Int, control: BoatControl) -> Text {
   css(".order li:nth-child({place}) {control.selector}")
 }
 
+// A selector for each thing of some kind inside an element.
+pub fn each_in(tab: BrowserTab, element: Str, kind: Str) -> List<Text> {
+  if tab.count(css("{element}:is({kind})")) > 0 { return [element] }
+
+  wanted = tab.count(css("{element} {kind}"))
+  var found = List<Text>(), child = 1
+  while found.size < wanted {
+    found.append(each_in(tab, "{element} > :nth-child({child})", kind))
+    child += 1
+  }
+
+  found
+}
+
 // Replaces what's in a field, a key at a time. Each "<" is a Backspace.
 pub fn key_in(tab: BrowserTab, field: Str, keys: Str) {
   start = keys.cut('<').0
@@ -114,18 +128,4 @@ pub fn sums(tab: BrowserTab) -> List<Text> {
     tab.count(css(".sum")),
     at => tab.texts(css("#sum-{at} .sign, #sum-{at} .value")).join(" ").trim(),
   )
-}
-
-// A selector for each thing of some kind inside an element.
-pub fn each_in(tab: BrowserTab, element: Str, kind: Str) -> List<Text> {
-  if tab.count(css("{element}:is({kind})")) > 0 { return [element] }
-
-  wanted = tab.count(css("{element} {kind}"))
-  var found = List<Text>(), child = 1
-  while found.size < wanted {
-    found.append(each_in(tab, "{element} > :nth-child({child})", kind))
-    child += 1
-  }
-
-  found
 }

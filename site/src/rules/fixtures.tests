@@ -196,6 +196,22 @@ pub fn dry_pound_plan(direction: Direction) -> Plan {
   ada_alone(direction, 0.9, below: barge_lock, between: shallow)
 }
 
+// As many locks and boats as there can be, with long names, and falls that drain some pounds dry.
+pub fn largest_plan() -> Plan {
+  locks = List.filled_by(
+    most_locks,
+    at => lock("Upper Windmill Lane No {at}", if at % 2 == 0 { 0.5 } else { 6.0 }),
+  )
+  pounds = List.filled_by(most_locks - 1, at => Pound {
+    ..upper,
+    name: "Old Gasworks Arm Pound {at}",
+    length: 20 + 40 * at,
+  })
+
+  traffic = List.filled_by(most_boats, at => (Direction.all[min(1, at % 4)], Draft(0.9)))
+  Plan { flight: Flight { locks, pounds }, boats: lettered(traffic), allowance: 0.1 }
+}
+
 test "the wild plans reach every limit of what the page takes" {
   plans = List.filled_by(50, seed => wild_plan(u32(seed)))
   locks = plans.flat_map(planned => planned.flight.locks)
@@ -217,20 +233,4 @@ test "the wild plans reach every limit of what the page takes" {
 
   expect pounds.any(pound => pound.starts_below_weir == pound.weir_height)
   expect plans.any(planned => planned.is_full() and planned.flight.locks.size == most_locks)
-}
-
-// As many locks and boats as there can be, with long names, and falls that drain some pounds dry.
-pub fn largest_plan() -> Plan {
-  locks = List.filled_by(
-    most_locks,
-    at => lock("Upper Windmill Lane No {at}", if at % 2 == 0 { 0.5 } else { 6.0 }),
-  )
-  pounds = List.filled_by(most_locks - 1, at => Pound {
-    ..upper,
-    name: "Old Gasworks Arm Pound {at}",
-    length: 20 + 40 * at,
-  })
-
-  traffic = List.filled_by(most_boats, at => (Direction.all[min(1, at % 4)], Draft(0.9)))
-  Plan { flight: Flight { locks, pounds }, boats: lettered(traffic), allowance: 0.1 }
 }

@@ -5,6 +5,22 @@ import ./sample { sample_plan }
 
 fn marks(turn: Turn) -> List<Int?> { turn.marks.map(mark => mark?.value) }
 
+// The water that's in by the time that each board first reads its mark.
+fn by_the_gauge(model: Model, turn: Turn) -> Given {
+  nothing = List.filled(turn.marks.size, 0)
+  var given = Given { runs: nothing, top_ups: nothing }
+  for pound in 0..nothing.size {
+    mark = turn.mark_in(pound)?.value else continue
+    if turn.run_to(pound) is not none {
+      given.runs[pound] = max(0, mark * model.area(pound) - model.reaches[pound + 1])
+    } else {
+      given.top_ups[pound] = model.top_up_to(mark, turn.boat, given, pound)
+    }
+  }
+
+  given
+}
+
 test "a run's mark is for its pound before the boat sets off, and a top-up's is what the boat needs" {
   // A leaves Upper with 500 m³. B needs 450 under it and 200 for Deep, and C is topped up.
   turns = reckon(small_plan([(:up, 0.6), (:up, 0.8), (:up, 1.21)]), :aided).turns
@@ -28,20 +44,4 @@ test "a keeper who goes by the marks alone floats every boat that the weirs allo
       if turn.mark_in(at) is some(mark) { expect mark.value <= pound.weir_height.units }
     }
   }
-}
-
-// The water that's in by the time that each board first reads its mark.
-fn by_the_gauge(model: Model, turn: Turn) -> Given {
-  nothing = List.filled(turn.marks.size, 0)
-  var given = Given { runs: nothing, top_ups: nothing }
-  for pound in 0..nothing.size {
-    mark = turn.mark_in(pound)?.value else continue
-    if turn.run_to(pound) is not none {
-      given.runs[pound] = max(0, mark * model.area(pound) - model.reaches[pound + 1])
-    } else {
-      given.top_ups[pound] = model.top_up_to(mark, turn.boat, given, pound)
-    }
-  }
-
-  given
 }

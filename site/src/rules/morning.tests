@@ -13,6 +13,13 @@ fn top_ups(turn: Turn) -> List<Int> {
 
 fn given_to(turn: Turn) -> Given { Given { runs: runs(turn), top_ups: top_ups(turn) } }
 
+// Mornings that were worked out by hand.
+
+test "a morning with no boats moves no water" {
+  closed = reckon(small_plan([]), :aided).account
+  expect (closed.entered.value, closed.left.value, closed.closing.value) == (0, 0, 2_000_000)
+}
+
 test "the account of two boats going up" {
   closed = reckon(small_plan([(:up, 0.6), (:up, 0.6)]), :unaided).account
   expect (closed.opening.value, closed.entered.value) == (2_000_000, 200_000)
@@ -30,20 +37,37 @@ test "water is run down for just the boat and the pound that need it" {
   expect aided.boats_aground() == 0
 }
 
+test "a pound that's dry at dawn gives a lock nothing, and is run up from its bed" {
+  dry = Pound { ..upper, weir_height: 1.0, starts_below_weir: 1.0 }
+  measured = Flight { locks: [lock("Top", 2.0), lock("Deep", 4.0)], pounds: [dry] }
+  planned = Plan { ..small_plan([(:up, 0.2)]), flight: measured }
+
+  unaided = reckon(planned, :unaided)
+  expect unaided.turns[0].short_in(0)?.value == 30
+  expect unaided.noon.chambers.map(chamber => chamber.held.value) == [100_000, 0]
+
+  // The boat needs 150 m³ under it, and Deep takes 200.
+  expect reckon(planned, :aided).turns.map(runs) == [[350_000]]
+}
+
+test "water that keeps one pound from running dry is counted on in the next" {
+  tiny = Pound { ..upper, length: 20, starts_below_weir: 1.0 }
+  measured = Flight {
+    locks: [lock("Top", 0.5), lock("Deep", 4.0), lock("Foot", 4.0)],
+    pounds: [tiny, tiny],
+  }
+
+  aided = reckon(Plan { ..small_plan([(:down, 0.4)]), flight: measured }, :aided)
+
+  // Each pound has 100 m³ and needs 300. Top brings the first 25, and Deep brings the second 200.
+  expect aided.turns.map(runs) == [[175_000, 0]] and aided.boats_aground() == 0
+}
+
 test "a pound is topped up only if starting brim full wouldn't float the boat" {
   (draft, run, top_up) = each((Draft(1.0), 50_000, 0), (Draft(1.01), 0, 55_000))
   aided = reckon(small_plan([(:up, draft)]), :aided)
   expect aided.turns.map(given_to) == [Given { runs: [run, 0], top_ups: [top_up, 0] }]
   expect aided.boats_aground() == 0 and aided.account.run_in.value == run + top_up
-}
-
-test "a boat is hopeless only in a pound that's too shallow at its weir, which gets no water" {
-  expect reckon(small_plan([(:up, 1.2)]), :aided).turns.map(top_ups) == [[150_000, 50_000]]
-
-  aided = reckon(small_plan([(:up, 1.21)]), :aided)
-  expect aided.turns[0].remedies[1] is :hopeless(best) and best.value == 130
-  expect aided.turns.map(given_to) == [Given { runs: [0, 0], top_ups: [155_000, 0] }]
-  expect aided.boats_aground() == 1 and aided.account.run_in.value == 155_000
 }
 
 test "a top-up that finishes filling a lock is counted on in the next pound" {
@@ -60,23 +84,16 @@ test "a top-up that finishes filling a lock is counted on in the next pound" {
   expect aided.boats_aground() == 0
 }
 
-test "water that keeps one pound from running dry is counted on in the next" {
-  tiny = Pound { ..upper, length: 20, starts_below_weir: 1.0 }
-  measured = Flight {
-    locks: [lock("Top", 0.5), lock("Deep", 4.0), lock("Foot", 4.0)],
-    pounds: [tiny, tiny],
-  }
+test "a boat is hopeless only in a pound that's too shallow at its weir, which gets no water" {
+  expect reckon(small_plan([(:up, 1.2)]), :aided).turns.map(top_ups) == [[150_000, 50_000]]
 
-  aided = reckon(Plan { ..small_plan([(:down, 0.4)]), flight: measured }, :aided)
-
-  // Each pound has 100 m³ and needs 300. Top brings the first 25, and Deep brings the second 200.
-  expect aided.turns.map(runs) == [[175_000, 0]] and aided.boats_aground() == 0
+  aided = reckon(small_plan([(:up, 1.21)]), :aided)
+  expect aided.turns[0].remedies[1] is :hopeless(best) and best.value == 130
+  expect aided.turns.map(given_to) == [Given { runs: [0, 0], top_ups: [155_000, 0] }]
+  expect aided.boats_aground() == 1 and aided.account.run_in.value == 155_000
 }
 
-test "a morning with no boats moves no water" {
-  closed = reckon(small_plan([]), :aided).account
-  expect (closed.entered.value, closed.left.value, closed.closing.value) == (0, 0, 2_000_000)
-}
+// Generated mornings.
 
 test "every depth and total agrees with the plain model" (seed: u32, feed: Feed) {
   planned = each(likely_plan(seed), wild_plan(seed))
@@ -90,6 +107,14 @@ test "every depth and total agrees with the plain model" (seed: u32, feed: Feed)
   expect reckoned.account.entered.value == -model.reaches[0]
   expect reckoned.account.left.value == model.reaches.last()
   expect reckoned.over_weirs.map(spilled => spilled.value) == model.over_weirs
+}
+
+test "the advice, and each passage's account, are those that the plain model finds" (
+  seed: u32,
+  feed: Feed,
+) {
+  planned = each(likely_plan(seed), wild_plan(seed))
+  expect numbers_of(reckon(planned, feed)) == PlainMorning(planned, feed)
 }
 
 test "the water run down floats the boat, and a liter less wouldn't" (seed: u32) {
@@ -134,25 +159,4 @@ test "all of a top-up stays in its pound and the lock below, while the boat wait
       expect before.place == step.place and steps[at + 1].place == :pound(pound)
     }
   }
-}
-
-test "the advice, and each passage's account, are those that the plain model finds" (
-  seed: u32,
-  feed: Feed,
-) {
-  planned = each(likely_plan(seed), wild_plan(seed))
-  expect numbers_of(reckon(planned, feed)) == PlainMorning(planned, feed)
-}
-
-test "a pound that's dry at dawn gives a lock nothing, and is run up from its bed" {
-  dry = Pound { ..upper, weir_height: 1.0, starts_below_weir: 1.0 }
-  measured = Flight { locks: [lock("Top", 2.0), lock("Deep", 4.0)], pounds: [dry] }
-  planned = Plan { ..small_plan([(:up, 0.2)]), flight: measured }
-
-  unaided = reckon(planned, :unaided)
-  expect unaided.turns[0].short_in(0)?.value == 30
-  expect unaided.noon.chambers.map(chamber => chamber.held.value) == [100_000, 0]
-
-  // The boat needs 150 m³ under it, and Deep takes 200.
-  expect reckon(planned, :aided).turns.map(runs) == [[350_000]]
 }

@@ -20,6 +20,17 @@ fn shortfalls(passage: Passage) -> List<Int?> {
   passage.soundings.map(sounding => sounding.short_by?.value)
 }
 
+// Where the boat is, the liters that move, and Upper's depth.
+fn story(steps: [Step]) -> List<(Place, Int?, Int)> {
+  steps.map(
+    step => (
+      step.place,
+      step.flow?.amount.value else step.top_up?.amount.value,
+      step.basins[0].depth.value,
+    )
+  )
+}
+
 test "a boat going down brings a lockful with it, and one going up doesn't" {
   // Upper rises to its weir at 750 m³, and gives 200. Lower stays at 1,300 m³, and gives 50.
   expect depths(last_of([:down], 100)) == [110, 125]
@@ -58,17 +69,6 @@ test "the first grounding is in the first shallow pound that the boat comes to" 
   (direction, pound) = each((Direction.down, Size(0)), (Direction.up, Size(1)))
   passage = last_of([direction], 126)
   expect passage.first_grounding().map(at => passage.steps[at].place) == :pound(pound)
-}
-
-// Where the boat is, the liters that move, and Upper's depth.
-fn story(steps: [Step]) -> List<(Place, Int?, Int)> {
-  steps.map(
-    step => (
-      step.place,
-      step.flow?.amount.value else step.top_up?.amount.value,
-      step.basins[0].depth.value,
-    )
-  )
 }
 
 test "a boat going up rises in the lock below, and waits there for its top-up" {

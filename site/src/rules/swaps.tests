@@ -29,6 +29,13 @@ fn expect_best_swap(planned: Plan) {
   if found is some(best) { expect rivals.has(best) }
 }
 
+// Where each boat grounds with the advice taken.
+fn groundings(planned: Plan) -> List<(Int, List<Bool>)> {
+  PlainMorning(planned, :aided).turns
+    .map(turn => (turn.boat.id, turn.pounds.map(pound => pound.depth < turn.needs)))
+    .sorted()
+}
+
 test "the best swap is the one that costs least in the plain model" (seed: u32) {
   // Each swap takes a whole morning to reckon, so long mornings are left to the next test.
   wild = wild_plan(seed)
@@ -56,13 +63,6 @@ test "the best swap doesn't save water by adding a top-up" {
 test "a boat that's beyond help in one pound is still spared a top-up in another" {
   // Nothing floats B in Lower. In Upper, water run beforehand does so only if B follows A.
   expect best_swap(small_plan([(:up, 0.6), (:down, 1.3)])) is none
-}
-
-// Where each boat grounds with the advice taken.
-fn groundings(planned: Plan) -> List<(Int, List<Bool>)> {
-  PlainMorning(planned, :aided).turns
-    .map(turn => (turn.boat.id, turn.pounds.map(pound => pound.depth < turn.needs)))
-    .sorted()
 }
 
 test "the best swap adds no grounding" {

@@ -19,6 +19,19 @@ fn story(tab: BrowserTab) -> List<Text> {
   captions
 }
 
+// Perseverance has just dropped in Little Lock, on its way to a top-up in Smithy Pound.
+fn at_the_drop() -> BrowserTab {
+  tab = with_draft("Perseverance", "1.20")
+  tab.click(css(".passage", text: "Perseverance"))
+  for _ in 0..7 { tab.click("Step on") }
+  expect caption(tab).starts_with("Perseverance drops as Little Lock lets")
+  tab
+}
+
+fn smithy_depth(tab: BrowserTab) -> Text { tab.texts(css(".pound-label > .amount"))[1] }
+
+// Stepping.
+
 test "stepping follows each lockful down the flight" {
   tab = open_with(small_plan([(:down, 1.05)]))
   tab.type(slider, "0")
@@ -63,6 +76,8 @@ test "a gate opens only for the boat, and a weir is drawn running only when it s
   expect (tab.count(css(".gate.open")), tab.count(css(".bywash"))) == (0, 2)
 }
 
+// Playing.
+
 test "the first play starts with the boat that grounds, as it sets off" {
   tab = open_tab("/")
   tab.click("Play")
@@ -77,6 +92,15 @@ test "the morning plays to its end, and then starts over" {
   expect caption(tab) == "B is away down the river."
   tab.click("Play")
   expect caption(tab) == "A sets off up the flight."
+}
+
+test "a morning with top-ups plays to its end" {
+  tab = open_with(small_plan([(:down, 1.2), (:up, 1.2)]))
+  tab.click("With water run down")
+  tab.set_frame_rate(2)
+  tab.click("Play")
+  wait(1m)
+  expect caption(tab) == "B is away along the summit." and tab.is_disabled("Step on")
 }
 
 test "unfolding a figure pauses the morning" {
@@ -98,16 +122,7 @@ test "removing the boat that's under way stops the morning" {
   expect caption(tab) == "A sets off up the flight." and tab.is_visible("Play")
 }
 
-// Perseverance has just dropped in Little Lock, on its way to a top-up in Smithy Pound.
-fn at_the_drop() -> BrowserTab {
-  tab = with_draft("Perseverance", "1.20")
-  tab.click(css(".passage", text: "Perseverance"))
-  for _ in 0..7 { tab.click("Step on") }
-  expect caption(tab).starts_with("Perseverance drops as Little Lock lets")
-  tab
-}
-
-fn smithy_depth(tab: BrowserTab) -> Text { tab.texts(css(".pound-label > .amount"))[1] }
+// Top-ups.
 
 test "a boat going down waits through the filling and the top-up, and is never aground" {
   tab = at_the_drop()
@@ -177,13 +192,4 @@ test "changing mornings keeps the boat where it is, however many top-ups came be
   expect caption(tab) == "B drops as Top lets 100.00 m³ into Upper."
   tab.click("With water run down")
   expect caption(tab) == topping_up
-}
-
-test "a morning with top-ups plays to its end" {
-  tab = open_with(small_plan([(:down, 1.2), (:up, 1.2)]))
-  tab.click("With water run down")
-  tab.set_frame_rate(2)
-  tab.click("Play")
-  wait(1m)
-  expect caption(tab) == "B is away along the summit." and tab.is_disabled("Step on")
 }

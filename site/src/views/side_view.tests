@@ -16,6 +16,29 @@ fn drawn_depth(tab: BrowserTab, reach: Int) -> F64 {
   number(tab, "[data-reach='{reach}']", "height") / units_per_cm
 }
 
+fn is_within(inner: BoundingBox, outer: BoundingBox) -> Bool {
+  outer.x <= inner.x
+    and inner.x + inner.width <= outer.x + outer.width
+    and outer.y <= inner.y
+    and inner.y + inner.height <= outer.y + outer.height
+}
+
+fn expect_key_in_the_clear(tab: BrowserTab) {
+  sentence = tab.bounding_box(css(".key"))
+  expect is_within(sentence, tab.bounding_box(css(".stage")))
+  expect not tab.overflows_horizontally(css(".key"))
+  labels = tab.bounding_boxes(css(".lock-label, .pound-label, .end-label"))
+  expect labels.size > 0 and not labels.any(label => label.overlaps(sentence))
+}
+
+// The x and y of the middle of the boat's waterline.
+fn boat_at(tab: BrowserTab) -> List<F64> {
+  transform = tab.attribute(css(".narrowboat"), "transform") else panic("there's no boat")
+  transform.replace("translate(", "").cut(')').0.words().list().filter_map(word => word.to_float())
+}
+
+// The water and the boat.
+
 test "the picture opens on the first grounding, with each pound at its depth" {
   tab = open_with(small_plan([(:up, 0.6), (:up, 0.8)]))
   expect tab.texts(css(".pound-label > *"))
@@ -84,20 +107,7 @@ test "a boat that's held stays afloat in its lock while the pound below is drunk
   expect boat_at(tab) == [dropped[0], number(tab, "[data-reach='1']", "y")]
 }
 
-fn is_within(inner: BoundingBox, outer: BoundingBox) -> Bool {
-  outer.x <= inner.x
-    and inner.x + inner.width <= outer.x + outer.width
-    and outer.y <= inner.y
-    and inner.y + inner.height <= outer.y + outer.height
-}
-
-fn expect_key_in_the_clear(tab: BrowserTab) {
-  sentence = tab.bounding_box(css(".key"))
-  expect is_within(sentence, tab.bounding_box(css(".stage")))
-  expect not tab.overflows_horizontally(css(".key"))
-  labels = tab.bounding_boxes(css(".lock-label, .pound-label, .end-label"))
-  expect labels.size > 0 and not labels.any(label => label.overlaps(sentence))
-}
+// The sentence about the dashes.
 
 test "on a phone, the sentence about the dashes stays in view when the picture follows a boat" {
   tab = open_sized(390)
@@ -122,10 +132,4 @@ test "where the whole picture fits, that sentence lies in its corner" {
   tab = open_sized(1440)
   expect is_within(tab.bounding_box(css(".key")), tab.bounding_box(css(".picture")))
   expect_key_in_the_clear(tab)
-}
-
-// The x and y of the middle of the boat's waterline.
-fn boat_at(tab: BrowserTab) -> List<F64> {
-  transform = tab.attribute(css(".narrowboat"), "transform") else panic("there's no boat")
-  transform.replace("translate(", "").cut(')').0.words().list().filter_map(word => word.to_float())
 }

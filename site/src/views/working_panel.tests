@@ -5,6 +5,30 @@ import ../rules/pencil { as_written, worked_again }
 
 with test_tabs
 
+// Where a figure is, and what's then pressed to take it off the page, if anything.
+const departures: List<(Text, Text?)> = [
+  (".ledger .total:nth-child(4) .amount", none),
+  (".flag .amount", ".levels tbody tr:nth-child(2) .passage"),
+  (".caption .amount", "[aria-label='Step on']"),
+  (".trouble p:last-child .amount", ".verdict > button"),
+]
+
+fn figures_in(tab: BrowserTab, element: Str) -> List<Text> { each_in(tab, element, ".amount") }
+
+// The sum at that position has the figure for its answer, and its terms give that answer.
+fn expect_working(tab: BrowserTab, position: Int, figure: Str) {
+  card = "#sum-{position}"
+  answer = tab.texts(css("{card} .answer .value"))[0]
+  expect answer == figure or answer.cut(' ').0 == figure
+
+  (signs, values) = (tab.texts(css("{card} .term .sign")), tab.texts(css("{card} .term .value")))
+  remark = tab.texts(css("{card} .answer .label")).join("")
+  expect worked_again(List.filled_by(values.size, at => (signs[at], values[at])), remark)
+    == as_written(answer)
+}
+
+// Unfolding.
+
 test "a depth unfolds down to the chamber, its fall and how it stood" {
   tab = open_tab("/")
   tab.click(css(".levels .amount", text: "0.78"))
@@ -54,6 +78,33 @@ test "a term further back unfolds after the sums that led to it" {
   expect_working(tab, 2, "669.50 m³")
 }
 
+test "every figure on the page unfolds into a sum that gives it, and so does each of its terms" {
+  set_time_limit(120s)
+
+  // In either order, C is beyond help in one pound and topped up in the other, and A needs water.
+  tab = open_with(small_plan([(:up, 0.95), (:down, 0.6), (:up, 1.25)]))
+  tab.click("Swap A")
+  tab.click("Swap C")
+  tab.type("Moment of the morning", "20")
+  tab.click(each("As it stands", "With water run down"))
+
+  figures = figures_in(
+    tab,
+    each(".verdict", ".side-view", ".caption", ".old-order", ".levels tbody", ".ledger"),
+  )
+  expect figures.size >= 2
+  for figure in figures {
+    tab.click(css(figure))
+    expect_working(tab, 0, tab.texts(css(figure))[0])
+    for term in figures_in(tab, "#sum-0") {
+      tab.click(css(term))
+      expect_working(tab, 1, tab.texts(css(term))[0])
+    }
+  }
+}
+
+// Folding away.
+
 test "the working folds away, and the focus goes back to its figure" {
   tab = open_tab("/")
   figure = css(".levels .amount", text: "0.78")
@@ -68,6 +119,23 @@ test "the working folds away, and the focus goes back to its figure" {
   expect sums(tab).is_empty() and tab.is_focused(figure)
 }
 
+test "whatever leads to a new sheet folds away the old sheet's working" {
+  tab = open_with(small_plan([(:up, 0.6), (:down, 0.6), (:up, 0.7)]))
+  tab.click("Swap B")
+  tab.click("Swap C")
+  tab.click(css(".verdict h2 .amount"))
+  expect not sums(tab).is_empty()
+  match each("typing", "swapping", "Undo", "Put it back", "Try the best swap", "restoring") {
+    "typing" => tab.type("Draft of A", "1")
+    "swapping" => for boat in ["A", "B"] { tab.click("Swap {boat}") }
+    "restoring" => for button in ["Back to the sample", "Replace them"] { tab.click(button) }
+    button => tab.click(button)
+  }
+
+  wait(1s)
+  expect sums(tab).is_empty()
+}
+
 test "the focus goes to Play if the unfolded figure has left the page" {
   tab = open_tab("/")
   tab.click(css(".flag .amount", text: "0.78"))
@@ -75,14 +143,6 @@ test "the focus goes to Play if the unfolded figure has left the page" {
   tab.click("Close the working")
   expect tab.is_focused("Play") and not tab.is_visible("Pause")
 }
-
-// Where a figure is, and what's then pressed to take it off the page, if anything.
-const departures: List<(Text, Text?)> = [
-  (".ledger .total:nth-child(4) .amount", none),
-  (".flag .amount", ".levels tbody tr:nth-child(2) .passage"),
-  (".caption .amount", "[aria-label='Step on']"),
-  (".trouble p:last-child .amount", ".verdict > button"),
-]
 
 test "however the working goes while it has the focus, its figure gets that, or else Play" {
   set_time_limit(120s)
@@ -114,60 +174,4 @@ test "working that's folded away by a change elsewhere leaves the focus there" {
   tab.click(css(".levels .amount", text: "0.78"))
   tab.type("Draft of Wren", "0.6")
   expect sums(tab).is_empty() and tab.is_focused("Draft of Wren")
-}
-
-fn figures_in(tab: BrowserTab, element: Str) -> List<Text> { each_in(tab, element, ".amount") }
-
-// The sum at that position has the figure for its answer, and its terms give that answer.
-fn expect_working(tab: BrowserTab, position: Int, figure: Str) {
-  card = "#sum-{position}"
-  answer = tab.texts(css("{card} .answer .value"))[0]
-  expect answer == figure or answer.cut(' ').0 == figure
-
-  (signs, values) = (tab.texts(css("{card} .term .sign")), tab.texts(css("{card} .term .value")))
-  remark = tab.texts(css("{card} .answer .label")).join("")
-  expect worked_again(List.filled_by(values.size, at => (signs[at], values[at])), remark)
-    == as_written(answer)
-}
-
-test "every figure on the page unfolds into a sum that gives it, and so does each of its terms" {
-  set_time_limit(120s)
-
-  // In either order, C is beyond help in one pound and topped up in the other, and A needs water.
-  tab = open_with(small_plan([(:up, 0.95), (:down, 0.6), (:up, 1.25)]))
-  tab.click("Swap A")
-  tab.click("Swap C")
-  tab.type("Moment of the morning", "20")
-  tab.click(each("As it stands", "With water run down"))
-
-  figures = figures_in(
-    tab,
-    each(".verdict", ".side-view", ".caption", ".old-order", ".levels tbody", ".ledger"),
-  )
-  expect figures.size >= 2
-  for figure in figures {
-    tab.click(css(figure))
-    expect_working(tab, 0, tab.texts(css(figure))[0])
-    for term in figures_in(tab, "#sum-0") {
-      tab.click(css(term))
-      expect_working(tab, 1, tab.texts(css(term))[0])
-    }
-  }
-}
-
-test "whatever leads to a new sheet folds away the old sheet's working" {
-  tab = open_with(small_plan([(:up, 0.6), (:down, 0.6), (:up, 0.7)]))
-  tab.click("Swap B")
-  tab.click("Swap C")
-  tab.click(css(".verdict h2 .amount"))
-  expect not sums(tab).is_empty()
-  match each("typing", "swapping", "Undo", "Put it back", "Try the best swap", "restoring") {
-    "typing" => tab.type("Draft of A", "1")
-    "swapping" => for boat in ["A", "B"] { tab.click("Swap {boat}") }
-    "restoring" => for button in ["Back to the sample", "Replace them"] { tab.click(button) }
-    button => tab.click(button)
-  }
-
-  wait(1s)
-  expect sums(tab).is_empty()
 }
