@@ -1,5 +1,5 @@
 // The morning's traffic.
-import ./flight { Meters, Name }
+import ./flight { Limits, Meters, Name }
 import ./units { Unit }
 
 pub type Direction = down | up
@@ -19,6 +19,9 @@ expect [" 0.8 ", ".8", "0,80"].all(typed => read_draft(typed) == 0.8)
 expect ["", "80", "-0.8", "0.805", "deep"].all(typed => read_draft(typed) is none)
 
 // A boat under way sits lower than its draft, so it needs this much more water.
-pub type Allowance = Meters where 0.0 <= it <= 0.3, "The allowance is from 0 to 0.30 m."
+pub const allowance_limits = Limits(:height, 0.0, 0.3)
+
+pub type Allowance = Meters
+  where allowance_limits.allow(it.units), "The allowance is from 0 to 0.30 m."
 
 pub data Boat { key id: Int, name: Name, direction: Direction, draft: Draft }

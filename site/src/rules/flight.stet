@@ -1,4 +1,5 @@
 // What the keeper knows of the flight: its measurements, and how it stands at dawn.
+import ./units { Unit }
 
 pub const most_locks = 8
 
@@ -8,14 +9,51 @@ pub type RoughMeters = Decimal(1)
 pub type Name = Text
   where not it.is_blank() and it.char_count() <= 24, "Give a name of 1 to 24 letters."
 
-pub type ChamberLength = Int where 10 <= it <= 60, "A chamber is 10 to 60 m long."
-pub type ChamberWidth = RoughMeters where 2.0 <= it <= 8.0, "A chamber is 2 to 8 m wide."
-pub type Fall = Meters where 0.5 <= it <= 6.0, "A fall is from 0.5 to 6 m."
+// What one measurement may be. Its type and its field in the editor both go by these, which are
+// whole numbers of the unit.
+pub type Limits { pub readonly unit: Unit, least: Int, most: Int }
 
-pub type PoundLength = Int where 20 <= it <= 2000, "A pound is 20 to 2,000 m long."
-pub type PoundWidth = RoughMeters where 4.0 <= it <= 30.0, "A pound is 4 to 30 m wide."
-pub type WeirHeight = Meters where 1.0 <= it <= 2.0, "A weir is 1 to 2 m above the bed."
-pub type BelowWeir = Meters where 0.0 <= it <= 1.0, "A pound starts 0 to 1 m below its weir."
+pub fn Limits.new(unit: Unit, least: Meters, most: Meters) -> Limits {
+  Limits { unit, least: in_units(least, unit), most: in_units(most, unit) }
+}
+
+fn in_units(length: Meters, unit: Unit) -> Int { length.units / 10.pow(2 - unit.places) }
+
+pub fn Limits.allow(self, units: Int) -> Bool { @least <= units <= @most }
+
+// Steps by so many units, from the nearest number that's allowed, and stops at a limit.
+pub fn Limits.step(self, from: Meters, by: Int) -> Int {
+  (in_units(from, @unit).clamp(@least, @most) + by).clamp(@least, @most)
+}
+
+pub const chamber_length_limits = Limits(:length, 10.0, 60.0)
+pub type ChamberLength = Int where chamber_length_limits.allow(it), "A chamber is 10 to 60 m long."
+
+pub const chamber_width_limits = Limits(:width, 2.0, 8.0)
+
+pub type ChamberWidth = RoughMeters
+  where chamber_width_limits.allow(it.units), "A chamber is 2 to 8 m wide."
+
+pub const fall_limits = Limits(:height, 0.5, 6.0)
+pub type Fall = Meters where fall_limits.allow(it.units), "A fall is from 0.5 to 6 m."
+
+pub const pound_length_limits = Limits(:length, 20.0, 2000.0)
+pub type PoundLength = Int where pound_length_limits.allow(it), "A pound is 20 to 2,000 m long."
+
+pub const pound_width_limits = Limits(:width, 4.0, 30.0)
+
+pub type PoundWidth = RoughMeters
+  where pound_width_limits.allow(it.units), "A pound is 4 to 30 m wide."
+
+pub const weir_height_limits = Limits(:height, 1.0, 2.0)
+
+pub type WeirHeight = Meters
+  where weir_height_limits.allow(it.units), "A weir is 1 to 2 m above the bed."
+
+pub const below_weir_limits = Limits(:height, 0.0, 1.0)
+
+pub type BelowWeir = Meters
+  where below_weir_limits.allow(it.units), "A pound starts 0 to 1 m below its weir."
 
 pub data Lock {
   name: Name,

@@ -23,8 +23,8 @@ input:user-invalid, input.unfit:not(:focus) { border-color: var(--destructive); 
 .parts :global(.field-error), .extras :global(.field-error) { order: 1; grid-column: 1 / -1; width: 100%; }
 
 .extras { justify-content: space-between; }
-.allowance { display: flex; flex: none; gap: 0.5rem; align-items: center; }
-.allowance input { width: 5.5rem; }
+.extras label { display: flex; flex: none; gap: 0.5rem; align-items: center; }
+.extras input { width: 5.5rem; }
 
 @media (width < 40rem) {
   .fields { grid-template-columns: 1fr 1fr; }

@@ -4,10 +4,13 @@ import icons { Icon }
 import router
 import widgets/dialog
 import ../desk
-import ../rules/boats { Allowance }
-import ../rules/flight { Flight, Lock, Meters, Name, Pound, most_locks }
+import ../rules/boats { Allowance, allowance_limits }
+import ../rules/flight {
+  Flight, Limits, Lock, Meters, Name, Pound, below_weir_limits, chamber_length_limits,
+  chamber_width_limits, fall_limits, most_locks, pound_length_limits, pound_width_limits,
+  weir_height_limits,
+}
 import ../rules/plan { Plan }
-import ../rules/units { Unit }
 
 data Survey { locks: List<Lock>, pounds: List<Pound>, allowance: Allowance }
 
@@ -128,17 +131,13 @@ pub view FlightEditor(on.close) {
         <button type="button" disabled={@entries.locks.size == most_locks} on.click={add_lock()}>
           <Icon name={icons.plus}/> "Add a pound and a lock"
         </button>
-        <label class="allowance">
-          "Allowance under the keel"
-          <Measurement
-            unit={:height}
-            least={0.0}
-            most={0.3}
-            value={edit @entries.allowance}
-            class.unfit={@entries.allowance.value() is none}
-            on.enter={editing.enter(edit @entries.allowance, value.plain, shown: value.shown)}
-          />
-        </label>
+        <Measurement
+          label="Allowance under the keel"
+          limits={allowance_limits}
+          value={edit @entries.allowance}
+          fits={@entries.allowance.value() is not none}
+          on.store={editing.enter(edit @entries.allowance, value.plain, shown: value.shown)}
+        />
       </div>
       if @is_overtaken {
         <p class="danger" role="alert">
@@ -164,39 +163,27 @@ fn next_name(kind: Str, taken: [Name]) -> Name {
 view LockFields(edit lock: editing.Draft<Lock>, number: Int) {
   <div class="fields" role="group" aria-label="Lock {number}">
     <label>"Lock" <input required maxlength="24" value={edit @lock.name}/></label>
-    <label>
-      "Length"
-      <Measurement
-        unit={:length}
-        least={10.0}
-        most={60.0}
-        value={edit @lock.length}
-        class.unfit={@lock.length.value() is none}
-        on.enter={editing.enter(edit @lock.length, value.plain, shown: value.shown)}
-      />
-    </label>
-    <label>
-      "Width"
-      <Measurement
-        unit={:width}
-        least={2.0}
-        most={8.0}
-        value={edit @lock.width}
-        class.unfit={@lock.width.value() is none}
-        on.enter={editing.enter(edit @lock.width, value.plain, shown: value.shown)}
-      />
-    </label>
-    <label>
-      "Fall"
-      <Measurement
-        unit={:height}
-        least={0.5}
-        most={6.0}
-        value={edit @lock.fall}
-        class.unfit={@lock.fall.value() is none}
-        on.enter={editing.enter(edit @lock.fall, value.plain, shown: value.shown)}
-      />
-    </label>
+    <Measurement
+      label="Length"
+      limits={chamber_length_limits}
+      value={edit @lock.length}
+      fits={@lock.length.value() is not none}
+      on.store={editing.enter(edit @lock.length, value.plain, shown: value.shown)}
+    />
+    <Measurement
+      label="Width"
+      limits={chamber_width_limits}
+      value={edit @lock.width}
+      fits={@lock.width.value() is not none}
+      on.store={editing.enter(edit @lock.width, value.plain, shown: value.shown)}
+    />
+    <Measurement
+      label="Fall"
+      limits={fall_limits}
+      value={edit @lock.fall}
+      fits={@lock.fall.value() is not none}
+      on.store={editing.enter(edit @lock.fall, value.plain, shown: value.shown)}
+    />
     <label class="tick">
       <input type="checkbox" checked={edit @lock.starts_full}/> "Full at dawn"
     </label>
@@ -206,74 +193,68 @@ view LockFields(edit lock: editing.Draft<Lock>, number: Int) {
 view PoundFields(edit pound: editing.Draft<Pound>, number: Int) {
   <div class="fields" role="group" aria-label="Pound {number}">
     <label>"Pound" <input required maxlength="24" value={edit @pound.name}/></label>
-    <label>
-      "Length"
-      <Measurement
-        unit={:length}
-        least={20.0}
-        most={2000.0}
-        value={edit @pound.length}
-        class.unfit={@pound.length.value() is none}
-        on.enter={editing.enter(edit @pound.length, value.plain, shown: value.shown)}
-      />
-    </label>
-    <label>
-      "Width"
-      <Measurement
-        unit={:width}
-        least={4.0}
-        most={30.0}
-        value={edit @pound.width}
-        class.unfit={@pound.width.value() is none}
-        on.enter={editing.enter(edit @pound.width, value.plain, shown: value.shown)}
-      />
-    </label>
-    <label>
-      "Depth at weir"
-      <Measurement
-        unit={:height}
-        least={1.0}
-        most={2.0}
-        value={edit @pound.weir_height}
-        class.unfit={@pound.weir_height.value() is none}
-        on.enter={editing.enter(edit @pound.weir_height, value.plain, shown: value.shown)}
-      />
-    </label>
-    <label>
-      "Below it at dawn"
-      <Measurement
-        unit={:height}
-        least={0.0}
-        most={1.0}
-        value={edit @pound.starts_below_weir}
-        class.unfit={@pound.starts_below_weir.value() is none}
-        on.enter={editing.enter(edit @pound.starts_below_weir, value.plain, shown: value.shown)}
-      />
-    </label>
+    <Measurement
+      label="Length"
+      limits={pound_length_limits}
+      value={edit @pound.length}
+      fits={@pound.length.value() is not none}
+      on.store={editing.enter(edit @pound.length, value.plain, shown: value.shown)}
+    />
+    <Measurement
+      label="Width"
+      limits={pound_width_limits}
+      value={edit @pound.width}
+      fits={@pound.width.value() is not none}
+      on.store={editing.enter(edit @pound.width, value.plain, shown: value.shown)}
+    />
+    <Measurement
+      label="Depth at weir"
+      limits={weir_height_limits}
+      value={edit @pound.weir_height}
+      fits={@pound.weir_height.value() is not none}
+      on.store={editing.enter(edit @pound.weir_height, value.plain, shown: value.shown)}
+    />
+    <Measurement
+      label="Below it at dawn"
+      limits={below_weir_limits}
+      value={edit @pound.starts_below_weir}
+      fits={@pound.starts_below_weir.value() is not none}
+      on.store={editing.enter(edit @pound.starts_below_weir, value.plain, shown: value.shown)}
+    />
   </div>
 }
 
 // What a field shows, and the same number as a program would write it.
-data Entry { shown: Text, plain: Text }
+data Spelling { shown: Text, plain: Text }
 
-// It's a text field, because a browser's number field drops a comma as it's typed. A tied field
-// would read a comma by the browser's language, so `on.enter` has the caller store our own reading.
-view Measurement(unit: Unit, least: Meters, most: Meters, on.enter: Entry, ...input) {
-  fn enter(text: Str) { on.enter(Entry { shown: text, plain: unit.plain(text) }) }
-
-  fn step(typed: Str, by: Int) {
-    number = Meters.read(unit.plain(typed)) else return
-    centimeters = 10.pow(2 - unit.places)
-    next = (number.clamp(least, most) + Meters.units(by * centimeters)).clamp(least, most)
-    enter(unit.plain(unit.digits(next.units / centimeters)))
+// It's a text field, because a browser's number field drops a comma as it's typed. Each measurement
+// has a type of its own, and Stet lets no view take a draft of any type. So whatever touches the
+// draft is left to the caller, who ties `value` to it, says whether it `fits`, and stores in it.
+//
+// Being tied, the field stores every key by itself, and understands the digits of any language. But
+// it would read a comma by the browser's language. So text that has one is stored again, as
+// `Unit.plain` reads it in every language.
+view Measurement(label: Str, limits: Limits, fits: Bool, on.store: Spelling, ...input) {
+  fn store(text: Str) {
+    on.store(Spelling { shown: text, plain: limits.unit.plain(text) })
   }
 
-  <input
-    required
-    inputmode={if unit.places == 0 { "numeric" } else { "decimal" }}
-    on.input={if value.has(',') { enter(value) }}
-    on.keydown.up.prevent={step(value, 1)}
-    on.keydown.down.prevent={step(value, -1)}
-    ...
-  />
+  fn step(typed: Str, by: Int) {
+    unit = limits.unit
+    number = Meters.read(unit.plain(typed)) else return
+    store(unit.plain(unit.digits(limits.step(number, by))))
+  }
+
+  <label>
+    {label}
+    <input
+      required
+      inputmode={if limits.unit.places == 0 { "numeric" } else { "decimal" }}
+      class.unfit={not fits}
+      on.input={if value.has(',') { store(value) }}
+      on.keydown.up.prevent={step(value, 1)}
+      on.keydown.down.prevent={step(value, -1)}
+      ...
+    />
+  </label>
 }
