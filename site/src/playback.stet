@@ -7,7 +7,7 @@ import ./rules/passage { Step }
 
 const sailing_time = 800ms
 const paddle_time = 1600ms
-const reading_time = 500ms
+const caption_time = 500ms
 
 // A top-up adds steps to a passage, but a boat's place in the order and the stage that it has
 // reached mean the same in either morning.
@@ -119,11 +119,11 @@ pub fn play_or_pause() {
 task play {
   run while @is_playing
 
-  await sleep(reading_time)
+  await sleep(caption_time)
   while @moment < @last_moment {
     move_to(@moment + 1)
     is_sailing = @step.flow is none and @step.top_up is none
-    await sleep(time_for(@step) + if is_sailing { 0ms } else { reading_time })
+    await sleep(time_for(@step) + if is_sailing { 0ms } else { caption_time })
   }
 
   @is_playing = false

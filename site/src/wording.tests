@@ -75,12 +75,12 @@ pub fn verdict_sentences(planned: Plan, unaided: PlainMorning, aided: PlainMorni
   })
 
   advice = aided.turns.flat_map(turn => advice_for(planned, turn))
-  lost_causes = aided.turns.filter_map(turn => {
-    bests = try listed(planned, turn, pound => "{meters(try pound.best)} m in")
-    "{trip(planned, turn)} will ground even so. It needs {meters(turn.needs)} m, and even brim full there’s only {bests}."
+  warnings = aided.turns.filter_map(turn => {
+    weirs = try listed(planned, turn, pound => "{meters(try pound.beyond_help)} m in")
+    "{trip(planned, turn)} will ground even so. It needs {meters(turn.needs)} m, and even brim full there’s only {weirs}."
   })
 
-  groundings + advice + lost_causes
+  groundings + advice + warnings
 }
 
 fn advice_for(planned: Plan, turn: PlainTurn) -> List<Text> {
@@ -125,7 +125,7 @@ pub fn short_verdict(
   var aground = 0, kept = List<Int>()
   for at, turn in unaided.turns {
     if turn.pounds.any(pound => pound.short_by is not none) { aground += 1 }
-    if aground <= 3 or aided.turns[at].pounds.any(pound => pound.best is not none) {
+    if aground <= 3 or aided.turns[at].pounds.any(pound => pound.beyond_help is not none) {
       kept.push(turn.boat.id)
     }
   }

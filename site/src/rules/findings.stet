@@ -27,7 +27,7 @@ pub data Hold {
 // The water to run before a boat sets off, and where to hold it on its way.
 pub data Instructions { boat: Boat, label: Text, runs: List<Run>, holds: List<Hold> }
 
-type Topic = grounding | lost_cause
+type Topic = grounding | beyond_help
 
 // What each boat is called, in the morning's order.
 pub fn boat_labels(reckoned: Morning) -> List<Text> {
@@ -81,7 +81,7 @@ pub fn instructions(reckoned: Morning) -> List<Instructions> {
 }
 
 // A pound's depth at its weir, wherever that isn't enough.
-pub fn lost_causes(reckoned: Morning) -> List<Case> { cases(reckoned, :lost_cause) }
+pub fn boats_beyond_help(reckoned: Morning) -> List<Case> { cases(reckoned, :beyond_help) }
 
 // Any more boats than this would push the picture off the screen, which only a warning is worth.
 const boats_at_first = 3
@@ -99,7 +99,7 @@ fn is_beyond_help(boat: Boat, aided: Morning) -> Bool {
 
 fn meets_a_low_weir(turn: Turn, pounds: Size) -> Bool {
   for pound in 0..pounds {
-    if turn.best_in(pound) is not none { return true }
+    if turn.beyond_help_in(pound) is not none { return true }
   }
 
   false
@@ -113,7 +113,7 @@ spec fn has_deep_enough_weirs(planned: Plan, boat: Boat) -> Bool {
 }
 
 // A boat is left out just if three ground before it, and every weir is deep enough for it.
-pub proof fn hides_no_lost_cause(now: Outlook, planned: Plan, boat: Boat) {
+pub proof fn hides_no_boat_beyond_help(now: Outlook, planned: Plan, boat: Boat) {
   require now.follows(planned) and planned.boats.has(boat)
 
   spec is_later = any at, case in groundings(now.unaided) { at >= 3 and case.boat == boat }
@@ -137,7 +137,7 @@ proof fn goes_by_the_weirs(aided: Morning, planned: Plan, boat: Boat) {
 fn find(turn: Turn, pound: Size, topic: Topic) -> Figure? {
   match topic {
     :grounding => turn.short_in(pound)
-    :lost_cause => turn.best_in(pound)
+    :beyond_help => turn.beyond_help_in(pound)
   }
 }
 

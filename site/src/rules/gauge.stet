@@ -35,7 +35,7 @@ pub spec fn is_mark_of(
     :run(_) => mark is some(reading) and is_reading_for(reading, ready, pound)
     :top_up(_) =>
       mark is some(reading) and is_reading_for(reading, after_top_up(ready, course, pound), pound)
-    :not_needed | :hopeless(_) => mark is none
+    :not_needed | :beyond_help(_) => mark is none
   }
 }
 
@@ -128,7 +128,7 @@ pub fn gauge_marks(edit paper: Sheet, remedies: [Remedy], trip: Passage) -> List
     marks.push(match cure {
       :run(_) => mark_for(edit paper, trip.steps[0].basins[pound])
       :top_up(_) => mark_for(edit paper, once_topped_up(trip, pound))
-      :not_needed | :hopeless(_) => none
+      :not_needed | :beyond_help(_) => none
     })
   }
 

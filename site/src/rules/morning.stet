@@ -65,11 +65,13 @@ spec fn Turn.is_as_advised(self) -> Bool {
   opaque
 
   every pound, sounding in @passage.soundings {
-    is_hopeless = @remedies.get(pound) is some(:hopeless(_))
-    (sounding.short_by is not none) == is_hopeless
+    is_beyond_help = @remedies.get(pound) is some(:beyond_help(_))
+    (sounding.short_by is not none) == is_beyond_help
       and (@run_to(pound) is none or @top_up_in(pound) is none)
-      and (@best_in(pound) is not none) == is_hopeless
-      and if @best_in(pound) is some(best) { best.value == @passage.start().weir_depth(pound) }
+      and (@beyond_help_in(pound) is not none) == is_beyond_help
+      and if @beyond_help_in(pound) is some(weir_depth) {
+        weir_depth.value == @passage.start().weir_depth(pound)
+      }
   }
 }
 
@@ -102,7 +104,8 @@ spec fn Turn.grounds_only_at_low_weirs(self, planned: Plan) -> Bool {
   every at, pound in planned.flight.pounds {
     is_too_low = pound.weir_height.units < @boat.draft.units + planned.allowance.units
     (@short_in(at) is not none) == is_too_low
-      and @best_in(at)?.value == if is_too_low { some(pound.weir_height.units) } else { none }
+      and @beyond_help_in(at)?.value
+        == if is_too_low { some(pound.weir_height.units) } else { none }
   }
 }
 
@@ -389,8 +392,8 @@ pub fn Turn.top_up_in(self, pound: Size) -> Figure? {
 pub fn Turn.mark_in(self, pound: Size) -> Figure? { try @marks.get(pound) }
 
 // A pound's depth at its weir, if that isn't enough for this boat.
-pub fn Turn.best_in(self, pound: Size) -> Figure? {
-  if @remedies.get(pound) is some(:hopeless(best)) { best } else { none }
+pub fn Turn.beyond_help_in(self, pound: Size) -> Figure? {
+  if @remedies.get(pound) is some(:beyond_help(weir_depth)) { weir_depth } else { none }
 }
 
 // How far short of depth the boat is, if it grounds in this pound.

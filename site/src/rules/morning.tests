@@ -84,11 +84,11 @@ test "a top-up that finishes filling a lock is counted on in the next pound" {
   expect aided.boats_aground() == 0
 }
 
-test "a boat is hopeless only in a pound that's too shallow at its weir, which gets no water" {
+test "a boat is beyond help only in a pound that's too shallow at its weir, which gets no water" {
   expect reckon(small_plan([(:up, 1.2)]), :aided).turns.map(top_ups) == [[150_000, 50_000]]
 
   aided = reckon(small_plan([(:up, 1.21)]), :aided)
-  expect aided.turns[0].remedies[1] is :hopeless(best) and best.value == 130
+  expect aided.turns[0].remedies[1] is :beyond_help(weir_depth) and weir_depth.value == 130
   expect aided.turns.map(given_to) == [Given { runs: [0, 0], top_ups: [155_000, 0] }]
   expect aided.boats_aground() == 1 and aided.account.run_in.value == 155_000
 }
@@ -125,7 +125,7 @@ test "the water run down floats the boat, and a liter less wouldn't" (seed: u32)
     for pound, cure in turn.remedies {
       given = given_to(turn)
       weir = planned.flight.pounds[pound].weir_height.units
-      expect (model.would_have(turn.boat, given)[pound] < needs) == (cure is :hopeless(_))
+      expect (model.would_have(turn.boat, given)[pound] < needs) == (cure is :beyond_help(_))
       match cure {
         :not_needed => {}
         :run(amount) =>
@@ -138,7 +138,7 @@ test "the water run down floats the boat, and a liter less wouldn't" (seed: u32)
           instead = given.with_top_up(pound, 0).with_run(pound, room)
           expect model.would_have(turn.boat, instead)[pound] < needs
         }
-        :hopeless(best) => expect best.value == weir and weir < needs
+        :beyond_help(weir_depth) => expect weir_depth.value == weir and weir < needs
       }
     }
 

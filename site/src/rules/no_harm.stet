@@ -17,7 +17,7 @@ spec fn is_no_worse(aided: Turn, unaided: Turn) -> Bool {
       aided.short_in(pound) is none
         and aided.run_to(pound) is none
         and aided.top_up_in(pound) is none
-        and aided.best_in(pound) is none
+        and aided.beyond_help_in(pound) is none
     }
   }
 }

@@ -107,7 +107,7 @@ pub type Passage {
   pub readonly steps: List<Step>,
   pub readonly soundings: List<Sounding>,
 }
-  // A pound is marked if, and only if, it was too shallow at some step while the boat was in it.
+  // A sounding falls short if, and only if, its pound was too shallow at some step under the boat.
   claim every pound in 0..@soundings.size {
     (@soundings[pound].short_by is not none) == is_ever_aground(@steps, pound, @needs.value)
   }
@@ -163,8 +163,8 @@ pub fn Step.is_aground(self, needs: Figure) -> Bool {
   @place is :pound(pound) and @basins[pound].depth.value < needs.value
 }
 
-// Played step by step, a boat is called aground in just the pounds that are marked.
-pub proof fn steps_agree_with_marks(trip: Passage, pound: Size) {
+// Played step by step, a boat is called aground in just the pounds whose soundings fall short.
+pub proof fn steps_agree_with_soundings(trip: Passage, pound: Size) {
   require pound < trip.soundings.size
   claim (trip.soundings[pound].short_by is not none)
     == any step in trip.steps { step.place == :pound(pound) and step.is_aground(trip.needs) }

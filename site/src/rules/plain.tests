@@ -105,7 +105,8 @@ fn Model.depths(self) -> List<Int> {
 
 fn Model.river(self) -> Int { @reaches[@reaches.size - 1] }
 
-// `best` is the depth at the weir, if that isn't enough. `mark` is where to stop a run or a top-up.
+// `mark` is where to stop a run or a top-up. `beyond_help` has the depth at the weir, if that isn't
+// enough.
 pub data PlainPound {
   depth: Int,
   leaves: Int,
@@ -113,7 +114,7 @@ pub data PlainPound {
   run: Int?,
   top_up: Int?,
   mark: Int?,
-  best: Int?,
+  beyond_help: Int?,
 }
 
 pub data PlainTurn { boat: Boat, needs: Int, pounds: List<PlainPound>, entered: Int, left: Int }
@@ -185,7 +186,7 @@ fn Model.take_turn(edit self, boat: Boat, feed: Feed) -> PlainTurn {
   needs = (boat.draft + @planned.allowance).units
   nothing = List.filled(@over_weirs.size, 0)
   var given = Given { runs: nothing, top_ups: nothing }
-  var bests: List<Int?> = List.filled(nothing.size, none)
+  var beyond_help: List<Int?> = List.filled(nothing.size, none)
   var marks: List<Int?> = List.filled(nothing.size, none)
   for pound in 0..if feed == :aided { nothing.size } else { 0 } {
     room = @brim(pound) - @reaches[pound + 1]
@@ -205,7 +206,7 @@ fn Model.take_turn(edit self, boat: Boat, feed: Feed) -> PlainTurn {
       given.top_ups[pound] = @top_up_to(needs, boat, given, pound)
       marks[pound] = needs
     } else {
-      bests[pound] = weir
+      beyond_help[pound] = weir
     }
   }
 
@@ -218,7 +219,7 @@ fn Model.take_turn(edit self, boat: Boat, feed: Feed) -> PlainTurn {
     run: if given.runs[at] > 0 { given.runs[at] } else { none },
     top_up: if given.top_ups[at] > 0 { given.top_ups[at] } else { none },
     mark: marks[at],
-    best: bests[at],
+    beyond_help: beyond_help[at],
   })
 
   PlainTurn { boat, needs, pounds, entered: summit - @reaches[0], left: @river() - river }
@@ -236,7 +237,7 @@ pub fn numbers_of(reckoned: Morning) -> PlainMorning {
       run: turn.run_to(at)?.value,
       top_up: turn.top_up_in(at)?.value,
       mark: turn.mark_in(at)?.value,
-      best: turn.best_in(at)?.value,
+      beyond_help: turn.beyond_help_in(at)?.value,
     }),
     entered: turn.account.entered.value,
     left: turn.account.left.value,

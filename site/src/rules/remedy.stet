@@ -10,13 +10,13 @@ import ./passage { Passage, Step, can_be_given, course_of }
 import ./sheet { Figure, Sheet }
 import ./water { Water }
 
-// A pound gets a `top_up` if even starting brim full would leave it too shallow for the boat, and
-// is `hopeless` if it's too shallow at its weir.
+// A pound gets a `top_up` if even starting brim full would leave it too shallow for the boat. The
+// boat is `beyond_help` there if the pound is too shallow at its weir.
 pub type Remedy =
   | not_needed
   | run(amount: Figure)
   | top_up(amount: Figure)
-  | hopeless(best_depth: Figure)
+  | beyond_help(weir_depth: Figure)
 
 // The liters that are run before the boat sets off.
 pub spec fn Remedy.liters(self) -> Int {
@@ -28,7 +28,7 @@ pub spec fn Remedy.top_up_liters(self) -> Int {
 }
 
 pub spec fn Remedy.is_on(self, paper: Sheet) -> Bool {
-  if self is :run(figure) | :top_up(figure) | :hopeless(figure) { paper.has(figure) }
+  if self is :run(figure) | :top_up(figure) | :beyond_help(figure) { paper.has(figure) }
 }
 
 // What a remedy promises the keeper, if the boat takes that course from the levels that are
@@ -45,7 +45,8 @@ pub spec fn Remedy.is_right(self, ready: Levels, course: Course, pound: Int, nee
       and floats
       and least_depth(ready, course.with_top_up(pound, amount.value - 1), pound) < needs
       and least_depth(ready.brim_full(), course.with_top_up(pound, 0), pound) < needs
-    :hopeless(best) => not floats and best.value < needs and best.value == ready.weir_depth(pound)
+    :beyond_help(weir_depth) =>
+      not floats and weir_depth.value < needs and weir_depth.value == ready.weir_depth(pound)
   }
 }
 
@@ -56,8 +57,8 @@ pub spec fn were_followed(remedies: [Remedy], found: Levels, ready: Levels) -> B
   }
 }
 
-// A hopeless boat grounds in that pound whatever water it's given, there or anywhere else.
-pub proof fn is_beyond_help(
+// A boat that's beyond help in a pound grounds there whatever water it's given, there or elsewhere.
+pub proof fn grounds_whatever_is_given(
   cure: Remedy,
   ready: Levels,
   course: Course,
@@ -67,7 +68,7 @@ pub proof fn is_beyond_help(
   needs: Int,
 ) {
   require pound < ready.pounds.size
-    and cure is :hopeless(_)
+    and cure is :beyond_help(_)
     and cure.is_right(ready, course, pound, needs)
   require tried.is_built_like(ready)
   claim least_depth(tried, tried_course, pound) < needs
@@ -280,7 +281,7 @@ fn remedy_for(edit paper: Sheet, trial: Passage, pound: Size) -> Remedy {
   (basin, below) = (before.basins[pound], before.chambers[pound + 1])
   to_float = paper.volume("To float the boat in {basin.name}", :times(basin.area, trial.needs))
   if to_float.value > basin.brim.value {
-    return :hopeless(
+    return :beyond_help(
       paper.height("Depth in {basin.name}, brim full", :divided(basin.brim, basin.area))
     )
   }

@@ -12,16 +12,16 @@ pub view Ledger() {
       <p>"{desk.feed.label}, in m³."</p>
     </hgroup>
     <dl>
-      <Entry label="In the flight at dawn" figure={closed.opening}/>
-      <Entry label="In by the top lock" figure={closed.locked_in}/>
-      <Entry label="Run down from the summit" figure={closed.run_in}/>
-      <Entry label="To account for" figure={closed.due} class="total"/>
+      <AccountLine label="In the flight at dawn" figure={closed.opening}/>
+      <AccountLine label="In by the top lock" figure={closed.locked_in}/>
+      <AccountLine label="Run down from the summit" figure={closed.run_in}/>
+      <AccountLine label="To account for" figure={closed.due} class="total"/>
     </dl>
     <dl>
-      <Entry label="Still in the flight at noon" figure={closed.closing}/>
-      <Entry label="Out by the bottom lock" figure={closed.locked_out}/>
-      <Entry label="Out over the last weir" figure={closed.spilled_out}/>
-      <Entry label="Accounted for" figure={closed.found} class="total"/>
+      <AccountLine label="Still in the flight at noon" figure={closed.closing}/>
+      <AccountLine label="Out by the bottom lock" figure={closed.locked_out}/>
+      <AccountLine label="Out over the last weir" figure={closed.spilled_out}/>
+      <AccountLine label="Accounted for" figure={closed.found} class="total"/>
     </dl>
     <hgroup>
       <h3>"Over each weir"</h3>
@@ -30,13 +30,13 @@ pub view Ledger() {
     <dl>
       for at, basin in desk.shown.dawn.basins key at {
         spilled = desk.shown.over_weirs.get(at) else continue
-        <Entry label={basin.name} figure={spilled}/>
+        <AccountLine label={basin.name} figure={spilled}/>
       }
     </dl>
   </section>
 }
 
-view Entry(label: Str, figure: Figure, ...div) {
+view AccountLine(label: Str, figure: Figure, ...div) {
   <div ...>
     <dt>{label}</dt>
     <dd><Amount figure={figure} bare/></dd>

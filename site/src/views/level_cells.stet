@@ -3,8 +3,8 @@ import ../desk
 import ../playback
 import ../rules/account { Account }
 import ../rules/boats { Boat }
+import ../rules/crossings { Crossing, crossing, old_crossing }
 import ../rules/morning { Morning, Turn }
-import ../rules/readings { Reading, old_reading, reading }
 import ../rules/sheet { Figure }
 import ../rules/vessels { Basin }
 import ./amount { Amount }
@@ -44,7 +44,7 @@ fn at_noon(reckoned: Morning, field: Str) -> Figure? {
 pub view TurnCell(turn: Turn, at: Int, label: Str, field: Str) {
   if field == "boat" { <BoatName boat={turn.boat} at={at} label={label}/> }
   if field == "needs" { <Amount figure={turn.passage.needs} bare/> }
-  if pound_of(field) is some(pound) and reading(turn, pound) is some(found) {
+  if pound_of(field) is some(pound) and crossing(turn, pound) is some(found) {
     <Depths found={found}/>
   }
   if total_of(turn.account, field) is some(water) { <Amount figure={water} bare/> }
@@ -68,7 +68,7 @@ view BoatName(boat: Boat, at: Int, label: Str) {
   </button>
 }
 
-view Depths(found: Reading) {
+view Depths(found: Crossing) {
   <div
     class.aground={found.short_by is not none}
     class.fed={found.run is not none or found.top_up is not none}
@@ -96,7 +96,7 @@ view Was(turn: Turn, at: Int, field: Str) {
   before = earlier.turns[was_at]
 
   if field == "boat" and was_at != at { <div class="remark was">"was no. {was_at + 1}"</div> }
-  if pound_of(field) is some(pound) and old_reading(turn, before, pound) is some(found) {
+  if pound_of(field) is some(pound) and old_crossing(turn, before, pound) is some(found) {
     <OldDepths found={found}/>
   }
   <OldFigure was={total_of(before.account, field)} now={total_of(turn.account, field)}/>
@@ -108,7 +108,7 @@ view OldFigure(was: Figure?, now: Figure?) {
   }
 }
 
-view OldDepths(found: Reading) {
+view OldDepths(found: Crossing) {
   <div class="remark was">
     "was " <Amount figure={found.depth} bare/>
     if found.leaves is some(leaves) { " → " <Amount figure={leaves} bare/> }

@@ -2,7 +2,9 @@
 import icons { Icon }
 import ../desk
 import ../rules/boats { Boat }
-import ../rules/findings { Case, Instructions, groundings, instructions, left_out, lost_causes }
+import ../rules/findings {
+  Case, Instructions, boats_beyond_help, groundings, instructions, left_out,
+}
 import ../rules/sheet { Figure }
 import ./amount { Amount }
 
@@ -75,7 +77,7 @@ view Advice(hidden: [Boat]) {
     for given in instructions(aided) key given.boat.id {
       if not hidden.has(given.boat) { <ForOneBoat given={given}/> }
     }
-    for case in lost_causes(aided) key case.boat.id {
+    for case in boats_beyond_help(aided) key case.boat.id {
       <p class="danger">
         <b>{case.label}</b> " will ground even so. It needs " <Amount figure={case.needs}/>
         ", and even brim full there’s only "

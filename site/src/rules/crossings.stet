@@ -1,11 +1,11 @@
-// What the table of levels says of one pound during one passage.
+// What the table of levels says of one boat's crossing of one pound.
 import ./course { least_depth }
 import ./morning { Turn }
 import ./passage { ends_at }
 import ./sheet { Figure }
 
 // `depth` is the least that the boat had. `leaves` is the depth after it has gone, if that differs.
-pub data Reading {
+pub data Crossing {
   depth: Figure,
   leaves: Figure?,
   short_by: Figure?,
@@ -26,7 +26,7 @@ spec fn facts(turn: Turn, pound: Size) -> (Int, Int, Int?, Int?) {
   )
 }
 
-pub fn reading(turn: Turn, pound: Size) -> Reading? {
+pub fn crossing(turn: Turn, pound: Size) -> Crossing? {
   claim (result is none) == (pound >= turn.passage.soundings.size)
   claim if result is some(found) {
     (
@@ -42,7 +42,7 @@ pub fn reading(turn: Turn, pound: Size) -> Reading? {
   sounding = try turn.passage.soundings.get(pound)
   after = (try turn.passage.steps.last()).basins[pound].depth
   proof ends_at(turn.passage, pound)
-  Reading {
+  Crossing {
     depth: sounding.depth,
     leaves: if after.value == sounding.depth.value { none } else { after },
     short_by: sounding.short_by,
@@ -51,16 +51,17 @@ pub fn reading(turn: Turn, pound: Size) -> Reading? {
   }
 }
 
-// The same boat's reading in an older order, unless it would show the very same numbers.
-pub fn old_reading(turn: Turn, before: Turn, pound: Size) -> Reading? {
+// The same boat's crossing in an older order, unless it would show the very same numbers.
+pub fn old_crossing(turn: Turn, before: Turn, pound: Size) -> Crossing? {
   claim if pound < min(turn.passage.soundings.size, before.passage.soundings.size) {
-    result == if facts(before, pound) == facts(turn, pound) { none } else { reading(before, pound) }
+    result
+      == if facts(before, pound) == facts(turn, pound) { none } else { crossing(before, pound) }
   }
 
-  was = try reading(before, pound)
-  if was.numbers() == reading(turn, pound)?.numbers() { none } else { was }
+  was = try crossing(before, pound)
+  if was.numbers() == crossing(turn, pound)?.numbers() { none } else { was }
 }
 
-fn Reading.numbers(self) -> (Int, Int?, Int?, Int?) {
+fn Crossing.numbers(self) -> (Int, Int?, Int?, Int?) {
   (@depth.value, @leaves?.value, @run?.value, @top_up?.value)
 }
