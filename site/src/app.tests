@@ -3,9 +3,9 @@ import ./page_helpers {
   boat_control, boat_names, offers_to_show_all, open_sized, open_with, row, verdict,
 }
 import ./rules/fixtures { largest_plan, likely_plan, wild_plan, with_namesakes }
-import ./rules/morning { Feed }
 import ./rules/plain { PlainMorning }
 import ./rules/plan { Plan, swapped }
+import ./rules/turn { Feed }
 import ./wording {
   change_phrase, cost_phrase, pound_headings, short_verdict, table_rows, verdict_sentences,
 }

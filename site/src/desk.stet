@@ -5,9 +5,9 @@ import widgets/toasts
 import ./playback
 import ./rules/boats { Boat }
 import ./rules/forecast { Forecast }
-import ./rules/morning { Feed }
 import ./rules/plan { Plan, swapped }
 import ./rules/sample { sample_plan }
+import ./rules/turn { Feed }
 import ./unfolding
 
 live saved = storage.slot("plan", sample_plan, on.outside_change: hear_other_tab())

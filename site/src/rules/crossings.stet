@@ -1,8 +1,8 @@
 // What the table of levels says of one boat's crossing of one pound.
 import ./course { least_depth }
-import ./morning { Turn }
 import ./passage { ends_at }
 import ./sheet { Figure }
+import ./turn { Turn }
 
 // `depth` is the least that the boat had. `leaves` is the depth after it has gone, if that differs.
 pub data Crossing {

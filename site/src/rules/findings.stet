@@ -2,9 +2,11 @@
 import ./boats { Boat }
 import ./forecast { Outlook }
 import ./labels { are_distinct, is_label_of, labels }
-import ./morning { Morning, Turn, weirs_decide }
+import ./morning { Morning }
 import ./plan { Plan }
 import ./sheet { Figure }
+import ./turn { Turn }
+import ./weirs { weirs_decide }
 
 pub data Finding { pound_label: Text, figure: Figure }
 

@@ -2,9 +2,10 @@
 import random
 import ./boats { Allowance, Boat, Direction, Draft }
 import ./flight { Fall, Flight, Lock, Meters, Name, Pound, RoughMeters, most_locks }
-import ./morning { Feed, Morning }
+import ./morning { Morning }
 import ./plan { Plan, most_boats }
 import ./sheet { Sheet }
+import ./turn { Feed }
 
 // Works out a morning on a sheet of its own.
 pub fn reckon(planned: Plan, feed: Feed) -> Morning {

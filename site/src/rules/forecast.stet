@@ -1,8 +1,9 @@
 // Every figure that the page can show for a plan, worked out on one sheet.
-import ./morning { Feed, Morning }
+import ./morning { Morning }
 import ./no_harm { brings_no_trouble, water_only_helps }
 import ./plan { Plan }
 import ./sheet { Figure, Sheet }
+import ./turn { Feed }
 
 // One order of boats, reckoned both with and without water run down.
 pub type Outlook { pub readonly unaided: Morning, pub readonly aided: Morning }

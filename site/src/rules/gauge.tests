@@ -1,7 +1,7 @@
 import ./fixtures { likely_plan, reckon, small_plan, wild_plan }
-import ./morning { Turn }
 import ./plain { Given, Model }
 import ./sample { sample_plan }
+import ./turn { Turn }
 
 fn marks(turn: Turn) -> List<Int?> { turn.marks.map(mark => mark?.value) }
 

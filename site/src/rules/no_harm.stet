@@ -1,8 +1,9 @@
 // The proof that water which is run down for one boat never makes trouble for another.
 import ./feeding { more_never_hurts }
 import ./levels { Levels }
-import ./morning { Morning, Turn, left_by }
+import ./morning { Morning, left_by }
 import ./plan { Plan }
+import ./turn { Turn }
 
 pub spec fn brings_no_trouble(aided: Morning, unaided: Morning) -> Bool {
   aided.turns.size == unaided.turns.size

@@ -1,7 +1,8 @@
 // A plain model of the flight in bare liters, which shares no code with the rules or their claims.
 import ./boats { Boat }
-import ./morning { Feed, Morning }
+import ./morning { Morning }
 import ./plan { Plan }
+import ./turn { Feed }
 
 // `reaches` has the summit, the pounds and then the river. The two ends count what they've lost or
 // gained.

@@ -1,7 +1,8 @@
 import ./fixtures { likely_plan, shuffled, wild_plan }
 import ./forecast { Forecast }
-import ./morning { Feed, Morning }
+import ./morning { Morning }
 import ./pencil { as_written, worked_again }
+import ./turn { Feed }
 
 test "every line, read as it's printed, gives the answer that's printed" (seed: u32) {
   set_time_limit(120s)

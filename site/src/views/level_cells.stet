@@ -4,8 +4,9 @@ import ../playback
 import ../rules/account { Account }
 import ../rules/boats { Boat }
 import ../rules/crossings { Crossing, crossing, old_crossing }
-import ../rules/morning { Morning, Turn }
+import ../rules/morning { Morning }
 import ../rules/sheet { Figure }
+import ../rules/turn { Turn }
 import ../rules/vessels { Basin }
 import ./amount { Amount }
 import ./order { Arrow }

@@ -1,8 +1,8 @@
 // The controls for stepping through the morning, and a sentence on what's happening.
 import icons { Icon }
 import ../playback
-import ../rules/morning { Turn }
 import ../rules/passage { Step, TopUp }
+import ../rules/turn { Turn }
 import ../rules/water { Flow }
 import ./amount { Amount }
 
