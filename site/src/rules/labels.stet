@@ -1,5 +1,6 @@
 // What the verdict and the table call each boat, pound and lock, whose names may repeat.
 import unicode
+import ./morning { Morning }
 
 fn numbered(name: Str, at: Size) -> Text { "{name} (no. {at + 1})" }
 
@@ -40,4 +41,28 @@ pub fn labels(typed: [Text]) -> List<Text> {
   } else {
     names[at]
   })
+}
+
+// What each boat is called, in the morning's order.
+pub fn boat_labels(reckoned: Morning) -> List<Text> {
+  claim result.size == reckoned.turns.size and are_distinct(result)
+  claim every at, turn in reckoned.turns { is_label_of(result[at], turn.boat.name, at) }
+
+  labels(reckoned.turns.map(turn => Text(turn.boat.name)))
+}
+
+// What each pound is called, from the top.
+pub fn pound_labels(reckoned: Morning) -> List<Text> {
+  claim result.size == reckoned.dawn.basins.size and are_distinct(result)
+  claim every at, basin in reckoned.dawn.basins { is_label_of(result[at], basin.name, at) }
+
+  labels(reckoned.dawn.basins.map(basin => basin.name))
+}
+
+// What each lock is called, from the top.
+pub fn lock_labels(reckoned: Morning) -> List<Text> {
+  claim result.size == reckoned.dawn.chambers.size and are_distinct(result)
+  claim every at, chamber in reckoned.dawn.chambers { is_label_of(result[at], chamber.name, at) }
+
+  labels(reckoned.dawn.chambers.map(chamber => chamber.name))
 }

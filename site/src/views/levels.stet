@@ -2,7 +2,7 @@
 import fields
 import extra/data_table { Column, column }
 import ../desk
-import ../rules/findings { boat_labels, pound_labels }
+import ../rules/labels { boat_labels, pound_labels }
 import ../rules/turn { Feed }
 import ./level_cells { DawnCell, NoonCell, TurnCell }
 import ./old_order { OldOrder }

@@ -1,20 +1,19 @@
 // The answer in a few words: who grounds where, and what to run down.
 import icons { Icon }
 import ../desk
+import ../rules/advice { Instructions, instructions }
 import ../rules/boats { Boat }
-import ../rules/findings {
-  Case, Instructions, boats_beyond_help, groundings, instructions, left_out,
-}
+import ../rules/findings { Case }
 import ../rules/sheet { Figure }
+import ../rules/summary { Summary }
 import ./amount { Amount }
 
 pub view Verdict() {
   var shows_all = false
-  live aground = groundings(desk.reckoning.now.unaided)
-  live skipped = left_out(desk.reckoning.now)
+  live found = Summary(desk.reckoning.now)
 
   // A boat is left out of both lists or neither. None that's left out has a warning.
-  live hidden: List<Boat> = if @shows_all { [] } else { @skipped }
+  live hidden: List<Boat> = if @shows_all { [] } else { @found.left_out }
 
   <section class="verdict" aria-label="Verdict" aria-live="polite">
     if desk.planned.boats.is_empty() {
@@ -22,17 +21,21 @@ pub view Verdict() {
         <h2>"No boats yet"</h2>
         <p>"Add the morning’s first boat to see what it does to the levels."</p>
       </div>
-    } else if @aground.is_empty() {
+    } else if @found.aground.is_empty() {
       <div class="clear">
         <h2><Icon name={icons.circle_check}/>"Every boat floats"</h2>
         <p>"In this order, there’s no need to run any water down."</p>
       </div>
     } else {
-      <Trouble aground={@aground} hidden={@hidden}/>
-      <Advice hidden={@hidden}/>
-      if not @skipped.is_empty() {
+      <Trouble aground={@found.aground} hidden={@hidden}/>
+      <Advice beyond_help={@found.beyond_help} hidden={@hidden}/>
+      if not @found.left_out.is_empty() {
         <button class="small" on.click={@shows_all = not @shows_all}>
-          if @shows_all { "Show only the first few" } else { "Show all {@aground.size} boats" }
+          if @shows_all {
+            "Show only the first few"
+          } else {
+            "Show all {@found.aground.size} boats"
+          }
         </button>
       }
     }
@@ -62,7 +65,7 @@ view Trouble(aground: [Case], hidden: [Boat]) {
   </div>
 }
 
-view Advice(hidden: [Boat]) {
+view Advice(beyond_help: [Case], hidden: [Boat]) {
   aided = desk.reckoning.now.aided
 
   <div class="advice">
@@ -77,7 +80,7 @@ view Advice(hidden: [Boat]) {
     for given in instructions(aided) key given.boat.id {
       if not hidden.has(given.boat) { <ForOneBoat given={given}/> }
     }
-    for case in boats_beyond_help(aided) key case.boat.id {
+    for case in beyond_help key case.boat.id {
       <p class="danger">
         <b>{case.label}</b> " will ground even so. It needs " <Amount figure={case.needs}/>
         ", and even brim full there’s only "
