@@ -1,7 +1,4 @@
 // What the claims mean by a boat's course: where it is at each stage, and the real levels then.
-// Stage 0 is its setting off, and each lock takes six more. It's set, entered and worked. If the
-// boat is held there, the lock below is filled ahead of one going down, and the pound is topped up.
-// Then the lock is left.
 import ./boats { Direction }
 import ./levels { Levels }
 import ./passage { Place, Work }
@@ -17,25 +14,62 @@ pub spec fn Course.with_top_up(self, pound: Int, liters: Int) -> Course {
   Course { ..self, top_ups: @top_ups.with_item_at(pound, liters) }
 }
 
-pub spec fn last_stage(start: Levels) -> Int { 6 * start.chambers.size }
+// What has just been done at a stage. Each lock takes one stage for each of these, in this order.
+pub type Phase =
+  | set  // The lock is made ready, with the boat outside it.
+  | enter
+  | work        // The boat drops or rises.
+  | fill_ahead  // If a boat going down is held, the next lock is filled.
+  | top_up      // If the boat is held, the pound that it's coming to is topped up.
+  | leave
+
+pub const stages_per_lock = 6
+
+// Stage 0 is the boat's setting off, which counts as leaving.
+pub spec fn phase_at(stage: Int) -> Phase {
+  match stage % stages_per_lock {
+    1 => :set
+    2 => :enter
+    3 => :work
+    4 => :fill_ahead
+    5 => :top_up
+    else => :leave
+  }
+}
+
+pub spec fn locks_left_by(stage: Int) -> Int { stage / stages_per_lock }
+
+// The stage at which a boat comes to that phase of a lock.
+pub spec fn stage_at(start: Levels, direction: Direction, lock: Int, phase: Phase) -> Int {
+  locks_before = if direction == :down { lock } else { start.chambers.size - 1 - lock }
+  stages_per_lock * locks_before + Int(phase) + 1
+}
+
+// The stage for that phase of the lock from which a boat comes into a pound. That's where it waits
+// for any top-up.
+pub spec fn stage_before(start: Levels, direction: Direction, pound: Int, phase: Phase) -> Int {
+  stage_at(start, direction, if direction == :down { pound } else { pound + 1 }, phase)
+}
+
+pub spec fn last_stage(start: Levels) -> Int { stages_per_lock * start.chambers.size }
 
 // The lock that the boat is in, or is coming to.
 pub spec fn lock_at(lock_count: Int, direction: Direction, stage: Int) -> Int {
-  if direction == :down { stage / 6 } else { lock_count - 1 - stage / 6 }
+  if direction == :down { locks_left_by(stage) } else { lock_count - 1 - locks_left_by(stage) }
 }
 
 pub spec fn place_at(lock_count: Size, direction: Direction, stage: Int) -> Place {
-  require lock_count > 0 and 0 <= stage <= 6 * lock_count
+  require lock_count > 0 and 0 <= stage <= stages_per_lock * lock_count
 
   lock = lock_at(lock_count, direction, stage)
-  if stage % 6 >= 2 { return :lock(lock) }
+  if phase_at(stage) is not :set | :leave { return :lock(lock) }
 
   pound = if direction == :down { lock - 1 } else { lock }
   if pound < 0 { :summit } else if pound == lock_count - 1 { :river } else { :pound(pound) }
 }
 
 pub spec fn work_at(lock_count: Size, course: Course, stage: Int) -> Work {
-  require lock_count > 0 and 0 <= stage <= 6 * lock_count
+  require lock_count > 0 and 0 <= stage <= stages_per_lock * lock_count
   claim if result is :paddles(lock, _) { lock < lock_count }
   claim if result is :top_up(pound) { pound < lock_count - 1 }
 
@@ -43,12 +77,12 @@ pub spec fn work_at(lock_count: Size, course: Course, stage: Int) -> Work {
   lock = lock_at(lock_count, course.direction, stage)
   ahead = if is_down { lock } else { lock - 1 }
   is_held = 0 <= ahead < lock_count - 1 and course.top_up(ahead) > 0
-  match stage % 6 {
-    1 => :paddles(lock, if is_down { :fill } else { :empty })
-    3 => :paddles(lock, if is_down { :empty } else { :fill })
-    4 => if is_held and is_down { :paddles(lock + 1, :fill) } else { :skip }
-    5 => if is_held { :top_up(ahead) } else { :skip }
-    else => :sail
+  match phase_at(stage) {
+    :set => :paddles(lock, if is_down { :fill } else { :empty })
+    :work => :paddles(lock, if is_down { :empty } else { :fill })
+    :fill_ahead => if is_held and is_down { :paddles(lock + 1, :fill) } else { :skip }
+    :top_up => if is_held { :top_up(ahead) } else { :skip }
+    :enter | :leave => :sail
   }
 }
 
@@ -66,14 +100,10 @@ pub spec fn levels_at(start: Levels, course: Course, stage: Int) -> Levels {
   }
 }
 
-// The first stage at which the boat is in a pound. It's still there at the next, and at no other.
-pub spec fn entering_stage(start: Levels, direction: Direction, pound: Int) -> Int {
-  if direction == :down { 6 * pound + 6 } else { last_stage(start) - 6 * pound - 6 }
-}
-
-// From there, a boat going down fills the lock below, and one going up empties the lock above.
+// A boat is in a pound from when it leaves one lock until it has set the next. Going down, that
+// fills the lock below from the pound. Going up, it empties the lock above into the pound.
 pub spec fn lowest_stage(start: Levels, direction: Direction, pound: Int) -> Int {
-  entering_stage(start, direction, pound) + if direction == :down { 1 } else { 0 }
+  stage_at(start, direction, pound + 1, if direction == :down { :set } else { :leave })
 }
 
 // The least depth that a pound has while the boat is in it, as the next item proves.

@@ -1,6 +1,9 @@
 // Lemmas on what extra water does to a passage.
 import ./boats { Direction }
-import ./course { Course, last_stage, least_depth, levels_at, lowest_stage, work_at }
+import ./course {
+  Course, last_stage, least_depth, levels_at, lock_at, lowest_stage, phase_at, stage_before,
+  work_at,
+}
 import ./levels { Levels }
 import ./water { Paddles }
 
@@ -21,7 +24,7 @@ pub spec fn agree_above(one: Course, other: Course, pound: Int) -> Bool {
 
 // By this stage a pound has all that the locks will bring it, and the one below has taken nothing.
 pub spec fn gathered_stage(start: Levels, direction: Direction, pound: Int) -> Int {
-  lowest_stage(start, direction, pound) - 4
+  stage_before(start, direction, pound, if direction == :down { :work } else { :enter })
 }
 
 pub spec fn before_filling(start: Levels, course: Course, pound: Int) -> Levels {
@@ -64,7 +67,7 @@ proof fn only_gathers(start: Levels, course: Course, pound: Int, stage: Int) {
 
   spec now = levels_at(start, course, stage)
   claim now.pounds[pound].held >= start.pounds[pound].held
-  claim if course.direction == :down or stage >= gathered_stage(start, :up, pound) - 1 {
+  claim if course.direction == :down or stage >= stage_before(start, :up, pound, :set) {
     now.chambers[pound + 1].room() == taken(start, course.direction, pound)
   }
 
@@ -175,10 +178,17 @@ proof fn stays_ahead(more: Levels, course: Course, less: Levels, plain: Course, 
   }
 }
 
+// The lock that has been filled ahead of a boat going down, until the boat comes to set it.
 spec fn filled_ahead(start: Levels, course: Course, stage: Int) -> Int? {
-  lock = (stage + 2) / 6
+  at = lock_at(start.chambers.size, :down, stage)
+  lock = match phase_at(stage) {
+    :fill_ahead | :top_up => at + 1
+    :leave => at
+    :set | :enter | :work => return none
+  }
+
   is_held = course.direction == :down and course.top_up(lock - 1) > 0
-  if is_held and (stage + 2) % 6 <= 2 and 0 < lock < start.chambers.size { lock } else { none }
+  if is_held and 0 < lock < start.chambers.size { lock } else { none }
 }
 
 proof fn stays_ahead_through(more: Levels, less: Levels, lock: Int, paddles: Paddles) {

@@ -1,5 +1,5 @@
 // Where to shut the paddles, by the gauge board in a pound, which reads whole centimeters.
-import ./course { Course, entering_stage, least_depth, levels_at }
+import ./course { Course, least_depth, levels_at, stage_before }
 import ./feeding { before_filling, taken, waits_for_the_boat, what_is_left }
 import ./levels { Levels }
 import ./passage { Passage }
@@ -18,7 +18,7 @@ spec fn is_reading_for(mark: Int, wanted: Levels, pound: Int) -> Bool {
 spec fn after_top_up(ready: Levels, course: Course, pound: Int) -> Levels {
   require 0 <= pound < ready.pounds.size
 
-  levels_at(ready, course, entering_stage(ready, course.direction, pound) - 1)
+  levels_at(ready, course, stage_before(ready, course.direction, pound, :top_up))
 }
 
 // A run's mark is for its pound as the boat sets off, and a top-up's is for it once that's in.
@@ -151,7 +151,7 @@ fn once_topped_up(trip: Passage, pound: Size) -> read Basin {
   claim result.tank() == levels.pounds[pound] and result.area.value == levels.areas[pound]
 
   at = trip.steps.find_where(step => step.top_up?.pound == pound) else panic("it's topped up")
-  prove trip.steps[at].stage == entering_stage(trip.start(), trip.direction, pound) - 1
+  prove trip.steps[at].stage == stage_before(trip.start(), trip.direction, pound, :top_up)
   prove trip.steps[at].levels() == levels
   trip.steps[at].basins[pound]
 }

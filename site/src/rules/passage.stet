@@ -3,7 +3,8 @@
 // the boat reaches it.
 import ./boats { Direction }
 import ./course {
-  Course, is_never_lower, last_stage, least_depth, levels_at, lowest_stage, place_at, work_at,
+  Course, is_never_lower, last_stage, least_depth, levels_at, locks_left_by, lowest_stage, phase_at,
+  place_at, stages_per_lock, work_at,
 }
 import ./flight { most_locks }
 import ./levels { Levels }
@@ -264,7 +265,9 @@ fn work_through(
       steps.size > 0 and steps[0].stage == 0 and steps[steps.size - 1].stage < stage
     }
 
-    invariant if stage % 6 == 1 { steps.size > 0 and steps[steps.size - 1].stage == stage - 1 }
+    invariant if phase_at(stage) == :set {
+      steps.size > 0 and steps[steps.size - 1].stage == stage - 1
+    }
 
     proof gives_one_more(course, stage)
 
@@ -298,7 +301,7 @@ spec fn given_before(course: Course, stage: Int) -> Int {
   opaque
 
   count = course.top_ups.size
-  met = max(0, min(stage / 6, count))
+  met = max(0, min(locks_left_by(stage), count))
   if course.direction == :down {
     course.top_ups[..met].sum()
   } else {
@@ -307,7 +310,8 @@ spec fn given_before(course: Course, stage: Int) -> Int {
 }
 
 proof fn gives_one_more(course: Course, stage: Int) {
-  require course.top_ups.size < most_locks and 0 <= stage <= 6 * (course.top_ups.size + 1)
+  require course.top_ups.size < most_locks
+    and 0 <= stage <= stages_per_lock * (course.top_ups.size + 1)
   require every liters in course.top_ups { liters >= 0 }
   claim given_before(course, stage + 1)
     == given_before(course, stage) + match work_at(course.top_ups.size + 1, course, stage) {
@@ -319,7 +323,7 @@ proof fn gives_one_more(course: Course, stage: Int) {
 // Where the boat is at each stage, and what's done while it's there.
 fn route(direction: Direction, top_ups: [Figure?]) -> List<(Place, Work)> {
   proved require top_ups.size < most_locks and are_positive(top_ups)
-  claim result.size == 6 * (top_ups.size + 1) + 1
+  claim result.size == stages_per_lock * (top_ups.size + 1) + 1
   claim every stage, stop in result {
     stop.0 == place_at(top_ups.size + 1, direction, stage)
       and stop.1 == work_at(top_ups.size + 1, course_of(direction, top_ups), stage)

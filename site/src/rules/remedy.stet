@@ -1,10 +1,8 @@
 // How much water a boat needs, before it sets off or while it waits in a lock, to float all the
 // way.
 import ./boats { Direction }
-import ./course { Course, entering_stage, least_depth, levels_at }
-import ./feeding {
-  agree_above, before_filling, differs_by, gathered_stage, taken, waits_for_the_boat, what_is_left,
-}
+import ./course { Course, least_depth, levels_at, stage_before }
+import ./feeding { before_filling, gathered_stage, taken, waits_for_the_boat, what_is_left }
 import ./levels { Levels }
 import ./passage { Passage, Step, can_be_given, course_of }
 import ./sheet { Figure, Sheet }
@@ -107,7 +105,7 @@ pub proof fn stays_below_the_weir(
   require pound < ready.pounds.size and needs > 0
   require cure is :top_up(_) and cure.is_right(ready, course, pound, needs)
 
-  spec before = levels_at(ready, course, entering_stage(ready, course.direction, pound) - 2)
+  spec before = levels_at(ready, course, stage_before(ready, course.direction, pound, :fill_ahead))
   claim 0 < cure.top_up_liters() - before.chambers[pound + 1].room() <= before.pounds[pound].room()
 
   what_is_left(ready, course, pound)
@@ -349,11 +347,12 @@ fn step_before_filling(trial: Passage, pound: Size) -> read Step {
   require pound < trial.soundings.size
   claim result.levels() == before_filling(trial.start(), trial.course(), pound)
 
-  stage = match trial.direction {
-    :down => 6 * pound + 3
-    :up => 6 * (trial.soundings.size - 1 - pound) + 2
-  }
+  found = trial.steps.find_where(step => match trial.direction {
+    :down => step.place == :lock(pound) and step.flow?.lock == pound
+    :up => step.place == :lock(pound + 1) and step.flow is none and step.top_up is none
+  })
 
-  at = trial.steps.find_where(step => step.stage == stage) else panic("no passage skips that stage")
+  at = found else panic("every passage enters and works every lock")
+  prove trial.steps[at].stage == gathered_stage(trial.start(), trial.direction, pound)
   trial.steps[at]
 }
