@@ -68,6 +68,12 @@ proof fn marks_are_in_reach_for(turn: Turn, found: Levels, planned: Plan) {
   require turn.follows_from(found, :aided) and found.is_built_like(dawn_levels(planned.flight))
   require turn.has_its_marks()
   claim has_marks_in_reach(turn, planned)
+
+  // A pound that's brim full reads just its weir's height.
+  ready = turn.passage.start()
+  prove every at, pound in planned.flight.pounds {
+    ready.pounds[at].most == ready.areas[at] * pound.weir_height.units
+  }
 }
 
 proof fn finds_the_same_flight(turns: [Turn], planned: Plan, at: Int) {
