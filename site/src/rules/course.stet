@@ -16,12 +16,12 @@ pub spec fn Course.with_top_up(self, pound: Int, liters: Int) -> Course {
 
 // What has just been done at a stage. Each lock takes one stage for each of these, in this order.
 pub type Phase =
-  | set  // The lock is made ready, with the boat outside it.
-  | enter
+  | set         // The lock is made ready, with the boat outside it.
+  | enter       // The boat comes into it.
   | work        // The boat drops or rises.
   | fill_ahead  // If a boat going down is held, the next lock is filled.
   | top_up      // If the boat is held, the pound that it's coming to is topped up.
-  | leave
+  | leave       // The boat moves out.
 
 pub const stages_per_lock = 6
 
