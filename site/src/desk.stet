@@ -92,9 +92,6 @@ pub fn stop_comparing() {
   unfolding.forget()
 }
 
-pub const undo_keys = "mod+z"
-pub const redo_keys = "mod+shift+z"
-
 pub fn step_back() {
   finish_typing()
   var earlier = copy @planned

@@ -4,9 +4,9 @@ import router
 import unicode
 import extra/sortable { Sortable }
 import widgets/floating
-import widgets/shortcuts
 import widgets/toasts
 import ../desk
+import ../keys
 import ../rules/boats { Boat, Direction, Draft, draft_rule, read_draft }
 import ../rules/flight { Name }
 import ../rules/plan { most_boats }
@@ -132,21 +132,11 @@ view Entry(boat: Boat, detail: Detail, ...input) {
     if with_typed(boat, detail, text) is none { toasts.show(detail.rule, kind: :error) }
   }
 
-  // The page's shortcuts leave these keys to a field. They end the entry, as their buttons would.
-  fn undo_or_redo(key: KeyEvent) {
-    keys = shortcuts.keys_of(key)
-    if keys != desk.undo_keys and keys != desk.redo_keys { return }
-
-    key.prevent_default()
-    finish()
-    if keys == desk.undo_keys { desk.step_back() } else { desk.step_forward() }
-  }
-
   <input
     value={@shown}
     aria-invalid={@is_marked}
     on.input={follow(value)}
-    on.keydown={undo_or_redo(event)}
+    on.keydown={keys.press_in_boat_field(event, () => finish())}
     on.keydown.enter={finish()}
     on.change={finish()}
     on.blur={finish()}
