@@ -1,6 +1,6 @@
 // Helpers that open the page, find its controls and read it back.
 import json
-import test_tabs { BrowserTab, css, open_blank_tab, open_tab, wait }
+import test_tabs { BoundingBox, BrowserTab, css, open_blank_tab, open_tab, wait }
 import ./rules/plan { Plan }
 import ./rules/sample { sample_plan }
 
@@ -62,6 +62,8 @@ pub table BoatControl | selector: Str {
 pub fn boat_control(place: Int, control: BoatControl) -> Text {
   css(".order li:nth-child({place}) {control.selector}")
 }
+
+pub fn row_places(tab: BrowserTab) -> List<BoundingBox> { tab.bounding_boxes(css(".order li")) }
 
 // A selector for each thing of some kind inside an element.
 pub fn each_in(tab: BrowserTab, element: Str, kind: Str) -> List<Text> {

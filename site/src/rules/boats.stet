@@ -1,4 +1,5 @@
 // The morning's traffic.
+import unicode
 import ./flight { Limits, Meters, Name }
 import ./units { Unit }
 
@@ -7,6 +8,10 @@ pub type Direction = down | up
 pub fn Direction.opposite(self) -> Direction {
   if self == :down { :up } else { :down }
 }
+
+pub const name_rule = "Give the boat a name."
+
+pub fn read_name(typed: Str) -> Name? { Name.of(unicode.trim(typed)) }
 
 pub type Draft = Meters where 0.2 <= it <= 1.6
 

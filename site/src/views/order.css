@@ -18,23 +18,7 @@
   min-width: 0;
 }
 
-.boat input { min-width: 0; min-height: 1.9rem; height: 1.9rem; padding: 0 0.3rem; text-overflow: ellipsis; }
-.boat input:not(:hover, :focus) { border-color: transparent; background: none; box-shadow: none; }
-.boat input:first-child { font-weight: 600; }
 .way { gap: 0.15rem; justify-content: start; padding-inline: 0.25rem; }
-
-.draft-warning {
-  max-width: 17rem;
-  padding: 0.35rem 0.6rem;
-  border: 1px solid var(--destructive);
-  border-radius: var(--radius);
-  background: var(--popover);
-  box-shadow: 0 2px 8px rgb(0 0 0 / 20%);
-  color: var(--destructive);
-  font-size: 0.85rem;
-}
-
-.draft-warning b { display: block; }
 
 /* The prompt stays on one line, so that the rows keep still between the two picks of a swap. */
 hgroup b { display: block; overflow: hidden; color: var(--old-order); text-overflow: ellipsis; white-space: nowrap; }
