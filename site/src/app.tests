@@ -1,6 +1,6 @@
-import test_tabs { BrowserTab, css, open_tab }
+import test_tabs { BrowserTab, css, open_tab, wait }
 import ./page_helpers {
-  boat_control, boat_names, offers_to_show_all, open_sized, open_with, row, verdict,
+  boat_control, boat_names, cell, offers_to_show_all, open_sized, open_with, row, verdict,
 }
 import ./rules/fixtures { largest_plan, likely_plan, wild_plan, with_namesakes }
 import ./rules/plain { PlainMorning }
@@ -48,6 +48,19 @@ test "on a wide screen, the boats and the account are beside the rest" {
 }
 
 // Whole plans.
+
+// The tests of the verdict and the working have its first two steps, word for word.
+test "the example in README.md ends as it says" {
+  tab = open_tab("/")
+  tab.click(css(".levels .amount", text: "0.78"))
+  tab.click("Try the best swap")
+  wait(1s)
+  expect boat_names(tab)
+    == ["Kingfisher", "Tansy", "Old Collier", "Wren", "Marigold", "Perseverance"]
+  expect cell(tab, 3, 3).starts_with("1.18 was 0.78")
+  expect verdict(tab)[1..3] == ["It’s 0.10 m short in Kiln Pound.", "Run down 44.38 m³"]
+  expect tab.has_text(css(".old-order"), "from the summit, which is 614.97 m³ less.")
+}
 
 test "after a swap, the table, the verdict and the costs say what the plain model does" {
   set_time_limit(120s)
