@@ -257,6 +257,8 @@ fn work_through(
     invariant flight.levels() == levels_at(start, course, max(0, stage - 1))
     invariant flight.run_in() == old flight.run_in() + given_before(course, stage)
     invariant every step in steps { step.is_real(start, course) }
+
+    // The steps are in order, and no stage is missed unless it has nothing to do.
     invariant every at in 1..steps.size { steps[at - 1].stage < steps[at].stage }
     invariant every earlier in 0..stage { has_stage(steps, start, course, earlier) }
     invariant if stage == 0 {

@@ -50,6 +50,7 @@ pub fn Search.advance(edit self) {
   claim @planned == old @planned and @reached == old @reached + 1
 
   for first in 0..@reached {
+    // The cost only falls, so the swaps that were tried for earlier boats stay beaten.
     invariant @cost <= old @cost
     invariant every tried in 0..first { @cost <= cost_of(with_swap(@planned, tried, @reached)) }
 
